@@ -1,0 +1,19 @@
+# Notes
+
+## Open questions
+SPEC.md is a short brief. These are the guesses that would most change a summary.
+
+- **How should irregular readings be averaged?** By time, so that a burst of readings in a storm doesn't outweigh the rest of the day. Evenly spaced readings give their ordinary mean.
+- **Does an extreme count in a month with gaps?** Yes, since the reading was really taken, and it can set a record. The summary says how many days are missing, as a greater extreme may have gone unseen.
+- **Which day does a blizzard that crosses midnight belong to?** To each day that it touches.
+- **What can a station's definition of a blizzard say?** A wind speed, a visibility, a duration and perhaps a temperature. Blowing snow isn't read, so fog in a long gale would count.
+- **Is a wind direction of 0 north?** No. As in weather codes, 0 is calm and north is 360, so 0 beside a real wind is refused.
+- **Is a record for the calendar month, or for all time?** For the calendar month: a July is compared with earlier Julys.
+
+## Rules that must always hold
+1. I never get a monthly mean when too many days, or too many in a row, are missing, nor a departure or a record made from one. Otherwise I always get it.
+2. A day with too few readings, or too long a gap, has no value. A mean never lies outside the values that it came from.
+3. Nothing that an instrument showed while it was out gets into my summary.
+4. Calm, variable and missing winds are counted separately and never as north, and each observation is counted once.
+5. A new record has beaten every earlier one. An extreme that only equals the record is a tie.
+6. A day is called a blizzard day only if my readings show the station's definition was met, and a day that I couldn't observe is never called free of one.
