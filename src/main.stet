@@ -1,0 +1,51 @@
+// The command: it reads the files, and prints the summary.
+import cli
+import io
+import system
+import time
+import ./clock
+import ./observations
+import ./sheet { Mistake }
+
+// Prints a station's climate summary for one month, such as 2026-07.
+data Options {
+  month: time.YearMonth,
+  observations: cli.File,  // the timed readings (CSV)
+}
+
+Options is cli.Cli { month as "MONTH", observations as "--observations FILE" }
+
+type Failure = bad_input(Text) | read_failed(Text) | write_failed(Text)
+
+fn load<T: Owned>(file: cli.File, parse: fn(Str) -> T fails Mistake) -> T {
+  bytes = io.read(file.path()) catch e { fail Failure.read_failed("{e.unquoted()}") }
+  text = bytes.utf8() else fail Failure.bad_input("{file}: the file isn't UTF-8 text")
+  parse(text) catch e { fail Failure.bad_input("{file}: {e.message}") }
+}
+
+fn run(options: Options) {
+  log = load(options.observations, observations.parse)
+  start = clock.midnight(options.month.first_day())
+  end = clock.midnight(options.month.last_day()) + clock.minutes_per_day
+  text = "{log.count(observation => start <= observation.time < end).with_noun("observation")}\n"
+  io.with_stdout(add => add(text)) catch e {
+    fail Failure.write_failed("the summary is incomplete: {e}")
+  }
+}
+
+fn report_error(exit_code: u8, message: Str) -> u8 {
+  io.report(exit_code, "weather-summary: {system.unquoted_line(message)}")
+}
+
+fn main() -> u8 {
+  options = cli.read<Options>("weather-summary") catch e { return cli.report(e) }
+  run(options) catch failure {
+    return match failure {
+      :bad_input(message) => report_error(1, message)
+      :read_failed(message) => report_error(2, message)
+      :write_failed(message) => report_error(3, message)
+    }
+  }
+
+  0
+}

@@ -1,0 +1,10 @@
+// The things that are measured. They're exact decimals, so that a tie is never lost to rounding.
+
+pub type Tenths = Decimal(1)
+
+// Any reading, or a mean of readings.
+pub type Value = Tenths where -100 <= it <= 1100
+
+// These ranges hold any weather at the Earth's surface, and catch a logger's -999 or 9999.
+pub type Celsius = Tenths where -100 <= it <= 60
+pub type Hectopascals = Tenths where 300 <= it <= 1100

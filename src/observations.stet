@@ -1,0 +1,48 @@
+// Reads the observer's log.
+import ./clock { Minute }
+import ./measures { Celsius, Hectopascals, Tenths }
+import ./sheet { Mistake, Row }
+
+// What was read at one time. Anything that wasn't is none.
+pub data Observation { time: Minute, temperature: Celsius? = none, pressure: Hectopascals? = none }
+
+const columns: [Str] = ["time", "temperature_c", "pressure_hpa"]
+
+// Returns none for an empty cell.
+fn read_number(row: Row, column: Str, low: Int, high: Int) -> Tenths? {
+  text = row.cell(column)
+  if text.is_empty() { return none }
+  if Tenths.read(text) is some(number) and Tenths(low) <= number <= Tenths(high) { return number }
+  fail row.mistake(column, "empty, or from {low} to {high} with at most one decimal place")
+}
+
+fn read_observation(row: Row) -> Observation {
+  Observation {
+    time: row.time("time"),
+    temperature: read_number(row, "temperature_c", -100, 60),
+    pressure: read_number(row, "pressure_hpa", 300, 1100),
+  }
+}
+
+data Entry { line: Int, observation: Observation }
+
+// Returns the observations in order of time, with one for each time.
+pub fn parse(text: Str) -> List<Observation> {
+  var entries = List<Entry>()
+  sheet.each_row(text, columns, row => {
+    entries.push(Entry { line: row.line, observation: read_observation(row) })
+  })
+
+  entries.sort_by_int(entry => entry.observation.time)
+  var log = List<Observation>()
+  for at, entry in entries {
+    if at == 0 or entries[at - 1].observation.time != entry.observation.time {
+      log.push(entry.observation)
+    } else if entries[at - 1].observation != entry.observation {
+      lines = "lines {entries[at - 1].line} and {entry.line}"
+      fail Mistake { message: "{lines} give different readings for the same time" }
+    }
+  }
+
+  log
+}
