@@ -1,0 +1,91 @@
+// Forms a day's values from readings that were taken at irregular times.
+//
+// A day is treated as a clock face, so the gap after its last reading runs through midnight to its
+// first. Evenly spaced readings then weigh the same, whenever the first one was taken.
+import ./clock { Minute, minutes_per_day }
+import ./measures { Tenths, Value }
+
+pub type AtLeastOne = Int where it >= 1
+
+// What the station asks of a day.
+pub data DayRule { min_readings: AtLeastOne, max_gap_minutes: AtLeastOne }
+
+pub data Reading { time: Minute, value: Value }
+
+pub data DayValues { mean: Value, lowest: Value, highest: Value }
+
+// Weights are in half minutes, since a reading gets half of the gap on each side of it.
+pub const whole_day = 2 * minutes_per_day
+pub type Weight = Int where 1 <= it <= whole_day
+
+// Whether the times are in order, with no repeats, and span less than a day.
+pub fn is_one_day(times: [Minute]) -> Bool {
+  every i in 1..times.size { times[i - 1] < times[i] < times[0] + minutes_per_day }
+}
+
+fn gap_before(times: [Minute], at: Int) -> Int {
+  if at > 0 {
+    times[at] - times[at - 1]
+  } else {
+    times[0] + minutes_per_day - times[times.size - 1]
+  }
+}
+
+pub fn is_complete(times: [Minute], rule: DayRule) -> Bool {
+  claim result
+    == (times.size >= rule.min_readings
+      and (every i in 1..times.size { times[i] - times[i - 1] <= rule.max_gap_minutes })
+      and times[0] + 1440 - times[times.size - 1] <= rule.max_gap_minutes)
+
+  times.size >= rule.min_readings
+    and every at in 0..times.size { gap_before(times, at) <= rule.max_gap_minutes }
+}
+
+// Returns how much of the day each reading stands for, or none if the day is incomplete.
+pub fn weights(times: [Minute], rule: DayRule) -> List<Weight>? {
+  require is_one_day(times)
+  claim (result is not none) == is_complete(times, rule)
+
+  // Every minute of the day is given to a reading, once.
+  claim if result is some(shares) { shares.size == times.size and shares.sum() == whole_day }
+
+  if not is_complete(times, rule) { return none }
+  var shares = List<Weight>()
+  for at in 0..times.size {
+    invariant shares.size == at
+    invariant shares.sum()
+      == if at == 0 {
+        0
+      } else {
+        2 * (times[at - 1] - times[0]) + gap_before(times, 0) + gap_before(times, at % times.size)
+      }
+
+    shares.push(gap_before(times, at) + gap_before(times, (at + 1) % times.size))
+  }
+
+  shares
+}
+
+// Returns none if the day is incomplete.
+pub fn values(readings: [Reading], rule: DayRule) -> DayValues? {
+  claim (result is not none) == is_complete(readings.map(reading => reading.time), rule)
+  claim if result is some(day) {
+    day.lowest <= day.mean <= day.highest
+      and (every reading in readings { day.lowest <= reading.value <= day.highest })
+      and (any reading in readings { reading.value == day.lowest })
+      and (any reading in readings { reading.value == day.highest })
+  }
+
+  shares = try weights(readings.map(reading => reading.time), rule)
+  numbers = readings.map(reading => reading.value)
+  lowest = numbers.min() else panic("a complete day has readings")
+  highest = numbers.max() else panic("a complete day has readings")
+  var total: Tenths = 0
+  for at, reading in readings {
+    invariant lowest.units * shares[..at].sum() <= total.units <= highest.units * shares[..at].sum()
+
+    total += reading.value * shares[at]
+  }
+
+  DayValues { mean: total.div(whole_day, :half_up), lowest, highest }
+}
