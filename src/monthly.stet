@@ -1,0 +1,95 @@
+// Forms a month's mean from its days' values, unless too many of them are missing.
+import ./measures { Tenths, Value }
+
+// What the station asks of a month.
+pub data MonthRule { max_missing_days: Size, max_missing_in_a_row: Size }
+
+pub data Gaps { missing_days: Size, longest_run: Size }
+
+pub type Shortfall = no_days | too_many_missing | too_many_in_a_row
+
+spec fn is_run(is_missing: [Bool], start: Int, end: Int) -> Bool {
+  0 <= start <= end <= is_missing.size and every day in start..end { is_missing[day] }
+}
+
+spec fn has_run(is_missing: [Bool], length: Int) -> Bool {
+  any start in 0..=is_missing.size { is_run(is_missing, start, start + length) }
+}
+
+pub fn gaps(is_missing: [Bool]) -> Gaps {
+  claim result.missing_days == is_missing.count(day => day)
+  claim has_run(is_missing, result.longest_run)
+  claim every start: Int, end: Int {
+    if is_run(is_missing, start, end) { end - start <= result.longest_run }
+  }
+
+  var run = 0, longest_run = 0
+  spec var longest_start = 0
+  for at, day in is_missing {
+    invariant is_run(is_missing, at - run, at) and (run == at or not is_missing[at - run - 1])
+    invariant run <= longest_run and is_run(is_missing, longest_start, longest_start + longest_run)
+    invariant every start: Int, end: Int {
+      if end <= at and is_run(is_missing, start, end) { end - start <= longest_run }
+    }
+
+    run = if day { run + 1 } else { 0 }
+    if run > longest_run {
+      longest_run = run
+      spec longest_start = at + 1 - run
+    }
+  }
+
+  Gaps { missing_days: is_missing.count(day => day), longest_run }
+}
+
+// Says why a month's figure has to be withheld, or returns none if it can be given.
+pub fn shortfall(is_missing: [Bool], rule: MonthRule) -> Shortfall? {
+  claim (result is not none)
+    == (is_missing.all(day => day)
+      or is_missing.count(day => day) > rule.max_missing_days
+      or has_run(is_missing, rule.max_missing_in_a_row + 1))
+
+  found = gaps(is_missing)
+  if is_missing.all(day => day) { return :no_days }
+  if found.missing_days > rule.max_missing_days { return :too_many_missing }
+  if found.longest_run > rule.max_missing_in_a_row { return :too_many_in_a_row }
+  none
+}
+
+// A withheld figure has no value, so nothing else can be worked out from it.
+pub type Figure<T> = given(T) | withheld(Shortfall)
+
+pub fn missing_days<T>(days: [T?]) -> List<Bool> {
+  claim result.size == days.size
+  claim every at, day in days { result[at] == (day is none) }
+
+  days.map(day => day is none)
+}
+
+fn mean_of(values: [Value]) -> Value {
+  require values.size > 0
+  claim any value in values { value <= result }
+  claim any value in values { result <= value }
+
+  // It's within half a tenth of the exact mean.
+  claim 2 * (result.units * values.size - values.sum(value => value.units)).abs() <= values.size
+
+  spec lowest = values.min() else 0
+  spec highest = values.max() else 0
+  proof sum_bounds(values, value => value.units, lowest.units, highest.units)
+  Tenths.units(values.sum(value => value.units)).div(values.size, :half_up)
+}
+
+pub fn mean(days: [Value?], rule: MonthRule) -> Figure<Value> {
+  claim (result is :withheld(_)) == (shortfall(missing_days(days), rule) is not none)
+
+  // A missing day doesn't drag the mean toward zero, or anywhere else.
+  claim if result is :given(value) {
+    (any day in days { day is some(low) and low <= value })
+      and (any day in days { day is some(high) and value <= high })
+  }
+
+  if shortfall(missing_days(days), rule) is some(reason) { return :withheld(reason) }
+  present = days.filter_map(day => day)
+  :given(mean_of(present))
+}
