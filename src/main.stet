@@ -3,17 +3,22 @@ import cli
 import io
 import system
 import time
-import ./clock
 import ./observations
+import ./report
 import ./sheet { Mistake }
+import ./station
+import ./summary
 
 // Prints a station's climate summary for one month, such as 2026-07.
 data Options {
   month: time.YearMonth,
+  station: cli.File,       // the station's rules (JSON)
   observations: cli.File,  // the timed readings (CSV)
 }
 
-Options is cli.Cli { month as "MONTH", observations as "--observations FILE" }
+Options is cli.Cli {
+  month as "MONTH", station as "--station FILE", observations as "--observations FILE"
+}
 
 type Failure = bad_input(Text) | read_failed(Text) | write_failed(Text)
 
@@ -24,10 +29,9 @@ fn load<T: Owned>(file: cli.File, parse: fn(Str) -> T fails Mistake) -> T {
 }
 
 fn run(options: Options) {
+  rules = load(options.station, station.parse)
   log = load(options.observations, observations.parse)
-  start = clock.midnight(options.month.first_day())
-  end = clock.midnight(options.month.last_day()) + clock.minutes_per_day
-  text = "{log.count(observation => start <= observation.time < end).with_noun("observation")}\n"
+  text = report.text(rules, summary.summarize(options.month, rules, log))
   io.with_stdout(add => add(text)) catch e {
     fail Failure.write_failed("the summary is incomplete: {e}")
   }

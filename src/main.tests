@@ -1,40 +1,101 @@
 // These tests run the real main on a simulated machine.
 import server/scenarios { CommandResult, run_command, write_file }
 
-const log = """
-  time,temperature_c,pressure_hpa
-  2026-06-30 23:59,-20,990
-  2026-07-01 00:00,-21,991
+const rules = """
+  \{
+    "name": "Test Base",
+    "complete_day": \{ "min_readings": 4, "max_gap_minutes": 360 },
+    "complete_month": \{ "max_missing_days": 5, "max_missing_in_a_row": 3 }
+  }
   """
 
-fn with_tool(scene: fn()) {
-  scenarios.run(main, autostart: false, files: [("log.csv", log)], scene)
+const july = "2026-07 --station station.json --observations log.csv"
+
+// A July of the same readings every six hours, apart from the days that were spent indoors.
+fn steady_log(indoors: [Int] = []) -> Text {
+  var log = "time,temperature_c,pressure_hpa\n"
+  for day in 1..=31 {
+    if indoors.has(day) { continue }
+    for hour in 0..24 by 6 {
+      log.add("2026-07-{day.zero_pad(2)} {hour.zero_pad(2)}:00,{-20 - hour / 6},990\n")
+    }
+  }
+
+  log
 }
 
-test "the month's observations are counted" with scenarios {
+fn with_tool(scene: fn()) {
+  log = steady_log()
+  scenarios.run(main, autostart: false, files: [("station.json", rules), ("log.csv", log)], scene)
+}
+
+// Returns the rest of the first printed line that begins with `label`, with single spaces.
+fn printed(label: Str, command: Str = july) -> Text {
+  ran = run_command(command)
+  expect (ran.exit_code, ran.stderr) == (0, "")
+  for line in ran.stdout.lines() {
+    if line.words().list().join(" ").strip_prefix("{label} ") is some(rest) { return rest }
+  }
+
+  "no such line"
+}
+
+test "a complete month has daily values and means" with scenarios {
   with_tool(() => {
-    expect run_command("2026-07 --observations log.csv")
-      == CommandResult { stdout: "1 observation\n" }
+    expect printed("Test Base:") == "climate summary for July 2026"
+    expect printed("Temperature (C)") == "-21.5 0 0"
+    expect printed("Daily maximum (C)") == "-20.0 0 0"
+    expect printed("Daily minimum (C)") == "-23.0 0 0"
+    expect printed("Pressure (hPa)") == "990.0 0 0"
+    expect printed("31") == "-21.5 -23.0 -20.0 990.0"
+  })
+}
+
+test "a withheld mean says why" with scenarios {
+  with_tool(() => {
+    write_file("log.csv", steady_log(indoors: [10, 11, 12, 13]))
+    expect printed("Temperature (C)") == "withheld 4 4 too many days in a row are missing"
+    expect printed("10") == "- - - -"
+
+    write_file("log.csv", steady_log(indoors: [1, 3, 5, 7, 9, 31]))
+    expect printed("Temperature (C)") == "withheld 6 1 too many days are missing"
+  })
+}
+
+test "a month with no observations still gets a summary" with scenarios {
+  with_tool(() => {
+    leap_february = july.replace("2026-07", "2028-02")
+    expect printed("Temperature (C)", leap_february) == "withheld 29 29 no day is complete"
   })
 }
 
 test "a mistake in a file is named, and nothing is printed" with scenarios {
   with_tool(() => {
     write_file("log.csv", "time\n")
-    expect run_command("2026-07 --observations log.csv") == CommandResult {
+    expect run_command(july) == CommandResult {
       exit_code: 1,
       stderr: "weather-summary: log.csv: the first line has no column called temperature_c\n",
     }
   })
 }
 
+test "a rule that's misspelled, left out or out of range is refused" with scenarios {
+  (good, bad) = each(("min_readings", "min_reading"), (`"min_readings": 4,`, ""), (": 4", ": 0"))
+  with_tool(() => {
+    write_file("station.json", rules.replace(good, bad))
+    ran = run_command(july)
+    expect ran.exit_code == 1 and ran.stdout == ""
+    expect ran.stderr.contains("station.json") and ran.stderr.contains("min_reading")
+  })
+}
+
 test "a missing file or a bad month exits with 2" with scenarios {
   with_tool(() => {
-    expect run_command("2026-07 --observations lost.csv") == CommandResult {
+    expect run_command(july.replace("log.csv", "lost.csv")) == CommandResult {
       exit_code: 2,
       stderr: "weather-summary: lost.csv: no such file or folder\n",
     }
 
-    expect run_command("2026-13 --observations log.csv").exit_code == 2
+    expect run_command(july.replace("-07", "-13")).exit_code == 2
   })
 }

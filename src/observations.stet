@@ -1,10 +1,19 @@
 // Reads the observer's log.
 import ./clock { Minute }
-import ./measures { Celsius, Hectopascals, Tenths }
+import ./measures { Celsius, Hectopascals, Tenths, Value }
 import ./sheet { Mistake, Row }
 
 // What was read at one time. Anything that wasn't is none.
 pub data Observation { time: Minute, temperature: Celsius? = none, pressure: Hectopascals? = none }
+
+pub type Element = temperature | pressure
+
+pub fn Observation.value(self, element: Element) -> Value? {
+  match element {
+    :temperature => @temperature
+    :pressure => @pressure
+  }
+}
 
 const columns: [Str] = ["time", "temperature_c", "pressure_hpa"]
 

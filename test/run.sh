@@ -2,10 +2,18 @@
 # Tests the output and exit codes of the built program, $PROGRAM. It runs in an empty folder.
 set -eu
 
+cat > station.json <<'END'
+{
+  "name": "Test Base",
+  "complete_day": { "min_readings": 1, "max_gap_minutes": 1440 },
+  "complete_month": { "max_missing_days": 30, "max_missing_in_a_row": 30 }
+}
+END
 printf 'time,temperature_c,pressure_hpa\n2026-07-01 00:00,-21,991\n' > log.csv
-"$PROGRAM" 2026-07 --observations log.csv | grep -q '1 observation'
+"$PROGRAM" 2026-07 --station station.json --observations log.csv > out
+grep -q '^Temperature (C)  *-21.0' out
 
 code=0
-"$PROGRAM" 2026-07 --observations log.csv > /dev/full 2> err || code=$?
+"$PROGRAM" 2026-07 --station station.json --observations log.csv > /dev/full 2> err || code=$?
 [ "$code" = 3 ]
 grep -q 'the summary is incomplete' err

@@ -1,0 +1,76 @@
+// Works out all of a month's figures.
+import time
+import ./clock { minutes_per_day }
+import ./daily { DayRule, DayValues, Reading }
+import ./measures { Value }
+import ./monthly { Figure, Gaps, MonthRule }
+import ./observations { Element, Observation }
+import ./station { Station }
+
+// Each value is none if the day's readings of that element are incomplete.
+pub data Day { date: time.Date, temperature: DayValues?, pressure: DayValues? }
+
+pub table Mean  | title: Str {
+  temperature   | "Temperature (C)"
+  daily_maximum | "Daily maximum (C)"
+  daily_minimum | "Daily minimum (C)"
+  pressure      | "Pressure (hPa)"
+}
+
+fn Day.value(self, mean: Mean) -> Value? {
+  match mean {
+    :temperature => @temperature?.mean
+    :daily_maximum => @temperature?.highest
+    :daily_minimum => @temperature?.lowest
+    :pressure => @pressure?.mean
+  }
+}
+
+pub data MeanRow { mean: Mean, figure: Figure<Value>, gaps: Gaps }
+
+pub data Summary {
+  month: time.YearMonth,
+  observation_count: Size,
+  days: List<Day>,
+  means: List<MeanRow>,
+}
+
+fn observed_between(log: [Observation], first: time.Date, last: time.Date) -> List<Observation> {
+  start = clock.midnight(first)
+  end = clock.midnight(last) + minutes_per_day
+  log.filter(observation => start <= observation.time < end)
+}
+
+fn readings_of(log: [Observation], element: Element) -> List<Reading> {
+  log.filter_map(observation => Reading {
+    time: observation.time,
+    value: try observation.value(element),
+  })
+}
+
+fn summarize_day(date: time.Date, in_month: [Observation], rule: DayRule) -> Day {
+  in_day = observed_between(in_month, date, date)
+  Day {
+    date,
+    temperature: daily.values(readings_of(in_day, :temperature), rule),
+    pressure: daily.values(readings_of(in_day, :pressure), rule),
+  }
+}
+
+fn mean_row(mean: Mean, days: [Day], rule: MonthRule) -> MeanRow {
+  values = days.map(day => day.value(mean))
+  MeanRow {
+    mean,
+    figure: monthly.mean(values, rule),
+    gaps: monthly.gaps(monthly.missing_days(values)),
+  }
+}
+
+// `log` is in order of time, with one observation for each time, and may cover other months too.
+pub fn summarize(month: time.YearMonth, station: Station, log: [Observation]) -> Summary {
+  in_month = observed_between(log, month.first_day(), month.last_day())
+  dates = month.first_day().through(month.last_day())
+  days = dates.map(date => summarize_day(date, in_month, station.complete_day))
+  means = Mean.all.map(mean => mean_row(mean, days, station.complete_month))
+  Summary { month, observation_count: in_month.size, days, means }
+}
