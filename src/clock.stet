@@ -16,6 +16,18 @@ pub fn parse(text: Str) -> Minute? {
   midnight(date) + time_of_day.hour * 60 + time_of_day.minute
 }
 
+pub fn date_of(minute: Minute) -> time.Date { time.date(Moment.from_seconds(minute * 60)) }
+
+pub fn format(minute: Minute) -> Text {
+  of_day = minute.floor_mod(minutes_per_day)
+  "{date_of(minute)} {(of_day / 60).zero_pad(2)}:{(of_day % 60).zero_pad(2)}"
+}
+
+test "a time is printed as it was read" {
+  text = each("0000-01-01 00:00", "1957-07-31 23:59", "2028-02-29 06:05", "9999-12-31 23:59")
+  expect parse(text).map(minute => format(minute)) == text
+}
+
 expect parse("1970-01-02 01:05") == 1505
 expect parse("1969-12-31T23:59") == -1
 

@@ -4,6 +4,7 @@ import io
 import system
 import time
 import ./observations
+import ./outages
 import ./report
 import ./sheet { Mistake }
 import ./station
@@ -14,10 +15,14 @@ data Options {
   month: time.YearMonth,
   station: cli.File,       // the station's rules (JSON)
   observations: cli.File,  // the timed readings (CSV)
+  outages: cli.File?,      // when instruments were out (CSV)
 }
 
 Options is cli.Cli {
-  month as "MONTH", station as "--station FILE", observations as "--observations FILE"
+  month as "MONTH"
+  station as "--station FILE"
+  observations as "--observations FILE"
+  outages as "--outages FILE"
 }
 
 type Failure = bad_input(Text) | read_failed(Text) | write_failed(Text)
@@ -30,9 +35,10 @@ fn load<T: Owned>(file: cli.File, parse: fn(Str) -> T fails Mistake) -> T {
 
 fn run(options: Options) {
   rules = load(options.station, station.parse)
-  log = load(options.observations, observations.parse)
-  text = report.text(rules, summary.summarize(options.month, rules, log))
-  io.with_stdout(add => add(text)) catch e {
+  out = if options.outages is some(file) { load(file, outages.parse) } else { [] }
+  log = load(options.observations, text => observations.parse(text, out))
+  figures = summary.summarize(options.month, rules, log, out)
+  io.with_stdout(add => add(report.text(rules, figures))) catch e {
     fail Failure.write_failed("the summary is incomplete: {e}")
   }
 }

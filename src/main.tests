@@ -62,6 +62,24 @@ test "a withheld mean says why" with scenarios {
   })
 }
 
+test "an outage is listed, and leaves only its own instrument's days missing" with scenarios {
+  with_tool(() => {
+    write_file(
+      "outages.csv",
+      """
+        instrument,from,to
+        thermometer,2026-06-01 00:00,2026-06-30 23:59
+        barometer,2026-07-28 18:00,
+        """,
+    )
+    command = "{july} --outages outages.csv"
+    expect printed("Temperature (C)", command) == "-21.5 0 0"
+    expect printed("Pressure (hPa)", command) == "withheld 4 4 too many days in a row are missing"
+    expect printed("barometer", command) == "from 2026-07-28 18:00 and still out"
+    expect printed("thermometer", command) == "no such line"
+  })
+}
+
 test "a month with no observations still gets a summary" with scenarios {
   with_tool(() => {
     leap_february = july.replace("2026-07", "2028-02")

@@ -1,6 +1,7 @@
 // Reads the observer's log.
 import ./clock { Minute }
 import ./measures { Celsius, Hectopascals, Tenths, Value }
+import ./outages { Outage, is_out }
 import ./sheet { Mistake, Row }
 
 // What was read at one time. Anything that wasn't is none.
@@ -25,26 +26,54 @@ fn read_number(row: Row, column: Str, low: Int, high: Int) -> Tenths? {
   fail row.mistake(column, "empty, or from {low} to {high} with at most one decimal place")
 }
 
-fn read_observation(row: Row) -> Observation {
-  Observation {
-    time: row.time("time"),
-    temperature: read_number(row, "temperature_c", -100, 60),
-    pressure: read_number(row, "pressure_hpa", 300, 1100),
+spec fn respects(observation: Observation, outages: [Outage]) -> Bool {
+  time = observation.time
+  (if is_out(outages, :thermometer, time) { observation.temperature is none })
+    and (if is_out(outages, :barometer, time) { observation.pressure is none })
+}
+
+// The cell of an instrument that's out isn't even read, since a broken one may log anything.
+fn read_observation(row: Row, outages: [Outage]) -> Observation {
+  claim if succeeds { respects(result, outages) }
+
+  time = row.time("time")
+  var observation = Observation { time }
+  if not is_out(outages, :thermometer, time) {
+    observation.temperature = read_number(row, "temperature_c", -100, 60)
   }
+
+  if not is_out(outages, :barometer, time) {
+    observation.pressure = read_number(row, "pressure_hpa", 300, 1100)
+  }
+
+  observation
 }
 
 data Entry { line: Int, observation: Observation }
 
 // Returns the observations in order of time, with one for each time.
-pub fn parse(text: Str) -> List<Observation> {
+pub fn parse(text: Str, outages: [Outage]) -> List<Observation> {
+  claim if succeeds {
+    every observation in result { respects(observation, outages) }
+  }
+
+  claim if succeeds {
+    every i in 1..result.size { result[i - 1].time < result[i].time }
+  }
+
   var entries = List<Entry>()
   sheet.each_row(text, columns, row => {
-    entries.push(Entry { line: row.line, observation: read_observation(row) })
+    invariant every entry in entries { respects(entry.observation, outages) }
+
+    entries.push(Entry { line: row.line, observation: read_observation(row, outages) })
   })
 
   entries.sort_by_int(entry => entry.observation.time)
   var log = List<Observation>()
   for at, entry in entries {
+    invariant every i in 1..log.size { log[i - 1].time < log[i].time }
+    invariant log.last()?.time == entries[..at].last()?.observation.time
+
     if at == 0 or entries[at - 1].observation.time != entry.observation.time {
       log.push(entry.observation)
     } else if entries[at - 1].observation != entry.observation {

@@ -2,8 +2,10 @@
 import printf
 import time
 import unicode { Align }
+import ./clock
 import ./measures { Value }
 import ./monthly { Figure, Shortfall }
+import ./outages { Outage }
 import ./station { Station }
 import ./summary { Day, MeanRow, Summary }
 
@@ -52,6 +54,16 @@ fn means_section(station: Station, means: [MeanRow]) -> Text {
     + "and {rule.max_missing_in_a_row} in a row.\n"
 }
 
+fn outage_cells(outage: Outage) -> List<Text> {
+  end = if outage.to is some(to) { "to {clock.format(to)}" } else { "and still out" }
+  [outage.instrument.name, "from {clock.format(outage.from)} {end}"]
+}
+
+fn outages_section(outages: [Outage]) -> Text {
+  if outages.is_empty() { return "OUTAGES\nNone reported.\n" }
+  "OUTAGES\n" + unicode.format_table(outages.map(outage_cells), [])
+}
+
 fn heading(station: Station, figures: Summary) -> Text {
   month = "{time.month_names[figures.month.month - 1]} {figures.month.year}"
   "{printf.replace_control_chars(station.name)}: climate summary for {month}\n"
@@ -63,5 +75,6 @@ pub fn text(station: Station, figures: Summary) -> Text {
     heading(station, figures),
     means_section(station, figures.means),
     daily_section(figures.days),
+    outages_section(figures.outages),
   ].join("\n")
 }

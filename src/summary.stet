@@ -5,6 +5,7 @@ import ./daily { DayRule, DayValues, Reading }
 import ./measures { Value }
 import ./monthly { Figure, Gaps, MonthRule }
 import ./observations { Element, Observation }
+import ./outages { Outage }
 import ./station { Station }
 
 // Each value is none if the day's readings of that element are incomplete.
@@ -33,12 +34,18 @@ pub data Summary {
   observation_count: Size,
   days: List<Day>,
   means: List<MeanRow>,
+  outages: List<Outage>,
 }
 
-fn observed_between(log: [Observation], first: time.Date, last: time.Date) -> List<Observation> {
-  start = clock.midnight(first)
-  end = clock.midnight(last) + minutes_per_day
-  log.filter(observation => start <= observation.time < end)
+// `end` is the first minute that's left out.
+data Period { start: Int, end: Int }
+
+fn Period.new(first: time.Date, last: time.Date) -> Period {
+  Period { start: clock.midnight(first), end: clock.midnight(last) + minutes_per_day }
+}
+
+fn observed_in(log: [Observation], period: Period) -> List<Observation> {
+  log.filter(observation => period.start <= observation.time < period.end)
 }
 
 fn readings_of(log: [Observation], element: Element) -> List<Reading> {
@@ -49,7 +56,7 @@ fn readings_of(log: [Observation], element: Element) -> List<Reading> {
 }
 
 fn summarize_day(date: time.Date, in_month: [Observation], rule: DayRule) -> Day {
-  in_day = observed_between(in_month, date, date)
+  in_day = observed_in(in_month, Period(date, date))
   Day {
     date,
     temperature: daily.values(readings_of(in_day, :temperature), rule),
@@ -67,10 +74,22 @@ fn mean_row(mean: Mean, days: [Day], rule: MonthRule) -> MeanRow {
 }
 
 // `log` is in order of time, with one observation for each time, and may cover other months too.
-pub fn summarize(month: time.YearMonth, station: Station, log: [Observation]) -> Summary {
-  in_month = observed_between(log, month.first_day(), month.last_day())
+pub fn summarize(
+  month: time.YearMonth,
+  station: Station,
+  log: [Observation],
+  outages: [Outage],
+) -> Summary {
+  whole_month = Period(month.first_day(), month.last_day())
+  in_month = observed_in(log, whole_month)
   dates = month.first_day().through(month.last_day())
   days = dates.map(date => summarize_day(date, in_month, station.complete_day))
   means = Mean.all.map(mean => mean_row(mean, days, station.complete_month))
-  Summary { month, observation_count: in_month.size, days, means }
+  Summary {
+    month,
+    observation_count: in_month.size,
+    days,
+    means,
+    outages: outages.filter(outage => outage.overlaps(whole_month.start, whole_month.end - 1)),
+  }
 }
