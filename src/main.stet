@@ -36,7 +36,7 @@ fn load<T: Owned>(file: cli.File, parse: fn(Str) -> T fails Mistake) -> T {
 fn run(options: Options) {
   rules = load(options.station, station.parse)
   out = if options.outages is some(file) { load(file, outages.parse) } else { [] }
-  log = load(options.observations, text => observations.parse(text, out))
+  log = load(options.observations, text => observations.parse(text, out, rules.calm_below_kt))
   figures = summary.summarize(options.month, rules, log, out)
   io.with_stdout(add => add(report.text(rules, figures))) catch e {
     fail Failure.write_failed("the summary is incomplete: {e}")

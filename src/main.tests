@@ -5,7 +5,8 @@ const rules = """
   \{
     "name": "Test Base",
     "complete_day": \{ "min_readings": 4, "max_gap_minutes": 360 },
-    "complete_month": \{ "max_missing_days": 5, "max_missing_in_a_row": 3 }
+    "complete_month": \{ "max_missing_days": 5, "max_missing_in_a_row": 3 },
+    "calm_below_kt": 1
   }
   """
 
@@ -13,11 +14,11 @@ const july = "2026-07 --station station.json --observations log.csv"
 
 // A July of the same readings every six hours, apart from the days that were spent indoors.
 fn steady_log(indoors: [Int] = []) -> Text {
-  var log = "time,temperature_c,pressure_hpa\n"
+  var log = "time,temperature_c,pressure_hpa,wind_dir,wind_kt,gust_kt\n"
   for day in 1..=31 {
     if indoors.has(day) { continue }
     for hour in 0..24 by 6 {
-      log.add("2026-07-{day.zero_pad(2)} {hour.zero_pad(2)}:00,{-20 - hour / 6},990\n")
+      log.add("2026-07-{day.zero_pad(2)} {hour.zero_pad(2)}:00,{-20 - hour / 6},990,90,12,\n")
     }
   }
 
@@ -47,7 +48,8 @@ test "a complete month has daily values and means" with scenarios {
     expect printed("Daily maximum (C)") == "-20.0 0 0"
     expect printed("Daily minimum (C)") == "-23.0 0 0"
     expect printed("Pressure (hPa)") == "990.0 0 0"
-    expect printed("31") == "-21.5 -23.0 -20.0 990.0"
+    expect printed("Wind speed (kt)") == "12.0 0 0"
+    expect printed("31") == "-21.5 -23.0 -20.0 990.0 12.0"
   })
 }
 
@@ -55,7 +57,7 @@ test "a withheld mean says why" with scenarios {
   with_tool(() => {
     write_file("log.csv", steady_log(indoors: [10, 11, 12, 13]))
     expect printed("Temperature (C)") == "withheld 4 4 too many days in a row are missing"
-    expect printed("10") == "- - - -"
+    expect printed("10") == "- - - - -"
 
     write_file("log.csv", steady_log(indoors: [1, 3, 5, 7, 9, 31]))
     expect printed("Temperature (C)") == "withheld 6 1 too many days are missing"

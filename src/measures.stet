@@ -8,3 +8,4 @@ pub type Value = Tenths where -100 <= it <= 1100
 // These ranges hold any weather at the Earth's surface, and catch a logger's -999 or 9999.
 pub type Celsius = Tenths where -100 <= it <= 60
 pub type Hectopascals = Tenths where 300 <= it <= 1100
+pub type Knots = Tenths where 0 <= it <= 250

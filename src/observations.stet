@@ -1,22 +1,32 @@
 // Reads the observer's log.
 import ./clock { Minute }
-import ./measures { Celsius, Hectopascals, Tenths, Value }
+import ./measures { Celsius, Hectopascals, Knots, Tenths, Value }
 import ./outages { Outage, is_out }
 import ./sheet { Mistake, Row }
+import ./wind { CalmLimit, Degrees, Direction }
 
 // What was read at one time. Anything that wasn't is none.
-pub data Observation { time: Minute, temperature: Celsius? = none, pressure: Hectopascals? = none }
+pub data Observation {
+  time: Minute,
+  temperature: Celsius? = none,
+  pressure: Hectopascals? = none,
+  direction: Direction? = none,
+  speed: Knots? = none,
+  gust: Knots? = none,
+}
 
-pub type Element = temperature | pressure
+pub type Element = temperature | pressure | speed | gust
 
 pub fn Observation.value(self, element: Element) -> Value? {
   match element {
     :temperature => @temperature
     :pressure => @pressure
+    :speed => @speed
+    :gust => @gust
   }
 }
 
-const columns: [Str] = ["time", "temperature_c", "pressure_hpa"]
+const columns: [Str] = ["time", "temperature_c", "pressure_hpa", "wind_dir", "wind_kt", "gust_kt"]
 
 // Returns none for an empty cell.
 fn read_number(row: Row, column: Str, low: Int, high: Int) -> Tenths? {
@@ -26,14 +36,56 @@ fn read_number(row: Row, column: Str, low: Int, high: Int) -> Tenths? {
   fail row.mistake(column, "empty, or from {low} to {high} with at most one decimal place")
 }
 
+// A calm has no direction. `speed` is none if it wasn't read.
+fn read_direction(row: Row, speed: Knots?, calm_below: CalmLimit) -> Direction? {
+  text = row.cell("wind_dir")
+  if text.is_empty() { return none }
+  if text.equals_no_case_ascii("VRB") { return :variable }
+  number = text.parse_digits(10)
+  if says_calm(row) or number == 0 {
+    if speed is some(knots) and knots >= calm_below {
+      fail row.mistake(
+        "wind_dir",
+        "a direction for a wind of {knots} kt (0 is calm, and north is 360)",
+      )
+    }
+
+    return none
+  }
+
+  if number is some(whole) and Degrees.of(whole) is some(degrees) { return :degrees(degrees) }
+  fail row.mistake("wind_dir", "empty, CALM, VRB or whole degrees from 0 to 360")
+}
+
+fn says_calm(row: Row) -> Bool { row.cell("wind_dir").equals_no_case_ascii("CALM") }
+
+// The word CALM needs no speed beside it. A lone 0 does, as loggers also write it for no data.
+fn read_speed(row: Row, has_vane: Bool) -> Knots? {
+  if read_number(row, "wind_kt", 0, 250) is some(knots) { return knots }
+  if has_vane and says_calm(row) { 0 } else { none }
+}
+
+fn read_gust(row: Row, speed: Knots?) -> Knots? {
+  gust = try read_number(row, "gust_kt", 0, 250)
+  if speed is some(knots) and gust < knots {
+    fail row.mistake("gust_kt", "empty, or at least wind_kt")
+  }
+
+  gust
+}
+
 spec fn respects(observation: Observation, outages: [Outage]) -> Bool {
   time = observation.time
   (if is_out(outages, :thermometer, time) { observation.temperature is none })
     and (if is_out(outages, :barometer, time) { observation.pressure is none })
+    and (if is_out(outages, :anemometer, time) {
+      observation.speed is none and observation.gust is none
+    })
+    and (if is_out(outages, :vane, time) { observation.direction is none })
 }
 
 // The cell of an instrument that's out isn't even read, since a broken one may log anything.
-fn read_observation(row: Row, outages: [Outage]) -> Observation {
+fn read_observation(row: Row, outages: [Outage], calm_below: CalmLimit) -> Observation {
   claim if succeeds { respects(result, outages) }
 
   time = row.time("time")
@@ -46,13 +98,23 @@ fn read_observation(row: Row, outages: [Outage]) -> Observation {
     observation.pressure = read_number(row, "pressure_hpa", 300, 1100)
   }
 
+  has_vane = not is_out(outages, :vane, time)
+  if not is_out(outages, :anemometer, time) {
+    observation.speed = read_speed(row, has_vane)
+    observation.gust = read_gust(row, observation.speed)
+  }
+
+  if has_vane {
+    observation.direction = read_direction(row, observation.speed, calm_below)
+  }
+
   observation
 }
 
 data Entry { line: Int, observation: Observation }
 
 // Returns the observations in order of time, with one for each time.
-pub fn parse(text: Str, outages: [Outage]) -> List<Observation> {
+pub fn parse(text: Str, outages: [Outage], calm_below: CalmLimit) -> List<Observation> {
   claim if succeeds {
     every observation in result { respects(observation, outages) }
   }
@@ -65,7 +127,7 @@ pub fn parse(text: Str, outages: [Outage]) -> List<Observation> {
   sheet.each_row(text, columns, row => {
     invariant every entry in entries { respects(entry.observation, outages) }
 
-    entries.push(Entry { line: row.line, observation: read_observation(row, outages) })
+    entries.push(Entry { line: row.line, observation: read_observation(row, outages, calm_below) })
   })
 
   entries.sort_by_int(entry => entry.observation.time)

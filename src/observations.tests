@@ -1,5 +1,7 @@
+// Each row may leave off its last cells, which are then empty.
 fn parse_rows(rows: Str, outages: [Outage] = []) -> List<Observation> {
-  parse("time,temperature_c,pressure_hpa\n{rows}", outages)
+  filled = rows.lines().map(row => row + ",".repeat(columns.size - 1 - row.count(",")))
+  parse("{columns.join(",")}\n{filled.join("\n")}", outages, 1)
 }
 
 fn mistake_in(rows: Str) -> Text {
@@ -14,17 +16,19 @@ test "rows are put in order, and an empty cell is a missing reading" {
 
 test "columns are found by name, and others are ignored" {
   expect parse(
-    "remarks, Pressure_hPa,time,temperature_c\r\n\"cold, clear\",990,1970-01-01 00:00,-3",
+    "remarks, Pressure_hPa,time,temperature_c,wind_kt,wind_dir,gust_kt\r\n"
+      + "\"cold, clear\",990,1970-01-01 00:00,-3,,,",
     [],
+    1,
   ) == [Observation { time: 0, temperature: -3, pressure: 990 }]
 }
 
 test "a missing column is refused" {
-  expect parse("time,temprature_c,pressure_hpa\n", []) fails Mistake {
+  expect parse("time,temprature_c,pressure_hpa\n", [], 1) fails Mistake {
     message: "the first line has no column called temperature_c",
   }
 
-  expect parse("", []) fails Mistake { .. }
+  expect parse("", [], 1) fails Mistake { .. }
 }
 
 test "a repeated row counts once, and rows that disagree are refused" {
@@ -43,7 +47,9 @@ test "a temperature that can't be right is refused" {
 test "a bad time or a short row is refused" {
   expect mistake_in("noon,,\n")
     == "line 2: time is \"noon\", but should be a time such as 2026-07-01 06:00"
-  expect mistake_in("1970-01-01 00:00,-3\n").starts_with("line 2")
+  expect parse("{columns.join(",")}\n1970-01-01 00:00,-3\n", [], 1) fails Mistake {
+    message: "line 2: a row has a different number of cells than the header",
+  }
 }
 
 test "what an instrument logs during an outage is dropped, even if it's nonsense" {
@@ -55,4 +61,36 @@ test "what an instrument logs during an outage is dropped, even if it's nonsense
       Observation { time: 60, pressure: 990 },
       Observation { time: 61, temperature: -6, pressure: 991 },
     ]
+}
+
+// `cells` are the direction, the speed and the gust.
+fn wind_in(cells: Str, out: [outages.Instrument] = []) -> wind.Wind {
+  broken = out.map(instrument => Outage { instrument, from: 0, to: none })
+  observation = parse_rows("1970-01-01 00:00,,,{cells}", broken)[0]
+  wind.classify(observation.direction, observation.speed, 1)
+}
+
+test "each way of writing a wind" {
+  expect wind_in("360,10") == :from(360, 10)
+  expect wind_in("005,10.5,14") == :from(5, 10.5)
+  expect wind_in("vrb,3") == :variable(3)
+  expect wind_in(each("CALM,", "calm,0", "0,0", "000,0.5", ",0", "360,0")) == :calm
+  expect wind_in(each(",", "0,", ",10", "360,", "VRB,")) == :missing
+}
+
+test "a direction of 0 beside a real wind is refused, and isn't taken for north" {
+  expect mistake_in("1970-01-01 00:00,,,0,1")
+    == `line 2: wind_dir is "0", but should be a direction for a wind of 1.0 kt `
+      + "(0 is calm, and north is 360)"
+}
+
+test "a wind that can't be right is refused" {
+  cells = each("CALM,15", "361,10", "999,10", "-10,10", "N,10", "90,-1", "90,999", "90,20,19.9")
+  expect wind_in(cells) fails Mistake { .. }
+}
+
+test "a wind is missing if either instrument is out, unless the anemometer shows a calm" {
+  expect wind_in(each("360,10", "0,10", "CALM,"), [each(:vane, :anemometer)]) == :missing
+  expect wind_in("360,0", [:anemometer]) == :missing
+  expect wind_in("360,0", [:vane]) == :calm
 }

@@ -20,11 +20,12 @@ fn day_cells(day: Day) -> List<Text> {
     or_dash(day.temperature?.lowest),
     or_dash(day.temperature?.highest),
     or_dash(day.pressure?.mean),
+    or_dash(day.speed?.mean),
   ]
 }
 
 fn daily_section(days: [Day]) -> Text {
-  header: List<Text> = ["Day", "Mean C", "Min C", "Max C", "hPa"]
+  header: List<Text> = ["Day", "Mean C", "Min C", "Max C", "hPa", "Wind kt"]
   "DAILY VALUES\n"
     + unicode.format_table([header] + days.map(day_cells), List.filled(header.size, Align.right))
     + "A dash marks a value that too few readings, or too long a gap, would make unreliable.\n"

@@ -3,8 +3,14 @@ import json { Json }
 import ./daily { DayRule }
 import ./monthly { MonthRule }
 import ./sheet { Mistake }
+import ./wind { CalmLimit }
 
-pub data Station { name: Text, complete_day: DayRule, complete_month: MonthRule }
+pub data Station {
+  name: Text,
+  complete_day: DayRule,
+  complete_month: MonthRule,
+  calm_below_kt: CalmLimit,
+}
 
 Station is Json
 

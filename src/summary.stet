@@ -9,13 +9,14 @@ import ./outages { Outage }
 import ./station { Station }
 
 // Each value is none if the day's readings of that element are incomplete.
-pub data Day { date: time.Date, temperature: DayValues?, pressure: DayValues? }
+pub data Day { date: time.Date, temperature: DayValues?, pressure: DayValues?, speed: DayValues? }
 
 pub table Mean  | title: Str {
   temperature   | "Temperature (C)"
   daily_maximum | "Daily maximum (C)"
   daily_minimum | "Daily minimum (C)"
   pressure      | "Pressure (hPa)"
+  wind_speed    | "Wind speed (kt)"
 }
 
 fn Day.value(self, mean: Mean) -> Value? {
@@ -24,6 +25,7 @@ fn Day.value(self, mean: Mean) -> Value? {
     :daily_maximum => @temperature?.highest
     :daily_minimum => @temperature?.lowest
     :pressure => @pressure?.mean
+    :wind_speed => @speed?.mean
   }
 }
 
@@ -61,6 +63,7 @@ fn summarize_day(date: time.Date, in_month: [Observation], rule: DayRule) -> Day
     date,
     temperature: daily.values(readings_of(in_day, :temperature), rule),
     pressure: daily.values(readings_of(in_day, :pressure), rule),
+    speed: daily.values(readings_of(in_day, :speed), rule),
   }
 }
 

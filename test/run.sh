@@ -6,10 +6,11 @@ cat > station.json <<'END'
 {
   "name": "Test Base",
   "complete_day": { "min_readings": 1, "max_gap_minutes": 1440 },
-  "complete_month": { "max_missing_days": 30, "max_missing_in_a_row": 30 }
+  "complete_month": { "max_missing_days": 30, "max_missing_in_a_row": 30 },
+  "calm_below_kt": 1
 }
 END
-printf 'time,temperature_c,pressure_hpa\n2026-07-01 00:00,-21,991\n' > log.csv
+printf 'time,temperature_c,pressure_hpa,wind_dir,wind_kt,gust_kt\n2026-07-01 00:00,-21,991,,,\n' > log.csv
 "$PROGRAM" 2026-07 --station station.json --observations log.csv > out
 grep -q '^Temperature (C)  *-21.0' out
 
