@@ -82,6 +82,29 @@ test "an outage is listed, and leaves only its own instrument's days missing" wi
   })
 }
 
+test "the wind table counts calm, variable and missing winds apart from north" with scenarios {
+  with_tool(() => {
+    extra = ["01:00,,,CALM,,", "02:00,,,VRB,3,", "03:00,,,,25,", "04:00,,,360,40,"]
+    write_file("log.csv", steady_log() + extra.map(row => "2026-07-01 {row}\n").join(""))
+    expect printed("N") == "0 0 0 1 1 0.3"
+    expect printed("E") == "0 124 0 0 124 99.4"
+    expect printed("calm") == "1 0.1"
+    expect printed("variable") == "1 0 0 0 1 0.2"
+    expect printed("missing") == "1"
+  })
+}
+
+test "without a vane, the mean speed is given but the share of time isn't" with scenarios {
+  with_tool(() => {
+    write_file("outages.csv", "instrument,from,to\nvane,2026-07-02 00:00,\n")
+    command = "{july} --outages outages.csv"
+    expect printed("Wind speed (kt)", command) == "12.0 0 0"
+    expect printed("E", command) == "0 4 0 0 4 -"
+    expect printed("missing", command) == "120"
+    expect printed("Counts", command).ends_with("is withheld: too many days are missing.")
+  })
+}
+
 test "a month with no observations still gets a summary" with scenarios {
   with_tool(() => {
     leap_february = july.replace("2026-07", "2028-02")

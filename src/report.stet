@@ -8,6 +8,7 @@ import ./monthly { Figure, Shortfall }
 import ./outages { Outage }
 import ./station { Station }
 import ./summary { Day, MeanRow, Summary }
+import ./wind_table { Band, Heading, WindTable }
 
 fn or_dash(value: Value?) -> Text {
   if value is some(number) { "{number}" } else { "-" }
@@ -55,6 +56,40 @@ fn means_section(station: Station, means: [MeanRow]) -> Text {
     + "and {rule.max_missing_in_a_row} in a row.\n"
 }
 
+fn wind_cells(heading: Heading, winds: WindTable) -> List<Text> {
+  at = Int(heading)
+  title: Text = if at < wind_table.sector_count { heading.name.upper_ascii() } else { heading.name }
+  by_band = winds.counts_by_band.map(counts => if heading is :calm | :missing {
+    ""
+  } else {
+    "{counts[at]}"
+  })
+
+  percent = match winds.percent_of_time {
+    _ if heading is :missing => ""
+    :given(percents) => "{percents[at]}"
+    :withheld(_) => "-"
+  }
+
+  [title] + by_band + ["{winds.counts[at]}", percent]
+}
+
+fn wind_section(winds: WindTable) -> Text {
+  header = [Text("From")] + Band.all.map(band => "{band.title} kt") + ["Total", "% of time"]
+  rows = Heading.all.map(heading => wind_cells(heading, winds))
+  remark = match winds.percent_of_time {
+    :given(_) => "is taken over the days with complete winds"
+    :withheld(reason) => "is withheld: {explain(reason)}"
+  }
+
+  "WIND BY SECTOR\n"
+    + unicode.format_table(
+      [header] + rows,
+      [Align.left] + List.filled(header.size - 1, Align.right),
+    )
+    + "Counts are of observations. The share of time {remark}.\n"
+}
+
 fn outage_cells(outage: Outage) -> List<Text> {
   end = if outage.to is some(to) { "to {clock.format(to)}" } else { "and still out" }
   [outage.instrument.name, "from {clock.format(outage.from)} {end}"]
@@ -75,6 +110,7 @@ pub fn text(station: Station, figures: Summary) -> Text {
   [
     heading(station, figures),
     means_section(station, figures.means),
+    wind_section(figures.wind_table),
     daily_section(figures.days),
     outages_section(figures.outages),
   ].join("\n")

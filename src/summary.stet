@@ -1,15 +1,23 @@
 // Works out all of a month's figures.
 import time
 import ./clock { minutes_per_day }
-import ./daily { DayRule, DayValues, Reading }
+import ./daily { DayValues, Reading }
 import ./measures { Value }
 import ./monthly { Figure, Gaps, MonthRule }
 import ./observations { Element, Observation }
 import ./outages { Outage }
 import ./station { Station }
+import ./wind { Share, TimedWind }
+import ./wind_table { WindTable }
 
 // Each value is none if the day's readings of that element are incomplete.
-pub data Day { date: time.Date, temperature: DayValues?, pressure: DayValues?, speed: DayValues? }
+pub data Day {
+  date: time.Date,
+  temperature: DayValues?,
+  pressure: DayValues?,
+  speed: DayValues?,
+  winds: List<Share>?,
+}
 
 pub table Mean  | title: Str {
   temperature   | "Temperature (C)"
@@ -36,6 +44,7 @@ pub data Summary {
   observation_count: Size,
   days: List<Day>,
   means: List<MeanRow>,
+  wind_table: WindTable,
   outages: List<Outage>,
 }
 
@@ -57,13 +66,22 @@ fn readings_of(log: [Observation], element: Element) -> List<Reading> {
   })
 }
 
-fn summarize_day(date: time.Date, in_month: [Observation], rule: DayRule) -> Day {
+fn winds_of(log: [Observation], station: Station) -> List<TimedWind> {
+  log.map(observation => TimedWind {
+    time: observation.time,
+    wind: wind.classify(observation.direction, observation.speed, station.calm_below_kt),
+  })
+}
+
+fn summarize_day(date: time.Date, in_month: [Observation], station: Station) -> Day {
+  rule = station.complete_day
   in_day = observed_in(in_month, Period(date, date))
   Day {
     date,
     temperature: daily.values(readings_of(in_day, :temperature), rule),
     pressure: daily.values(readings_of(in_day, :pressure), rule),
     speed: daily.values(readings_of(in_day, :speed), rule),
+    winds: wind.share_out_day(winds_of(in_day, station), rule),
   }
 }
 
@@ -86,13 +104,15 @@ pub fn summarize(
   whole_month = Period(month.first_day(), month.last_day())
   in_month = observed_in(log, whole_month)
   dates = month.first_day().through(month.last_day())
-  days = dates.map(date => summarize_day(date, in_month, station.complete_day))
+  days = dates.map(date => summarize_day(date, in_month, station))
   means = Mean.all.map(mean => mean_row(mean, days, station.complete_month))
+  winds = winds_of(in_month, station).map(timed => timed.wind)
   Summary {
     month,
     observation_count: in_month.size,
     days,
     means,
+    wind_table: wind_table.build(winds, days.map(day => day.winds), station.complete_month),
     outages: outages.filter(outage => outage.overlaps(whole_month.start, whole_month.end - 1)),
   }
 }

@@ -1,4 +1,6 @@
 // What an observation says about the wind.
+import ./clock { Minute }
+import ./daily { DayRule, Weight }
 import ./measures { Knots }
 
 // Where a wind comes from, clockwise from true north. North is 360, and 0 isn't a direction.
@@ -27,6 +29,18 @@ pub fn classify(direction: Direction?, speed: Knots?, calm_below: CalmLimit) -> 
     :degrees(degrees) => :from(degrees, knots)
     :variable => :variable(knots)
   }
+}
+
+pub data TimedWind { time: Minute, wind: Wind }
+
+// A wind, and how much of its day it stands for.
+pub data Share { wind: Wind, weight: Weight }
+
+// Returns none if the winds that aren't missing leave the day incomplete.
+pub fn share_out_day(winds: [TimedWind], rule: DayRule) -> List<Share>? {
+  known = winds.filter(timed => timed.wind is not :missing)
+  weights = try daily.weights(known.map(timed => timed.time), rule)
+  List.filled_by(known.size, at => Share { wind: known[at].wind, weight: weights[at] })
 }
 
 expect classify(:degrees(360), 0.9, 1) == :calm

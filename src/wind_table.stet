@@ -1,0 +1,127 @@
+// The month's winds by compass sector.
+import ./daily { whole_day }
+import ./measures { Knots, Tenths }
+import ./monthly { Figure, MonthRule }
+import ./wind { Degrees, Share, Wind }
+
+// The table's rows. The sectors come first, clockwise from north.
+pub type Heading =
+  | n
+  | nne
+  | ne
+  | ene
+  | e
+  | ese
+  | se
+  | sse
+  | s
+  | ssw
+  | sw
+  | wsw
+  | w
+  | wnw
+  | nw
+  | nnw
+  | calm
+  | variable
+  | missing
+
+pub const sector_count = 16
+
+// The sectors are 22.5 degrees wide, so no whole degree lies on an edge.
+pub fn sector_of(degrees: Degrees) -> Heading {
+  // In quarter degrees, the direction is less than half a sector from its sector's center.
+  claim Int(result) < 16
+  claim (4 * degrees - 90 * Int(result)).abs() < 45 or (result == :n and 4 * (360 - degrees) < 45)
+
+  Heading.all[(4 * degrees + 45) / 90 % sector_count]
+}
+
+pub fn heading_of(wind: Wind) -> Heading {
+  claim (result == :n) == (wind is :from(degrees, _) and (degrees <= 11 or degrees >= 349))
+  claim (result == :calm) == (wind is :calm)
+  claim (result == :variable) == (wind is :variable(_))
+  claim (result == :missing) == (wind is :missing)
+
+  match wind {
+    :from(degrees, _) => sector_of(degrees)
+    :variable(_) => :variable
+    :calm => :calm
+    :missing => :missing
+  }
+}
+
+// Returns a count for each heading, in order.
+fn tally(winds: [Wind]) -> List<Int> {
+  claim result.size == Heading.all.size and result.sum() == winds.size
+  claim every heading: Heading {
+    result[Int(heading)] == winds.count(wind => heading_of(wind) == heading)
+  }
+
+  var counts = List.filled(Heading.all.size, 0)
+  for wind in winds { counts[Int(heading_of(wind))] += 1 }
+  counts
+}
+
+// Beaufort forces up to 3, 4 and 5, 6 and 7, and gales.
+pub table Band | title: Str {
+  light        | "<11"
+  moderate     | "11-<22"
+  strong       | "22-<34"
+  gale         | "34+"
+}
+
+fn band_of(speed: Knots) -> Band {
+  if speed < 11 {
+    :light
+  } else if speed < 22 {
+    :moderate
+  } else if speed < 34 {
+    :strong
+  } else {
+    :gale
+  }
+}
+
+fn is_in_band(wind: Wind, band: Band) -> Bool {
+  wind is :from(_, speed) | :variable(speed) and band_of(speed) == band
+}
+
+// Each list has an item for each heading, in order.
+pub data WindTable {
+  counts: List<Int>,
+  counts_by_band: List<List<Int>>,
+  // Counts lean toward the weather in which most readings were taken, and these don't.
+  percent_of_time: Figure<List<Tenths>>,
+}
+
+fn percent_of_time(days: [List<Share>?], rule: MonthRule) -> Figure<List<Tenths>> {
+  if monthly.shortfall(monthly.missing_days(days), rule) is some(reason) {
+    return :withheld(reason)
+  }
+
+  complete = days.filter_map(day => day)
+  var weights = List.filled(Heading.all.size, 0)
+  for day in complete {
+    for share in day { weights[Int(heading_of(share.wind))] += share.weight }
+  }
+
+  :given(weights.map(weight => Tenths(100 * weight).div(complete.size * whole_day, :half_up)))
+}
+
+// `winds` has one for each of the month's observations, and `days` is none for an incomplete day.
+pub fn build(winds: [Wind], days: [List<Share>?], rule: MonthRule) -> WindTable {
+  claim result.counts.size == Heading.all.size and result.counts.sum() == winds.size
+  claim every heading: Heading {
+    result.counts[Int(heading)] == winds.count(wind => heading_of(wind) == heading)
+  }
+
+  claim (result.percent_of_time is :withheld(_))
+    == (monthly.shortfall(monthly.missing_days(days), rule) is not none)
+
+  WindTable {
+    counts: tally(winds),
+    counts_by_band: Band.all.map(band => tally(winds.filter(wind => is_in_band(wind, band)))),
+    percent_of_time: percent_of_time(days, rule),
+  }
+}
