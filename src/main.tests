@@ -49,7 +49,8 @@ test "a complete month has daily values and means" with scenarios {
     expect printed("Daily minimum (C)") == "-23.0 0 0"
     expect printed("Pressure (hPa)") == "990.0 0 0"
     expect printed("Wind speed (kt)") == "12.0 0 0"
-    expect printed("31") == "-21.5 -23.0 -20.0 990.0 12.0"
+    expect printed("Vector mean wind:") == "12.0 kt from 090"
+    expect printed("31") == "-21.5 -23.0 -20.0 990.0 12.0 12.0 kt from 090"
   })
 }
 
@@ -57,7 +58,7 @@ test "a withheld mean says why" with scenarios {
   with_tool(() => {
     write_file("log.csv", steady_log(indoors: [10, 11, 12, 13]))
     expect printed("Temperature (C)") == "withheld 4 4 too many days in a row are missing"
-    expect printed("10") == "- - - - -"
+    expect printed("10") == "- - - - - -"
 
     write_file("log.csv", steady_log(indoors: [1, 3, 5, 7, 9, 31]))
     expect printed("Temperature (C)") == "withheld 6 1 too many days are missing"
@@ -94,12 +95,14 @@ test "the wind table counts calm, variable and missing winds apart from north" w
   })
 }
 
-test "without a vane, the mean speed is given but the share of time isn't" with scenarios {
+test "without a vane, the mean speed is given but nothing that needs a direction is"
+    with scenarios {
   with_tool(() => {
     write_file("outages.csv", "instrument,from,to\nvane,2026-07-02 00:00,\n")
     command = "{july} --outages outages.csv"
     expect printed("Wind speed (kt)", command) == "12.0 0 0"
     expect printed("E", command) == "0 4 0 0 4 -"
+    expect printed("Vector mean wind:", command) == "withheld, as too many days are missing"
     expect printed("missing", command) == "120"
     expect printed("Counts", command).ends_with("is withheld: too many days are missing.")
   })

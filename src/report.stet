@@ -8,10 +8,16 @@ import ./monthly { Figure, Shortfall }
 import ./outages { Outage }
 import ./station { Station }
 import ./summary { Day, MeanRow, Summary }
+import ./vector_mean { Resultant }
 import ./wind_table { Band, Heading, WindTable }
 
 fn or_dash(value: Value?) -> Text {
   if value is some(number) { "{number}" } else { "-" }
+}
+
+fn describe_resultant(resultant: Resultant) -> Text {
+  degrees = resultant.direction else return "{resultant.speed} kt, no direction"
+  "{resultant.speed} kt from {degrees.zero_pad(3)}"
 }
 
 fn day_cells(day: Day) -> List<Text> {
@@ -22,11 +28,12 @@ fn day_cells(day: Day) -> List<Text> {
     or_dash(day.temperature?.highest),
     or_dash(day.pressure?.mean),
     or_dash(day.speed?.mean),
+    day.resultant.map(resultant => describe_resultant(resultant)) else "-",
   ]
 }
 
 fn daily_section(days: [Day]) -> Text {
-  header: List<Text> = ["Day", "Mean C", "Min C", "Max C", "hPa", "Wind kt"]
+  header: List<Text> = ["Day", "Mean C", "Min C", "Max C", "hPa", "Wind kt", "Vector mean"]
   "DAILY VALUES\n"
     + unicode.format_table([header] + days.map(day_cells), List.filled(header.size, Align.right))
     + "A dash marks a value that too few readings, or too long a gap, would make unreliable.\n"
@@ -90,6 +97,13 @@ fn wind_section(winds: WindTable) -> Text {
     + "Counts are of observations. The share of time {remark}.\n"
 }
 
+fn resultant_line(figure: Figure<Resultant>) -> Text {
+  match figure {
+    :given(resultant) => "Vector mean wind: {describe_resultant(resultant)}\n"
+    :withheld(reason) => "Vector mean wind: withheld, as {explain(reason)}\n"
+  }
+}
+
 fn outage_cells(outage: Outage) -> List<Text> {
   end = if outage.to is some(to) { "to {clock.format(to)}" } else { "and still out" }
   [outage.instrument.name, "from {clock.format(outage.from)} {end}"]
@@ -110,7 +124,7 @@ pub fn text(station: Station, figures: Summary) -> Text {
   [
     heading(station, figures),
     means_section(station, figures.means),
-    wind_section(figures.wind_table),
+    wind_section(figures.wind_table) + resultant_line(figures.resultant),
     daily_section(figures.days),
     outages_section(figures.outages),
   ].join("\n")

@@ -7,6 +7,7 @@ import ./monthly { Figure, Gaps, MonthRule }
 import ./observations { Element, Observation }
 import ./outages { Outage }
 import ./station { Station }
+import ./vector_mean { Resultant }
 import ./wind { Share, TimedWind }
 import ./wind_table { WindTable }
 
@@ -17,6 +18,7 @@ pub data Day {
   pressure: DayValues?,
   speed: DayValues?,
   winds: List<Share>?,
+  resultant: Resultant?,
 }
 
 pub table Mean  | title: Str {
@@ -44,6 +46,7 @@ pub data Summary {
   observation_count: Size,
   days: List<Day>,
   means: List<MeanRow>,
+  resultant: Figure<Resultant>,
   wind_table: WindTable,
   outages: List<Outage>,
 }
@@ -76,12 +79,14 @@ fn winds_of(log: [Observation], station: Station) -> List<TimedWind> {
 fn summarize_day(date: time.Date, in_month: [Observation], station: Station) -> Day {
   rule = station.complete_day
   in_day = observed_in(in_month, Period(date, date))
+  winds = wind.share_out_day(winds_of(in_day, station), rule)
   Day {
     date,
     temperature: daily.values(readings_of(in_day, :temperature), rule),
     pressure: daily.values(readings_of(in_day, :pressure), rule),
     speed: daily.values(readings_of(in_day, :speed), rule),
-    winds: wind.share_out_day(winds_of(in_day, station), rule),
+    winds,
+    resultant: winds.map(shares => vector_mean.of_day(shares).resultant(station.calm_below_kt)),
   }
 }
 
@@ -107,11 +112,13 @@ pub fn summarize(
   days = dates.map(date => summarize_day(date, in_month, station))
   means = Mean.all.map(mean => mean_row(mean, days, station.complete_month))
   winds = winds_of(in_month, station).map(timed => timed.wind)
+  vectors = days.map(day => day.winds.map(shares => vector_mean.of_day(shares)))
   Summary {
     month,
     observation_count: in_month.size,
     days,
     means,
+    resultant: vector_mean.of_month(vectors, station.complete_month, station.calm_below_kt),
     wind_table: wind_table.build(winds, days.map(day => day.winds), station.complete_month),
     outages: outages.filter(outage => outage.overlaps(whole_month.start, whole_month.end - 1)),
   }

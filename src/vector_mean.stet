@@ -1,0 +1,53 @@
+// Averages winds as vectors, so that 350 and 10 degrees make north, and not south.
+import ./daily { whole_day }
+import ./measures { Tenths }
+import ./monthly { Figure, MonthRule }
+import ./wind { CalmLimit, Degrees, Share }
+
+// In knots, pointing to where the wind comes from.
+pub type Vector { east: F64 = 0.0, north: F64 = 0.0 }
+
+fn Vector.add(edit self, other: Vector, fraction: F64) {
+  @east += other.east * fraction
+  @north += other.north * fraction
+}
+
+// Calm and variable winds take up their part of the day, but pull in no direction.
+pub fn of_day(shares: [Share]) -> Vector {
+  var mean = Vector {}
+  for share in shares {
+    :from(degrees, speed) = share.wind else continue
+    angle = F64(degrees).to_radians()
+    vector = Vector { east: F64(speed) * angle.sin(), north: F64(speed) * angle.cos() }
+    mean.add(vector, F64(share.weight) / F64(whole_day))
+  }
+
+  mean
+}
+
+pub data Resultant { speed: Tenths, direction: Degrees? }
+
+// Winds that cancel out leave less than a calm, which has no direction.
+pub fn Vector.resultant(self, calm_below: CalmLimit) -> Resultant {
+  claim (result.direction is none) == (result.speed < calm_below)
+
+  speed = Tenths.from_float(@east.hypot(@north), :half_up) else panic("speeds are bounded")
+  if speed < calm_below { return Resultant { speed, direction: none } }
+  degrees = @east.atan2(@north).to_degrees().round().to_int(-180, 180)
+    else panic("an angle is at most half a turn")
+  Resultant { speed, direction: if degrees > 0 { degrees } else { degrees + 360 } }
+}
+
+pub fn of_month(days: [Vector?], rule: MonthRule, calm_below: CalmLimit) -> Figure<Resultant> {
+  claim (result is :withheld(_))
+    == (monthly.shortfall(monthly.missing_days(days), rule) is not none)
+
+  if monthly.shortfall(monthly.missing_days(days), rule) is some(reason) {
+    return :withheld(reason)
+  }
+
+  complete = days.filter_map(day => day)
+  var mean = Vector {}
+  for day in complete { mean.add(day, 1.0 / F64(complete.size)) }
+  :given(mean.resultant(calm_below))
+}

@@ -1,0 +1,38 @@
+import ./measures { Knots }
+import ./wind { Wind }
+
+fn even_day(winds: [Wind]) -> Vector {
+  of_day(winds.map(wind => Share { wind, weight: whole_day / winds.size }))
+}
+
+fn mean_of(winds: [Wind]) -> (Tenths, Degrees?) {
+  resultant = even_day(winds).resultant(1)
+  (resultant.speed, resultant.direction)
+}
+
+expect mean_of([:from(350, 10), :from(10, 10)]) == (9.8, 360)
+expect mean_of([:from(360, 6), :from(270, 8)]) == (5, 307)
+
+test "calm and variable winds weaken the resultant, and don't turn it north" {
+  expect mean_of([:from(90, 10), each(Wind.calm, Wind.variable(20))]) == (5, 90)
+}
+
+test "a day with no net wind has no direction" {
+  expect mean_of([:calm, :calm]) == (0, none)
+  expect mean_of([:variable(9), :calm]) == (0, none)
+  expect mean_of([:from(90, 30), :from(270, 30)]) == (0, none)
+}
+
+test "a steady wind is its own mean" (degrees: Degrees, speed: Knots) {
+  if speed >= 1 {
+    expect mean_of(List.filled(3, Wind.from(degrees, speed))) == (speed, degrees)
+  }
+}
+
+test "a month's resultant is over its complete days" {
+  rule = MonthRule { max_missing_days: 1, max_missing_in_a_row: 1 }
+  south = even_day([:from(180, 10)])
+  expect of_month([south, none, even_day([:from(90, 10)])], rule, 1)
+    == :given(Resultant { speed: 7.1, direction: 135 })
+  expect of_month([none, south, none], rule, 1) == :withheld(:too_many_missing)
+}
