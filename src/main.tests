@@ -6,7 +6,8 @@ const rules = """
     "name": "Test Base",
     "complete_day": \{ "min_readings": 4, "max_gap_minutes": 360 },
     "complete_month": \{ "max_missing_days": 5, "max_missing_in_a_row": 3 },
-    "calm_below_kt": 1
+    "calm_below_kt": 1,
+    "blizzard": \{ "min_wind_kt": 34, "max_visibility_m": 100, "min_minutes": 60, "max_gap_minutes": 60 }
   }
   """
 
@@ -14,11 +15,11 @@ const july = "2026-07 --station station.json --observations log.csv"
 
 // A July of the same readings every six hours, apart from the days that were spent indoors.
 fn steady_log(indoors: [Int] = []) -> Text {
-  var log = "time,temperature_c,pressure_hpa,wind_dir,wind_kt,gust_kt\n"
+  var log = "time,temperature_c,pressure_hpa,wind_dir,wind_kt,gust_kt,visibility_m\n"
   for day in 1..=31 {
     if indoors.has(day) { continue }
     for hour in 0..24 by 6 {
-      log.add("2026-07-{day.zero_pad(2)} {hour.zero_pad(2)}:00,{-20 - hour / 6},990,90,12,\n")
+      log.add("2026-07-{day.zero_pad(2)} {hour.zero_pad(2)}:00,{-20 - hour / 6},990,90,12,,9000\n")
     }
   }
 
@@ -50,7 +51,7 @@ test "a complete month has daily values and means" with scenarios {
     expect printed("Pressure (hPa)") == "990.0 0 0"
     expect printed("Wind speed (kt)") == "12.0 0 0"
     expect printed("Vector mean wind:") == "12.0 kt from 090"
-    expect printed("31") == "-21.5 -23.0 -20.0 990.0 12.0 12.0 kt from 090"
+    expect printed("31") == "-21.5 -23.0 -20.0 990.0 12.0 12.0 kt from 090 no"
   })
 }
 
@@ -58,7 +59,7 @@ test "a withheld mean says why" with scenarios {
   with_tool(() => {
     write_file("log.csv", steady_log(indoors: [10, 11, 12, 13]))
     expect printed("Temperature (C)") == "withheld 4 4 too many days in a row are missing"
-    expect printed("10") == "- - - - - -"
+    expect printed("10") == "- - - - - - unknown"
 
     write_file("log.csv", steady_log(indoors: [1, 3, 5, 7, 9, 31]))
     expect printed("Temperature (C)") == "withheld 6 1 too many days are missing"
@@ -86,7 +87,7 @@ test "an outage is listed, and leaves only its own instrument's days missing" wi
 test "the wind table counts calm, variable and missing winds apart from north" with scenarios {
   with_tool(() => {
     extra = ["01:00,,,CALM,,", "02:00,,,VRB,3,", "03:00,,,,25,", "04:00,,,360,40,"]
-    write_file("log.csv", steady_log() + extra.map(row => "2026-07-01 {row}\n").join(""))
+    write_file("log.csv", steady_log() + extra.map(row => "2026-07-01 {row},\n").join(""))
     expect printed("N") == "0 0 0 1 1 0.3"
     expect printed("E") == "0 124 0 0 124 99.4"
     expect printed("calm") == "1 0.1"
@@ -105,6 +106,17 @@ test "without a vane, the mean speed is given but nothing that needs a direction
     expect printed("Vector mean wind:", command) == "withheld, as too many days are missing"
     expect printed("missing", command) == "120"
     expect printed("Counts", command).ends_with("is withheld: too many days are missing.")
+  })
+}
+
+test "a blizzard that runs on into the next month counts" with scenarios {
+  with_tool(() => {
+    expect run_command(july).stdout.contains("BLIZZARDS\n0 days.\n")
+
+    storm = "2026-07-31 23:30,,,90,40,,50\n2026-08-01 00:30,,,90,40,,50\n"
+    write_file("log.csv", steady_log(indoors: [3, 4]) + storm)
+    expect printed("At least") == "1 day. The readings leave 2 other days unknown."
+    expect printed("31").ends_with(" yes")
   })
 }
 

@@ -13,6 +13,7 @@ pub data Observation {
   direction: Direction? = none,
   speed: Knots? = none,
   gust: Knots? = none,
+  visibility: Size? = none,  // in meters
 }
 
 pub type Element = temperature | pressure | speed | gust
@@ -26,7 +27,9 @@ pub fn Observation.value(self, element: Element) -> Value? {
   }
 }
 
-const columns: [Str] = ["time", "temperature_c", "pressure_hpa", "wind_dir", "wind_kt", "gust_kt"]
+const columns: [Str] = [
+  "time", "temperature_c", "pressure_hpa", "wind_dir", "wind_kt", "gust_kt", "visibility_m",
+]
 
 // Returns none for an empty cell.
 fn read_number(row: Row, column: Str, low: Int, high: Int) -> Tenths? {
@@ -74,6 +77,13 @@ fn read_gust(row: Row, speed: Knots?) -> Knots? {
   gust
 }
 
+fn read_visibility(row: Row) -> Size? {
+  text = row.cell("visibility_m")
+  if text.is_empty() { return none }
+  if text.parse_digits(10) is some(number) and Size.of(number) is some(meters) { return meters }
+  fail row.mistake("visibility_m", "empty, or whole meters")
+}
+
 spec fn respects(observation: Observation, outages: [Outage]) -> Bool {
   time = observation.time
   (if is_out(outages, :thermometer, time) { observation.temperature is none })
@@ -82,6 +92,7 @@ spec fn respects(observation: Observation, outages: [Outage]) -> Bool {
       observation.speed is none and observation.gust is none
     })
     and (if is_out(outages, :vane, time) { observation.direction is none })
+    and (if is_out(outages, :visibility, time) { observation.visibility is none })
 }
 
 // The cell of an instrument that's out isn't even read, since a broken one may log anything.
@@ -107,6 +118,8 @@ fn read_observation(row: Row, outages: [Outage], calm_below: CalmLimit) -> Obser
   if has_vane {
     observation.direction = read_direction(row, observation.speed, calm_below)
   }
+
+  if not is_out(outages, :visibility, time) { observation.visibility = read_visibility(row) }
 
   observation
 }

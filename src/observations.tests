@@ -16,8 +16,8 @@ test "rows are put in order, and an empty cell is a missing reading" {
 
 test "columns are found by name, and others are ignored" {
   expect parse(
-    "remarks, Pressure_hPa,time,temperature_c,wind_kt,wind_dir,gust_kt\r\n"
-      + "\"cold, clear\",990,1970-01-01 00:00,-3,,,",
+    "remarks, Pressure_hPa,time,temperature_c,wind_kt,wind_dir,gust_kt,visibility_m\r\n"
+      + "\"cold, clear\",990,1970-01-01 00:00,-3,,,,",
     [],
     1,
   ) == [Observation { time: 0, temperature: -3, pressure: 990 }]
@@ -93,4 +93,9 @@ test "a wind is missing if either instrument is out, unless the anemometer shows
   expect wind_in(each("360,10", "0,10", "CALM,"), [each(:vane, :anemometer)]) == :missing
   expect wind_in("360,0", [:anemometer]) == :missing
   expect wind_in("360,0", [:vane]) == :calm
+}
+
+test "visibility is in whole meters" {
+  expect parse_rows("1970-01-01 00:00,,,,,,50")[0].visibility == 50
+  expect parse_rows("1970-01-01 00:00,,,,,,{each("-1", "0.5", "far")}") fails Mistake { .. }
 }

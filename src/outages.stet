@@ -2,7 +2,7 @@
 import ./clock { Minute }
 import ./sheet { Row }
 
-pub type Instrument = thermometer | barometer | anemometer | vane
+pub type Instrument = thermometer | barometer | anemometer | vane | visibility
 
 // Both ends are included. `to` is none if the instrument is still out.
 pub data Outage { instrument: Instrument, from: Minute, to: Minute? }

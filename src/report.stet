@@ -29,11 +29,14 @@ fn day_cells(day: Day) -> List<Text> {
     or_dash(day.pressure?.mean),
     or_dash(day.speed?.mean),
     day.resultant.map(resultant => describe_resultant(resultant)) else "-",
+    day.blizzard.name,
   ]
 }
 
 fn daily_section(days: [Day]) -> Text {
-  header: List<Text> = ["Day", "Mean C", "Min C", "Max C", "hPa", "Wind kt", "Vector mean"]
+  header: List<Text> = [
+    "Day", "Mean C", "Min C", "Max C", "hPa", "Wind kt", "Vector mean", "Blizzard",
+  ]
   "DAILY VALUES\n"
     + unicode.format_table([header] + days.map(day_cells), List.filled(header.size, Align.right))
     + "A dash marks a value that too few readings, or too long a gap, would make unreliable.\n"
@@ -104,6 +107,13 @@ fn resultant_line(figure: Figure<Resultant>) -> Text {
   }
 }
 
+fn blizzard_section(days: [Day]) -> Text {
+  certain = days.count(day => day.blizzard == :yes).with_noun("day")
+  unknown = days.count(day => day.blizzard == :unknown)
+  if unknown == 0 { return "BLIZZARDS\n{certain}.\n" }
+  "BLIZZARDS\nAt least {certain}. The readings leave {unknown.with_noun("other day")} unknown.\n"
+}
+
 fn outage_cells(outage: Outage) -> List<Text> {
   end = if outage.to is some(to) { "to {clock.format(to)}" } else { "and still out" }
   [outage.instrument.name, "from {clock.format(outage.from)} {end}"]
@@ -125,6 +135,7 @@ pub fn text(station: Station, figures: Summary) -> Text {
     heading(station, figures),
     means_section(station, figures.means),
     wind_section(figures.wind_table) + resultant_line(figures.resultant),
+    blizzard_section(figures.days),
     daily_section(figures.days),
     outages_section(figures.outages),
   ].join("\n")

@@ -1,5 +1,6 @@
 // Reads the station's own rules.
 import json { Json }
+import ./blizzard
 import ./daily { DayRule }
 import ./monthly { MonthRule }
 import ./sheet { Mistake }
@@ -10,6 +11,7 @@ pub data Station {
   complete_day: DayRule,
   complete_month: MonthRule,
   calm_below_kt: CalmLimit,
+  blizzard: blizzard.Definition,
 }
 
 Station is Json

@@ -1,6 +1,7 @@
 // Works out all of a month's figures.
 import time
-import ./clock { minutes_per_day }
+import ./blizzard { Evidence, Verdict }
+import ./clock { Period }
 import ./daily { DayValues, Reading }
 import ./measures { Value }
 import ./monthly { Figure, Gaps, MonthRule }
@@ -19,6 +20,7 @@ pub data Day {
   speed: DayValues?,
   winds: List<Share>?,
   resultant: Resultant?,
+  blizzard: Verdict,
 }
 
 pub table Mean  | title: Str {
@@ -51,15 +53,8 @@ pub data Summary {
   outages: List<Outage>,
 }
 
-// `end` is the first minute that's left out.
-data Period { start: Int, end: Int }
-
-fn Period.new(first: time.Date, last: time.Date) -> Period {
-  Period { start: clock.midnight(first), end: clock.midnight(last) + minutes_per_day }
-}
-
 fn observed_in(log: [Observation], period: Period) -> List<Observation> {
-  log.filter(observation => period.start <= observation.time < period.end)
+  log.filter(observation => period.has(observation.time))
 }
 
 fn readings_of(log: [Observation], element: Element) -> List<Reading> {
@@ -76,7 +71,12 @@ fn winds_of(log: [Observation], station: Station) -> List<TimedWind> {
   })
 }
 
-fn summarize_day(date: time.Date, in_month: [Observation], station: Station) -> Day {
+fn summarize_day(
+  date: time.Date,
+  in_month: [Observation],
+  evidence: Evidence,
+  station: Station,
+) -> Day {
   rule = station.complete_day
   in_day = observed_in(in_month, Period(date, date))
   winds = wind.share_out_day(winds_of(in_day, station), rule)
@@ -87,6 +87,7 @@ fn summarize_day(date: time.Date, in_month: [Observation], station: Station) -> 
     speed: daily.values(readings_of(in_day, :speed), rule),
     winds,
     resultant: winds.map(shares => vector_mean.of_day(shares).resultant(station.calm_below_kt)),
+    blizzard: evidence.verdict(Period(date, date), rule),
   }
 }
 
@@ -109,7 +110,8 @@ pub fn summarize(
   whole_month = Period(month.first_day(), month.last_day())
   in_month = observed_in(log, whole_month)
   dates = month.first_day().through(month.last_day())
-  days = dates.map(date => summarize_day(date, in_month, station))
+  evidence = Evidence(log, station.blizzard)
+  days = dates.map(date => summarize_day(date, in_month, evidence, station))
   means = Mean.all.map(mean => mean_row(mean, days, station.complete_month))
   winds = winds_of(in_month, station).map(timed => timed.wind)
   vectors = days.map(day => day.winds.map(shares => vector_mean.of_day(shares)))

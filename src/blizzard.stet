@@ -1,0 +1,153 @@
+// Classifies days by the station's definition of a blizzard.
+import ./clock { Minute, Period }
+import ./daily { AtLeastOne, DayRule }
+import ./measures { Celsius, Knots }
+import ./observations { Observation }
+
+pub data Definition {
+  min_wind_kt: Knots,
+  max_visibility_m: Size,
+  max_temperature_c: Celsius? = none,
+  min_minutes: Size,
+  // How far apart two readings can be, and still show that it went on between them.
+  max_gap_minutes: AtLeastOne,
+}
+
+// What one observation shows. It's `suspected` if the wind or the visibility is bad enough, and a
+// missing reading is all that keeps it from being `met`.
+type Sign = met | suspected | ruled_out | unobserved
+
+fn sign_of(observation: Observation, definition: Definition) -> Sign {
+  claim (result == :met)
+    == ((observation.speed is some(speed) and speed >= definition.min_wind_kt)
+      and (observation.visibility is some(meters) and meters <= definition.max_visibility_m)
+      and (if definition.max_temperature_c is some(limit) {
+        observation.temperature is some(temperature) and temperature <= limit
+      }))
+
+  claim (result == :ruled_out)
+    == ((observation.speed is some(speed) and speed < definition.min_wind_kt)
+      or (observation.visibility is some(meters) and meters > definition.max_visibility_m)
+      or (definition.max_temperature_c is some(limit)
+        and observation.temperature is some(temperature)
+        and temperature > limit))
+
+  is_windy = observation.speed.map(speed => speed >= definition.min_wind_kt)
+  is_thick = observation.visibility.map(meters => meters <= definition.max_visibility_m)
+  is_cold: Bool? = if definition.max_temperature_c is some(limit) {
+    observation.temperature.map(temperature => temperature <= limit)
+  } else {
+    true
+  }
+
+  if is_windy == false or is_thick == false or is_cold == false { return :ruled_out }
+  if is_windy == true and is_thick == true and is_cold == true { return :met }
+  if is_windy == true or is_thick == true { :suspected } else { :unobserved }
+}
+
+data Sighting { time: Minute, sign: Sign }
+
+// The positions of a blizzard's first and last sightings.
+data Spell { first: Size, last: Size }
+
+spec fn is_unbroken(judged: [Sighting], first: Int, last: Int, max_gap: Int) -> Bool {
+  0 <= first <= last < judged.size
+    and (every i in first..=last { judged[i].sign == :met })
+    and (every i in first..last { judged[i + 1].time - judged[i].time <= max_gap })
+}
+
+spec fn is_blizzard(judged: [Sighting], spell: Spell, definition: Definition) -> Bool {
+  is_unbroken(judged, spell.first, spell.last, definition.max_gap_minutes)
+    and judged[spell.last].time - judged[spell.first].time >= definition.min_minutes
+}
+
+// `judged` has the sightings that either met the definition or ruled it out.
+fn find_blizzards(judged: [Sighting], definition: Definition) -> List<Spell> {
+  claim every spell in result { is_blizzard(judged, spell, definition) }
+
+  var spells = List<Spell>(), first = 0
+  for at, sighting in judged {
+    invariant every spell in spells { is_blizzard(judged, spell, definition) }
+    invariant first == at
+      or (at < judged.size and is_unbroken(judged, first, at, definition.max_gap_minutes))
+
+    goes_on = sighting.sign == :met
+      and judged.get(at + 1) is some(next)
+      and next.sign == :met
+      and next.time - sighting.time <= definition.max_gap_minutes
+    if goes_on { continue }
+    if sighting.sign == :met and sighting.time - judged[first].time >= definition.min_minutes {
+      spells.push(Spell { first, last: at })
+    }
+
+    first = at + 1
+  }
+
+  spells
+}
+
+// Returns the times of bad weather that may have lasted long enough, for all that the sightings
+// before and after it show.
+fn find_doubts(sightings: [Sighting], min_minutes: Size) -> List<Minute> {
+  var doubts = List<Minute>(), since_clear = List<Minute>(), last_clear: Minute? = none
+  for sighting in sightings {
+    match sighting.sign {
+      :met | :suspected => since_clear.push(sighting.time)
+      :ruled_out => {
+        was_brief = last_clear is some(start) and sighting.time - start <= min_minutes
+        if not was_brief { doubts.extend(since_clear) }
+        since_clear.clear()
+        last_clear = sighting.time
+      }
+      :unobserved => {}
+    }
+  }
+
+  doubts + since_clear
+}
+
+pub type Verdict = yes | no | unknown
+
+// All that a log shows about blizzards. One may run on from another month.
+pub type Evidence {
+  definition: Definition,
+  judged: List<Sighting>,
+  blizzards: List<Spell>,
+  doubts: List<Minute>,
+}
+  claim every spell in @blizzards { is_blizzard(@judged, spell, @definition) }
+
+pub fn Evidence.new(log: [Observation], definition: Definition) -> Evidence {
+  sightings = log.map(observation => Sighting {
+    time: observation.time,
+    sign: sign_of(observation, definition),
+  })
+
+  judged = sightings.filter(sighting => sighting.sign is :met | :ruled_out)
+  blizzards = find_blizzards(judged, definition)
+  Evidence { definition, judged, blizzards, doubts: find_doubts(sightings, definition.min_minutes) }
+}
+
+fn Evidence.touches(self, spell: Spell, day: Period) -> Bool {
+  @judged[spell.first].time < day.end and day.start <= @judged[spell.last].time
+}
+
+fn Evidence.clear_times(self, day: Period) -> List<Minute> {
+  @judged
+    .filter(sighting => sighting.sign == :ruled_out and day.has(sighting.time))
+    .map(sighting => sighting.time)
+}
+
+pub fn Evidence.verdict(self, day: Period, rule: DayRule) -> Verdict {
+  claim if result == :yes {
+    any spell in @blizzards {
+      is_blizzard(@judged, spell, @definition) and @touches(spell, day)
+    }
+  }
+
+  claim if result == :no { daily.is_complete(@clear_times(day), rule) }
+
+  if @blizzards.any(spell => @touches(spell, day)) { return :yes }
+  if @doubts.any(time => day.has(time)) { return :unknown }
+  if daily.is_complete(@clear_times(day), rule) { :no } else { :unknown }
+}
