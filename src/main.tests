@@ -120,10 +120,25 @@ test "a blizzard that runs on into the next month counts" with scenarios {
   })
 }
 
+test "extremes come from all of the month's readings, even on an incomplete day" with scenarios {
+  with_tool(() => {
+    extra = "2026-07-10 09:15,-2.5,951,90,60,75,\n2026-08-01 00:00,5,900,90,99,120,\n"
+    write_file("log.csv", steady_log(indoors: [10]) + extra)
+    expect printed("Highest temperature (C)") == "-2.5 2026-07-10 09:15 1"
+    expect printed("Lowest temperature (C)") == "-23.0 2026-07-01 18:00 1"
+    expect printed("Highest pressure (hPa)") == "990.0 2026-07-01 00:00 1"
+    expect printed("Lowest pressure (hPa)") == "951.0 2026-07-10 09:15 1"
+    expect printed("Highest wind (kt)") == "60.0 2026-07-10 09:15 1"
+    expect printed("Highest gust (kt)") == "75.0 2026-07-10 09:15 1"
+    expect printed("Where days are missing,") == "a greater extreme may have gone unseen."
+  })
+}
+
 test "a month with no observations still gets a summary" with scenarios {
   with_tool(() => {
     leap_february = july.replace("2026-07", "2028-02")
     expect printed("Temperature (C)", leap_february) == "withheld 29 29 no day is complete"
+    expect printed("Highest gust (kt)", leap_february) == "- no readings 29"
   })
 }
 

@@ -9,3 +9,5 @@ pub type Value = Tenths where -100 <= it <= 1100
 pub type Celsius = Tenths where -100 <= it <= 60
 pub type Hectopascals = Tenths where 300 <= it <= 1100
 pub type Knots = Tenths where 0 <= it <= 250
+
+pub type Element = temperature | pressure | speed | gust

@@ -1,6 +1,6 @@
 // Reads the observer's log.
 import ./clock { Minute }
-import ./measures { Celsius, Hectopascals, Knots, Tenths, Value }
+import ./measures { Celsius, Element, Hectopascals, Knots, Tenths, Value }
 import ./outages { Outage, is_out }
 import ./sheet { Mistake, Row }
 import ./wind { CalmLimit, Degrees, Direction }
@@ -15,8 +15,6 @@ pub data Observation {
   gust: Knots? = none,
   visibility: Size? = none,  // in meters
 }
-
-pub type Element = temperature | pressure | speed | gust
 
 pub fn Observation.value(self, element: Element) -> Value? {
   match element {

@@ -7,7 +7,7 @@ import ./measures { Value }
 import ./monthly { Figure, Shortfall }
 import ./outages { Outage }
 import ./station { Station }
-import ./summary { Day, MeanRow, Summary }
+import ./summary { Day, ExtremeRow, MeanRow, Summary }
 import ./vector_mean { Resultant }
 import ./wind_table { Band, Heading, WindTable }
 
@@ -64,6 +64,24 @@ fn means_section(station: Station, means: [MeanRow]) -> Text {
     + unicode.format_table([header] + means.map(mean_cells), [:left, :right, :right, :right])
     + "A mean allows {rule.max_missing_days.with_noun("missing day")}, "
     + "and {rule.max_missing_in_a_row} in a row.\n"
+}
+
+fn extreme_cells(row: ExtremeRow) -> List<Text> {
+  reading = row.reading else return [row.kind.title, "-", "no readings", "{row.missing_days}"]
+  [row.kind.title, "{reading.value}", clock.format(reading.time), "{row.missing_days}"]
+}
+
+fn extremes_section(rows: [ExtremeRow]) -> Text {
+  header: List<Text> = ["", "Value", "First read", "Days missing"]
+  caution = if rows.any(row => row.missing_days > 0) {
+    "Where days are missing, a greater extreme may have gone unseen.\n"
+  } else {
+    ""
+  }
+
+  "EXTREMES\n"
+    + unicode.format_table([header] + rows.map(extreme_cells), [:left, :right, :left, :right])
+    + caution
 }
 
 fn wind_cells(heading: Heading, winds: WindTable) -> List<Text> {
@@ -134,6 +152,7 @@ pub fn text(station: Station, figures: Summary) -> Text {
   [
     heading(station, figures),
     means_section(station, figures.means),
+    extremes_section(figures.extremes),
     wind_section(figures.wind_table) + resultant_line(figures.resultant),
     blizzard_section(figures.days),
     daily_section(figures.days),

@@ -3,9 +3,10 @@ import time
 import ./blizzard { Evidence, Verdict }
 import ./clock { Period }
 import ./daily { DayValues, Reading }
-import ./measures { Value }
+import ./extremes { Kind }
+import ./measures { Element, Value }
 import ./monthly { Figure, Gaps, MonthRule }
-import ./observations { Element, Observation }
+import ./observations { Observation }
 import ./outages { Outage }
 import ./station { Station }
 import ./vector_mean { Resultant }
@@ -43,11 +44,14 @@ fn Day.value(self, mean: Mean) -> Value? {
 
 pub data MeanRow { mean: Mean, figure: Figure<Value>, gaps: Gaps }
 
+pub data ExtremeRow { kind: Kind, reading: Reading?, missing_days: Size }
+
 pub data Summary {
   month: time.YearMonth,
   observation_count: Size,
   days: List<Day>,
   means: List<MeanRow>,
+  extremes: List<ExtremeRow>,
   resultant: Figure<Resultant>,
   wind_table: WindTable,
   outages: List<Outage>,
@@ -100,6 +104,24 @@ fn mean_row(mean: Mean, days: [Day], rule: MonthRule) -> MeanRow {
   }
 }
 
+fn Day.is_missing(self, element: Element) -> Bool {
+  match element {
+    :temperature => @temperature is none
+    :pressure => @pressure is none
+    // Gusts are only logged when there are some, so they were watched for whenever the wind was.
+    :speed | :gust => @speed is none
+  }
+}
+
+// A reading counts even if its day is incomplete, since it was really taken.
+fn extreme_row(kind: Kind, in_month: [Observation], days: [Day]) -> ExtremeRow {
+  ExtremeRow {
+    kind,
+    reading: extremes.find(readings_of(in_month, kind.element), kind.end),
+    missing_days: days.count(day => day.is_missing(kind.element)),
+  }
+}
+
 // `log` is in order of time, with one observation for each time, and may cover other months too.
 pub fn summarize(
   month: time.YearMonth,
@@ -120,6 +142,7 @@ pub fn summarize(
     observation_count: in_month.size,
     days,
     means,
+    extremes: Kind.all.map(kind => extreme_row(kind, in_month, days)),
     resultant: vector_mean.of_month(vectors, station.complete_month, station.calm_below_kt),
     wind_table: wind_table.build(winds, days.map(day => day.winds), station.complete_month),
     outages: outages.filter(outage => outage.overlaps(whole_month.start, whole_month.end - 1)),
