@@ -5,6 +5,7 @@ import system
 import time
 import ./observations
 import ./outages
+import ./records
 import ./report
 import ./sheet { Mistake }
 import ./station
@@ -16,6 +17,7 @@ data Options {
   station: cli.File,       // the station's rules (JSON)
   observations: cli.File,  // the timed readings (CSV)
   outages: cli.File?,      // when instruments were out (CSV)
+  records: cli.File?,      // past records (CSV)
 }
 
 Options is cli.Cli {
@@ -23,6 +25,7 @@ Options is cli.Cli {
   station as "--station FILE"
   observations as "--observations FILE"
   outages as "--outages FILE"
+  records as "--records FILE"
 }
 
 type Failure = bad_input(Text) | read_failed(Text) | write_failed(Text)
@@ -37,7 +40,8 @@ fn run(options: Options) {
   rules = load(options.station, station.parse)
   out = if options.outages is some(file) { load(file, outages.parse) } else { [] }
   log = load(options.observations, text => observations.parse(text, out, rules.calm_below_kt))
-  figures = summary.summarize(options.month, rules, log, out)
+  past = if options.records is some(file) { load(file, records.parse) } else { [] }
+  figures = summary.summarize(options.month, rules, log, out, past)
   io.with_stdout(add => add(report.text(rules, figures))) catch e {
     fail Failure.write_failed("the summary is incomplete: {e}")
   }

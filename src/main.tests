@@ -134,6 +134,39 @@ test "extremes come from all of the month's readings, even on an incomplete day"
   })
 }
 
+const past_records = """
+  record,value,date
+  highest_temperature,-20.1,1990-07-02
+  lowest_temperature,-23.0,1991-07-30
+  highest_wind,80,1992-07-11
+  coldest_month,-21.4,1993-07
+  """
+
+test "new records and ties are told apart" with scenarios {
+  with_tool(() => {
+    write_file("records.csv", past_records)
+    expect run_command("{july} --records records.csv").stdout.contains("""
+      RECORDS FOR JULY
+      Highest temperature (C)  -20.0  NEW RECORD: beats -20.1 in 1990
+      Lowest temperature (C)   -23.0  TIE: equals -23.0 in 1991
+      Highest pressure (hPa)   990.0  no earlier record was given
+      Lowest pressure (hPa)    990.0  no earlier record was given
+      Highest wind (kt)         12.0  the record is 80.0 in 1992
+      Warmest month (C)        -21.5  no earlier record was given
+      Coldest month (C)        -21.5  NEW RECORD: beats -21.4 in 1993
+      """)
+  })
+}
+
+test "a withheld mean sets no record, though a reading in that month can" with scenarios {
+  with_tool(() => {
+    write_file("records.csv", past_records)
+    write_file("log.csv", steady_log(indoors: [10, 11, 12, 13]))
+    summary = run_command("{july} --records records.csv").stdout
+    expect summary.contains("NEW RECORD: beats -20.1") and not summary.contains("Coldest month")
+  })
+}
+
 test "a month with no observations still gets a summary" with scenarios {
   with_tool(() => {
     leap_february = july.replace("2026-07", "2028-02")

@@ -10,4 +10,10 @@ pub type Celsius = Tenths where -100 <= it <= 60
 pub type Hectopascals = Tenths where 300 <= it <= 1100
 pub type Knots = Tenths where 0 <= it <= 250
 
-pub type Element = temperature | pressure | speed | gust
+// An element's limits are those of its unit, above.
+pub table Element | low: Int | high: Int {
+  temperature     | -100     | 60
+  pressure        | 300      | 1100
+  speed           | 0        | 250
+  gust            | 0        | 250
+}

@@ -59,6 +59,10 @@ pub fn shortfall(is_missing: [Bool], rule: MonthRule) -> Shortfall? {
 // A withheld figure has no value, so nothing else can be worked out from it.
 pub type Figure<T> = given(T) | withheld(Shortfall)
 
+pub fn Figure.value<T: Copy>(self) -> T? {
+  if self is :given(value) { value } else { none }
+}
+
 pub fn missing_days<T>(days: [T?]) -> List<Bool> {
   claim result.size == days.size
   claim every at, day in days { result[at] == (day is none) }

@@ -1,6 +1,6 @@
 // Reads the observer's log.
 import ./clock { Minute }
-import ./measures { Celsius, Element, Hectopascals, Knots, Tenths, Value }
+import ./measures { Celsius, Element, Hectopascals, Knots, Value }
 import ./outages { Outage, is_out }
 import ./sheet { Mistake, Row }
 import ./wind { CalmLimit, Degrees, Direction }
@@ -29,14 +29,6 @@ const columns: [Str] = [
   "time", "temperature_c", "pressure_hpa", "wind_dir", "wind_kt", "gust_kt", "visibility_m",
 ]
 
-// Returns none for an empty cell.
-fn read_number(row: Row, column: Str, low: Int, high: Int) -> Tenths? {
-  text = row.cell(column)
-  if text.is_empty() { return none }
-  if Tenths.read(text) is some(number) and Tenths(low) <= number <= Tenths(high) { return number }
-  fail row.mistake(column, "empty, or from {low} to {high} with at most one decimal place")
-}
-
 // A calm has no direction. `speed` is none if it wasn't read.
 fn read_direction(row: Row, speed: Knots?, calm_below: CalmLimit) -> Direction? {
   text = row.cell("wind_dir")
@@ -62,12 +54,12 @@ fn says_calm(row: Row) -> Bool { row.cell("wind_dir").equals_no_case_ascii("CALM
 
 // The word CALM needs no speed beside it. A lone 0 does, as loggers also write it for no data.
 fn read_speed(row: Row, has_vane: Bool) -> Knots? {
-  if read_number(row, "wind_kt", 0, 250) is some(knots) { return knots }
+  if row.optional_number("wind_kt", :speed) is some(knots) { return knots }
   if has_vane and says_calm(row) { 0 } else { none }
 }
 
 fn read_gust(row: Row, speed: Knots?) -> Knots? {
-  gust = try read_number(row, "gust_kt", 0, 250)
+  gust = try row.optional_number("gust_kt", :gust)
   if speed is some(knots) and gust < knots {
     fail row.mistake("gust_kt", "empty, or at least wind_kt")
   }
@@ -100,11 +92,11 @@ fn read_observation(row: Row, outages: [Outage], calm_below: CalmLimit) -> Obser
   time = row.time("time")
   var observation = Observation { time }
   if not is_out(outages, :thermometer, time) {
-    observation.temperature = read_number(row, "temperature_c", -100, 60)
+    observation.temperature = row.optional_number("temperature_c", :temperature)
   }
 
   if not is_out(outages, :barometer, time) {
-    observation.pressure = read_number(row, "pressure_hpa", 300, 1100)
+    observation.pressure = row.optional_number("pressure_hpa", :pressure)
   }
 
   has_vane = not is_out(outages, :vane, time)

@@ -40,7 +40,7 @@ test "a repeated row counts once, and rows that disagree are refused" {
 test "a temperature that can't be right is refused" {
   text = each("-999", "-100.1", "60.1", "-20.55", "cold")
   expect mistake_in("1970-01-01 00:00,{text},\n")
-    == "line 2: temperature_c is \"{text}\", but should be empty, or from -100 to 60 with at most "
+    == "line 2: temperature_c is \"{text}\", but should be from -100 to 60, with at most "
       + "one decimal place"
 }
 

@@ -6,8 +6,9 @@ import ./clock
 import ./measures { Value }
 import ./monthly { Figure, Shortfall }
 import ./outages { Outage }
+import ./records { Category, Standing }
 import ./station { Station }
-import ./summary { Day, ExtremeRow, MeanRow, Summary }
+import ./summary { Day, ExtremeRow, MeanRow, RecordRow, Summary }
 import ./vector_mean { Resultant }
 import ./wind_table { Band, Heading, WindTable }
 
@@ -84,6 +85,31 @@ fn extremes_section(rows: [ExtremeRow]) -> Text {
     + caution
 }
 
+table category_title(category: Category) -> Str {
+  :extreme(kind) => kind.title
+  :warmest_month => "Warmest month (C)"
+  :coldest_month => "Coldest month (C)"
+}
+
+fn describe_standing(standing: Standing) -> Text {
+  match standing {
+    :beaten(record) => "NEW RECORD: beats {record.value} in {record.month.year}"
+    :tied(record) => "TIE: equals {record.value} in {record.month.year}"
+    :stands(record) => "the record is {record.value} in {record.month.year}"
+    :no_record => "no earlier record was given"
+  }
+}
+
+fn record_cells(row: RecordRow) -> List<Text> {
+  [category_title(row.category), "{row.value}", describe_standing(row.standing)]
+}
+
+fn records_section(month: time.YearMonth, rows: [RecordRow]) -> Text {
+  title = "RECORDS FOR {time.month_names[month.month - 1].upper_ascii()}\n"
+  if rows.all(row => row.standing is :no_record) { return title + "Nothing to compare.\n" }
+  title + unicode.format_table(rows.map(record_cells), [:left, :right])
+}
+
 fn wind_cells(heading: Heading, winds: WindTable) -> List<Text> {
   at = Int(heading)
   title: Text = if at < wind_table.sector_count { heading.name.upper_ascii() } else { heading.name }
@@ -153,6 +179,7 @@ pub fn text(station: Station, figures: Summary) -> Text {
     heading(station, figures),
     means_section(station, figures.means),
     extremes_section(figures.extremes),
+    records_section(figures.month, figures.records),
     wind_section(figures.wind_table) + resultant_line(figures.resultant),
     blizzard_section(figures.days),
     daily_section(figures.days),

@@ -1,6 +1,7 @@
 // Reads the CSV files that the observer keeps, and says where a mistake is.
 import csv
 import ./clock { Minute }
+import ./measures { Element, Tenths, Value }
 
 // What's wrong with a file's contents, in words for the observer.
 pub data Mistake { message: Text }
@@ -19,6 +20,22 @@ pub fn Row.mistake(self, column: Str, expected: Str) -> Mistake {
 
 pub fn Row.time(self, column: Str) -> Minute {
   clock.parse(@cell(column)) else fail @mistake(column, "a time such as 2026-07-01 06:00")
+}
+
+pub fn Row.number(self, column: Str, element: Element) -> Value {
+  claim if succeeds { Tenths(element.low) <= result <= Tenths(element.high) }
+
+  if Tenths.read(@cell(column)) is some(number)
+      and Tenths(element.low) <= number <= Tenths(element.high) {
+    return number
+  }
+
+  fail @mistake(column, "from {element.low} to {element.high}, with at most one decimal place")
+}
+
+// Returns none for an empty cell.
+pub fn Row.optional_number(self, column: Str, element: Element) -> Value? {
+  if @cell(column).is_empty() { none } else { @number(column, element) }
 }
 
 // The file needs all of `columns`, so that a misspelled one isn't taken for missing readings. It

@@ -8,6 +8,7 @@ import ./measures { Element, Value }
 import ./monthly { Figure, Gaps, MonthRule }
 import ./observations { Observation }
 import ./outages { Outage }
+import ./records { Category, Record, Standing }
 import ./station { Station }
 import ./vector_mean { Resultant }
 import ./wind { Share, TimedWind }
@@ -46,12 +47,15 @@ pub data MeanRow { mean: Mean, figure: Figure<Value>, gaps: Gaps }
 
 pub data ExtremeRow { kind: Kind, reading: Reading?, missing_days: Size }
 
+pub data RecordRow { category: Category, value: Value, standing: Standing }
+
 pub data Summary {
   month: time.YearMonth,
   observation_count: Size,
   days: List<Day>,
   means: List<MeanRow>,
   extremes: List<ExtremeRow>,
+  records: List<RecordRow>,
   resultant: Figure<Resultant>,
   wind_table: WindTable,
   outages: List<Outage>,
@@ -122,12 +126,27 @@ fn extreme_row(kind: Kind, in_month: [Observation], days: [Day]) -> ExtremeRow {
   }
 }
 
+// Returns this month's figure for a category, or none if there's none to set a record with.
+fn contender(category: Category, in_month: [Observation], days: [Day], rule: MonthRule) -> Value? {
+  claim if category is :warmest_month | :coldest_month {
+    (result is none)
+      == (monthly.shortfall(monthly.missing_days(days.map(day => day.value(:temperature))), rule)
+        is not none)
+  }
+
+  match category {
+    :extreme(kind) => extreme_row(kind, in_month, days).reading?.value
+    :warmest_month | :coldest_month => mean_row(:temperature, days, rule).figure.value()
+  }
+}
+
 // `log` is in order of time, with one observation for each time, and may cover other months too.
 pub fn summarize(
   month: time.YearMonth,
   station: Station,
   log: [Observation],
   outages: [Outage],
+  past: [Record],
 ) -> Summary {
   whole_month = Period(month.first_day(), month.last_day())
   in_month = observed_in(log, whole_month)
@@ -137,12 +156,18 @@ pub fn summarize(
   means = Mean.all.map(mean => mean_row(mean, days, station.complete_month))
   winds = winds_of(in_month, station).map(timed => timed.wind)
   vectors = days.map(day => day.winds.map(shares => vector_mean.of_day(shares)))
+  record_rows = Category.all().filter_map(category => {
+    value = try contender(category, in_month, days, station.complete_month)
+    RecordRow { category, value, standing: records.compare(past, category, month, value) }
+  })
+
   Summary {
     month,
     observation_count: in_month.size,
     days,
     means,
     extremes: Kind.all.map(kind => extreme_row(kind, in_month, days)),
+    records: record_rows,
     resultant: vector_mean.of_month(vectors, station.complete_month, station.calm_below_kt),
     wind_table: wind_table.build(winds, days.map(day => day.winds), station.complete_month),
     outages: outages.filter(outage => outage.overlaps(whole_month.start, whole_month.end - 1)),

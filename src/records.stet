@@ -1,0 +1,105 @@
+// Past records, and how this month's figures stand against them.
+import time
+import ./extremes { End, Kind }
+import ./measures { Element, Value }
+import ./sheet { Row }
+
+// What a record can be set for.
+pub type Category = extreme(Kind) | warmest_month | coldest_month
+
+pub fn Category.all() -> List<Category> {
+  Kind.all.map(kind => Category.extreme(kind)) + [Category.warmest_month, Category.coldest_month]
+}
+
+table Category.name(self) -> Str {
+  :extreme(kind) => kind.name
+  :warmest_month => "warmest_month"
+  :coldest_month => "coldest_month"
+}
+
+table Category.element(self) -> Element {
+  :extreme(kind)                   => kind.element
+  :warmest_month or :coldest_month => :temperature
+}
+
+pub table Category.end(self) -> End {
+  :extreme(kind) => kind.end
+  :warmest_month => :highest
+  :coldest_month => :lowest
+}
+
+pub data Record { category: Category, value: Value, month: time.YearMonth }
+
+// Only earlier years count, so a summary stays the same once its own records are added to the file.
+fn Record.applies(self, category: Category, month: time.YearMonth) -> Bool {
+  claim result
+    == (@category == category and @month.month == month.month and @month.year < month.year)
+
+  @category == category and @month.month == month.month and @month < month
+}
+
+// Each case holds the record that stood before this month.
+pub type Standing = beaten(Record) | tied(Record) | stands(Record) | no_record
+
+// The file may keep records that were later beaten. Of equal ones, the earliest is the record.
+fn best(records: [Record], category: Category, month: time.YearMonth) -> Record? {
+  claim (result is none) == every record in records { not record.applies(category, month) }
+  claim if result is some(held) {
+    records.has(held) and held.applies(category, month) and every record in records {
+      if record.applies(category, month) { not category.end().beats(record.value, held.value) }
+    }
+  }
+
+  records
+    .filter(record => record.applies(category, month))
+    .min_by(
+      record => (
+        if category.end() == :highest { -record.value.units } else { record.value.units },
+        record.month.year,
+      )
+    )
+}
+
+spec fn is_beyond(category: Category, value: Value, other: Value) -> Bool {
+  if category.end() == :highest { value > other } else { value < other }
+}
+
+pub fn compare(
+  records: [Record],
+  category: Category,
+  month: time.YearMonth,
+  value: Value,
+) -> Standing {
+  claim (result is :no_record) == every record in records { not record.applies(category, month) }
+  claim (result is :beaten(_) | :no_record) == every record in records {
+    if record.applies(category, month) { is_beyond(category, value, record.value) }
+  }
+
+  claim (result is :stands(_)) == any record in records {
+    record.applies(category, month) and is_beyond(category, record.value, value)
+  }
+
+  claim if result is :tied(record) { records.has(record) and record.value == value }
+
+  record = best(records, category, month) else return :no_record
+  if value == record.value { return :tied(record) }
+  if category.end().beats(value, record.value) { :beaten(record) } else { :stands(record) }
+}
+
+fn read_record(row: Row) -> Record {
+  known = Category.all()
+  category = known.first_where(each => row.cell("record").equals_no_case_ascii(each.name()))
+    else fail row.mistake("record", "one of {known.map(each => each.name()).join(", ")}")
+  value = row.number("value", category.element())
+  date = row.cell("date")
+  month = time.YearMonth.parse(date)
+    else time.Date.parse(date)?.year_month()
+    else fail row.mistake("date", "a date such as 1997-07-21, or a month such as 1997-07")
+  Record { category, value, month }
+}
+
+pub fn parse(text: Str) -> List<Record> {
+  var records = List<Record>()
+  sheet.each_row(text, ["record", "value", "date"], row => records.push(read_record(row)))
+  records
+}
