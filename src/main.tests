@@ -4,6 +4,10 @@ import server/scenarios { CommandResult, run_command, write_file }
 const rules = """
   \{
     "name": "Test Base",
+    "normals": [
+      \{ "month": 6, "temperature_c": -5 },
+      \{ "month": 7, "temperature_c": -23, "daily_maximum_c": -19.9, "daily_minimum_c": -23, "pressure_hpa": 985 }
+    ],
     "complete_day": \{ "min_readings": 4, "max_gap_minutes": 360 },
     "complete_month": \{ "max_missing_days": 5, "max_missing_in_a_row": 3 },
     "calm_below_kt": 1,
@@ -42,27 +46,27 @@ fn printed(label: Str, command: Str = july) -> Text {
   "no such line"
 }
 
-test "a complete month has daily values and means" with scenarios {
+test "a complete month has daily values, means and departures" with scenarios {
   with_tool(() => {
     expect printed("Test Base:") == "climate summary for July 2026"
-    expect printed("Temperature (C)") == "-21.5 0 0"
-    expect printed("Daily maximum (C)") == "-20.0 0 0"
-    expect printed("Daily minimum (C)") == "-23.0 0 0"
-    expect printed("Pressure (hPa)") == "990.0 0 0"
-    expect printed("Wind speed (kt)") == "12.0 0 0"
+    expect printed("Temperature (C)") == "-21.5 -23.0 +1.5 0 0"
+    expect printed("Daily maximum (C)") == "-20.0 -19.9 -0.1 0 0"
+    expect printed("Daily minimum (C)") == "-23.0 -23.0 0.0 0 0"
+    expect printed("Pressure (hPa)") == "990.0 985.0 +5.0 0 0"
+    expect printed("Wind speed (kt)") == "12.0 - - 0 0"
     expect printed("Vector mean wind:") == "12.0 kt from 090"
     expect printed("31") == "-21.5 -23.0 -20.0 990.0 12.0 12.0 kt from 090 no"
   })
 }
 
-test "a withheld mean says why" with scenarios {
+test "a withheld mean says why, and has no departure" with scenarios {
   with_tool(() => {
     write_file("log.csv", steady_log(indoors: [10, 11, 12, 13]))
-    expect printed("Temperature (C)") == "withheld 4 4 too many days in a row are missing"
+    expect printed("Temperature (C)") == "withheld -23.0 - 4 4 too many days in a row are missing"
     expect printed("10") == "- - - - - - unknown"
 
     write_file("log.csv", steady_log(indoors: [1, 3, 5, 7, 9, 31]))
-    expect printed("Temperature (C)") == "withheld 6 1 too many days are missing"
+    expect printed("Temperature (C)") == "withheld -23.0 - 6 1 too many days are missing"
   })
 }
 
@@ -77,8 +81,9 @@ test "an outage is listed, and leaves only its own instrument's days missing" wi
         """,
     )
     command = "{july} --outages outages.csv"
-    expect printed("Temperature (C)", command) == "-21.5 0 0"
-    expect printed("Pressure (hPa)", command) == "withheld 4 4 too many days in a row are missing"
+    expect printed("Temperature (C)", command) == "-21.5 -23.0 +1.5 0 0"
+    expect printed("Pressure (hPa)", command)
+      == "withheld 985.0 - 4 4 too many days in a row are missing"
     expect printed("barometer", command) == "from 2026-07-28 18:00 and still out"
     expect printed("thermometer", command) == "no such line"
   })
@@ -101,7 +106,7 @@ test "without a vane, the mean speed is given but nothing that needs a direction
   with_tool(() => {
     write_file("outages.csv", "instrument,from,to\nvane,2026-07-02 00:00,\n")
     command = "{july} --outages outages.csv"
-    expect printed("Wind speed (kt)", command) == "12.0 0 0"
+    expect printed("Wind speed (kt)", command) == "12.0 - - 0 0"
     expect printed("E", command) == "0 4 0 0 4 -"
     expect printed("Vector mean wind:", command) == "withheld, as too many days are missing"
     expect printed("missing", command) == "120"
@@ -170,7 +175,7 @@ test "a withheld mean sets no record, though a reading in that month can" with s
 test "a month with no observations still gets a summary" with scenarios {
   with_tool(() => {
     leap_february = july.replace("2026-07", "2028-02")
-    expect printed("Temperature (C)", leap_february) == "withheld 29 29 no day is complete"
+    expect printed("Temperature (C)", leap_february) == "withheld - - 29 29 no day is complete"
     expect printed("Highest gust (kt)", leap_february) == "- no readings 29"
   })
 }
@@ -192,6 +197,16 @@ test "a rule that's misspelled, left out or out of range is refused" with scenar
     ran = run_command(july)
     expect ran.exit_code == 1 and ran.stdout == ""
     expect ran.stderr.contains("station.json") and ran.stderr.contains("min_reading")
+  })
+}
+
+test "two sets of normals for one month are refused" with scenarios {
+  with_tool(() => {
+    write_file("station.json", rules.replace(`"month": 6`, `"month": 7`))
+    expect run_command(july) == CommandResult {
+      exit_code: 1,
+      stderr: "weather-summary: station.json: \"normals\": can't list a month twice\n",
+    }
   })
 }
 

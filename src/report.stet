@@ -55,14 +55,30 @@ fn mean_cells(row: MeanRow) -> List<Text> {
     :withheld(reason) => ("withheld", explain(reason))
   }
 
-  [row.mean.title, value, "{row.gaps.missing_days}", "{row.gaps.longest_run}", remark]
+  departure = row.departure().map(amount => if amount > 0 { "+{amount}" } else { "{amount}" })
+  [
+    row.mean.title,
+    value,
+    or_dash(row.normal),
+    departure else "-",
+    "{row.gaps.missing_days}",
+    "{row.gaps.longest_run}",
+    remark,
+  ]
 }
 
 fn means_section(station: Station, means: [MeanRow]) -> Text {
-  header: List<Text> = ["", "Mean", "Days missing", "In a row"]
+  header: List<Text> = ["", "Mean", "Normal", "Departure", "Days missing", "In a row"]
   rule = station.complete_month
   "MONTHLY MEANS\n"
-    + unicode.format_table([header] + means.map(mean_cells), [:left, :right, :right, :right])
+    + unicode.format_table([header] + means.map(mean_cells), [
+      :left,
+      :right,
+      :right,
+      :right,
+      :right,
+      :right,
+    ])
     + "A mean allows {rule.max_missing_days.with_noun("missing day")}, "
     + "and {rule.max_missing_in_a_row} in a row.\n"
 }

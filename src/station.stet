@@ -1,10 +1,28 @@
 // Reads the station's own rules.
 import json { Json }
+import time
 import ./blizzard
 import ./daily { DayRule }
+import ./measures { Celsius, Hectopascals, Knots }
 import ./monthly { MonthRule }
 import ./sheet { Mistake }
 import ./wind { CalmLimit }
+
+// The long-term means for one calendar month.
+pub data Normals {
+  month: time.Month,
+  temperature_c: Celsius? = none,
+  daily_maximum_c: Celsius? = none,
+  daily_minimum_c: Celsius? = none,
+  pressure_hpa: Hectopascals? = none,
+  wind_kt: Knots? = none,
+}
+
+fn has_each_month_once(normals: [Normals]) -> Bool {
+  Set.of(normals.map(each => each.month)).size == normals.size
+}
+
+type NormalsByMonth = List<Normals> where has_each_month_once(it), "can't list a month twice"
 
 pub data Station {
   name: Text,
@@ -12,9 +30,14 @@ pub data Station {
   complete_month: MonthRule,
   calm_below_kt: CalmLimit,
   blizzard: blizzard.Definition,
+  normals: NormalsByMonth = [],
 }
 
 Station is Json
+
+pub fn Station.normals_for(self, month: time.Month) -> Normals {
+  @normals.first_where(each => each.month == month) else Normals { month }
+}
 
 // The rules have no defaults and unknown names are refused, so a misspelled rule can't go
 // unnoticed.

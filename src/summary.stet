@@ -4,12 +4,12 @@ import ./blizzard { Evidence, Verdict }
 import ./clock { Period }
 import ./daily { DayValues, Reading }
 import ./extremes { Kind }
-import ./measures { Element, Value }
+import ./measures { Element, Tenths, Value }
 import ./monthly { Figure, Gaps, MonthRule }
 import ./observations { Observation }
 import ./outages { Outage }
 import ./records { Category, Record, Standing }
-import ./station { Station }
+import ./station { Normals, Station }
 import ./vector_mean { Resultant }
 import ./wind { Share, TimedWind }
 import ./wind_table { WindTable }
@@ -43,7 +43,26 @@ fn Day.value(self, mean: Mean) -> Value? {
   }
 }
 
-pub data MeanRow { mean: Mean, figure: Figure<Value>, gaps: Gaps }
+table normal_of(normals: Normals, mean: Mean) -> Value? {
+  _ | :temperature   => normals.temperature_c
+  _ | :daily_maximum => normals.daily_maximum_c
+  _ | :daily_minimum => normals.daily_minimum_c
+  _ | :pressure      => normals.pressure_hpa
+  _ | :wind_speed    => normals.wind_kt
+}
+
+pub data MeanRow { mean: Mean, figure: Figure<Value>, gaps: Gaps, normal: Value? }
+
+pub fn MeanRow.departure(self) -> Tenths? {
+  claim (result is none) == (@figure is :withheld(_) or @normal is none)
+  claim if result is some(departure) {
+    @figure is :given(value) and @normal is some(normal) and normal + departure == value
+  }
+
+  value = try @figure.value()
+  normal = try @normal
+  value - normal
+}
 
 pub data ExtremeRow { kind: Kind, reading: Reading?, missing_days: Size }
 
@@ -99,12 +118,13 @@ fn summarize_day(
   }
 }
 
-fn mean_row(mean: Mean, days: [Day], rule: MonthRule) -> MeanRow {
+fn mean_row(mean: Mean, days: [Day], rule: MonthRule, normals: Normals) -> MeanRow {
   values = days.map(day => day.value(mean))
   MeanRow {
     mean,
     figure: monthly.mean(values, rule),
     gaps: monthly.gaps(monthly.missing_days(values)),
+    normal: normal_of(normals, mean),
   }
 }
 
@@ -136,7 +156,8 @@ fn contender(category: Category, in_month: [Observation], days: [Day], rule: Mon
 
   match category {
     :extreme(kind) => extreme_row(kind, in_month, days).reading?.value
-    :warmest_month | :coldest_month => mean_row(:temperature, days, rule).figure.value()
+    :warmest_month | :coldest_month =>
+      monthly.mean(days.map(day => day.value(:temperature)), rule).value()
   }
 }
 
@@ -153,7 +174,8 @@ pub fn summarize(
   dates = month.first_day().through(month.last_day())
   evidence = Evidence(log, station.blizzard)
   days = dates.map(date => summarize_day(date, in_month, evidence, station))
-  means = Mean.all.map(mean => mean_row(mean, days, station.complete_month))
+  normals = station.normals_for(month.month)
+  means = Mean.all.map(mean => mean_row(mean, days, station.complete_month, normals))
   winds = winds_of(in_month, station).map(timed => timed.wind)
   vectors = days.map(day => day.winds.map(shares => vector_mean.of_day(shares)))
   record_rows = Category.all().filter_map(category => {
