@@ -1,5 +1,5 @@
 // These tests run the real main on a simulated machine.
-import server/scenarios { CommandResult, run_command, write_file }
+import server/scenarios { CommandResult, read_file, run_command, write_file }
 
 const rules = """
   \{
@@ -218,5 +218,16 @@ test "a missing file or a bad month exits with 2" with scenarios {
     }
 
     expect run_command(july.replace("-07", "-13")).exit_code == 2
+  })
+}
+
+const example_files = embed "../example/"
+
+test "the example in README.md prints example/summary.txt" with scenarios {
+  scenarios.run(main, autostart: false, files: example_files, () => {
+    inputs = "--observations observations.csv --outages outages.csv --records records.csv"
+    ran = run_command("2026-07 --station station.json {inputs}")
+    expect (ran.exit_code, ran.stderr) == (0, "")
+    expect ran.stdout == read_file("summary.txt")
   })
 }
