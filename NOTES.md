@@ -17,3 +17,15 @@ SPEC.md is a short brief. These are the guesses that would most change a summary
 4. Calm, variable and missing winds are counted separately and never as north, and each observation is counted once.
 5. A new record has beaten every earlier one. An extreme that only equals the record is a tie.
 6. A day is called a blizzard day only if my readings show the station's definition was met, and a day that I couldn't observe is never called free of one.
+
+## Other rules
+- A mistake anywhere in a file, even in another month's row, stops the run, and nothing is printed. The cells of an instrument that's out aren't read, so they may hold anything.
+- Rows for the same time count once if their readings agree, and are refused if they don't.
+- A time may have a T for its space, but no seconds or zone.
+- A wind with no speed is missing, unless its direction says CALM. One with a speed but no direction counts toward the mean speed, and is missing from the table's sectors and the vector mean. The two means can so rest on different readings, and the vector can come out the faster.
+- A vector mean that's slower than the calm limit has no direction.
+- The vector mean and the wind table's share of time follow the rule for a monthly mean. The table's counts are always given.
+- A day's minimum and maximum are its lowest and highest readings.
+- The highest gust is the highest that was logged, and its missing days are those of the wind speed.
+- A run of missing days is counted within the month, but a blizzard is followed into the months on either side.
+- With no earlier record in the file, a figure isn't called a new record. A tie names the earliest year of the record.

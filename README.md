@@ -1,3 +1,55 @@
 # Monthly Station Weather Summary
 
-Condenses an observer's irregular weather readings into a month's climate summary.
+Condenses an observer's irregular weather readings into a month's climate summary: daily values, monthly means and their departures from normal, extremes, records, a table of wind by compass sector, and blizzard days. It withholds whatever the gaps make unreliable.
+
+    stet build
+    tmp/main 2026-07 --station example/station.json --observations example/observations.csv \
+      --outages example/outages.csv --records example/records.csv
+
+That prints [example/summary.txt](example/summary.txt), for an invented station. `--outages` and `--records` are optional. The exit code is 1 for a mistake in a file, 2 for a wrong option or a file that can't be read, and 3 if the summary couldn't be written. A month with gaps, even an empty one, still gets a summary.
+
+## The files
+[example/](example) has one of each. Times are on the station's own clock, as `2026-07-01 06:00`, and a day runs from midnight to midnight. CSV rows may come in any order, and other columns are ignored.
+
+**Observations** need all of these columns, and may cover many months. An empty cell is a missing reading. Numbers have at most one decimal place.
+
+| Column | Holds |
+|-|-|
+| `time` | when the readings were taken |
+| `temperature_c` | -100 to 60 |
+| `pressure_hpa` | 300 to 1100 |
+| `wind_dir` | whole degrees from 1 to 360 (north), `VRB` for variable, or `CALM` or 0 for calm |
+| `wind_kt`, `gust_kt` | 0 to 250. A gust can't be below the wind |
+| `visibility_m` | whole meters |
+
+**Outages** have the columns `instrument`, `from` and `to`. The instruments are `thermometer`, `barometer`, `anemometer`, `vane` and `visibility`. Both ends are included, and an empty `to` means that it's still out.
+
+**Records** have the columns `record`, `value` and `date` (a day or a month). They're for `highest_temperature`, `lowest_temperature`, `highest_pressure`, `lowest_pressure`, `highest_wind`, `highest_gust`, `warmest_month` and `coldest_month`. A month is compared with the best of the same month in earlier years, so just add a row for each new record. The program never changes the file.
+
+**The station** is JSON, with its `name` and these rules:
+
+| Rule | Means |
+|-|-|
+| `complete_day` | A day has a value for an element if it has `min_readings` of it, with no gap over `max_gap_minutes`. The stretches after its last reading and before its first count as one gap. |
+| `complete_month` | A monthly mean is withheld if more than `max_missing_days` have no value, or more than `max_missing_in_a_row` in a row. |
+| `calm_below_kt` | A slower wind is calm. |
+| `blizzard` | A wind of at least `min_wind_kt`, a visibility of at most `max_visibility_m` and, if it's given, a temperature of at most `max_temperature_c`. Such readings have to span `min_minutes`, at most `max_gap_minutes` apart, with none between them that shows otherwise. |
+| `normals` | Optional means for each calendar `month`: `temperature_c`, `daily_maximum_c`, `daily_minimum_c`, `pressure_hpa` and `wind_kt`. |
+
+## How the figures are formed
+- A daily mean weights each reading by half the gap on each side of it. A monthly mean is the mean of the daily values as they're printed. Halves are rounded away from zero.
+- Winds are averaged twice: as speeds, and as vectors. Calm and variable winds pull the vector in no direction.
+- A day is a blizzard day (`yes`) if a blizzard touches it. It's `no` if the readings that rule one out make a complete day, and any bad weather lay between two such readings at most `min_minutes` apart. Otherwise it's `unknown`.
+
+## What's proved, and what's tested
+Proved for every input to the function that decides it:
+- A monthly mean is withheld exactly when no day has a value, or too many days, or too many in a row, are missing. A withheld mean has no departure, and can't be the warmest or coldest month.
+- A day has values exactly when it meets the station's rule. A daily or monthly mean lies between the values that it came from.
+- The observations that are read hold nothing from an instrument that was out at the time.
+- North counts just the winds from 349 to 11 degrees that aren't calm. Calm, variable and missing winds have their own rows, and the table's totals count each wind once.
+- An extreme is one of the readings, and none goes beyond it. A new record beats every earlier one for that month, and a figure that equals the best of them is a tie.
+- A `yes` for a blizzard has an unbroken, long enough run of readings behind it, and a `no` has a complete day of readings that rule one out.
+
+Only tested: reading the files, handing each day's readings to those functions, which way each kind of record is beaten, the exact daily means, vector means, speed bands and shares of time, that no blizzard is overlooked, when bad weather makes a day `unknown`, and the printed layout. Random months are compared with a slow model for the means of temperature and wind, the wind counts and the blizzard days.
+
+Checked at run time: the range of each number that's read, and that a day's readings are in order when they're averaged.
