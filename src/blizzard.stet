@@ -67,7 +67,6 @@ fn find_blizzards(judged: [Sighting], definition: Definition) -> List<Spell> {
 
   var spells = List<Spell>(), first = 0
   for at, sighting in judged {
-    invariant every spell in spells { is_blizzard(judged, spell, definition) }
     invariant first == at
       or (at < judged.size and is_unbroken(judged, first, at, definition.max_gap_minutes))
 

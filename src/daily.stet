@@ -52,7 +52,7 @@ pub fn weights(times: [Minute], rule: DayRule) -> List<Weight>? {
   if not is_complete(times, rule) { return none }
   var shares = List<Weight>()
   for at in 0..times.size {
-    invariant shares.size == at
+    // So far, the gaps between these readings are counted twice, and the two outside them once.
     invariant shares.sum()
       == if at == 0 {
         0

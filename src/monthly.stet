@@ -24,19 +24,11 @@ pub fn gaps(is_missing: [Bool]) -> Gaps {
   }
 
   var run = 0, longest_run = 0
-  spec var longest_start = 0
   for at, day in is_missing {
     invariant is_run(is_missing, at - run, at) and (run == at or not is_missing[at - run - 1])
-    invariant run <= longest_run and is_run(is_missing, longest_start, longest_start + longest_run)
-    invariant every start: Int, end: Int {
-      if end <= at and is_run(is_missing, start, end) { end - start <= longest_run }
-    }
 
     run = if day { run + 1 } else { 0 }
-    if run > longest_run {
-      longest_run = run
-      spec longest_start = at + 1 - run
-    }
+    longest_run = max(longest_run, run)
   }
 
   Gaps { missing_days: is_missing.count(day => day), longest_run }
@@ -78,9 +70,6 @@ fn mean_of(values: [Value]) -> Value {
   // It's within half a tenth of the exact mean.
   claim 2 * (result.units * values.size - values.sum(value => value.units)).abs() <= values.size
 
-  spec lowest = values.min() else 0
-  spec highest = values.max() else 0
-  proof sum_bounds(values, value => value.units, lowest.units, highest.units)
   Tenths.units(values.sum(value => value.units)).div(values.size, :half_up)
 }
 

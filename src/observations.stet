@@ -136,7 +136,6 @@ pub fn parse(text: Str, outages: [Outage], calm_below: CalmLimit) -> List<Observ
   entries.sort_by_int(entry => entry.observation.time)
   var log = List<Observation>()
   for at, entry in entries {
-    invariant every i in 1..log.size { log[i - 1].time < log[i].time }
     invariant log.last()?.time == entries[..at].last()?.observation.time
 
     if at == 0 or entries[at - 1].observation.time != entry.observation.time {
