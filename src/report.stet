@@ -16,6 +16,11 @@ fn or_dash(value: Value?) -> Text {
   if value is some(number) { "{number}" } else { "-" }
 }
 
+// The first column holds labels, and the header's others hold numbers.
+fn number_table(header: List<Text>, rows: List<List<Text>>) -> Text {
+  unicode.format_table([header] + rows, [Align.left] + List.filled(header.size - 1, Align.right))
+}
+
 fn describe_resultant(resultant: Resultant) -> Text {
   degrees = resultant.direction else return "{resultant.speed} kt, no direction"
   "{resultant.speed} kt from {degrees.zero_pad(3)}"
@@ -71,14 +76,7 @@ fn means_section(station: Station, means: [MeanRow]) -> Text {
   header: List<Text> = ["", "Mean", "Normal", "Departure", "Days missing", "In a row"]
   rule = station.complete_month
   "MONTHLY MEANS\n"
-    + unicode.format_table([header] + means.map(mean_cells), [
-      :left,
-      :right,
-      :right,
-      :right,
-      :right,
-      :right,
-    ])
+    + number_table(header, means.map(mean_cells))
     + "A mean allows {rule.max_missing_days.with_noun("missing day")}, "
     + "and {rule.max_missing_in_a_row} in a row.\n"
 }
@@ -153,10 +151,7 @@ fn wind_section(winds: WindTable) -> Text {
   }
 
   "WIND BY SECTOR\n"
-    + unicode.format_table(
-      [header] + rows,
-      [Align.left] + List.filled(header.size - 1, Align.right),
-    )
+    + number_table(header, rows)
     + "Counts are of observations. The share of time {remark}.\n"
 }
 
