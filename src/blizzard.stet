@@ -32,6 +32,9 @@ fn sign_of(observation: Observation, definition: Definition) -> Sign {
         and observation.temperature is some(temperature)
         and temperature > limit))
 
+  claim (result == :unobserved)
+    == (result != :ruled_out and observation.speed is none and observation.visibility is none)
+
   is_windy = observation.speed.map(speed => speed >= definition.min_wind_kt)
   is_thick = observation.visibility.map(meters => meters <= definition.max_visibility_m)
   is_cold: Bool? = if definition.max_temperature_c is some(limit) {
@@ -149,4 +152,29 @@ pub fn Evidence.verdict(self, day: Period, rule: DayRule) -> Verdict {
   if @blizzards.any(spell => @touches(spell, day)) { return :yes }
   if @doubts.any(time => day.has(time)) { return :unknown }
   if daily.is_complete(@clear_times(day), rule) { :no } else { :unknown }
+}
+
+// Whether a blizzard may have lasted all through `storm`, for all that the log shows: it's long
+// enough, bad weather was read in it, and no reading in it rules a blizzard out.
+spec fn may_have_raged(storm: Period, log: [Observation], definition: Definition) -> Bool {
+  storm.end - storm.start >= definition.min_minutes
+    and (any seen in log {
+      storm.has(seen.time) and sign_of(seen, definition) is :met | :suspected
+    })
+    and (every seen in log {
+      if storm.has(seen.time) { sign_of(seen, definition) != :ruled_out }
+    })
+}
+
+// A day is never called free of blizzard if one may have reached into it, from whatever day.
+pub proof fn no_storm_is_denied(
+  log: [Observation],
+  definition: Definition,
+  rule: DayRule,
+  day: Period,
+  storm: Period,
+) {
+  require every i in 1..log.size { log[i - 1].time < log[i].time }
+  require may_have_raged(storm, log, definition), storm.start < day.end, day.start < storm.end
+  claim Evidence(log, definition).verdict(day, rule) != :no
 }

@@ -216,12 +216,18 @@ fn Trial.verdict(self, day: Int) -> Verdict {
     }
   }
 
-  for row in @on_day(day, row => not row.is_fair() and row.conditions()[..2].has(true)) {
-    before =
-      @log.last_where(other => other.slot < row.slot and other.is_fair()) else return :unknown
-    after =
-      @log.first_where(other => other.slot > row.slot and other.is_fair()) else return :unknown
-    if (after.slot - before.slot) * 30 > definition.min_minutes { return :unknown }
+  for row in @log {
+    if row.is_fair() or not row.conditions()[..2].has(true) { continue }
+    before = @log.last_where(other => other.slot < row.slot and other.is_fair())?.slot
+    after = @log.first_where(other => other.slot > row.slot and other.is_fair())?.slot
+    if before is some(from) and after is some(to) and (to - from) * 30 <= definition.min_minutes {
+      continue
+    }
+
+    // The day's first and last minutes that lie strictly between those two.
+    first = max(day * 1440, before.map(slot => slot * 30 + 1) else Int.min_value())
+    last = min(day * 1440 + 1439, after.map(slot => slot * 30 - 1) else Int.max_value())
+    if first <= last { return :unknown }
   }
 
   if @covers_day(@on_day(day, row => row.is_fair())) { :no } else { :unknown }
