@@ -17,6 +17,7 @@ SPEC.md is a short brief. These are the guesses that would most change a summary
 4. Calm, variable and missing winds are counted separately and never as north, and each observation is counted once.
 5. A new record has beaten every earlier one. An extreme that only equals the record is a tie.
 6. A day is called a blizzard day only if my readings show the station's definition was met, and a day that I couldn't observe is never called free of one.
+7. A day is never called free of blizzard while bad weather that I read, on whatever day, may have lasted long enough and reached into it. Doubt alone never makes a blizzard day.
 
 ## Other rules
 - A mistake anywhere in a file, even in another month's row, stops the run, and nothing is printed. The cells of an instrument that's out aren't read, so they may hold anything.

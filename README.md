@@ -39,7 +39,8 @@ That prints [example/summary.txt](example/summary.txt), for an invented station.
 ## How the figures are formed
 - A daily mean weights each reading by half the gap on each side of it. A monthly mean is the mean of the daily values as they're printed. Halves are rounded away from zero.
 - Winds are averaged twice: as speeds, and as vectors. Calm and variable winds pull the vector in no direction.
-- A day is a blizzard day (`yes`) if a blizzard touches it. It's `no` if the readings that rule one out make a complete day, and any bad weather lay between two such readings at most `min_minutes` apart. Otherwise it's `unknown`.
+- A day is a blizzard day (`yes`) if a blizzard touches it. It's `no` if the readings that rule one out make a complete day, and none of its minutes is in doubt. Otherwise it's `unknown`.
+- Doubt comes from bad weather: a reading whose wind or visibility meets the definition, and which doesn't rule a blizzard out. Take the last reading before it that rules one out, and the first after it, in whatever day or month they lie. Unless they're at most `min_minutes` apart, every minute strictly between them is in doubt. Where the log has no such reading on one side, the doubt has no end on that side. So a fair reading at 00:00 keeps an earlier storm out of its day, and one at 23:59 keeps a later storm out. A gap in which no bad weather was read is judged only by `complete_day`.
 
 ## What's proved, and what's tested
 Proved for every input to the function that decides it:
@@ -49,7 +50,8 @@ Proved for every input to the function that decides it:
 - North counts just the winds from 349 to 11 degrees that aren't calm. Calm, variable and missing winds have their own rows, and the table's totals count each wind once.
 - An extreme is one of the readings, and none goes beyond it. A new record beats every earlier one for that month, and a figure that equals the best of them is a tie.
 - A `yes` for a blizzard has an unbroken, long enough run of readings behind it, and a `no` has a complete day of readings that rule one out.
+- A day is never `no` if bad weather that was read, on whatever day, may have lasted `min_minutes` and reached into it, with no reading to rule that out.
 
-Only tested: reading the files, handing each day's readings to those functions, which way each kind of record is beaten, the exact daily means, vector means, speed bands and shares of time, that no blizzard is overlooked, when bad weather makes a day `unknown`, and the printed layout. Random months are compared with a slow model for the means of temperature and wind, the wind counts and the blizzard days.
+Only tested: reading the files, handing each day's readings to those functions, which way each kind of record is beaten, the exact daily means, vector means, speed bands and shares of time, that no blizzard is overlooked, that a day is `unknown` only when the rules call for it, and the printed layout. Random months are compared with a slow model for the means of temperature and wind, the wind counts and the blizzard days.
 
 Checked at run time: the range of each number that's read, and that a day's readings are in order when they're averaged.

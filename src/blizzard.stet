@@ -88,24 +88,81 @@ fn find_blizzards(judged: [Sighting], definition: Definition) -> List<Spell> {
   spells
 }
 
-// Returns the times of bad weather that may have lasted long enough, for all that the sightings
-// before and after it show.
-fn find_doubts(sightings: [Sighting], min_minutes: Size) -> List<Minute> {
-  var doubts = List<Minute>(), since_clear = List<Minute>(), last_clear: Minute? = none
-  for sighting in sightings {
-    match sighting.sign {
-      :met | :suspected => since_clear.push(sighting.time)
+// The minutes strictly between two sightings that ruled a blizzard out. Where the log has no such
+// sighting, the doubt has no end on that side.
+data Doubt { after: Minute?, before: Minute? }
+
+fn Doubt.reaches(self, day: Period) -> Bool {
+  not (@after is some(time) and time >= day.end - 1)
+    and not (@before is some(time) and time <= day.start)
+}
+
+spec fn Doubt.covers(self, storm: Period) -> Bool {
+  (if @after is some(time) { time < storm.start })
+    and (if @before is some(time) { storm.end <= time })
+}
+
+spec fn is_in_order(log: [Observation]) -> Bool {
+  every i in 1..log.size { log[i - 1].time < log[i].time }
+}
+
+// Whether a blizzard may have lasted all through `storm`, for all that the log shows: it's long
+// enough, bad weather was read in it, and no reading in it rules a blizzard out.
+spec fn may_have_raged(storm: Period, log: [Observation], definition: Definition) -> Bool {
+  storm.end - storm.start >= definition.min_minutes
+    and (any seen in log {
+      storm.has(seen.time) and sign_of(seen, definition) is :met | :suspected
+    })
+    and (every seen in log {
+      if storm.has(seen.time) { sign_of(seen, definition) != :ruled_out }
+    })
+}
+
+// Returns how far bad weather may have spread, wherever it may have lasted long enough.
+fn find_doubts(log: [Observation], definition: Definition) -> List<Doubt> {
+  claim every storm: Period {
+    if is_in_order(log) and may_have_raged(storm, log, definition) {
+      any doubt in result { doubt.covers(storm) }
+    }
+  }
+
+  var doubts = List<Doubt>(), last_clear: Minute? = none, was_bad = false
+  for at, observation in log {
+    invariant if last_clear is some(time) {
+      any i in 0..at {
+        log[i].time == time and sign_of(log[i], definition) == :ruled_out
+      }
+    }
+
+    // A storm that's been sighted is covered, or will be by the doubt that's still open.
+    invariant every storm: Period {
+      if is_in_order(log)
+          and may_have_raged(storm, log, definition)
+          and (any i in 0..at {
+            storm.has(log[i].time) and sign_of(log[i], definition) is :met | :suspected
+          }) {
+        (any doubt in doubts { doubt.covers(storm) })
+          or (was_bad and (if last_clear is some(time) { time < storm.start }))
+      }
+    }
+
+    match sign_of(observation, definition) {
+      :met | :suspected => was_bad = true
       :ruled_out => {
-        was_brief = last_clear is some(start) and sighting.time - start <= min_minutes
-        if not was_brief { doubts.extend(since_clear) }
-        since_clear.clear()
-        last_clear = sighting.time
+        was_brief = last_clear is some(start) and observation.time - start <= definition.min_minutes
+        if was_bad and not was_brief {
+          doubts.push(Doubt { after: last_clear, before: observation.time })
+        }
+
+        was_bad = false
+        last_clear = observation.time
       }
       :unobserved => {}
     }
   }
 
-  doubts + since_clear
+  if was_bad { doubts.push(Doubt { after: last_clear, before: none }) }
+  doubts
 }
 
 pub type Verdict = yes | no | unknown
@@ -115,7 +172,7 @@ pub type Evidence {
   definition: Definition,
   judged: List<Sighting>,
   blizzards: List<Spell>,
-  doubts: List<Minute>,
+  doubts: List<Doubt>,
 }
   claim every spell in @blizzards { is_blizzard(@judged, spell, @definition) }
 
@@ -127,7 +184,7 @@ pub fn Evidence.new(log: [Observation], definition: Definition) -> Evidence {
 
   judged = sightings.filter(sighting => sighting.sign is :met | :ruled_out)
   blizzards = find_blizzards(judged, definition)
-  Evidence { definition, judged, blizzards, doubts: find_doubts(sightings, definition.min_minutes) }
+  Evidence { definition, judged, blizzards, doubts: find_doubts(log, definition) }
 }
 
 fn Evidence.touches(self, spell: Spell, day: Period) -> Bool {
@@ -150,20 +207,8 @@ pub fn Evidence.verdict(self, day: Period, rule: DayRule) -> Verdict {
   claim if result == :no { daily.is_complete(@clear_times(day), rule) }
 
   if @blizzards.any(spell => @touches(spell, day)) { return :yes }
-  if @doubts.any(time => day.has(time)) { return :unknown }
+  if @doubts.any(doubt => doubt.reaches(day)) { return :unknown }
   if daily.is_complete(@clear_times(day), rule) { :no } else { :unknown }
-}
-
-// Whether a blizzard may have lasted all through `storm`, for all that the log shows: it's long
-// enough, bad weather was read in it, and no reading in it rules a blizzard out.
-spec fn may_have_raged(storm: Period, log: [Observation], definition: Definition) -> Bool {
-  storm.end - storm.start >= definition.min_minutes
-    and (any seen in log {
-      storm.has(seen.time) and sign_of(seen, definition) is :met | :suspected
-    })
-    and (every seen in log {
-      if storm.has(seen.time) { sign_of(seen, definition) != :ruled_out }
-    })
 }
 
 // A day is never called free of blizzard if one may have reached into it, from whatever day.
@@ -174,7 +219,7 @@ pub proof fn no_storm_is_denied(
   day: Period,
   storm: Period,
 ) {
-  require every i in 1..log.size { log[i - 1].time < log[i].time }
+  require is_in_order(log)
   require may_have_raged(storm, log, definition), storm.start < day.end, day.start < storm.end
   claim Evidence(log, definition).verdict(day, rule) != :no
 }

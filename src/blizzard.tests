@@ -50,7 +50,16 @@ test "a blizzard is followed across a short gap, but not a long one" {
 test "a blizzard across midnight counts for both days" {
   expect verdicts(".....................BBB" + "B.......................") == [:yes, :yes]
   expect verdicts("....................BBBB" + "........................") == [:yes, :no]
-  expect verdicts("........................" + "BBBB....................") == [:no, :yes]
+  expect verdicts("........................" + "BBBB....................") == [:unknown, :yes]
+}
+
+test "doubt runs from one fair reading to the next, or without end" {
+  expect verdicts("......................B_" + "_.......................") == [:unknown, :unknown]
+  expect verdicts("......................B." + "_.......................") == [:no, :no]
+  expect verdicts("______________________?_" + "_.......................") == [:unknown, :unknown]
+  expect verdicts("______________________?_" + "........................") == [:unknown, :no]
+  expect verdicts("........................" + "_?______________________") == [:unknown, :unknown]
+  expect verdicts("........................" + ".?______________________") == [:no, :unknown]
 }
 
 test "a day spent indoors isn't called free of blizzards" {
