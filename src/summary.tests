@@ -1,16 +1,38 @@
 // Compares random months with a slow model, which is written from README.md and shares no code with
-// the program. Its times are half hours from the start of February 2026, and its numbers are
-// tenths.
+// the program. Its times are minutes from the start of the month, and its numbers are tenths.
 import random
 import ./blizzard { Definition }
 import ./daily { DayRule }
 import ./outages { Instrument }
 
-const february = time.YearMonth { year: 2026, month: 2 }
-const slots_per_day = 48
 const variable_wind = -1
 
-type Logged { slot: Int, temperature: Int?, direction: Int?, speed: Int?, visibility: Int? }
+type Logged {
+  minute: Int,
+  temperature: Int?,
+  pressure: Int?,
+  direction: Int?,
+  speed: Int?,
+  gust: Int?,
+  visibility: Int?,
+}
+
+fn one_of(edit rng: random.Rng, choices: [Int]) -> Int { choices[rng.below(choices.size)] }
+
+fn usually(edit rng: random.Rng, value: Int) -> Int? {
+  if rng.below(15) == 0 { none } else { value }
+}
+
+// February is the likeliest, as its length varies. Times before 1970 are negative in the program.
+fn random_month(edit rng: random.Rng) -> time.YearMonth {
+  year = one_of(edit rng, [1900, 1956, 1969, 1970, 2000, 2026, 2028, 9998])
+  time.YearMonth { year, month: if rng.below(5) == 0 { 2 } else { 1 + rng.below(12) } }
+}
+
+fn days_in(month: time.YearMonth) -> Int {
+  is_leap = month.year % 4 == 0 and (month.year % 100 != 0 or month.year % 400 == 0)
+  [31, if is_leap { 29 } else { 28 }, 31, 30, 31, 30, 31, 31, 30, 31, 30, 31][month.month - 1]
+}
 
 fn random_station(edit rng: random.Rng) -> Station {
   Station {
@@ -23,165 +45,225 @@ fn random_station(edit rng: random.Rng) -> Station {
       max_missing_days: rng.below(20),
       max_missing_in_a_row: rng.below(6),
     },
-    calm_below_kt: 1,
+    calm_below_kt: Tenths.units(one_of(edit rng, [1, 10, 30])),
     blizzard: Definition {
-      min_wind_kt: 34,
-      max_visibility_m: 100,
-      max_temperature_c: 0,
+      min_wind_kt: Tenths.units(one_of(edit rng, [340, 341])),
+      max_visibility_m: one_of(edit rng, [99, 100]),
+      max_temperature_c: if rng.below(4) == 0 { none } else { Tenths.units(-rng.below(30)) },
       min_minutes: 30 * rng.below(10),
       max_gap_minutes: 30 + 30 * rng.below(6),
     },
   }
 }
 
-fn usually(edit rng: random.Rng, value: Int) -> Int? {
-  if rng.below(15) == 0 { none } else { value }
+// The station's limits are whole half hours. So most readings are on a half hour or a minute off
+// it, where a gap just meets a limit or just misses it, and many are around midnight.
+fn next_minute(edit rng: random.Rng, minute: Int) -> Int {
+  steps = 1 + rng.below(if rng.below(80) == 0 { 120 } else { 6 })
+  on_half_hour = ((minute + 2).floor_div(30) + steps) * 30
+  next = match rng.below(8) {
+    0 => on_half_hour - rng.below(30)
+    1 | 2 => on_half_hour + one_of(edit rng, [-1, 1])
+    else => on_half_hour
+  }
+
+  near_midnight = ((minute + 2).floor_div(1440) + 1) * 1440 + rng.below(4) - 2
+  if rng.below(2) == 0 and near_midnight < next { return near_midnight }
+  if rng.below(30) == 0 { minute + 1 } else { max(next, minute + 1) }
 }
 
 // Storms come in runs, and the log reaches a day beyond each end of the month.
-fn random_log(edit rng: random.Rng) -> List<Logged> {
-  var log = List<Logged>(), slot = -slots_per_day, is_stormy = false
-  while slot < 29 * slots_per_day {
+fn random_log(edit rng: random.Rng, day_count: Int) -> List<Logged> {
+  var log = List<Logged>(), minute = -1440, is_stormy = false
+  while minute < (day_count + 1) * 1440 {
     if rng.below(if is_stormy { 4 } else { 12 }) == 0 { is_stormy = not is_stormy }
     temperature = 5 - rng.below(300)
+    pressure = 9700 + rng.below(300)
     direction = if rng.below(8) == 0 { variable_wind } else { 1 + rng.below(360) }
     speed = if is_stormy { 339 + rng.below(12) } else { rng.below(20) * rng.below(20) }
     visibility = if is_stormy { 90 + rng.below(12) } else { rng.below(2000) }
     log.push(Logged {
-      slot,
+      minute,
       temperature: usually(edit rng, temperature),
+      pressure: usually(edit rng, pressure),
       direction: usually(edit rng, direction),
       speed: usually(edit rng, speed),
+      gust: if rng.below(4) == 0 { speed + rng.below(100) } else { none },
       visibility: usually(edit rng, visibility),
     })
 
-    slot += 1 + rng.below(if rng.below(80) == 0 { 120 } else { 6 })
+    minute = next_minute(edit rng, minute)
   }
 
   log
 }
 
-fn written_time(slot: Int) -> Text {
-  time.format(february.first_day().start_of_day() + 30m * slot)[..16]
+fn written_time(month: time.YearMonth, minute: Int) -> Text {
+  time.format(month.first_day().start_of_day() + 1m * minute)[..16]
 }
 
-fn written_log(log: [Logged]) -> Text {
+fn written_tenths(number: Int?) -> Text { number.map(n => "{Tenths.units(n)}") else "" }
+
+fn written_log(month: time.YearMonth, log: [Logged]) -> Text {
   var text = "time,temperature_c,pressure_hpa,wind_dir,wind_kt,gust_kt,visibility_m\n"
   for row in reverse log {
-    temperature = row.temperature.map(n => "{Tenths.units(n)}") else ""
-    direction = row.direction.map(n => if n == variable_wind { "VRB" } else { "{n}" }) else ""
-    speed = row.speed.map(n => "{Tenths.units(n)}") else ""
-    visibility = row.visibility.map(n => "{n}") else ""
-    text.add("{written_time(row.slot)},{temperature},,{direction},{speed},,{visibility}\n")
+    cells: List<Text> = [
+      written_time(month, row.minute),
+      written_tenths(row.temperature),
+      written_tenths(row.pressure),
+      row.direction.map(n => if n == variable_wind { "VRB" } else { "{n}" }) else "",
+      written_tenths(row.speed),
+      written_tenths(row.gust),
+      row.visibility.map(n => "{n}") else "",
+    ]
+    text.add("{cells.join(",")}\n")
   }
 
   text
 }
 
 // `log` is what's left once the outages are taken out.
-type Trial { station: Station, log: List<Logged>, summary: Summary }
+type Trial { month: time.YearMonth, station: Station, log: List<Logged>, summary: Summary }
 
 fn Trial.new(seed: u64) -> Trial {
   var rng = random.new(seed), outage_file = "instrument,from,to\n"
+  month = random_month(edit rng)
   station = random_station(edit rng)
-  var log = random_log(edit rng)
-  log_file = written_log(log)
+  var log = random_log(edit rng, days_in(month))
+  log_file = written_log(month, log)
   for instrument in Instrument.all {
-    from = rng.below(28 * slots_per_day)
-    to = from + rng.below(2 * slots_per_day)
-    outage_file.add("{instrument.name},{written_time(from)},{written_time(to)}\n")
+    // An outage begins at a reading or a minute off it.
+    from = log[rng.below(log.size)].minute + rng.below(3) - 1
+    to = from + 30 * rng.below(96)
+    outage_file.add("{instrument.name},{written_time(month, from)},{written_time(month, to)}\n")
     for edit row in log {
-      if row.slot < from or row.slot > to { continue }
+      if row.minute < from or row.minute > to { continue }
       match instrument {
         :thermometer => row.temperature = none
-        :anemometer => row.speed = none
+        :barometer => row.pressure = none
+        :anemometer => (row.speed, row.gust) = (none, none)
         :vane => row.direction = none
         :visibility => row.visibility = none
-        :barometer => {}
       }
     }
   }
 
   out = outages.parse(outage_file)
   observed = observations.parse(log_file, out, station.calm_below_kt)
-  summary = summarize(february, station, observed, out, [])
-  Trial { station, log, summary }
+  Trial { month, station, log, summary: summarize(month, station, observed, out, []) }
+}
+
+fn Trial.in_month(self) -> List<Logged> {
+  @log.filter(row => 0 <= row.minute < days_in(@month) * 1440)
 }
 
 fn Trial.on_day(self, day: Int, keep: fn(Logged) -> Bool) -> List<Logged> {
-  @log.filter(row => row.slot.floor_div(slots_per_day) == day and keep(row))
+  @log.filter(row => row.minute.floor_div(1440) == day and keep(row))
 }
 
-// Every stretch of the clock face that's as long as the greatest gap needs a reading in it.
+// Every reading needs another soon enough after it, going around the clock face.
 fn Trial.covers_day(self, rows: [Logged]) -> Bool {
   rule = @station.complete_day
-  rows.size >= rule.min_readings and every start in 0..slots_per_day {
-    rows.any(row => (row.slot - start).floor_mod(slots_per_day) * 30 < rule.max_gap_minutes)
+  rows.size >= rule.min_readings and every row in rows {
+    rows.any(next => (next.minute - row.minute - 1).floor_mod(1440) < rule.max_gap_minutes)
   }
 }
 
-// Returns the nearest row to the middle of each quarter hour, going either way around the clock.
-fn each_quarter_hour(rows: [Logged]) -> List<Logged> {
-  List.filled_by(96, quarter => {
-    rows.min_by(row => {
-      apart = (4 * row.slot - (2 * quarter + 1)).floor_mod(192)
-      min(apart, 192 - apart)
-    }) else panic("a complete day has rows")
+// Gives each of the day's 2,880 half minutes to the row that's nearest to its middle, going either
+// way around the clock face, and returns how many each row got.
+fn half_minutes(rows: [Logged]) -> List<Int> {
+  quarters = rows.map(row => 4 * row.minute.floor_mod(1440))
+  var counts = List.filled(rows.size, 0)
+  for middle in 1..5760 by 2 {
+    nearest = quarters.find_min_by(at => min((at - middle).abs(), 5760 - (at - middle).abs()))
+    counts[nearest else panic("a complete day has rows")] += 1
+  }
+
+  counts
+}
+
+fn rounded(total: Int, count: Int) -> Int {
+  (F64(total) / F64(count)).round().to_int() else panic("the count isn't 0")
+}
+
+fn Logged.reading_for(self, mean: Mean) -> Int? {
+  match mean {
+    :temperature | :daily_maximum | :daily_minimum => @temperature
+    :pressure => @pressure
+    :wind_speed => @speed
+  }
+}
+
+fn Trial.daily_values(self, mean: Mean) -> List<Int?> {
+  List.filled_by(days_in(@month), day => {
+    rows = @on_day(day, row => row.reading_for(mean) is not none)
+    if not @covers_day(rows) { return none }
+    numbers = rows.filter_map(row => row.reading_for(mean))
+    if mean == :daily_maximum { return numbers.max() }
+    if mean == :daily_minimum { return numbers.min() }
+    var total = 0
+    for at, count in half_minutes(rows) { total += count * numbers[at] }
+    rounded(total, 2880)
   })
 }
 
-fn rounded_mean(numbers: [Int]) -> Int {
-  (F64(numbers.sum()) / F64(numbers.size)).round().to_int() else panic("there are some numbers")
+// An x is a missing day.
+fn pattern_of<T>(days: [T?]) -> Text {
+  days.map(day => if day is none { "x" } else { "." }).join("")
 }
 
-fn Trial.daily_means(self, value: fn(Logged) -> Int?) -> List<Int?> {
-  List.filled_by(28, day => {
-    rows = @on_day(day, row => value(row) is not none)
-    if @covers_day(rows) { rounded_mean(each_quarter_hour(rows).filter_map(value)) } else { none }
-  })
+fn Trial.allows(self, pattern: Str) -> Bool {
+  rule = @station.complete_month
+  pattern.count("x") <= rule.max_missing_days
+    and not pattern.contains("x".repeat(rule.max_missing_in_a_row + 1))
 }
 
 fn Trial.monthly_mean(self, days: [Int?]) -> Int? {
-  rule = @station.complete_month
-  pattern = days.map(day => if day is none { "x" } else { "." }).join("")
-  if pattern.count("x") > rule.max_missing_days { return none }
-  if pattern.contains("x".repeat(rule.max_missing_in_a_row + 1)) { return none }
-  rounded_mean(days.filter_map(day => day))
+  present = days.filter_map(day => day)
+  if @allows(pattern_of(days)) { rounded(present.sum(), present.size) } else { none }
 }
 
 test "daily and monthly means match the model" (seed: u64) {
   trial = Trial(seed)
-  for mean in [Mean.temperature, Mean.wind_speed] {
-    days = trial.daily_means(row => if mean == :temperature { row.temperature } else { row.speed })
-    expect trial.summary.days.map(day => day.value(mean)?.units) == days
-    expect trial.summary.means[Int(mean)].figure.value()?.units == trial.monthly_mean(days)
+  expect trial.summary.observation_count == trial.in_month().size
+  expect trial.summary.days.map(day => "{day.date}")
+    == List.filled_by(days_in(trial.month), day => "{trial.month}-{(day + 1).zero_pad(2)}")
+
+  expect trial.summary.means.map(row => row.mean) == Mean.all
+  for row in trial.summary.means {
+    days = trial.daily_values(row.mean)
+    expect trial.summary.days.map(day => day.value(row.mean)?.units) == days
+    expect row.figure.value()?.units == trial.monthly_mean(days)
+    expect row.gaps.missing_days == pattern_of(days).count("x")
+    expect row.gaps.longest_run == pattern_of(days).split('.').map(run => run.size).max()
   }
 }
 
 // Returns the wind's row in the table.
-fn Logged.heading(self) -> Int {
-  speed = @speed else return 18
-  if speed < 10 { return 16 }
-  direction = @direction else return 18
+fn Trial.heading(self, row: Logged) -> Int {
+  speed = row.speed else return 18
+  if speed < @station.calm_below_kt.units { return 16 }
+  direction = row.direction else return 18
   if direction == variable_wind { return 17 }
   ((F64(direction) / 22.5).round().to_int() else panic("it's small")) % 16
 }
 
 test "the wind table and the vector means match the model" (seed: u64) {
   trial = Trial(seed)
-  in_month = trial.log.filter(row => 0 <= row.slot < 28 * slots_per_day)
+  in_month = trial.in_month()
   expect trial.summary.wind_table.counts
-    == List.filled_by(19, heading => in_month.count(row => row.heading() == heading))
+    == List.filled_by(19, heading => in_month.count(row => trial.heading(row) == heading))
 
   for at, day in trial.summary.days {
-    rows = trial.on_day(at, row => row.heading() != 18)
+    rows = trial.on_day(at, row => trial.heading(row) != 18)
     expect (day.resultant is not none) == trial.covers_day(rows)
     resultant = day.resultant else continue
     var east = 0.0, north = 0.0
-    for row in each_quarter_hour(rows) {
-      if row.heading() < 16 and row.speed is some(speed) and row.direction is some(direction) {
-        east += F64(speed) / 960.0 * F64(direction).to_radians().sin()
-        north += F64(speed) / 960.0 * F64(direction).to_radians().cos()
+    for index, count in half_minutes(rows) {
+      row = rows[index]
+      if trial.heading(row) < 16 and row.speed is some(speed) and row.direction is some(direction) {
+        east += F64(count * speed) / 28800.0 * F64(direction).to_radians().sin()
+        north += F64(count * speed) / 28800.0 * F64(direction).to_radians().cos()
       }
     }
 
@@ -194,57 +276,77 @@ test "the wind table and the vector means match the model" (seed: u64) {
   }
 }
 
-fn Logged.conditions(self) -> [Bool?; 3] {
-  [@speed.map(n => n >= 340), @visibility.map(n => n <= 100), @temperature.map(n => n <= 0)]
+fn Logged.conditions(self, definition: Definition) -> [Bool?; 3] {
+  [
+    @speed.map(n => n >= definition.min_wind_kt.units),
+    @visibility.map(n => n <= definition.max_visibility_m),
+    if definition.max_temperature_c is some(limit) {
+      @temperature.map(n => n <= limit.units)
+    } else {
+      true
+    },
+  ]
 }
 
-fn Logged.is_blizzard(self) -> Bool { @conditions().all(holds => holds == true) }
-fn Logged.is_fair(self) -> Bool { @conditions().any(holds => holds == false) }
+fn Trial.is_blizzard(self, row: Logged) -> Bool {
+  row.conditions(@station.blizzard).all(holds => holds == true)
+}
+
+fn Trial.is_fair(self, row: Logged) -> Bool {
+  row.conditions(@station.blizzard).any(holds => holds == false)
+}
 
 fn Trial.verdict(self, day: Int) -> Verdict {
   definition = @station.blizzard
   for start, first in @log {
-    if not first.is_blizzard() or first.slot >= (day + 1) * slots_per_day { continue }
-    var last = first.slot
+    if not @is_blizzard(first) or first.minute >= (day + 1) * 1440 { continue }
+    var last = first.minute
     for row in @log[start..] {
-      if row.is_fair() or (row.slot - last) * 30 > definition.max_gap_minutes { break }
-      if row.is_blizzard() { last = row.slot }
+      if @is_fair(row) or row.minute - last > definition.max_gap_minutes { break }
+      if @is_blizzard(row) { last = row.minute }
     }
 
-    if last >= day * slots_per_day and (last - first.slot) * 30 >= definition.min_minutes {
-      return :yes
-    }
+    if last >= day * 1440 and last - first.minute >= definition.min_minutes { return :yes }
   }
 
-  for row in @log {
-    if row.is_fair() or not row.conditions()[..2].has(true) { continue }
-    before = @log.last_where(other => other.slot < row.slot and other.is_fair())?.slot
-    after = @log.first_where(other => other.slot > row.slot and other.is_fair())?.slot
-    if before is some(from) and after is some(to) and (to - from) * 30 <= definition.min_minutes {
+  for at, row in @log {
+    if @is_fair(row) or not row.conditions(definition)[..2].has(true) { continue }
+    before = @log[..at].last_where(other => @is_fair(other))?.minute
+    after = @log[at..].first_where(other => @is_fair(other))?.minute
+    if before is some(from) and after is some(to) and to - from <= definition.min_minutes {
       continue
     }
 
     // The day's first and last minutes that lie strictly between those two.
-    first = max(day * 1440, before.map(slot => slot * 30 + 1) else Int.min_value())
-    last = min(day * 1440 + 1439, after.map(slot => slot * 30 - 1) else Int.max_value())
+    first = max(day * 1440, before.map(minute => minute + 1) else Int.min_value())
+    last = min(day * 1440 + 1439, after.map(minute => minute - 1) else Int.max_value())
     if first <= last { return :unknown }
   }
 
-  if @covers_day(@on_day(day, row => row.is_fair())) { :no } else { :unknown }
+  if @covers_day(@on_day(day, row => @is_fair(row))) { :no } else { :unknown }
 }
 
 test "blizzard days match the model" (seed: u64) {
   trial = Trial(seed)
   expect trial.summary.days.map(day => day.blizzard)
-    == List.filled_by(28, day => trial.verdict(day))
+    == List.filled_by(days_in(trial.month), day => trial.verdict(day))
 }
 
 test "the random months reach every outcome" {
-  summaries = List.filled_by(30, seed => Trial(u64(seed)).summary)
+  trials = List.filled_by(30, seed => Trial(u64(seed)))
+  summaries = trials.map(trial => trial.summary)
   figures = summaries.map(summary => summary.means[0].figure)
   expect figures.any(figure => figure is :given(_))
   expect figures.has(:withheld(:too_many_missing)) and figures.has(:withheld(:too_many_in_a_row))
   for verdict in Verdict.all {
     expect summaries.sum(summary => summary.days.count(day => day.blizzard == verdict)) > 50
+  }
+
+  for length in 28..=31 { expect summaries.any(summary => summary.days.size == length) }
+
+  // There are readings at 23:58, 23:59, 00:00 and 00:01, even where a month begins.
+  for minute in -2..=1 {
+    expect trials.sum(trial => trial.log.count(row => (row.minute - minute) % 1440 == 0)) > 50
+    expect trials.any(trial => trial.log.any(row => row.minute == minute))
   }
 }
