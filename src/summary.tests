@@ -248,32 +248,76 @@ fn Trial.heading(self, row: Logged) -> Int {
   ((F64(direction) / 22.5).round().to_int() else panic("it's small")) % 16
 }
 
-test "the wind table and the vector means match the model" (seed: u64) {
+// Returns each wind of a day with its half minutes, or none if they leave the day incomplete.
+fn Trial.winds_on(self, day: Int) -> List<(Logged, Int)>? {
+  rows = @on_day(day, row => @heading(row) != 18)
+  if not @covers_day(rows) { return none }
+  counts = half_minutes(rows)
+  List.filled_by(rows.size, at => (rows[at], counts[at]))
+}
+
+fn Trial.daily_winds(self) -> List<List<(Logged, Int)>?> {
+  List.filled_by(days_in(@month), day => @winds_on(day))
+}
+
+// Returns the winds of all the complete days, or none if the month's figures are withheld.
+fn Trial.monthly_winds(self) -> List<(Logged, Int)>? {
+  days = @daily_winds()
+  if @allows(pattern_of(days)) { days.filter_map(day => day).flat_map(day => day) } else { none }
+}
+
+test "the wind table matches the model" (seed: u64) {
   trial = Trial(seed)
+  wind_table = trial.summary.wind_table
   in_month = trial.in_month()
-  expect trial.summary.wind_table.counts
+  expect wind_table.counts
     == List.filled_by(19, heading => in_month.count(row => trial.heading(row) == heading))
 
-  for at, day in trial.summary.days {
-    rows = trial.on_day(at, row => trial.heading(row) != 18)
-    expect (day.resultant is not none) == trial.covers_day(rows)
-    resultant = day.resultant else continue
-    var east = 0.0, north = 0.0
-    for index, count in half_minutes(rows) {
-      row = rows[index]
-      if trial.heading(row) < 16 and row.speed is some(speed) and row.direction is some(direction) {
-        east += F64(count * speed) / 28800.0 * F64(direction).to_radians().sin()
-        north += F64(count * speed) / 28800.0 * F64(direction).to_radians().cos()
-      }
-    }
+  expect wind_table.counts_by_band
+    == [(0, 110), (110, 220), (220, 340), (340, 2501)].map(((low, high)) => {
+      rows = in_month.filter(row => row.speed is some(speed) and low <= speed < high)
+      List.filled_by(19, heading => if heading == 16 or heading == 18 {
+        0
+      } else {
+        rows.count(row => trial.heading(row) == heading)
+      })
+    })
 
-    // Each is rounded, by at most half of its last place.
-    expect (F64(resultant.speed) - east.hypot(north)).abs() < 0.050001
-    if resultant.direction is some(degrees) {
-      turn = (F64(degrees) - east.atan2(north).to_degrees()).abs()
-      expect min(turn, (turn - 360.0).abs()) < 0.500001
+  expect wind_table.percent_of_time.value().map(percents => percents.map(percent => percent.units))
+    == trial.monthly_winds().map(winds => List.filled_by(19, heading => {
+      own = winds.filter(((row, _)) => trial.heading(row) == heading)
+      rounded(1000 * own.sum(wind => wind.1), winds.sum(wind => wind.1))
+    }))
+}
+
+fn Trial.expect_vector_mean(self, actual: Resultant?, expected: List<(Logged, Int)>?) {
+  expect (actual is none) == (expected is none)
+  (some(resultant), some(winds)) = (actual, expected) else return
+  whole = F64(10 * winds.sum(wind => wind.1))
+  var east = 0.0, north = 0.0
+  for (row, count) in winds {
+    if @heading(row) < 16 and row.speed is some(speed) and row.direction is some(direction) {
+      east += F64(count * speed) / whole * F64(direction).to_radians().sin()
+      north += F64(count * speed) / whole * F64(direction).to_radians().cos()
     }
   }
+
+  // Each is rounded, by at most half of its last place.
+  expect (F64(resultant.speed) - east.hypot(north)).abs() < 0.050001
+  expect (resultant.direction is none) == (resultant.speed < @station.calm_below_kt)
+  if resultant.direction is some(degrees) {
+    turn = (F64(degrees) - east.atan2(north).to_degrees()).abs()
+    expect min(turn, (turn - 360.0).abs()) < 0.500001
+  }
+}
+
+test "the vector means match the model" (seed: u64) {
+  trial = Trial(seed)
+  for day, winds in trial.daily_winds() {
+    trial.expect_vector_mean(trial.summary.days[day].resultant, winds)
+  }
+
+  trial.expect_vector_mean(trial.summary.resultant.value(), trial.monthly_winds())
 }
 
 fn Logged.conditions(self, definition: Definition) -> [Bool?; 3] {
@@ -342,6 +386,7 @@ test "the random months reach every outcome" {
     expect summaries.sum(summary => summary.days.count(day => day.blizzard == verdict)) > 50
   }
 
+  expect summaries.count(summary => summary.resultant is :given(_)) > 5
   for length in 28..=31 { expect summaries.any(summary => summary.days.size == length) }
 
   // There are readings at 23:58, 23:59, 00:00 and 00:01, even where a month begins.
