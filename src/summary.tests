@@ -4,6 +4,7 @@ import random
 import ./blizzard { Definition }
 import ./daily { DayRule }
 import ./outages { Instrument }
+import ./report
 
 const variable_wind = -1
 
@@ -122,8 +123,14 @@ fn written_log(month: time.YearMonth, log: [Logged]) -> Text {
   text
 }
 
-// `log` is what's left once the outages are taken out.
-type Trial { month: time.YearMonth, station: Station, log: List<Logged>, summary: Summary }
+// `log` is what's left once the outages are taken out, and `observed` is what the program read.
+type Trial {
+  month: time.YearMonth,
+  station: Station,
+  log: List<Logged>,
+  observed: List<Observation>,
+  summary: Summary,
+}
 
 fn Trial.new(seed: u64) -> Trial {
   var rng = random.new(seed), outage_file = "instrument,from,to\n"
@@ -150,7 +157,7 @@ fn Trial.new(seed: u64) -> Trial {
 
   out = outages.parse(outage_file)
   observed = observations.parse(log_file, out, station.calm_below_kt)
-  Trial { month, station, log, summary: summarize(month, station, observed, out, []) }
+  Trial { month, station, log, observed, summary: summarize(month, station, observed, out, []) }
 }
 
 fn Trial.in_month(self) -> List<Logged> {
@@ -237,6 +244,131 @@ test "daily and monthly means match the model" (seed: u64) {
     expect row.gaps.missing_days == pattern_of(days).count("x")
     expect row.gaps.longest_run == pattern_of(days).split('.').map(run => run.size).max()
   }
+}
+
+// Returns the month's readings that a kind of extreme is taken from, as (minute, value).
+fn Trial.readings_for(self, kind: Str) -> List<(Int, Int)> {
+  @in_month().filter_map(row => {
+    value = match kind {
+      "highest_temperature" | "lowest_temperature" => row.temperature
+      "highest_pressure" | "lowest_pressure" => row.pressure
+      "highest_wind" => row.speed
+      else => row.gust
+    }
+
+    (row.minute, try value)
+  })
+}
+
+// The model goes by the names in README.md, and not by the program's tables.
+fn sign_for(name: Str) -> Int {
+  if name.starts_with("lowest") or name.starts_with("coldest") { -1 } else { 1 }
+}
+
+fn Trial.extreme(self, kind: Str) -> (Int, Int)? {
+  @readings_for(kind).sorted_by(((minute, value)) => (-sign_for(kind) * value, minute)).first()
+}
+
+const record_names: [Str] = [
+  "highest_temperature", "lowest_temperature", "highest_pressure", "lowest_pressure",
+  "highest_wind", "highest_gust", "warmest_month", "coldest_month",
+]
+
+test "the extremes match the model" (seed: u64) {
+  trial = Trial(seed)
+  means: List<Mean> = [:temperature, :temperature, :pressure, :pressure, :wind_speed, :wind_speed]
+  expect trial.summary.extremes.map(row => row.kind.name) == record_names[..6]
+  for at, row in trial.summary.extremes {
+    expect row.reading.map(reading => (clock.format(reading.time), reading.value.units))
+      == trial.extreme(record_names[at])
+        .map(((minute, value)) => { (written_time(trial.month, minute).replace("T", " "), value) })
+
+    expect row.missing_days == pattern_of(trial.daily_values(means[at])).count("x")
+  }
+}
+
+// Returns the figure that could set a record.
+fn Trial.figure(self, name: Str) -> Int? {
+  if name.ends_with("month") {
+    @monthly_mean(@daily_values(:temperature))
+  } else {
+    @extreme(name)?.1
+  }
+}
+
+data PastRecord { name: Text, value: Int, year: Int, month: Int }
+
+// They're within a tenth or two of the figures, and some are of other months or are too late.
+fn Trial.random_records(self, edit rng: random.Rng) -> List<PastRecord> {
+  var past = List<PastRecord>()
+  for name in record_names {
+    figure = @figure(name) else 0
+    for _ in 0..rng.below(5) {
+      past.push(PastRecord {
+        name,
+        value: figure + rng.below(5) - 2,
+        year: @month.year + 1 - rng.below(8),
+        month: if rng.below(4) == 0 { 1 + rng.below(12) } else { @month.month },
+      })
+    }
+  }
+
+  rng.shuffle(edit past)
+  past
+}
+
+// Returns what the summary should say of a figure.
+fn Trial.standing(self, name: Str, figure: Int, past: [PastRecord]) -> Text {
+  earlier = past.filter(record => {
+    record.name == name and record.month == @month.month and record.year < @month.year
+  })
+
+  ranked = earlier.sorted_by(record => (-sign_for(name) * record.value, record.year))
+  best = ranked.first() else return "no earlier record was given"
+  words = ["the record is", "TIE: equals", "NEW RECORD: beats"]
+  "{words[1 + sign_for(name) * (figure - best.value).sign()]} {Tenths.units(best.value)} in {best.year}"
+}
+
+// Returns the lines of the printed table of records, without their titles.
+fn Trial.printed_records(self, past: [PastRecord]) -> List<Text> {
+  var file = "record,value,date\n"
+  for record in past {
+    date = "{record.year}-{record.month.zero_pad(2)}"
+    file.add("{record.name},{Tenths.units(record.value)},{date}\n")
+  }
+
+  text = report.text(@station, summarize(@month, @station, @observed, [], records.parse(file)))
+  (_, some(rest)) = text.cut_text("RECORDS FOR") else panic("a summary has that section")
+  rest.cut_text("\n\n").0
+    .lines()[1..]
+    .map(line => { (line.cut(')').1 else line).words().list().join(" ") })
+}
+
+test "the printed records match the model" (seed: u64) {
+  trial = Trial(seed)
+  var rng = random.new(seed +% 1)
+  past = trial.random_records(edit rng)
+  lines = record_names.filter_map(name => {
+    figure = try trial.figure(name)
+    "{Tenths.units(figure)} {trial.standing(name, figure, past)}"
+  })
+
+  has_none = lines.all(line => line.ends_with("was given"))
+  expect trial.printed_records(past) == if has_none { [Text("Nothing to compare.")] } else { lines }
+}
+
+test "the random records are beaten, tied and left standing, in every category" {
+  var rng = random.new(0), seen = Set<Text>()
+  for seed in 0..100 {
+    trial = Trial(u64(seed))
+    past = trial.random_records(edit rng)
+    for name in record_names {
+      figure = trial.figure(name) else continue
+      seen.add("{name} {trial.standing(name, figure, past).cut(' ').0}")
+    }
+  }
+
+  expect seen.size == 4 * record_names.size
 }
 
 // Returns the wind's row in the table.
