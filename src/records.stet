@@ -41,14 +41,54 @@ fn Record.applies(self, category: Category, month: time.YearMonth) -> Bool {
 // Each case holds the record that stood before this month.
 pub type Standing = beaten(Record) | tied(Record) | stands(Record) | no_record
 
+// Whether `value` would take a record from `other`. This doesn't read the tables' `end`, so that a
+// slip there can't change the claims along with the code.
+pub spec fn is_beyond(category: Category, value: Value, other: Value) -> Bool {
+  match category {
+    :extreme(:highest_temperature | :highest_pressure | :highest_wind | :highest_gust) =>
+      value > other
+    :extreme(:lowest_temperature | :lowest_pressure) => value < other
+    :warmest_month => value > other
+    :coldest_month => value < other
+  }
+}
+
+// Whether no earlier record goes beyond `held`, or equaled it first.
+spec fn is_best(
+  held: Record,
+  records: [Record],
+  category: Category,
+  month: time.YearMonth,
+) -> Bool {
+  records.has(held) and held.applies(category, month) and every record in records {
+    if record.applies(category, month) {
+      is_beyond(category, held.value, record.value)
+        or (record.value == held.value and held.month.year <= record.month.year)
+    }
+  }
+}
+
+pub spec fn is_standing(
+  standing: Standing,
+  records: [Record],
+  category: Category,
+  month: time.YearMonth,
+  value: Value,
+) -> Bool {
+  match standing {
+    :beaten(held) =>
+      is_best(held, records, category, month) and is_beyond(category, value, held.value)
+    :tied(held) => is_best(held, records, category, month) and value == held.value
+    :stands(held) =>
+      is_best(held, records, category, month) and is_beyond(category, held.value, value)
+    :no_record => every record in records { not record.applies(category, month) }
+  }
+}
+
 // The file may keep records that were later beaten. Of equal ones, the earliest is the record.
 fn best(records: [Record], category: Category, month: time.YearMonth) -> Record? {
   claim (result is none) == every record in records { not record.applies(category, month) }
-  claim if result is some(held) {
-    records.has(held) and held.applies(category, month) and every record in records {
-      if record.applies(category, month) { not category.end().beats(record.value, held.value) }
-    }
-  }
+  claim if result is some(held) { is_best(held, records, category, month) }
 
   records
     .filter(record => record.applies(category, month))
@@ -58,10 +98,6 @@ fn best(records: [Record], category: Category, month: time.YearMonth) -> Record?
         record.month.year,
       )
     )
-}
-
-spec fn is_beyond(category: Category, value: Value, other: Value) -> Bool {
-  if category.end() == :highest { value > other } else { value < other }
 }
 
 pub fn compare(
@@ -80,6 +116,7 @@ pub fn compare(
   }
 
   claim if result is :tied(record) { records.has(record) and record.value == value }
+  claim is_standing(result, records, category, month, value)
 
   record = best(records, category, month) else return :no_record
   if value == record.value { return :tied(record) }
