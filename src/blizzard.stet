@@ -1,4 +1,6 @@
 // Classifies days by the station's definition of a blizzard.
+part proofs/blizzard
+
 import ./clock { Minute, Period }
 import ./daily { AtLeastOne, DayRule }
 import ./measures { Celsius, Knots }
@@ -53,6 +55,14 @@ data Sighting { time: Minute, sign: Sign }
 // The positions of a blizzard's first and last sightings.
 data Spell { first: Size, last: Size }
 
+spec fn Spell.holds(self, other: Spell) -> Bool { @first <= other.first and other.last <= @last }
+
+spec fn is_ascending(judged: [Sighting]) -> Bool {
+  every j in 0..judged.size {
+    every i in 0..j { judged[i].time < judged[j].time }
+  }
+}
+
 spec fn is_unbroken(judged: [Sighting], first: Int, last: Int, max_gap: Int) -> Bool {
   0 <= first <= last < judged.size
     and (every i in first..=last { judged[i].sign == :met })
@@ -66,12 +76,25 @@ spec fn is_blizzard(judged: [Sighting], spell: Spell, definition: Definition) ->
 
 // `judged` has the sightings that either met the definition or ruled it out.
 fn find_blizzards(judged: [Sighting], definition: Definition) -> List<Spell> {
+  proved require is_ascending(judged)
   claim every spell in result { is_blizzard(judged, spell, definition) }
+  claim every spell: Spell {
+    if is_blizzard(judged, spell, definition) {
+      any found in result { found.holds(spell) }
+    }
+  }
 
   var spells = List<Spell>(), first = 0
   for at, sighting in judged {
     invariant first == at
       or (at < judged.size and is_unbroken(judged, first, at, definition.max_gap_minutes))
+
+    // A blizzard that began before this run has ended, and was found.
+    invariant every spell: Spell {
+      if is_blizzard(judged, spell, definition) and spell.first < first {
+        any found in spells { found.holds(spell) }
+      }
+    }
 
     goes_on = sighting.sign == :met
       and judged.get(at + 1) is some(next)
@@ -102,7 +125,7 @@ spec fn Doubt.covers(self, storm: Period) -> Bool {
     and (if @before is some(time) { storm.end <= time })
 }
 
-spec fn is_in_order(log: [Observation]) -> Bool {
+pub spec fn is_in_order(log: [Observation]) -> Bool {
   every i in 1..log.size { log[i - 1].time < log[i].time }
 }
 
@@ -165,26 +188,72 @@ fn find_doubts(log: [Observation], definition: Definition) -> List<Doubt> {
   doubts
 }
 
+spec fn is_met_at(time: Int, log: [Observation], definition: Definition) -> Bool {
+  any seen in log { seen.time == time and sign_of(seen, definition) == :met }
+}
+
+// Whether the log shows a blizzard from one reading to another: both meet the definition, they're
+// far enough apart, none between them rules it out, and it was seen again often enough.
+spec fn shows_blizzard(from: Int, to: Int, log: [Observation], definition: Definition) -> Bool {
+  to - from >= definition.min_minutes
+    and is_met_at(from, log, definition)
+    and is_met_at(to, log, definition)
+    and (every seen in log {
+      if from <= seen.time <= to { sign_of(seen, definition) != :ruled_out }
+    })
+    and (every seen in log {
+      if from <= seen.time < to and sign_of(seen, definition) == :met {
+        any next in log {
+          0 < next.time - seen.time <= definition.max_gap_minutes
+            and sign_of(next, definition) == :met
+        }
+      }
+    })
+}
+
+pub spec fn had_blizzard(day: Period, log: [Observation], definition: Definition) -> Bool {
+  any from: Minute, to: Minute {
+    shows_blizzard(from, to, log, definition) and from < day.end and day.start <= to
+  }
+}
+
 pub type Verdict = yes | no | unknown
 
 // All that a log shows about blizzards. One may run on from another month.
 pub type Evidence {
-  definition: Definition,
+  pub readonly log: ProofOnly<List<Observation>>,
+  pub readonly definition: Definition,
   judged: List<Sighting>,
   blizzards: List<Spell>,
   doubts: List<Doubt>,
 }
+  claim is_judged(@judged, @log, @definition)
   claim every spell in @blizzards { is_blizzard(@judged, spell, @definition) }
+  claim every spell: Spell {
+    if is_blizzard(@judged, spell, @definition) {
+      any found in @blizzards { found.holds(spell) }
+    }
+  }
 
 pub fn Evidence.new(log: [Observation], definition: Definition) -> Evidence {
+  proved require is_in_order(log)
+  claim result.log == log and result.definition == definition
+
   sightings = log.map(observation => Sighting {
     time: observation.time,
     sign: sign_of(observation, definition),
   })
 
   judged = sightings.filter(sighting => sighting.sign is :met | :ruled_out)
+  prove is_judged(judged, log, definition) by { sightings_are_judged(log, definition) }
   blizzards = find_blizzards(judged, definition)
-  Evidence { definition, judged, blizzards, doubts: find_doubts(log, definition) }
+  Evidence {
+    log: proof_only(log),
+    definition,
+    judged,
+    blizzards,
+    doubts: find_doubts(log, definition),
+  }
 }
 
 fn Evidence.touches(self, spell: Spell, day: Period) -> Bool {
@@ -204,8 +273,10 @@ pub fn Evidence.verdict(self, day: Period, rule: DayRule) -> Verdict {
     }
   }
 
+  claim (result == :yes) == had_blizzard(day, @log, @definition)
   claim if result == :no { daily.is_complete(@clear_times(day), rule) }
 
+  proof blizzards_match_the_log(self, day)
   if @blizzards.any(spell => @touches(spell, day)) { return :yes }
   if @doubts.any(doubt => doubt.reaches(day)) { return :unknown }
   if daily.is_complete(@clear_times(day), rule) { :no } else { :unknown }

@@ -169,6 +169,8 @@ pub fn summarize(
   outages: [Outage],
   past: [Record],
 ) -> Summary {
+  proved require blizzard.is_in_order(log)
+
   whole_month = Period(month.first_day(), month.last_day())
   in_month = observed_in(log, whole_month)
   dates = month.first_day().through(month.last_day())

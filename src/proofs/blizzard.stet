@@ -1,0 +1,89 @@
+// Ties what's found among the sightings to the log that they came from.
+part of blizzard
+
+// Whether `judged` has just the observations that met the definition or ruled it out, in order.
+spec fn is_judged(judged: [Sighting], log: [Observation], definition: Definition) -> Bool {
+  is_ascending(judged)
+    and (every sighting in judged {
+      sighting.sign is :met | :ruled_out and any seen in log {
+        seen.time == sighting.time and sign_of(seen, definition) == sighting.sign
+      }
+    })
+    and (every seen in log {
+      if sign_of(seen, definition) is :met | :ruled_out {
+        any sighting in judged {
+          seen.time == sighting.time and sign_of(seen, definition) == sighting.sign
+        }
+      }
+    })
+}
+
+proof fn sightings_are_judged(log: [Observation], definition: Definition) {
+  require is_in_order(log)
+  claim is_judged(
+    log
+      .map(observation => Sighting {
+        time: observation.time,
+        sign: sign_of(observation, definition),
+      })
+      .filter(sighting => sighting.sign is :met | :ruled_out),
+    log,
+    definition,
+  )
+}
+
+proof fn spells_match_the_log(
+  judged: [Sighting],
+  spell: Spell,
+  log: [Observation],
+  definition: Definition,
+) {
+  require is_judged(judged, log, definition), spell.first < judged.size, spell.last < judged.size
+  claim is_blizzard(judged, spell, definition)
+    == shows_blizzard(judged[spell.first].time, judged[spell.last].time, log, definition)
+}
+
+proof fn found_blizzard_is_shown(evidence: Evidence, spell: Spell, day: Period) {
+  require evidence.blizzards.has(spell), evidence.touches(spell, day)
+  claim had_blizzard(day, evidence.log, evidence.definition)
+
+  spells_match_the_log(evidence.judged, spell, evidence.log, evidence.definition)
+  from = evidence.judged[spell.first].time
+  to = evidence.judged[spell.last].time
+  prove shows_blizzard(from, to, evidence.log, evidence.definition)
+}
+
+proof fn shown_blizzard_is_found(evidence: Evidence, from: Minute, to: Minute, day: Period) {
+  require shows_blizzard(from, to, evidence.log, evidence.definition)
+  require from < day.end, day.start <= to
+  claim any spell in evidence.blizzards { evidence.touches(spell, day) }
+
+  first = evidence.judged.find_where(sighting => sighting.time == from)
+  last = evidence.judged.find_where(sighting => sighting.time == to)
+  prove first is not none and last is not none
+  spell = Spell { first: first else 0, last: last else 0 }
+  spells_match_the_log(evidence.judged, spell, evidence.log, evidence.definition)
+  prove is_blizzard(evidence.judged, spell, evidence.definition)
+  prove any found in evidence.blizzards { found.holds(spell) }
+}
+
+proof fn blizzards_match_the_log(evidence: Evidence, day: Period) {
+  claim (any spell in evidence.blizzards { evidence.touches(spell, day) })
+    == had_blizzard(day, evidence.log, evidence.definition)
+
+  prove every spell in evidence.blizzards {
+    if evidence.touches(spell, day) { had_blizzard(day, evidence.log, evidence.definition) }
+  } by {
+    found_blizzard_is_shown(evidence, spell, day)
+  }
+
+  prove every from: Minute, to: Minute {
+    if shows_blizzard(from, to, evidence.log, evidence.definition)
+        and from < day.end
+        and day.start <= to {
+      any spell in evidence.blizzards { evidence.touches(spell, day) }
+    }
+  } by {
+    shown_blizzard_is_found(evidence, from, to, day)
+  }
+}
