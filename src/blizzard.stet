@@ -125,6 +125,13 @@ spec fn Doubt.covers(self, storm: Period) -> Bool {
     and (if @before is some(time) { storm.end <= time })
 }
 
+spec fn Doubt.span(self) -> Period {
+  Period {
+    start: if @after is some(time) { time + 1 } else { Int.min_value() },
+    end: if @before is some(time) { time } else { Int.max_value() },
+  }
+}
+
 pub spec fn is_in_order(log: [Observation]) -> Bool {
   every i in 1..log.size { log[i - 1].time < log[i].time }
 }
@@ -149,11 +156,34 @@ fn find_doubts(log: [Observation], definition: Definition) -> List<Doubt> {
     }
   }
 
+  claim if is_in_order(log) {
+    every doubt in result { may_have_raged(doubt.span(), log, definition) }
+  }
+
   var doubts = List<Doubt>(), last_clear: Minute? = none, was_bad = false
   for at, observation in log {
     invariant if last_clear is some(time) {
       any i in 0..at {
         log[i].time == time and sign_of(log[i], definition) == :ruled_out
+      }
+    }
+
+    invariant if is_in_order(log) {
+      every doubt in doubts { may_have_raged(doubt.span(), log, definition) }
+    }
+
+    invariant if is_in_order(log) {
+      every i in 0..at {
+        if sign_of(log[i], definition) == :ruled_out {
+          last_clear is some(time) and log[i].time <= time
+        }
+      }
+    }
+
+    invariant if is_in_order(log) and was_bad {
+      any i in 0..at {
+        sign_of(log[i], definition) is :met | :suspected
+          and (if last_clear is some(time) { time < log[i].time })
       }
     }
 
@@ -211,13 +241,37 @@ spec fn shows_blizzard(from: Int, to: Int, log: [Observation], definition: Defin
     })
 }
 
-pub spec fn had_blizzard(day: Period, log: [Observation], definition: Definition) -> Bool {
+spec fn had_blizzard(day: Period, log: [Observation], definition: Definition) -> Bool {
   any from: Minute, to: Minute {
     shows_blizzard(from, to, log, definition) and from < day.end and day.start <= to
   }
 }
 
+spec fn may_have_had_blizzard(day: Period, log: [Observation], definition: Definition) -> Bool {
+  any storm: Period {
+    may_have_raged(storm, log, definition) and storm.start < day.end and day.start < storm.end
+  }
+}
+
+spec fn fair_times(day: Period, log: [Observation], definition: Definition) -> [Minute] {
+  log
+    .filter(seen => sign_of(seen, definition) == :ruled_out and day.start <= seen.time < day.end)
+    .map(seen => seen.time)
+}
+
 pub type Verdict = yes | no | unknown
+
+// The rules in README.md, in terms of the log alone.
+pub spec fn verdict_by_rules(
+  day: Period,
+  log: [Observation],
+  definition: Definition,
+  rule: DayRule,
+) -> Verdict {
+  if had_blizzard(day, log, definition) { return :yes }
+  if may_have_had_blizzard(day, log, definition) { return :unknown }
+  if daily.meets_rule(fair_times(day, log, definition), rule) { :no } else { :unknown }
+}
 
 // All that a log shows about blizzards. One may run on from another month.
 pub type Evidence {
@@ -232,6 +286,13 @@ pub type Evidence {
   claim every spell: Spell {
     if is_blizzard(@judged, spell, @definition) {
       any found in @blizzards { found.holds(spell) }
+    }
+  }
+  claim @judged == judged_in(@log, @definition)
+  claim every doubt in @doubts { may_have_raged(doubt.span(), @log, @definition) }
+  claim every storm: Period {
+    if may_have_raged(storm, @log, @definition) {
+      any doubt in @doubts { doubt.covers(storm) }
     }
   }
 
@@ -261,6 +322,10 @@ fn Evidence.touches(self, spell: Spell, day: Period) -> Bool {
 }
 
 fn Evidence.clear_times(self, day: Period) -> List<Minute> {
+  claim result == fair_times(day, @log, @definition) by {
+    clear_times_match_the_log(day, @log, @definition)
+  }
+
   @judged
     .filter(sighting => sighting.sign == :ruled_out and day.has(sighting.time))
     .map(sighting => sighting.time)
@@ -275,8 +340,10 @@ pub fn Evidence.verdict(self, day: Period, rule: DayRule) -> Verdict {
 
   claim (result == :yes) == had_blizzard(day, @log, @definition)
   claim if result == :no { daily.is_complete(@clear_times(day), rule) }
+  claim if day.start < day.end { result == verdict_by_rules(day, @log, @definition, rule) }
 
   proof blizzards_match_the_log(self, day)
+  proof doubts_match_the_log(self, day)
   if @blizzards.any(spell => @touches(spell, day)) { return :yes }
   if @doubts.any(doubt => doubt.reaches(day)) { return :unknown }
   if daily.is_complete(@clear_times(day), rule) { :no } else { :unknown }

@@ -31,11 +31,14 @@ fn gap_before(times: [Minute], at: Int) -> Int {
   }
 }
 
+pub spec fn meets_rule(times: [Minute], rule: DayRule) -> Bool {
+  times.size >= rule.min_readings
+    and (every i in 1..times.size { times[i] - times[i - 1] <= rule.max_gap_minutes })
+    and times[0] + 1440 - times[times.size - 1] <= rule.max_gap_minutes
+}
+
 pub fn is_complete(times: [Minute], rule: DayRule) -> Bool {
-  claim result
-    == (times.size >= rule.min_readings
-      and (every i in 1..times.size { times[i] - times[i - 1] <= rule.max_gap_minutes })
-      and times[0] + 1440 - times[times.size - 1] <= rule.max_gap_minutes)
+  claim result == meets_rule(times, rule)
 
   times.size >= rule.min_readings
     and every at in 0..times.size { gap_before(times, at) <= rule.max_gap_minutes }

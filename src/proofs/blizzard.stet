@@ -18,18 +18,24 @@ spec fn is_judged(judged: [Sighting], log: [Observation], definition: Definition
     })
 }
 
+spec fn judged_in(log: [Observation], definition: Definition) -> [Sighting] {
+  log
+    .map(seen => Sighting { time: seen.time, sign: sign_of(seen, definition) })
+    .filter(sighting => sighting.sign is :met | :ruled_out)
+}
+
 proof fn sightings_are_judged(log: [Observation], definition: Definition) {
   require is_in_order(log)
-  claim is_judged(
-    log
-      .map(observation => Sighting {
-        time: observation.time,
-        sign: sign_of(observation, definition),
-      })
-      .filter(sighting => sighting.sign is :met | :ruled_out),
-    log,
-    definition,
-  )
+  claim is_judged(judged_in(log, definition), log, definition)
+
+  sightings = log.map(seen => Sighting { time: seen.time, sign: sign_of(seen, definition) })
+  prove is_ascending(sightings)
+  filter_keeps_order(sightings)
+}
+
+proof fn filter_keeps_order(sightings: [Sighting]) {
+  require is_ascending(sightings)
+  claim is_ascending(sightings.filter(sighting => sighting.sign is :met | :ruled_out))
 }
 
 proof fn spells_match_the_log(
@@ -86,4 +92,18 @@ proof fn blizzards_match_the_log(evidence: Evidence, day: Period) {
   } by {
     shown_blizzard_is_found(evidence, from, to, day)
   }
+}
+
+proof fn doubts_match_the_log(evidence: Evidence, day: Period) {
+  claim if day.start < day.end {
+    (any doubt in evidence.doubts { doubt.reaches(day) })
+      == may_have_had_blizzard(day, evidence.log, evidence.definition)
+  }
+}
+
+proof fn clear_times_match_the_log(day: Period, log: [Observation], definition: Definition) {
+  claim fair_times(day, log, definition)
+    == judged_in(log, definition)
+      .filter(sighting => sighting.sign == :ruled_out and day.has(sighting.time))
+      .map(sighting => sighting.time)
 }
