@@ -3,7 +3,7 @@
 // A day is treated as a clock face, so the gap after its last reading runs through midnight to its
 // first. Evenly spaced readings then weigh the same, whenever the first one was taken.
 import ./clock { Minute, minutes_per_day }
-import ./measures { Tenths, Value }
+import ./measures { Tenths, Value, is_rounded }
 
 pub type AtLeastOne = Int where it >= 1
 
@@ -44,6 +44,14 @@ pub fn is_complete(times: [Minute], rule: DayRule) -> Bool {
     and every at in 0..times.size { gap_before(times, at) <= rule.max_gap_minutes }
 }
 
+// The half minutes from midway after the reading before, to midway before the one after.
+spec fn stands_for(times: [Minute], at: Int) -> Int {
+  if not 0 <= at < times.size { return 0 }
+  before = if at == 0 { times[times.size - 1] - 1440 } else { times[at - 1] }
+  after = if at == times.size - 1 { times[0] + 1440 } else { times[at + 1] }
+  after - before
+}
+
 // Returns how much of the day each reading stands for, or none if the day is incomplete.
 pub fn weights(times: [Minute], rule: DayRule) -> List<Weight>? {
   require is_one_day(times)
@@ -51,6 +59,9 @@ pub fn weights(times: [Minute], rule: DayRule) -> List<Weight>? {
 
   // Every minute of the day is given to a reading, once.
   claim if result is some(shares) { shares.size == times.size and shares.sum() == whole_day }
+  claim if result is some(shares) {
+    every at, share in shares { share == stands_for(times, at) }
+  }
 
   if not is_complete(times, rule) { return none }
   var shares = List<Weight>()
@@ -69,15 +80,27 @@ pub fn weights(times: [Minute], rule: DayRule) -> List<Weight>? {
   shares
 }
 
+// Adds up the first `count` readings, in tenths, each times the half minutes that it stands for.
+spec fn weighted_total(readings: [Reading], count: Int) -> Int {
+  if not 0 < count <= readings.size { return 0 }
+  weighted_total(readings, count - 1)
+    + readings[count - 1].value.units * stands_for(readings.map(reading => reading.time), count - 1)
+}
+
+pub spec fn are_values_of(found: DayValues?, readings: [Reading], rule: DayRule) -> Bool {
+  (found is not none) == meets_rule(readings.map(reading => reading.time), rule)
+    and if found is some(day) {
+      day.lowest <= day.mean <= day.highest
+        and (every reading in readings { day.lowest <= reading.value <= day.highest })
+        and (any reading in readings { reading.value == day.lowest })
+        and (any reading in readings { reading.value == day.highest })
+        and is_rounded(day.mean.units, weighted_total(readings, readings.size), 2880)
+    }
+}
+
 // Returns none if the day is incomplete.
 pub fn values(readings: [Reading], rule: DayRule) -> DayValues? {
-  claim (result is not none) == is_complete(readings.map(reading => reading.time), rule)
-  claim if result is some(day) {
-    day.lowest <= day.mean <= day.highest
-      and (every reading in readings { day.lowest <= reading.value <= day.highest })
-      and (any reading in readings { reading.value == day.lowest })
-      and (any reading in readings { reading.value == day.highest })
-  }
+  claim are_values_of(result, readings, rule)
 
   shares = try weights(readings.map(reading => reading.time), rule)
   numbers = readings.map(reading => reading.value)
@@ -86,6 +109,7 @@ pub fn values(readings: [Reading], rule: DayRule) -> DayValues? {
   var total: Tenths = 0
   for at, reading in readings {
     invariant lowest.units * shares[..at].sum() <= total.units <= highest.units * shares[..at].sum()
+    invariant total.units == weighted_total(readings, at)
 
     total += reading.value * shares[at]
   }

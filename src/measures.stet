@@ -17,3 +17,9 @@ pub table Element | low: Int | high: Int {
   speed           | 0        | 250
   gust            | 0        | 250
 }
+
+// Whether `rounded` is the nearest whole number to `total / count`, with a half going away from 0.
+pub spec fn is_rounded(rounded: Int, total: Int, count: Int) -> Bool {
+  excess = 2 * (rounded * count - total)
+  if total >= 0 { -count < excess <= count } else { -count <= excess < count }
+}

@@ -1,4 +1,6 @@
 // Works out all of a month's figures.
+part summary_rules, proofs/summary
+
 import time
 import ./blizzard { Evidence, Verdict }
 import ./clock { Period }
@@ -81,10 +83,14 @@ pub data Summary {
 }
 
 fn observed_in(log: [Observation], period: Period) -> List<Observation> {
+  claim result == taken_in(log, period)
+
   log.filter(observation => period.has(observation.time))
 }
 
 fn readings_of(log: [Observation], element: Element) -> List<Reading> {
+  claim result == readings_in(log, element)
+
   log.filter_map(observation => Reading {
     time: observation.time,
     value: try observation.value(element),
@@ -104,6 +110,10 @@ fn summarize_day(
   evidence: Evidence,
   station: Station,
 ) -> Day {
+  proved require evidence.definition == station.blizzard
+  proved require taken_in(in_month, day_period(date)) == taken_in(evidence.log, day_period(date))
+  claim result.date == date and is_day_of(result, evidence.log, station)
+
   rule = station.complete_day
   in_day = observed_in(in_month, Period(date, date))
   winds = wind.share_out_day(winds_of(in_day, station), rule)
@@ -170,10 +180,20 @@ pub fn summarize(
   past: [Record],
 ) -> Summary {
   proved require blizzard.is_in_order(log)
+  claim result.month == month and has_each_day(result.days, month)
+  claim result.observation_count == taken_in(log, month_period(month)).size
+  claim every day in result.days { is_day_of(day, log, station) }
 
   whole_month = Period(month.first_day(), month.last_day())
   in_month = observed_in(log, whole_month)
   dates = month.first_day().through(month.last_day())
+  proof dates_fill_the_month(month)
+  prove every date in dates {
+    taken_in(in_month, day_period(date)) == taken_in(log, day_period(date))
+  } by {
+    narrowing(log, whole_month, day_period(date))
+  }
+
   evidence = Evidence(log, station.blizzard)
   days = dates.map(date => summarize_day(date, in_month, evidence, station))
   normals = station.normals_for(month.month)
