@@ -1,5 +1,5 @@
 // Forms a month's mean from its days' values, unless too many of them are missing.
-import ./measures { Tenths, Value }
+import ./measures { Tenths, Value, is_rounded }
 
 // What the station asks of a month.
 pub data MonthRule { max_missing_days: Size, max_missing_in_a_row: Size }
@@ -16,12 +16,16 @@ spec fn has_run(is_missing: [Bool], length: Int) -> Bool {
   any start in 0..=is_missing.size { is_run(is_missing, start, start + length) }
 }
 
+pub spec fn are_gaps_of(found: Gaps, is_missing: [Bool]) -> Bool {
+  found.missing_days == is_missing.count(day => day)
+    and has_run(is_missing, found.longest_run)
+    and every start: Int, end: Int {
+      if is_run(is_missing, start, end) { end - start <= found.longest_run }
+    }
+}
+
 pub fn gaps(is_missing: [Bool]) -> Gaps {
-  claim result.missing_days == is_missing.count(day => day)
-  claim has_run(is_missing, result.longest_run)
-  claim every start: Int, end: Int {
-    if is_run(is_missing, start, end) { end - start <= result.longest_run }
-  }
+  claim are_gaps_of(result, is_missing)
 
   var run = 0, longest_run = 0
   for at, day in is_missing {
@@ -34,12 +38,15 @@ pub fn gaps(is_missing: [Bool]) -> Gaps {
   Gaps { missing_days: is_missing.count(day => day), longest_run }
 }
 
+pub spec fn falls_short(is_missing: [Bool], rule: MonthRule) -> Bool {
+  is_missing.all(day => day)
+    or is_missing.count(day => day) > rule.max_missing_days
+    or has_run(is_missing, rule.max_missing_in_a_row + 1)
+}
+
 // Says why a month's figure has to be withheld, or returns none if it can be given.
 pub fn shortfall(is_missing: [Bool], rule: MonthRule) -> Shortfall? {
-  claim (result is not none)
-    == (is_missing.all(day => day)
-      or is_missing.count(day => day) > rule.max_missing_days
-      or has_run(is_missing, rule.max_missing_in_a_row + 1))
+  claim (result is not none) == falls_short(is_missing, rule)
 
   found = gaps(is_missing)
   if is_missing.all(day => day) { return :no_days }
@@ -66,21 +73,24 @@ fn mean_of(values: [Value]) -> Value {
   require values.size > 0
   claim any value in values { value <= result }
   claim any value in values { result <= value }
-
-  // It's within half a tenth of the exact mean.
-  claim 2 * (result.units * values.size - values.sum(value => value.units)).abs() <= values.size
+  claim is_rounded(result.units, values.sum(value => value.units), values.size)
 
   Tenths.units(values.sum(value => value.units)).div(values.size, :half_up)
 }
 
-pub fn mean(days: [Value?], rule: MonthRule) -> Figure<Value> {
-  claim (result is :withheld(_)) == (shortfall(missing_days(days), rule) is not none)
+pub spec fn is_mean_of(figure: Figure<Value>, days: [Value?], rule: MonthRule) -> Bool {
+  present = days.filter_map(day => day)
+  (figure is :withheld(_)) == falls_short(days.map(day => day is none), rule)
+    and if figure is :given(value) {
+      // A missing day doesn't drag the mean toward zero, or anywhere else.
+      (any day in days { day is some(low) and low <= value })
+        and (any day in days { day is some(high) and value <= high })
+        and is_rounded(value.units, present.sum(day => day.units), present.size)
+    }
+}
 
-  // A missing day doesn't drag the mean toward zero, or anywhere else.
-  claim if result is :given(value) {
-    (any day in days { day is some(low) and low <= value })
-      and (any day in days { day is some(high) and value <= high })
-  }
+pub fn mean(days: [Value?], rule: MonthRule) -> Figure<Value> {
+  claim is_mean_of(result, days, rule)
 
   if shortfall(missing_days(days), rule) is some(reason) { return :withheld(reason) }
   present = days.filter_map(day => day)

@@ -35,7 +35,18 @@ pub data Station {
 
 Station is Json
 
+// A month that the station doesn't list has no normals at all.
+pub spec fn Station.has_normals(self, normals: Normals, month: time.Month) -> Bool {
+  if any listed in @normals { listed.month == month } {
+    @normals.has(normals) and normals.month == month
+  } else {
+    normals == Normals { month }
+  }
+}
+
 pub fn Station.normals_for(self, month: time.Month) -> Normals {
+  claim @has_normals(result, month)
+
   @normals.first_where(each => each.month == month) else Normals { month }
 }
 

@@ -129,6 +129,8 @@ fn summarize_day(
 }
 
 fn mean_row(mean: Mean, days: [Day], rule: MonthRule, normals: Normals) -> MeanRow {
+  claim result.mean == mean and is_mean_row_of(result, days, rule, normals)
+
   values = days.map(day => day.value(mean))
   MeanRow {
     mean,
@@ -183,6 +185,12 @@ pub fn summarize(
   claim result.month == month and has_each_day(result.days, month)
   claim result.observation_count == taken_in(log, month_period(month)).size
   claim every day in result.days { is_day_of(day, log, station) }
+  claim result.means.map(row => row.mean) == Mean.all
+  claim any normals: Normals {
+    station.has_normals(normals, month.month) and every row in result.means {
+      is_mean_row_of(row, result.days, station.complete_month, normals)
+    }
+  }
 
   whole_month = Period(month.first_day(), month.last_day())
   in_month = observed_in(log, whole_month)

@@ -45,3 +45,29 @@ spec fn is_day_of(day: Day, log: [Observation], station: Station) -> Bool {
     and daily.are_values_of(day.speed, readings_in(taken, :speed), rule)
     and day.blizzard == blizzard.verdict_by_rules(period, log, station.blizzard, rule)
 }
+
+spec fn daily_values(days: [Day], mean: Mean) -> [Value?] {
+  days.map(day => match mean {
+    :temperature => day.temperature?.mean
+    :daily_maximum => day.temperature?.highest
+    :daily_minimum => day.temperature?.lowest
+    :pressure => day.pressure?.mean
+    :wind_speed => day.speed?.mean
+  })
+}
+
+spec fn is_mean_row_of(row: MeanRow, days: [Day], rule: MonthRule, normals: Normals) -> Bool {
+  opaque
+  values = daily_values(days, row.mean)
+  normal: Value? = match row.mean {
+    :temperature => normals.temperature_c
+    :daily_maximum => normals.daily_maximum_c
+    :daily_minimum => normals.daily_minimum_c
+    :pressure => normals.pressure_hpa
+    :wind_speed => normals.wind_kt
+  }
+
+  monthly.is_mean_of(row.figure, values, rule)
+    and monthly.are_gaps_of(row.gaps, values.map(value => value is none))
+    and row.normal == normal
+}
