@@ -8,6 +8,8 @@ import ./sheet { Row }
 pub type Category = extreme(Kind) | warmest_month | coldest_month
 
 pub fn Category.all() -> List<Category> {
+  claim every category: Category { result.has(category) }
+
   Kind.all.map(kind => Category.extreme(kind)) + [Category.warmest_month, Category.coldest_month]
 }
 

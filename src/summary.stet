@@ -151,6 +151,8 @@ fn Day.is_missing(self, element: Element) -> Bool {
 
 // A reading counts even if its day is incomplete, since it was really taken.
 fn extreme_row(kind: Kind, in_month: [Observation], days: [Day]) -> ExtremeRow {
+  claim result.kind == kind and is_extreme_row_of(result, in_month, days)
+
   ExtremeRow {
     kind,
     reading: extremes.find(readings_of(in_month, kind.element), kind.end),
@@ -165,6 +167,8 @@ fn contender(category: Category, in_month: [Observation], days: [Day], rule: Mon
       == (monthly.shortfall(monthly.missing_days(days.map(day => day.value(:temperature))), rule)
         is not none)
   }
+
+  claim is_figure_for(category, result, in_month, days, rule)
 
   match category {
     :extreme(kind) => extreme_row(kind, in_month, days).reading?.value
@@ -182,14 +186,29 @@ pub fn summarize(
   past: [Record],
 ) -> Summary {
   proved require blizzard.is_in_order(log)
+  spec taken = taken_in(log, month_period(month))
   claim result.month == month and has_each_day(result.days, month)
-  claim result.observation_count == taken_in(log, month_period(month)).size
+  claim result.observation_count == taken.size
   claim every day in result.days { is_day_of(day, log, station) }
   claim result.means.map(row => row.mean) == Mean.all
   claim any normals: Normals {
     station.has_normals(normals, month.month) and every row in result.means {
       is_mean_row_of(row, result.days, station.complete_month, normals)
     }
+  }
+
+  claim result.extremes.map(row => row.kind) == Kind.all
+  claim every row in result.extremes { is_extreme_row_of(row, taken, result.days) }
+
+  // Only the month's own figures are compared with the records, and each of them is.
+  claim every row in result.records {
+    is_figure_for(row.category, row.value, taken, result.days, station.complete_month)
+      and records.is_standing(row.standing, past, row.category, month, row.value)
+  }
+
+  claim every category: Category {
+    (any row in result.records { row.category == category })
+      or is_figure_for(category, none, taken, result.days, station.complete_month)
   }
 
   whole_month = Period(month.first_day(), month.last_day())

@@ -71,3 +71,46 @@ spec fn is_mean_row_of(row: MeanRow, days: [Day], rule: MonthRule, normals: Norm
     and monthly.are_gaps_of(row.gaps, values.map(value => value is none))
     and row.normal == normal
 }
+
+spec fn element_of(kind: Kind) -> Element {
+  match kind {
+    :highest_temperature | :lowest_temperature => :temperature
+    :highest_pressure | :lowest_pressure => :pressure
+    :highest_wind => :speed
+    :highest_gust => :gust
+  }
+}
+
+spec fn is_extreme(value: Value?, kind: Kind, taken: [Observation]) -> Bool {
+  readings = readings_in(taken, element_of(kind))
+  extreme = value else return readings.is_empty()
+  (any reading in readings { reading.value == extreme }) and every reading in readings {
+    not records.is_beyond(:extreme(kind), reading.value, extreme)
+  }
+}
+
+spec fn is_extreme_row_of(row: ExtremeRow, taken: [Observation], days: [Day]) -> Bool {
+  opaque
+  is_extreme(row.reading?.value, row.kind, taken)
+    and (if row.reading is some(reading) { readings_in(taken, element_of(row.kind)).has(reading) })
+    and row.missing_days == days.count(day => match row.kind {
+      :highest_temperature | :lowest_temperature => day.temperature is none
+      :highest_pressure | :lowest_pressure => day.pressure is none
+      :highest_wind | :highest_gust => day.speed is none
+    })
+}
+
+// `value` is none if the month has no figure to set that record with.
+spec fn is_figure_for(
+  category: Category,
+  value: Value?,
+  taken: [Observation],
+  days: [Day],
+  rule: MonthRule,
+) -> Bool {
+  opaque
+  if category is :extreme(kind) { return is_extreme(value, kind, taken) }
+  temperatures = daily_values(days, :temperature)
+  mean = value else return monthly.falls_short(temperatures.map(day => day is none), rule)
+  monthly.is_mean_of(:given(mean), temperatures, rule)
+}
