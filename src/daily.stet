@@ -45,7 +45,7 @@ pub fn is_complete(times: [Minute], rule: DayRule) -> Bool {
 }
 
 // The half minutes from midway after the reading before, to midway before the one after.
-spec fn stands_for(times: [Minute], at: Int) -> Int {
+pub spec fn stands_for(times: [Minute], at: Int) -> Int {
   if not 0 <= at < times.size { return 0 }
   before = if at == 0 { times[times.size - 1] - 1440 } else { times[at - 1] }
   after = if at == times.size - 1 { times[0] + 1440 } else { times[at + 1] }

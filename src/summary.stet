@@ -13,8 +13,8 @@ import ./outages { Outage }
 import ./records { Category, Record, Standing }
 import ./station { Normals, Station }
 import ./vector_mean { Resultant }
-import ./wind { Share, TimedWind }
-import ./wind_table { WindTable }
+import ./wind { CalmLimit, Share, TimedWind, Wind }
+import ./wind_table { Heading, WindTable }
 
 // Each value is none if the day's readings of that element are incomplete.
 pub data Day {
@@ -98,6 +98,8 @@ fn readings_of(log: [Observation], element: Element) -> List<Reading> {
 }
 
 fn winds_of(log: [Observation], station: Station) -> List<TimedWind> {
+  claim result == winds_in(log, station.calm_below_kt)
+
   log.map(observation => TimedWind {
     time: observation.time,
     wind: wind.classify(observation.direction, observation.speed, station.calm_below_kt),
@@ -211,6 +213,12 @@ pub fn summarize(
       or is_figure_for(category, none, taken, result.days, station.complete_month)
   }
 
+  claim counts_each_wind(result.wind_table.counts, taken, station.calm_below_kt)
+  spec lacks_winds =
+    monthly.falls_short(result.days.map(day => day.winds is none), station.complete_month)
+  claim (result.resultant is :withheld(_)) == lacks_winds
+  claim (result.wind_table.percent_of_time is :withheld(_)) == lacks_winds
+
   whole_month = Period(month.first_day(), month.last_day())
   in_month = observed_in(log, whole_month)
   dates = month.first_day().through(month.last_day())
@@ -227,6 +235,9 @@ pub fn summarize(
   means = Mean.all.map(mean => mean_row(mean, days, station.complete_month, normals))
   winds = winds_of(in_month, station).map(timed => timed.wind)
   vectors = days.map(day => day.winds.map(shares => vector_mean.of_day(shares)))
+  proof headings_are_right(in_month, station.calm_below_kt)
+  prove monthly.missing_days(vectors) == days.map(day => day.winds is none)
+  prove monthly.missing_days(days.map(day => day.winds)) == days.map(day => day.winds is none)
   record_rows = Category.all().filter_map(category => {
     value = try contender(category, in_month, days, station.complete_month)
     RecordRow { category, value, standing: records.compare(past, category, month, value) }

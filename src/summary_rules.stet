@@ -35,6 +35,17 @@ spec fn readings_in(log: [Observation], element: Element) -> [Reading] {
   log.filter_map(seen => reading_in(seen, element))
 }
 
+spec fn wind_in(seen: Observation, calm_below: CalmLimit) -> Wind {
+  speed = seen.speed else return :missing
+  if speed < calm_below { return :calm }
+  if seen.direction is some(:degrees(degrees)) { return :from(degrees, speed) }
+  if seen.direction is none { :missing } else { :variable(speed) }
+}
+
+spec fn winds_in(log: [Observation], calm_below: CalmLimit) -> [TimedWind] {
+  log.map(seen => TimedWind { time: seen.time, wind: wind_in(seen, calm_below) })
+}
+
 spec fn is_day_of(day: Day, log: [Observation], station: Station) -> Bool {
   opaque
   period = day_period(day.date)
@@ -43,6 +54,8 @@ spec fn is_day_of(day: Day, log: [Observation], station: Station) -> Bool {
   daily.are_values_of(day.temperature, readings_in(taken, :temperature), rule)
     and daily.are_values_of(day.pressure, readings_in(taken, :pressure), rule)
     and daily.are_values_of(day.speed, readings_in(taken, :speed), rule)
+    and wind.are_shares_of(day.winds, winds_in(taken, station.calm_below_kt), rule)
+    and (day.resultant is none) == (day.winds is none)
     and day.blizzard == blizzard.verdict_by_rules(period, log, station.blizzard, rule)
 }
 
@@ -113,4 +126,22 @@ spec fn is_figure_for(
   temperatures = daily_values(days, :temperature)
   mean = value else return monthly.falls_short(temperatures.map(day => day is none), rule)
   monthly.is_mean_of(:given(mean), temperatures, rule)
+}
+
+// A sector takes in the whole degrees that are within 11.25 of its center, either way around.
+spec fn belongs_in(wind: Wind, heading: Heading) -> Bool {
+  match wind {
+    :from(degrees, _) =>
+      Int(heading) < 16 and (4 * degrees - 90 * Int(heading) + 45).floor_mod(1440) < 90
+    :variable(_) => heading == :variable
+    :calm => heading == :calm
+    :missing => heading == :missing
+  }
+}
+
+spec fn counts_each_wind(counts: [Int], taken: [Observation], calm_below: CalmLimit) -> Bool {
+  opaque
+  counts.size == 19 and counts.sum() == taken.size and every heading: Heading {
+    counts[Int(heading)] == taken.count(seen => belongs_in(wind_in(seen, calm_below), heading))
+  }
 }

@@ -36,8 +36,19 @@ pub data TimedWind { time: Minute, wind: Wind }
 // A wind, and how much of its day it stands for.
 pub data Share { wind: Wind, weight: Weight }
 
+pub spec fn are_shares_of(found: List<Share>?, winds: [TimedWind], rule: DayRule) -> Bool {
+  known = winds.filter(timed => timed.wind is not :missing)
+  times = known.map(timed => timed.time)
+  shares = found else return not daily.meets_rule(times, rule)
+  daily.meets_rule(times, rule) and shares.size == known.size and every at, share in shares {
+    share.wind == known[at].wind and share.weight == daily.stands_for(times, at)
+  }
+}
+
 // Returns none if the winds that aren't missing leave the day incomplete.
 pub fn share_out_day(winds: [TimedWind], rule: DayRule) -> List<Share>? {
+  claim are_shares_of(result, winds, rule)
+
   known = winds.filter(timed => timed.wind is not :missing)
   weights = try daily.weights(known.map(timed => timed.time), rule)
   List.filled_by(known.size, at => Share { wind: known[at].wind, weight: weights[at] })

@@ -12,3 +12,16 @@ proof fn dates_fill_the_month(month: time.YearMonth) {
     date.year == month.year and date.month == month.month and date.day == at + 1
   }
 }
+
+proof fn headings_are_right(taken: [Observation], calm_below: CalmLimit) {
+  claim every heading: Heading {
+    winds_in(taken, calm_below)
+        .map(timed => timed.wind)
+        .count(wind => wind_table.heading_of(wind) == heading)
+      == taken.count(seen => belongs_in(wind_in(seen, calm_below), heading))
+  }
+
+  prove every wind: Wind, heading: Heading {
+    (wind_table.heading_of(wind) == heading) == belongs_in(wind, heading)
+  }
+}
