@@ -74,7 +74,7 @@ fn read_visibility(row: Row) -> Size? {
   fail row.mistake("visibility_m", "empty, or whole meters")
 }
 
-spec fn respects(observation: Observation, outages: [Outage]) -> Bool {
+pub spec fn respects(observation: Observation, outages: [Outage]) -> Bool {
   time = observation.time
   (if is_out(outages, :thermometer, time) { observation.temperature is none })
     and (if is_out(outages, :barometer, time) { observation.pressure is none })
@@ -112,6 +112,30 @@ fn read_observation(row: Row, outages: [Outage], calm_below: CalmLimit) -> Obser
   if not is_out(outages, :visibility, time) { observation.visibility = read_visibility(row) }
 
   observation
+}
+
+// Rows that differ only in what a broken instrument showed give the same observation. That goes
+// further than `respects`, since a vane's CALM could otherwise stand in for a speed.
+pub proof fn broken_instruments_are_ignored(
+  a: Row,
+  b: Row,
+  outages: [Outage],
+  calm_below: CalmLimit,
+) {
+  claim if read_observation(a, outages, calm_below) returns first
+      and read_observation(b, outages, calm_below) returns second
+      and first.time == second.time
+      and (is_out(outages, :thermometer, first.time)
+        or a.cell("temperature_c") == b.cell("temperature_c"))
+      and (is_out(outages, :barometer, first.time)
+        or a.cell("pressure_hpa") == b.cell("pressure_hpa"))
+      and (is_out(outages, :vane, first.time) or a.cell("wind_dir") == b.cell("wind_dir"))
+      and (is_out(outages, :anemometer, first.time)
+        or (a.cell("wind_kt") == b.cell("wind_kt") and a.cell("gust_kt") == b.cell("gust_kt")))
+      and (is_out(outages, :visibility, first.time)
+        or a.cell("visibility_m") == b.cell("visibility_m")) {
+    first == second
+  }
 }
 
 data Entry { line: Int, observation: Observation }

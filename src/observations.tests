@@ -63,6 +63,30 @@ test "what an instrument logs during an outage is dropped, even if it's nonsense
     ]
 }
 
+test "an outage drops its own instrument's cells, whatever they hold, and no others" {
+  instrument = each(outages.Instrument.all)
+  shown = each("", "0", "25", "-999", "ERR", "CALM", "VRB")
+  all = Observation {
+    time: 0,
+    temperature: -5,
+    pressure: 990,
+    direction: :degrees(90),
+    speed: 10,
+    gust: 15,
+    visibility: 50,
+  }
+
+  (cells, left): (Text, Observation) = match instrument {
+    :thermometer => ("{shown},990,90,10,15,50", Observation { ..all, temperature: none })
+    :barometer => ("-5,{shown},90,10,15,50", Observation { ..all, pressure: none })
+    :vane => ("-5,990,{shown},10,15,50", Observation { ..all, direction: none })
+    :anemometer => ("-5,990,90,{shown},{shown},50", Observation { ..all, speed: none, gust: none })
+    :visibility => ("-5,990,90,10,15,{shown}", Observation { ..all, visibility: none })
+  }
+
+  expect parse_rows("1970-01-01 00:00,{cells}", [Outage { instrument, from: 0, to: 0 }]) == [left]
+}
+
 // `cells` are the direction, the speed and the gust.
 fn wind_in(cells: Str, out: [outages.Instrument] = []) -> wind.Wind {
   broken = out.map(instrument => Outage { instrument, from: 0, to: none })

@@ -188,6 +188,7 @@ pub fn summarize(
   past: [Record],
 ) -> Summary {
   proved require blizzard.is_in_order(log)
+  proved require every seen in log { observations.respects(seen, outages) }
   spec taken = taken_in(log, month_period(month))
   claim result.month == month and has_each_day(result.days, month)
   claim result.observation_count == taken.size
