@@ -89,6 +89,31 @@ test "an outage is listed, and leaves only its own instrument's days missing" wi
   })
 }
 
+test "an outage is listed if even a minute of it is in the month" with scenarios {
+  (from, to, is_listed) = each(
+    ("06-30 00:00", "06-30 23:59", false),
+    ("06-30 00:00", "07-01 00:00", true),
+    ("07-31 23:59", "08-02 00:00", true),
+    ("08-01 00:00", "08-02 00:00", false),
+  )
+  with_tool(() => {
+    write_file("outages.csv", "instrument,from,to\nvane,2026-{from},2026-{to}\n")
+    expect printed("vane", "{july} --outages outages.csv")
+      == if is_listed { "from 2026-{from} to 2026-{to}" } else { "no such line" }
+  })
+}
+
+test "the station's own limit says which winds may be written as calm" with scenarios {
+  with_tool(() => {
+    write_file("station.json", rules.replace(`"calm_below_kt": 1`, `"calm_below_kt": 3`))
+    write_file("log.csv", steady_log() + "2026-07-01 01:00,,,CALM,2.9,,\n")
+    expect printed("calm") == "1 0.4"
+
+    write_file("log.csv", steady_log() + "2026-07-01 01:00,,,CALM,3,,\n")
+    expect run_command(july).exit_code == 1
+  })
+}
+
 test "the wind table counts calm, variable and missing winds apart from north" with scenarios {
   with_tool(() => {
     extra = ["01:00,,,CALM,,", "02:00,,,VRB,3,", "03:00,,,,25,", "04:00,,,360,40,"]
@@ -282,6 +307,16 @@ test "extremes come from all of the month's readings, even on an incomplete day"
     expect printed("Highest wind (kt)") == "60.0 2026-07-10 09:15 1"
     expect printed("Highest gust (kt)") == "75.0 2026-07-10 09:15 1"
     expect printed("Where days are missing,") == "a greater extreme may have gone unseen."
+  })
+}
+
+test "the extremes carry a caution just when some instrument missed a day" with scenarios {
+  with_tool(() => {
+    expect printed("Where days are missing,") == "no such line"
+
+    write_file("outages.csv", "instrument,from,to\nbarometer,2026-07-31 00:00,\n")
+    expect printed("Where days are missing,", "{july} --outages outages.csv")
+      == "a greater extreme may have gone unseen."
   })
 }
 

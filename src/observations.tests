@@ -1,3 +1,5 @@
+import ./measures { Tenths }
+
 // Each row may leave off its last cells, which are then empty.
 fn parse_rows(rows: Str, outages: [Outage] = []) -> List<Observation> {
   filled = rows.lines().map(row => row + ",".repeat(columns.size - 1 - row.count(",")))
@@ -42,6 +44,16 @@ test "a temperature that can't be right is refused" {
   expect mistake_in("1970-01-01 00:00,{text},\n")
     == "line 2: temperature_c is \"{text}\", but should be from -100 to 60, with at most "
       + "one decimal place"
+}
+
+test "each number may reach the limits in README.md, but not pass them" {
+  (commas, low, high): (Int, Tenths, Tenths) =
+    each((1, -100, 60), (2, 300, 1100), (4, 0, 250), (5, 0, 250))
+  row = "1970-01-01 00:00" + ",".repeat(commas)
+  for number in [low, high] { expect mistake_in("{row}{number}") == "no mistake" }
+  for number in [low - 0.1, high + 0.1] {
+    expect mistake_in("{row}{number}").starts_with("line 2: {columns[commas]} is")
+  }
 }
 
 test "a bad time or a short row is refused" {
