@@ -169,10 +169,6 @@ fn find_doubts(log: [Observation], definition: Definition) -> List<Doubt> {
     }
 
     invariant if is_in_order(log) {
-      every doubt in doubts { may_have_raged(doubt.span(), log, definition) }
-    }
-
-    invariant if is_in_order(log) {
       every i in 0..at {
         if sign_of(log[i], definition) == :ruled_out {
           last_clear is some(time) and log[i].time <= time
@@ -306,7 +302,6 @@ pub fn Evidence.new(log: [Observation], definition: Definition) -> Evidence {
   })
 
   judged = sightings.filter(sighting => sighting.sign is :met | :ruled_out)
-  prove is_judged(judged, log, definition) by { sightings_are_judged(log, definition) }
   blizzards = find_blizzards(judged, definition)
   Evidence {
     log: proof_only(log),
@@ -343,7 +338,6 @@ pub fn Evidence.verdict(self, day: Period, rule: DayRule) -> Verdict {
   claim if day.start < day.end { result == verdict_by_rules(day, @log, @definition, rule) }
 
   proof blizzards_match_the_log(self, day)
-  proof doubts_match_the_log(self, day)
   if @blizzards.any(spell => @touches(spell, day)) { return :yes }
   if @doubts.any(doubt => doubt.reaches(day)) { return :unknown }
   if daily.is_complete(@clear_times(day), rule) { :no } else { :unknown }

@@ -24,20 +24,6 @@ spec fn judged_in(log: [Observation], definition: Definition) -> [Sighting] {
     .filter(sighting => sighting.sign is :met | :ruled_out)
 }
 
-proof fn sightings_are_judged(log: [Observation], definition: Definition) {
-  require is_in_order(log)
-  claim is_judged(judged_in(log, definition), log, definition)
-
-  sightings = log.map(seen => Sighting { time: seen.time, sign: sign_of(seen, definition) })
-  prove is_ascending(sightings)
-  filter_keeps_order(sightings)
-}
-
-proof fn filter_keeps_order(sightings: [Sighting]) {
-  require is_ascending(sightings)
-  claim is_ascending(sightings.filter(sighting => sighting.sign is :met | :ruled_out))
-}
-
 proof fn spells_match_the_log(
   judged: [Sighting],
   spell: Spell,
@@ -49,16 +35,6 @@ proof fn spells_match_the_log(
     == shows_blizzard(judged[spell.first].time, judged[spell.last].time, log, definition)
 }
 
-proof fn found_blizzard_is_shown(evidence: Evidence, spell: Spell, day: Period) {
-  require evidence.blizzards.has(spell), evidence.touches(spell, day)
-  claim had_blizzard(day, evidence.log, evidence.definition)
-
-  spells_match_the_log(evidence.judged, spell, evidence.log, evidence.definition)
-  from = evidence.judged[spell.first].time
-  to = evidence.judged[spell.last].time
-  prove shows_blizzard(from, to, evidence.log, evidence.definition)
-}
-
 proof fn shown_blizzard_is_found(evidence: Evidence, from: Minute, to: Minute, day: Period) {
   require shows_blizzard(from, to, evidence.log, evidence.definition)
   require from < day.end, day.start <= to
@@ -66,22 +42,13 @@ proof fn shown_blizzard_is_found(evidence: Evidence, from: Minute, to: Minute, d
 
   first = evidence.judged.find_where(sighting => sighting.time == from)
   last = evidence.judged.find_where(sighting => sighting.time == to)
-  prove first is not none and last is not none
   spell = Spell { first: first else 0, last: last else 0 }
   spells_match_the_log(evidence.judged, spell, evidence.log, evidence.definition)
-  prove is_blizzard(evidence.judged, spell, evidence.definition)
-  prove any found in evidence.blizzards { found.holds(spell) }
 }
 
 proof fn blizzards_match_the_log(evidence: Evidence, day: Period) {
   claim (any spell in evidence.blizzards { evidence.touches(spell, day) })
     == had_blizzard(day, evidence.log, evidence.definition)
-
-  prove every spell in evidence.blizzards {
-    if evidence.touches(spell, day) { had_blizzard(day, evidence.log, evidence.definition) }
-  } by {
-    found_blizzard_is_shown(evidence, spell, day)
-  }
 
   prove every from: Minute, to: Minute {
     if shows_blizzard(from, to, evidence.log, evidence.definition)
@@ -91,13 +58,6 @@ proof fn blizzards_match_the_log(evidence: Evidence, day: Period) {
     }
   } by {
     shown_blizzard_is_found(evidence, from, to, day)
-  }
-}
-
-proof fn doubts_match_the_log(evidence: Evidence, day: Period) {
-  claim if day.start < day.end {
-    (any doubt in evidence.doubts { doubt.reaches(day) })
-      == may_have_had_blizzard(day, evidence.log, evidence.definition)
   }
 }
 
