@@ -43,15 +43,25 @@ That prints [example/summary.txt](example/summary.txt), for an invented station.
 - Doubt comes from bad weather: a reading whose wind or visibility meets the definition, and which doesn't rule a blizzard out. Take the last reading before it that rules one out, and the first after it, in whatever day or month they lie. Unless they're at most `min_minutes` apart, every minute strictly between them is in doubt. Where the log has no such reading on one side, the doubt has no end on that side. So a fair reading at 00:00 keeps an earlier storm out of its day, and one at 23:59 keeps a later storm out. A gap in which no bad weather was read is judged only by `complete_day`.
 
 ## What's proved, and what's tested
-Proved for every input to the function that decides it:
-- A monthly mean is withheld exactly when no day has a value, or too many days, or too many in a row, are missing. A withheld mean has no departure, and can't be the warmest or coldest month.
-- A day has values exactly when it meets the station's rule. A daily or monthly mean lies between the values that it came from.
-- The observations that are read hold nothing from an instrument that was out at the time.
-- North counts just the winds from 349 to 11 degrees that aren't calm. Calm, variable and missing winds have their own rows, and the table's totals count each wind once.
-- An extreme is one of the readings, and none goes beyond it. A new record beats every earlier one for that month, and a figure that equals the best of them is a tie.
-- A `yes` for a blizzard has an unbroken, long enough run of readings behind it, and a `no` has a complete day of readings that rule one out.
-- A day is never `no` if bad weather that was read, on whatever day, may have lasted `min_minutes` and reached into it, with no reading to rule that out.
+Proved of `summarize`, which works out all the figures, for every month, station and log, and any past records. [src/summary_rules.stet](src/summary_rules.stet) spells out its claims.
+- The summary has each day of the month. A day has values for an element exactly when that day's readings of it meet the station's rule. Its minimum and maximum are its lowest and highest readings, and its mean lies between them, weighted and rounded as above.
+- A monthly mean is withheld exactly when no day has a value, or too many days, or too many in a row, are missing. Otherwise it's the rounded mean of the daily values, and lies between them. Its counts of missing days are right, and its normal is the station's for that month and that mean.
+- A day has a vector mean exactly when its winds that aren't missing meet the station's rule. The month's vector mean and shares of time are withheld by the same rule as a monthly mean.
+- The wind table's totals count each of the month's observations once, in its own sector or as calm, variable or missing. North has just the winds from 349 to 11 degrees that aren't calm.
+- An extreme is one of the month's readings of its element, and none goes beyond it. It's left out only if there are no readings.
+- Each extreme and the mean temperature are compared with the best record of their kind for that month in earlier years. A new record beats every one of those, and a figure that equals the best is a tie. Which way each kind is beaten is proved too. A withheld mean can't be the warmest or coldest month.
+- A day's `yes`, `no` or `unknown` is exactly what the rules above give for the log. So no blizzard in the log is overlooked or invented, a day that one may have reached is never `no`, and a day is `unknown` only when the rules call for it.
 
-Only tested: reading the files, handing each day's readings to those functions, which way each kind of record is beaten, the exact daily means, vector means, speed bands and shares of time, that no blizzard is overlooked, that a day is `unknown` only when the rules call for it, and the printed layout. Random months are compared with a slow model for the means of temperature and wind, the wind counts and the blizzard days.
+Proved of the code around it:
+- The log that's summarized is in order of time, and holds no reading from an instrument that was out. What such an instrument showed can't change the other readings in its row either.
+- A departure is the mean less its normal, and a withheld mean has none.
+
+The proofs begin at the values that were read, end before the figures are printed, and are about runs that finish. These are only tested:
+- Reading the files, including that no row or cell is lost or misread, and handing the month, the rules and the records to `summarize`.
+- The speed and direction of a vector mean, the speed bands and the shares of time.
+- Which reason is given for a withheld figure, that the first of equal extremes is shown, and which outages are listed.
+- The printed text, including which figure stands under which title.
+
+Random months are also read from CSV and compared with a slow model, for the daily values, means, extremes, records, wind table, vector means and blizzard days. They're of any length, with readings at any minute, and many around midnight. The model leaves out normals, the word `CALM` and the list of outages, which have plain tests.
 
 Checked at run time: the range of each number that's read, and that a day's readings are in order when they're averaged.

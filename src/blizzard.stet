@@ -156,6 +156,7 @@ fn find_doubts(log: [Observation], definition: Definition) -> List<Doubt> {
     }
   }
 
+  // No doubt is groundless: a blizzard may have lasted all through it.
   claim if is_in_order(log) {
     every doubt in result { may_have_raged(doubt.span(), log, definition) }
   }
@@ -168,6 +169,7 @@ fn find_doubts(log: [Observation], definition: Definition) -> List<Doubt> {
       }
     }
 
+    // Nothing has ruled a blizzard out since `last_clear`.
     invariant if is_in_order(log) {
       every i in 0..at {
         if sign_of(log[i], definition) == :ruled_out {
@@ -277,14 +279,16 @@ pub type Evidence {
   blizzards: List<Spell>,
   doubts: List<Doubt>,
 }
+  claim @judged == judged_in(@log, @definition)
   claim is_judged(@judged, @log, @definition)
+  // Each of `blizzards` is one, and none is overlooked.
   claim every spell in @blizzards { is_blizzard(@judged, spell, @definition) }
   claim every spell: Spell {
     if is_blizzard(@judged, spell, @definition) {
       any found in @blizzards { found.holds(spell) }
     }
   }
-  claim @judged == judged_in(@log, @definition)
+  // The doubts cover the storms that may have raged, and nothing else.
   claim every doubt in @doubts { may_have_raged(doubt.span(), @log, @definition) }
   claim every storm: Period {
     if may_have_raged(storm, @log, @definition) {
