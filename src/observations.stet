@@ -1,6 +1,6 @@
 // Reads the observer's log.
 import ./clock { Minute }
-import ./measures { Celsius, Element, Hectopascals, Knots, Value }
+import ./measures { Celsius, Element, Hectopascals, Knots, Tenths, Value }
 import ./outages { Outage, is_out }
 import ./sheet { Mistake, Row }
 import ./wind { CalmLimit, Degrees, Direction }
@@ -85,9 +85,26 @@ pub spec fn respects(observation: Observation, outages: [Outage]) -> Bool {
     and (if is_out(outages, :visibility, time) { observation.visibility is none })
 }
 
+spec fn is_read(cell: Str, value: Value?) -> Bool {
+  if value is some(number) { Tenths.read(cell) == number } else { cell.is_empty() }
+}
+
 // The cell of an instrument that's out isn't even read, since a broken one may log anything.
 fn read_observation(row: Row, outages: [Outage], calm_below: CalmLimit) -> Observation {
   claim if succeeds { respects(result, outages) }
+
+  // An instrument that's working loses nothing.
+  claim if succeeds {
+    (is_out(outages, :thermometer, result.time)
+        or is_read(row.cell("temperature_c"), result.temperature))
+      and (is_out(outages, :barometer, result.time)
+        or is_read(row.cell("pressure_hpa"), result.pressure))
+      and (is_out(outages, :anemometer, result.time)
+        or (is_read(row.cell("gust_kt"), result.gust)
+          and (row.cell("wind_kt").is_empty() or is_read(row.cell("wind_kt"), result.speed))))
+      and (is_out(outages, :visibility, result.time)
+        or (result.visibility is none) == row.cell("visibility_m").is_empty())
+  }
 
   time = row.time("time")
   var observation = Observation { time }
