@@ -402,6 +402,25 @@ test "a missing file or a bad month exits with 2" with scenarios {
   })
 }
 
+test "a second file for an option is refused, and doesn't silently replace the first"
+    with scenarios {
+  (option, file) = each(
+    ("--station", "station.json"),
+    ("--observations", "log.csv"),
+    ("--outages", "outages.csv"),
+    ("--records", "records.csv"),
+  )
+  with_tool(() => {
+    write_file("outages.csv", "instrument,from,to\n")
+    write_file("records.csv", past_records)
+    expect run_command("{july} --outages outages.csv --records records.csv {option} {file}")
+      == CommandResult {
+        exit_code: 2,
+        stderr: "weather-summary: {option} was given twice (see --help)\n",
+      }
+  })
+}
+
 const example_files = embed "../example/"
 
 test "the example in README.md prints example/summary.txt" with scenarios {
