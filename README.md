@@ -6,7 +6,7 @@ Condenses an observer's irregular weather readings into a month's climate summar
     tmp/main 2026-07 --station example/station.json --observations example/observations.csv \
       --outages example/outages.csv --records example/records.csv
 
-That prints [example/summary.txt](example/summary.txt), for an invented station. `--outages` and `--records` are optional. The exit code is 1 for a mistake in a file, 2 for a wrong option or a file that can't be read, and 3 if the summary couldn't be written. A month with gaps, even an empty one, still gets a summary.
+That prints [example/summary.txt](example/summary.txt), for an invented station. `--outages` and `--records` are optional. Each option takes one file, and is refused if it's given twice. The exit code is 1 for a mistake in a file, 2 for a wrong option or a file that can't be read, and 3 if the summary couldn't be written. A month with gaps, even an empty one, still gets a summary.
 
 ## The files
 [example/](example) has one of each. Times are on the station's own clock, as `2026-07-01 06:00`, and a day runs from midnight to midnight. CSV rows may come in any order, and other columns are ignored.
