@@ -9,3 +9,22 @@ test "columns that aren't read may share a name" {
   expect read("time,flag,value,{each("flag", "Flag")}\n2026-07-01 06:00,ok,-20,ok\n")
     == ["2026-07-01 06:00 -20"]
 }
+
+// Few names and cells, so that they often repeat, or look like the columns that are read.
+const other_names: [Str] = ["", " ", "flag", "Flag", " flag", "time zone", "values"]
+const other_cells: [Str] = ["", "ok", "-999", "1999-01-01 00:00", `"cold, clear"`]
+
+data OtherColumn { place: u8, name: u8, cell: u8 }
+
+test "other columns change nothing, wherever they are and whatever they're called" (
+  others: [OtherColumn],
+) {
+  var names: List<Text> = ["time", "value"], cells: List<Text> = ["2026-07-01 06:00", "-20"]
+  for other in others {
+    at = Int(other.place) % (names.size + 1)
+    names.insert(at, other_names[Int(other.name) % other_names.size])
+    cells.insert(at, other_cells[Int(other.cell) % other_cells.size])
+  }
+
+  expect read("{names.join(",")}\n{cells.join(",")}\n") == ["2026-07-01 06:00 -20"]
+}
