@@ -38,22 +38,31 @@ pub fn Row.optional_number(self, column: Str, element: Element) -> Value? {
   if @cell(column).is_empty() { none } else { @number(column, element) }
 }
 
-// The file needs all of `columns`, so that a misspelled one isn't taken for missing readings. It
-// may have others too.
+// Each of `columns` has to be there, so that a misspelled one isn't taken for missing readings.
+fn check_header(names: [Text], columns: [Str]) fails Mistake {
+  for column in columns {
+    match names.count(name => name == column) {
+      0 => fail Mistake { message: "the first line has no column called {column}" }
+      1 => {}
+      else => fail Mistake { message: "the first line has more than one column called {column}" }
+    }
+  }
+}
+
+// The file may have other columns too, whatever they're called.
 pub fn each_row(text: Str, columns: [Str], handle: fn(Row) fails Mistake) fails Mistake {
   {
-    var reader = csv.named_reader(text, ',')
-    reader.rename_columns(name => name.trim().lower_ascii())
-    for column in columns {
-      if not reader.names.any(name => name == column) {
-        fail Mistake { message: "the first line has no column called {column}" }
-      }
-    }
-
+    var reader = csv.reader(text, ',')
+    names = if reader.next() { reader.row.map(name => name.trim().lower_ascii()) } else { [] }
+    check_header(names, columns)
     while reader.next() {
+      if reader.row.size != names.size {
+        fail csv.ParseError { line: reader.line, kind: :wrong_cell_count }
+      }
+
       // A spreadsheet saves an empty row as a line of commas.
       if reader.row.all(cell => cell.is_blank()) { continue }
-      handle(Row { line: reader.line, names: reader.names, cells: reader.row })
+      handle(Row { line: reader.line, names, cells: reader.row })
     }
   } catch csv.ParseError(e) {
     fail Mistake { message: "line {e.line}: {e.kind.message()}" }

@@ -28,3 +28,15 @@ test "other columns change nothing, wherever they are and whatever they're calle
 
   expect read("{names.join(",")}\n{cells.join(",")}\n") == ["2026-07-01 06:00 -20"]
 }
+
+test "a column that's read may be there only once" {
+  expect read("time,value,{each("value", " Value")}\n2026-07-01 06:00,-20,-5\n") fails Mistake {
+    message: "the first line has more than one column called value",
+  }
+}
+
+test "a row needs just as many cells as the header" {
+  expect read("time,value\n\n2026-07-01 06:00{each("", ",-20,", ",-20,5")}\n") fails Mistake {
+    message: "line 3: a row has a different number of cells than the header",
+  }
+}
