@@ -371,6 +371,24 @@ test "a mistake in a file is named, and nothing is printed" with scenarios {
   })
 }
 
+test "ditto marks that would swallow a row are refused" with scenarios {
+  with_tool(() => {
+    write_file(
+      "log.csv",
+      """
+        time,temperature_c,pressure_hpa,wind_dir,wind_kt,gust_kt,visibility_m,remarks
+        2026-07-01 00:00,-20,990,90,10,,9000,drift
+        2026-07-01 06:00,-21,990,90,10,,9000,"
+        2026-07-01 12:00,-45,990,90,10,,9000,"
+        """,
+    )
+    expect run_command(july) == CommandResult {
+      exit_code: 1,
+      stderr: "weather-summary: log.csv: line 3: a quote that's left open takes in the next row\n",
+    }
+  })
+}
+
 test "a rule that's misspelled, left out or out of range is refused" with scenarios {
   (good, bad) = each(("min_readings", "min_reading"), (`"min_readings": 4,`, ""), (": 4", ": 0"))
   with_tool(() => {
