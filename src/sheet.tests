@@ -40,3 +40,52 @@ test "a row needs just as many cells as the header" {
     message: "line 3: a row has a different number of cells than the header",
   }
 }
+
+type Remark = empty | plain | quoted | two_lines | prose | dated | ditto | opens | closes
+
+table written(remark: Remark) -> Str {
+  :empty     => ""
+  :plain     => "drift"
+  :quoted    => `"cold, clear, 2"" of snow"`
+  :two_lines => "\"drift\r\nlater clear\""
+  :prose     => "\"cold, clear, still,\nthen drift, fog, rime, snow, and a halo\""
+  :dated     => "\"mast fell\n2026-07-01 05:30\""
+  :ditto     => `"`
+  :opens     => `"whiteout`
+  :closes    => `snow 2"`
+}
+
+// The remarks stand before, between or after the other cells, and the first is in the header.
+fn expect_no_lost_row(remarks: [Remark], place: Int) {
+  var text = "", rows = List<Text>()
+  for at, remark in remarks {
+    var cells: List<Text> = if at == 0 { ["time", "value"] } else { ["2026-07-01 06:00", "{at}"] }
+    if at > 0 { rows.push(cells.join(" ")) }
+    cells.insert(place, written(remark))
+    text.add("{cells.join(",")}\n")
+  }
+
+  found = read(text) catch _ {
+    expect remarks.any(remark => remark is :ditto | :opens | :closes)
+    return
+  }
+
+  expect found == rows
+}
+
+test "remarks never lose a row, and only a stray quote gets a file refused" (
+  heading: Remark,
+  remarks: [Remark],
+) {
+  for place in 0..=2 { expect_no_lost_row([heading] + remarks, place) }
+}
+
+test "no three remarks lose a row" {
+  for a in Remark.all {
+    for b in Remark.all {
+      for c in Remark.all {
+        for place in 0..=2 { expect_no_lost_row([a, b, c], place) }
+      }
+    }
+  }
+}
