@@ -20,7 +20,8 @@ SPEC.md is a short brief. These are the guesses that would most change a summary
 7. A day is never called free of blizzard while bad weather that I read, on whatever day, may have lasted long enough and reached into it. Doubt alone never makes a blizzard day.
 
 ## Other rules
-- A mistake anywhere in a file, even in another month's row, stops the run, and nothing is printed. The cells of an instrument that's out aren't read, so they may hold anything.
+- A mistake anywhere in a file, even in another month's row, stops the run, and nothing is printed. The cells of an instrument that's out aren't read, so they may hold anything, as long as the file is still CSV in UTF-8.
+- A quoted cell may run over several lines. But if it has a date and as many commas as a row, it's taken for rows that stray quotes have joined, as ditto marks do, and is refused.
 - Rows for the same time count once if their readings agree, and are refused if they don't.
 - A time may have a T for its space, but no seconds or zone.
 - A wind with no speed is missing, unless its direction says CALM. One with a speed but no direction counts toward the mean speed, and is missing from the table's sectors and the vector mean. The two means can so rest on different readings, and the vector can come out the faster.

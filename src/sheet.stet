@@ -1,5 +1,6 @@
 // Reads the CSV files that the observer keeps, and says where a mistake is.
 import csv
+import time
 import ./clock { Minute }
 import ./measures { Element, Tenths, Value }
 
@@ -49,13 +50,39 @@ fn check_header(names: [Text], columns: [Str]) fails Mistake {
   }
 }
 
+const separators = ascii_set(",\n")
+
+// Two stray quotes, such as ditto marks, make one valid cell of the rows between them. Unlike a
+// remark of several lines, that cell has a whole row's commas, and the date that every row has.
+fn holds_a_row(cell: Str, width: Int) -> Bool {
+  cell.has('\n')
+    and cell.count(",") >= width - 1
+    and cell.split_in(separators)
+      .any(part => time.YearMonth.parse(part.trim().first_bytes(7)) is not none)
+}
+
+// Returns false at the end of the file.
+fn next_row(edit reader: csv.Reader) -> Bool {
+  if not reader.next() { return false }
+  if reader.row.any(cell => holds_a_row(cell, reader.row.size)) {
+    fail Mistake { message: "line {reader.line}: a quote that's left open takes in the next row" }
+  }
+
+  true
+}
+
 // The file may have other columns too, whatever they're called.
 pub fn each_row(text: Str, columns: [Str], handle: fn(Row) fails Mistake) fails Mistake {
   {
     var reader = csv.reader(text, ',')
-    names = if reader.next() { reader.row.map(name => name.trim().lower_ascii()) } else { [] }
+    names = if next_row(edit reader) {
+      reader.row.map(name => name.trim().lower_ascii())
+    } else {
+      []
+    }
+
     check_header(names, columns)
-    while reader.next() {
+    while next_row(edit reader) {
       if reader.row.size != names.size {
         fail csv.ParseError { line: reader.line, kind: :wrong_cell_count }
       }
