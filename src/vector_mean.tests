@@ -36,3 +36,12 @@ test "a month's resultant is over its complete days" {
     == :given(Resultant { speed: 7.1, direction: 135 })
   expect of_month([none, south, none], rule, 1) == :withheld(:too_many_missing)
 }
+
+test "a speed that ends in a half is rounded up" {
+  expect mean_of([:from(100, 10), :from(100, 10), :from(100, 10), :from(100, 11)]) == (10.3, 100)
+}
+
+test "a direction that ends in a half is rounded up, in the west as in the east" {
+  (degrees, next): (Degrees, Degrees) = each((90, 91), (270, 271), (359, 360), (360, 1))
+  expect mean_of([:from(degrees, 10), :from(next, 10)]) == (10, next)
+}
