@@ -45,3 +45,35 @@ test "a direction that ends in a half is rounded up, in the west as in the east"
   (degrees, next): (Degrees, Degrees) = each((90, 91), (270, 271), (359, 360), (360, 1))
   expect mean_of([:from(degrees, 10), :from(next, 10)]) == (10, next)
 }
+
+const any_gaps = MonthRule { max_missing_days: 31, max_missing_in_a_row: 31 }
+
+type Breeze = Knots where it >= 1
+
+// With four readings, one mean in four ends in a half.
+test "winds from one direction average to their mean speed, over a day or a month" (
+  degrees: Degrees,
+  speeds: [Breeze; 4],
+) {
+  winds = speeds.map(speed => Wind.from(degrees, speed))
+  speed = Tenths.units((speeds.sum(knots => knots.units) + 2) / 4)
+  expect mean_of(winds) == (speed, degrees)
+  expect of_month(winds.map(wind => even_day([wind])), any_gaps, 1)
+    == :given(Resultant { speed, direction: degrees })
+}
+
+fn turned(degrees: Degrees, turn: Int) -> Degrees { (degrees + turn - 1) % 360 + 1 }
+
+// Two equal winds that are an odd number of degrees apart have a mean that ends in a half.
+test "turning all the winds turns their mean, and leaves its speed alone" (
+  winds: [(Degrees, Breeze); 2],
+) {
+  [(first, speed), (second, other_speed)] = winds
+  for second_speed in [speed, other_speed] {
+    (mean_speed, direction) = mean_of([:from(first, speed), :from(second, second_speed)])
+    for turn in 1..360 {
+      expect mean_of([:from(turned(first, turn), speed), :from(turned(second, turn), second_speed)])
+        == (mean_speed, direction.map(degrees => turned(degrees, turn)))
+    }
+  }
+}
