@@ -26,7 +26,7 @@ SPEC.md is a short brief. These are the guesses that would most change a summary
 - A time may have a T for its space, but no seconds or zone.
 - A wind with no speed is missing, unless its direction says CALM. One with a speed but no direction counts toward the mean speed, and is missing from the table's sectors and the vector mean. The two means can so rest on different readings, and the vector can come out the faster.
 - A month's vector mean is the mean of its days' vectors before they're rounded.
-- A vector mean that's slower than the calm limit has no direction.
+- A vector mean that's slower than the calm limit, once it's rounded, has no direction. A direction's half degree is rounded clockwise.
 - The vector mean and the wind table's share of time follow the rule for a monthly mean. The table's counts are always given.
 - A day's minimum and maximum are its lowest and highest readings.
 - The highest gust is the highest that was logged, and its missing days are those of the wind speed.

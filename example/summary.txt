@@ -74,7 +74,7 @@ Day  Mean C  Min C  Max C    hPa  Wind kt           Vector mean  Blizzard
  13       -      -      -      -        -                     -       yes
  14       -      -      -      -        -                     -   unknown
  15   -23.6  -24.1  -23.3  993.5      5.4                     -        no
- 16   -28.3  -29.3  -26.7  993.7      1.8       1.7 kt from 170        no
+ 16   -28.3  -29.3  -26.7  993.7      1.8       1.8 kt from 170        no
  17   -28.5  -29.9  -27.6  992.6      3.0       2.5 kt from 208        no
  18   -31.1  -31.5  -30.4  990.7     13.5       9.2 kt from 100        no
  19   -30.8  -32.3  -29.8  988.1     17.5      14.9 kt from 108        no

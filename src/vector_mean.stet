@@ -27,14 +27,19 @@ pub fn of_day(shares: [Share]) -> Vector {
 
 pub data Resultant { speed: Tenths, direction: Degrees? }
 
+// A half is rounded up. Sines and sums can leave one a hair short, so this allows for far more than
+// their error, and far less than a minute of a month can add.
+fn nearest(number: F64) -> Int {
+  (number + 0.5 + 1e-7).floor().to_int() else panic("speeds and angles are bounded")
+}
+
 // Winds that cancel out leave less than a calm, which has no direction.
 pub fn Vector.resultant(self, calm_below: CalmLimit) -> Resultant {
   claim (result.direction is none) == (result.speed < calm_below)
 
-  speed = Tenths.from_float(@east.hypot(@north), :half_up) else panic("speeds are bounded")
+  speed = Tenths.units(nearest(10.0 * @east.hypot(@north)))
   if speed < calm_below { return Resultant { speed, direction: none } }
-  degrees = @east.atan2(@north).to_degrees().round().to_int(-180, 180)
-    else panic("an angle is at most half a turn")
+  degrees = nearest(@east.atan2(@north).to_degrees())
   Resultant { speed, direction: if degrees > 0 { degrees } else { degrees + 360 } }
 }
 
