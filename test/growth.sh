@@ -1,0 +1,44 @@
+#!/bin/sh
+# Runs the built program on files that are all long at once. Each run takes about a second, and
+# would take minutes if the work grew with the product of two files' lengths.
+set -eu
+
+cat > station.json <<'END'
+{
+  "name": "Automatic Station",
+  "complete_day": { "min_readings": 1000, "max_gap_minutes": 60 },
+  "complete_month": { "max_missing_days": 0, "max_missing_in_a_row": 0 },
+  "calm_below_kt": 1,
+  "blizzard": { "min_wind_kt": 34, "max_visibility_m": 100, "min_minutes": 1, "max_gap_minutes": 5 }
+}
+END
+
+# Prints a header, and then runs an awk statement for each minute of 2026, with `time` set.
+each_minute() {
+  echo "$1"
+  awk 'BEGIN {
+    split("31 28 31 30 31 30 31 31 30 31 30 31", days)
+    for (month = 12; month >= 1; month--) for (day = 1; day <= days[month]; day++) {
+      for (minute = 0; minute < 1440; minute++) {
+        time = sprintf("2026-%02d-%02d %02d:%02d", month, day, minute / 60, minute % 60)
+        '"$2"'
+      }
+    }
+  }'
+}
+
+# Expects a line in July's summary. The other arguments are options.
+expect() {
+  line=$1
+  shift
+  timeout 30 "$PROGRAM" 2026-07 --station station.json --observations log.csv "$@" > out \
+    || { echo "the run with $* failed, or took over 30 s"; exit 1; }
+  tr -s ' ' < out | grep -qxF "$line" || { echo "expected '$line' in:"; head -100 out; exit 1; }
+}
+
+each_minute time,temperature_c,pressure_hpa,wind_dir,wind_kt,gust_kt,visibility_m \
+  'print time ",-30,990,90,10,,9000"' > log.csv
+
+# An iced vane drops out for one minute in five.
+each_minute instrument,from,to 'if (minute % 5 == 0) print "vane," time "," time' > outages.csv
+expect 'missing 8928' --outages outages.csv
