@@ -36,9 +36,22 @@ expect() {
   tr -s ' ' < out | grep -qxF "$line" || { echo "expected '$line' in:"; head -100 out; exit 1; }
 }
 
+# There's a short blizzard every four minutes.
 each_minute time,temperature_c,pressure_hpa,wind_dir,wind_kt,gust_kt,visibility_m \
-  'print time ",-30,990,90,10,,9000"' > log.csv
+  'print time (minute % 4 < 2 ? ",-30,990,90,10,,9000" : ",-10,970,90,50,65,20")' > log.csv
+expect '31 days.'
+
+each_minute record,value,date \
+  'printf "highest_gust,%d,%d-%02d\n", minute % 66, 1000 + minute, month' > records.csv
+expect 'Highest gust (kt) 65.0 TIE: equals 65.0 in 1065' --records records.csv
 
 # An iced vane drops out for one minute in five.
 each_minute instrument,from,to 'if (minute % 5 == 0) print "vane," time "," time' > outages.csv
 expect 'missing 8928' --outages outages.csv
+
+# Outages of every instrument overlap, and some never end.
+each_minute instrument,from,to 'if (month > 7) {
+  split("thermometer barometer anemometer vane visibility", instruments)
+  print instruments[minute % 5 + 1] "," time "," (minute % 2 ? "2026-12-31 23:59" : "")
+}' > outages.csv
+expect 'missing 0' --outages outages.csv
