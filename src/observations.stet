@@ -1,7 +1,7 @@
 // Reads the observer's log.
 import ./clock { Minute }
 import ./measures { Celsius, Element, Hectopascals, Knots, Tenths, Value }
-import ./outages { Outage, is_out }
+import ./outages { Downtime, Outage, is_out }
 import ./sheet { Mistake, Row }
 import ./wind { CalmLimit, Degrees, Direction }
 
@@ -90,34 +90,34 @@ spec fn is_read(cell: Str, value: Value?) -> Bool {
 }
 
 // The cell of an instrument that's out isn't even read, since a broken one may log anything.
-fn read_observation(row: Row, outages: [Outage], calm_below: CalmLimit) -> Observation {
-  claim if succeeds { respects(result, outages) }
+fn read_observation(row: Row, downtime: Downtime, calm_below: CalmLimit) -> Observation {
+  claim if succeeds { respects(result, downtime.outages) }
 
   // An instrument that's working loses nothing.
   claim if succeeds {
-    (is_out(outages, :thermometer, result.time)
+    (downtime.is_out(:thermometer, result.time)
         or is_read(row.cell("temperature_c"), result.temperature))
-      and (is_out(outages, :barometer, result.time)
+      and (downtime.is_out(:barometer, result.time)
         or is_read(row.cell("pressure_hpa"), result.pressure))
-      and (is_out(outages, :anemometer, result.time)
+      and (downtime.is_out(:anemometer, result.time)
         or (is_read(row.cell("gust_kt"), result.gust)
           and (row.cell("wind_kt").is_empty() or is_read(row.cell("wind_kt"), result.speed))))
-      and (is_out(outages, :visibility, result.time)
+      and (downtime.is_out(:visibility, result.time)
         or (result.visibility is none) == row.cell("visibility_m").is_empty())
   }
 
   time = row.time("time")
   var observation = Observation { time }
-  if not is_out(outages, :thermometer, time) {
+  if not downtime.is_out(:thermometer, time) {
     observation.temperature = row.optional_number("temperature_c", :temperature)
   }
 
-  if not is_out(outages, :barometer, time) {
+  if not downtime.is_out(:barometer, time) {
     observation.pressure = row.optional_number("pressure_hpa", :pressure)
   }
 
-  has_vane = not is_out(outages, :vane, time)
-  if not is_out(outages, :anemometer, time) {
+  has_vane = not downtime.is_out(:vane, time)
+  if not downtime.is_out(:anemometer, time) {
     observation.speed = read_speed(row, has_vane)
     observation.gust = read_gust(row, observation.speed)
   }
@@ -126,7 +126,7 @@ fn read_observation(row: Row, outages: [Outage], calm_below: CalmLimit) -> Obser
     observation.direction = read_direction(row, observation.speed, calm_below)
   }
 
-  if not is_out(outages, :visibility, time) { observation.visibility = read_visibility(row) }
+  if not downtime.is_out(:visibility, time) { observation.visibility = read_visibility(row) }
 
   observation
 }
@@ -136,20 +136,20 @@ fn read_observation(row: Row, outages: [Outage], calm_below: CalmLimit) -> Obser
 pub proof fn broken_instruments_are_ignored(
   a: Row,
   b: Row,
-  outages: [Outage],
+  downtime: Downtime,
   calm_below: CalmLimit,
 ) {
-  claim if read_observation(a, outages, calm_below) returns first
-      and read_observation(b, outages, calm_below) returns second
+  claim if read_observation(a, downtime, calm_below) returns first
+      and read_observation(b, downtime, calm_below) returns second
       and first.time == second.time
-      and (is_out(outages, :thermometer, first.time)
+      and (downtime.is_out(:thermometer, first.time)
         or a.cell("temperature_c") == b.cell("temperature_c"))
-      and (is_out(outages, :barometer, first.time)
+      and (downtime.is_out(:barometer, first.time)
         or a.cell("pressure_hpa") == b.cell("pressure_hpa"))
-      and (is_out(outages, :vane, first.time) or a.cell("wind_dir") == b.cell("wind_dir"))
-      and (is_out(outages, :anemometer, first.time)
+      and (downtime.is_out(:vane, first.time) or a.cell("wind_dir") == b.cell("wind_dir"))
+      and (downtime.is_out(:anemometer, first.time)
         or (a.cell("wind_kt") == b.cell("wind_kt") and a.cell("gust_kt") == b.cell("gust_kt")))
-      and (is_out(outages, :visibility, first.time)
+      and (downtime.is_out(:visibility, first.time)
         or a.cell("visibility_m") == b.cell("visibility_m")) {
     first == second
   }
@@ -167,11 +167,12 @@ pub fn parse(text: Str, outages: [Outage], calm_below: CalmLimit) -> List<Observ
     every i in 1..result.size { result[i - 1].time < result[i].time }
   }
 
+  downtime = Downtime(outages)
   var entries = List<Entry>()
   sheet.each_row(text, columns, row => {
     invariant every entry in entries { respects(entry.observation, outages) }
 
-    entries.push(Entry { line: row.line, observation: read_observation(row, outages, calm_below) })
+    entries.push(Entry { line: row.line, observation: read_observation(row, downtime, calm_below) })
   })
 
   entries.sort_by_int(entry => entry.observation.time)
