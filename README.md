@@ -54,11 +54,11 @@ Proved of `summarize`, which works out all the figures, for every month, station
 
 Proved of the code around it:
 - The log that's summarized is in order of time, and holds no reading from an instrument that was out. What such an instrument showed can't change the other readings in its row either.
-- A row that's accepted gives the temperature, pressure, speed and gust that are written in it, unless the instrument was out.
+- A row that's accepted gives the temperature, pressure, direction, speed, gust and visibility that are written in it, unless the instrument was out. An empty cell is a missing reading, except that an empty speed beside `CALM` may be 0.
 - A departure is the mean less its normal, and a withheld mean has none.
 
 Apart from that, the proofs begin at the values that were read. They end before the figures are printed, and are about runs that finish. These are only tested:
-- Reading the files, including that a good row is accepted and kept, that times, directions and visibilities are read rightly, and handing the month, the rules and the records to `summarize`.
+- Reading the files, including that a good row is accepted and kept, that each cell is taken from the right column, that times are read rightly, and handing the month, the rules and the records to `summarize`.
 - The speed and direction of a vector mean, the speed bands and the shares of time.
 - Which reason is given for a withheld figure, that the first of equal extremes is shown, and which outages are listed.
 - The printed text, including which figure stands under which title.

@@ -89,6 +89,15 @@ spec fn is_read(cell: Str, value: Value?) -> Bool {
   if value is some(number) { Tenths.read(cell) == number } else { cell.is_empty() }
 }
 
+// A wind has a direction only if one is written, so nothing else can be taken for north.
+spec fn is_direction_read(cell: Str, direction: Direction?) -> Bool {
+  match direction {
+    some(:degrees(degrees)) => cell.parse_digits(10) == degrees
+    some(:variable) => cell.equals_no_case_ascii("VRB")
+    none => cell.is_empty() or cell.equals_no_case_ascii("CALM") or cell.parse_digits(10) == 0
+  }
+}
+
 // The cell of an instrument that's out isn't even read, since a broken one may log anything.
 fn read_observation(row: Row, downtime: Downtime, calm_below: CalmLimit) -> Observation {
   claim if succeeds { respects(result, downtime.outages) }
@@ -104,6 +113,19 @@ fn read_observation(row: Row, downtime: Downtime, calm_below: CalmLimit) -> Obse
           and (row.cell("wind_kt").is_empty() or is_read(row.cell("wind_kt"), result.speed))))
       and (downtime.is_out(:visibility, result.time)
         or (result.visibility is none) == row.cell("visibility_m").is_empty())
+  }
+
+  claim if succeeds and not downtime.is_out(:vane, result.time) {
+    is_direction_read(row.cell("wind_dir"), result.direction)
+  }
+
+  // A speed that's left empty is missing, and is never taken for a calm unless the vane says so.
+  claim if succeeds and row.cell("wind_kt").is_empty() and result.speed is some(knots) {
+    knots == 0 and row.cell("wind_dir").equals_no_case_ascii("CALM")
+  }
+
+  claim if succeeds and result.visibility is some(meters) {
+    row.cell("visibility_m").parse_digits(10) == meters
   }
 
   time = row.time("time")
