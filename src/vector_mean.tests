@@ -48,6 +48,18 @@ test "a direction that ends in a half is rounded up, in the west as in the east"
 
 const any_gaps = MonthRule { max_missing_days: 31, max_missing_in_a_row: 31 }
 
+test "a speed that's the least bit short of a half is rounded down" {
+  (slow, fast) = (Wind.from(100, 10), Wind.from(100, 10.1))
+  dip = of_day([Share { wind: slow, weight: 1 }, Share { wind: fast, weight: whole_day - 1 }])
+  days = List.filled_by(30, day => if day == 0 {
+    some(dip)
+  } else {
+    even_day([if day < 15 { fast } else { slow }])
+  })
+
+  expect of_month(days, any_gaps, 1) == :given(Resultant { speed: 10, direction: 100 })
+}
+
 type Breeze = Knots where it >= 1
 
 // With four readings, one mean in four ends in a half.
