@@ -59,10 +59,10 @@ Proved of the code around it:
 
 Apart from that, the proofs begin at the values that were read. They end before the figures are printed, and are about runs that finish. These are only tested:
 - Reading the files, including that a good row is accepted and kept, that each cell is taken from the right column, that times are read rightly, and handing the month, the rules and the records to `summarize`.
-- The speed and direction of a vector mean, the speed bands and the shares of time.
+- The speed and direction of a vector mean, with their rounding, the speed bands and the shares of time.
 - Which reason is given for a withheld figure, that the first of equal extremes is shown, and which outages are listed.
 - The printed text, including which figure stands under which title.
 
-Random months are also read from CSV and compared with a slow model, for the daily values, means, extremes, records, wind table, vector means and blizzard days. They're of any length, with readings at any minute, and many around midnight. The model leaves out normals, the word `CALM` and the list of outages, which have plain tests.
+Random months are also read from CSV and compared with a slow model, for the daily values, means, extremes, records, wind table, vector means and blizzard days. They're of any length, with readings at any minute, and many around midnight. The model leaves out normals, the word `CALM` and the list of outages, which have plain tests. Other tests draw extra columns, and remarks with stray quotes, to see that no row is lost. A script times the program on long files of every kind.
 
 Checked at run time: the range of each number that's read, and that a day's readings are in order when they're averaged.
