@@ -16,10 +16,11 @@ const rules = """
   """
 
 const july = "2026-07 --station station.json --observations log.csv"
+const header = "time,temperature_c,pressure_hpa,wind_dir,wind_kt,gust_kt,visibility_m\n"
 
 // A July of the same readings every six hours, apart from the days that were spent indoors.
 fn steady_log(indoors: [Int] = []) -> Text {
-  var log = "time,temperature_c,pressure_hpa,wind_dir,wind_kt,gust_kt,visibility_m\n"
+  var log = Text(header)
   for day in 1..=31 {
     if indoors.has(day) { continue }
     for hour in 0..24 by 6 {
@@ -171,7 +172,6 @@ fn rows(weather: Str, days: [Int], times: Str, month: Str = "2026-07") -> Text {
 fn expect_blizzards(log: [Text], total: Str, yes: [Int], no: [Int], command: Str = july) {
   station = rules.replace(": 360", ": 480").replace(`gap_minutes": 60`, `gap_minutes": 180`)
   write_file("station.json", station)
-  header = "time,temperature_c,pressure_hpa,wind_dir,wind_kt,gust_kt,visibility_m\n"
   write_file("log.csv", header + log.join(""))
   ran = run_command(command)
   expect (ran.exit_code, ran.stderr) == (0, "")
@@ -317,6 +317,92 @@ test "the extremes carry a caution just when some instrument missed a day" with 
     write_file("outages.csv", "instrument,from,to\nbarometer,2026-07-31 00:00,\n")
     expect printed("Where days are missing,", "{july} --outages outages.csv")
       == "a greater extreme may have gone unseen."
+  })
+}
+
+const wind_as_gust =
+  "No gust was logged with the highest wind, so that wind stands as the highest gust.\n"
+
+const days_missing = "Where days are missing, a greater extreme may have gone unseen.\n"
+
+// Each wind is written as "MM-DD HH:MM,wind_dir,wind_kt,gust_kt". The gust record is 96 kt.
+fn write_winds(winds: [Str], before: Str = header) {
+  write_file("records.csv", "record,value,date\nhighest_wind,74,2015-07\nhighest_gust,96,2015-07\n")
+  var log = Text(before)
+  for wind in winds { log.add("2026-{wind[..11]},-20,990{wind[11..]},9000\n") }
+  write_file("log.csv", log)
+}
+
+// `remarks` are all the lines below the extremes, and `record` is the gust's row of the records.
+fn expect_gust(row: Str, remarks: Str, record: Str?, options: Str = "") {
+  ran = run_command("{july} --records records.csv{options}")
+  expect (ran.exit_code, ran.stderr) == (0, "")
+  parts = ran.stdout.split_text("Highest gust (kt)").list()
+  rows = parts[1..].map(part => part.cut('\n').0.words().list().join(" "))
+  expect (rows[0], rows.get(1)) == (row, record)
+  expect parts[1].cut('\n').1?.cut_text("\nRECORDS").0 == remarks
+}
+
+test "a wind above every logged gust stands as the highest gust, and can set its record"
+    with scenarios {
+  with_tool(() => {
+    write_winds(["07-01 00:00,120,25,38", "07-02 00:00,120,100,"])
+    expect_gust(
+      "100.0 2026-07-02 00:00 31",
+      wind_as_gust + days_missing,
+      "100.0 NEW RECORD: beats 96.0 in 2015",
+    )
+  })
+}
+
+test "a wind that stands as the gust is pointed out even if no day is missing" with scenarios {
+  with_tool(() => {
+    write_winds(["07-04 07:00,120,25,38", "07-20 13:00,120,62,"], before: steady_log())
+    expect_gust("62.0 2026-07-20 13:00 0", wind_as_gust, "62.0 the record is 96.0 in 2015")
+  })
+}
+
+test "a wind that stands as the gust has the time it was first read, and can tie" with scenarios {
+  with_tool(() => {
+    write_winds(["07-09 06:00,120,80,", "07-03 06:00,,80,", "07-01 06:00,,,79.9"])
+    write_file("records.csv", "record,value,date\nhighest_gust,80,2015-07\n")
+    expect_gust(
+      "80.0 2026-07-03 06:00 31",
+      wind_as_gust + days_missing,
+      "80.0 TIE: equals 80.0 in 2015",
+    )
+  })
+}
+
+test "a logged gust that equals the highest wind keeps its own time" with scenarios {
+  with_tool(() => {
+    write_winds(["07-01 06:00,120,60,", "07-05 06:00,120,45,60"])
+    expect_gust("60.0 2026-07-05 06:00 31", days_missing, "60.0 the record is 96.0 in 2015")
+  })
+}
+
+test "no wind stands as the gust in a month with no logged gust" with scenarios {
+  with_tool(() => {
+    write_winds(["06-30 18:00,120,25,38", "07-02 00:00,120,100,"])
+    expect_gust("- no readings 31", days_missing, none)
+  })
+}
+
+test "no wind from an outage or from another month stands as the gust" with scenarios {
+  with_tool(() => {
+    write_winds([
+      "07-01 00:00,120,25,38",
+      "07-02 00:00,120,120,",
+      "07-03 00:00,120,40,",
+      "08-01 00:00,120,110,",
+    ])
+    write_file("outages.csv", "instrument,from,to\nanemometer,2026-07-01 12:00,2026-07-02 00:00\n")
+    expect_gust(
+      "40.0 2026-07-03 00:00 31",
+      wind_as_gust + days_missing,
+      "40.0 the record is 96.0 in 2015",
+      options: " --outages outages.csv",
+    )
   })
 }
 
