@@ -406,6 +406,40 @@ test "no wind from an outage or from another month stands as the gust" with scen
   })
 }
 
+// The ranges are narrow, so that winds and gusts often tie. A gust is `excess` above its wind.
+type Few = Int where 0 <= it <= 3
+data DrawnWind { speed: Few?, excess: Few? }
+type DrawnWinds = List<DrawnWind> where it.size <= 31
+
+test "a highest gust was really read, nothing read is above it, and a wind is called a wind" (
+  drawn: DrawnWinds,
+) with scenarios {
+  // Each reading is kept as (value, time), in the words that the summary would use.
+  var log = Text(header), winds = List<(Text, Text)>(), gusts = List<(Text, Text)>()
+  for at, wind in drawn {
+    when = "2026-07-{(at + 1).zero_pad(2)} 00:00"
+    speed = wind.speed.map(knots => "{knots}.0")
+    gust = wind.excess.map(excess => "{(wind.speed else 0) + excess}.0")
+    if speed is some(value) { winds.push((value, when)) }
+    if gust is some(value) { gusts.push((value, when)) }
+    log.add("{when},,,,{speed else ""},{gust else ""},\n")
+  }
+
+  with_tool(() => {
+    write_file("log.csv", log)
+    (value, rest) = printed("Highest gust (kt)").cut(' ')
+    is_called_wind = run_command(july).stdout.contains(wind_as_gust)
+    expect (value == "-") == gusts.is_empty()
+    expect is_called_wind == (value != "-" and not gusts.any(gust => gust.0 == value))
+    if value == "-" { return }
+
+    // Every value has one digit before its point, so they compare as text.
+    expect (winds + gusts).all(reading => reading.0 <= value)
+    source = if is_called_wind { winds } else { gusts }
+    expect source.first_where(reading => reading.0 == value)?.1 == rest?.cut_last(' ').0
+  })
+}
+
 const past_records = """
   record,value,date
   highest_temperature,-20.1,1990-07-02

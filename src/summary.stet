@@ -203,6 +203,15 @@ pub fn summarize(
   claim result.extremes.map(row => row.kind) == Kind.all
   claim every row in result.extremes { is_extreme_row_of(row, taken, result.days) }
 
+  // Wherever a highest gust is given, nothing that the anemometer read that month is above it.
+  claim every row in result.extremes {
+    if row.kind == :highest_gust and row.reading is some(gust) { tops_all_winds(gust.value, taken) }
+  }
+
+  claim every row in result.records {
+    if row.category == :extreme(:highest_gust) { tops_all_winds(row.value, taken) }
+  }
+
   // Only the month's own figures are compared with the records, and each of them is.
   claim every row in result.records {
     is_figure_for(row.category, row.value, taken, result.days, station.complete_month)

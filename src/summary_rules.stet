@@ -113,6 +113,13 @@ spec fn is_extreme_row_of(row: ExtremeRow, taken: [Observation], days: [Day]) ->
     })
 }
 
+spec fn tops_all_winds(value: Value, taken: [Observation]) -> Bool {
+  every seen in taken {
+    (if seen.speed is some(speed) { speed <= value })
+      and (if seen.gust is some(gust) { gust <= value })
+  }
+}
+
 // `value` is none if the month has no figure to set that record with.
 spec fn is_figure_for(
   category: Category,
