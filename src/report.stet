@@ -88,6 +88,12 @@ fn extreme_cells(row: ExtremeRow) -> List<Text> {
 
 fn extremes_section(rows: [ExtremeRow]) -> Text {
   header: List<Text> = ["", "Value", "First read", "Days missing"]
+  stand_in = if rows.any(row => row.is_wind_as_gust) {
+    "No gust was logged with the highest wind, so that wind stands as the highest gust.\n"
+  } else {
+    ""
+  }
+
   caution = if rows.any(row => row.missing_days > 0) {
     "Where days are missing, a greater extreme may have gone unseen.\n"
   } else {
@@ -96,6 +102,7 @@ fn extremes_section(rows: [ExtremeRow]) -> Text {
 
   "EXTREMES\n"
     + unicode.format_table([header] + rows.map(extreme_cells), [:left, :right, :left, :right])
+    + stand_in
     + caution
 }
 

@@ -66,7 +66,12 @@ pub fn MeanRow.departure(self) -> Tenths? {
   value - normal
 }
 
-pub data ExtremeRow { kind: Kind, reading: Reading?, missing_days: Size }
+pub data ExtremeRow {
+  kind: Kind,
+  reading: Reading?,
+  is_wind_as_gust: Bool,  // The highest wind stands as the highest gust.
+  missing_days: Size,
+}
 
 pub data RecordRow { category: Category, value: Value, standing: Standing }
 
@@ -151,13 +156,26 @@ fn Day.is_missing(self, element: Element) -> Bool {
   }
 }
 
+// Returns the highest wind, if there are logged gusts and it's above them all. A gust is usually
+// logged only when it stands well above the wind, so a strong, steady wind often has none.
+fn wind_above_gusts(in_month: [Observation]) -> Reading? {
+  gust = try extremes.find(readings_of(in_month, :gust), :highest)
+  speed = try extremes.find(readings_of(in_month, :speed), :highest)
+  if speed.value > gust.value { speed } else { none }
+}
+
 // A reading counts even if its day is incomplete, since it was really taken.
 fn extreme_row(kind: Kind, in_month: [Observation], days: [Day]) -> ExtremeRow {
   claim result.kind == kind and is_extreme_row_of(result, in_month, days)
+  claim if kind == :highest_gust and result.reading is some(gust) {
+    tops_all_winds(gust.value, in_month)
+  }
 
+  stand_in = if kind == :highest_gust { wind_above_gusts(in_month) } else { none }
   ExtremeRow {
     kind,
-    reading: extremes.find(readings_of(in_month, kind.element), kind.end),
+    reading: stand_in else extremes.find(readings_of(in_month, kind.element), kind.end),
+    is_wind_as_gust: stand_in is not none,
     missing_days: days.count(day => day.is_missing(kind.element)),
   }
 }

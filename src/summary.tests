@@ -73,9 +73,11 @@ fn next_minute(edit rng: random.Rng, minute: Int) -> Int {
   if rng.below(30) == 0 { minute + 1 } else { max(next, minute + 1) }
 }
 
-// Storms come in runs, and the log reaches a day beyond each end of the month.
+// Storms come in runs, and the log reaches a day beyond each end of the month. Some observers log
+// so few gusts that the highest wind is above them all, or the month has none.
 fn random_log(edit rng: random.Rng, day_count: Int) -> List<Logged> {
   var log = List<Logged>(), minute = -1440, is_stormy = false
+  gust_rarity = one_of(edit rng, [4, 4, 40, 400])
   while minute < (day_count + 1) * 1440 {
     if rng.below(if is_stormy { 4 } else { 12 }) == 0 { is_stormy = not is_stormy }
     temperature = 5 - rng.below(300)
@@ -89,7 +91,7 @@ fn random_log(edit rng: random.Rng, day_count: Int) -> List<Logged> {
       pressure: usually(edit rng, pressure),
       direction: usually(edit rng, direction),
       speed: usually(edit rng, speed),
-      gust: if rng.below(4) == 0 { speed + rng.below(100) } else { none },
+      gust: if rng.below(gust_rarity) == 0 { speed + rng.below(100) } else { none },
       visibility: usually(edit rng, visibility),
     })
 
@@ -265,7 +267,13 @@ fn sign_for(name: Str) -> Int {
   if name.starts_with("lowest") or name.starts_with("coldest") { -1 } else { 1 }
 }
 
+fn Trial.has_wind_as_gust(self) -> Bool {
+  gusts = @readings_for("highest_gust")
+  gusts.size > 0 and @readings_for("highest_wind").any(wind => gusts.all(gust => wind.1 > gust.1))
+}
+
 fn Trial.extreme(self, kind: Str) -> (Int, Int)? {
+  if kind == "highest_gust" and @has_wind_as_gust() { return @extreme("highest_wind") }
   @readings_for(kind).sorted_by(((minute, value)) => (-sign_for(kind) * value, minute)).first()
 }
 
@@ -283,6 +291,7 @@ test "the extremes match the model" (seed: u64) {
       == trial.extreme(record_names[at])
         .map(((minute, value)) => { (written_time(trial.month, minute).replace("T", " "), value) })
 
+    expect row.is_wind_as_gust == (record_names[at] == "highest_gust" and trial.has_wind_as_gust())
     expect row.missing_days == pattern_of(trial.daily_values(means[at])).count("x")
   }
 }
@@ -519,6 +528,11 @@ test "the random months reach every outcome" {
   }
 
   expect summaries.count(summary => summary.resultant is :given(_)) > 5
+
+  // The highest gust may be a logged one, or a wind, or there may be none.
+  gusts = summaries.map(summary => summary.extremes[5])
+  expect gusts.any(row => row.reading is not none and not row.is_wind_as_gust)
+  expect gusts.any(row => row.is_wind_as_gust) and gusts.any(row => row.reading is none)
   for length in 28..=31 { expect summaries.any(summary => summary.days.size == length) }
 
   // There are readings at 23:58, 23:59, 00:00 and 00:01, even where a month begins.

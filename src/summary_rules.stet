@@ -85,17 +85,25 @@ spec fn is_mean_row_of(row: MeanRow, days: [Day], rule: MonthRule, normals: Norm
     and row.normal == normal
 }
 
-spec fn element_of(kind: Kind) -> Element {
+spec fn has_wind_above_gusts(taken: [Observation]) -> Bool {
+  gusts = readings_in(taken, :gust)
+  not gusts.is_empty() and any speed in readings_in(taken, :speed) {
+    every gust in gusts { speed.value > gust.value }
+  }
+}
+
+// The element whose readings an extreme is taken from.
+spec fn source_of(kind: Kind, taken: [Observation]) -> Element {
   match kind {
     :highest_temperature | :lowest_temperature => :temperature
     :highest_pressure | :lowest_pressure => :pressure
     :highest_wind => :speed
-    :highest_gust => :gust
+    :highest_gust => if has_wind_above_gusts(taken) { :speed } else { :gust }
   }
 }
 
 spec fn is_extreme(value: Value?, kind: Kind, taken: [Observation]) -> Bool {
-  readings = readings_in(taken, element_of(kind))
+  readings = readings_in(taken, source_of(kind, taken))
   extreme = value else return readings.is_empty()
   (any reading in readings { reading.value == extreme }) and every reading in readings {
     not records.is_beyond(:extreme(kind), reading.value, extreme)
@@ -105,7 +113,10 @@ spec fn is_extreme(value: Value?, kind: Kind, taken: [Observation]) -> Bool {
 spec fn is_extreme_row_of(row: ExtremeRow, taken: [Observation], days: [Day]) -> Bool {
   opaque
   is_extreme(row.reading?.value, row.kind, taken)
-    and (if row.reading is some(reading) { readings_in(taken, element_of(row.kind)).has(reading) })
+    and (if row.reading is some(reading) {
+      readings_in(taken, source_of(row.kind, taken)).has(reading)
+    })
+    and row.is_wind_as_gust == (row.kind == :highest_gust and has_wind_above_gusts(taken))
     and row.missing_days == days.count(day => match row.kind {
       :highest_temperature | :lowest_temperature => day.temperature is none
       :highest_pressure | :lowest_pressure => day.pressure is none
