@@ -11,7 +11,7 @@ That prints [example/summary.txt](example/summary.txt), for an invented station.
 ## The files
 [example/](example) has one of each. Times are on the station's own clock, as `2026-07-01 06:00`, and a day runs from midnight to midnight. CSV rows may come in any order, and other columns are ignored.
 
-**Observations** need all of these columns, and may cover many months. An empty cell is a missing reading. Numbers have at most one decimal place.
+**Observations** need all of these columns, and may cover many months. Only an empty cell is a missing reading. A logger's code for no data, such as -99.9, has to be emptied first, or it may be taken as real. Numbers have at most one decimal place.
 
 | Column | Holds |
 |-|-|
@@ -24,7 +24,7 @@ That prints [example/summary.txt](example/summary.txt), for an invented station.
 
 **Outages** have the columns `instrument`, `from` and `to`. The instruments are `thermometer`, `barometer`, `anemometer`, `vane` and `visibility`. Both ends are included, and an empty `to` means that it's still out.
 
-**Records** have the columns `record`, `value` and `date` (a day or a month). They're for `highest_temperature`, `lowest_temperature`, `highest_pressure`, `lowest_pressure`, `highest_wind`, `highest_gust`, `warmest_month` and `coldest_month`. A month is compared with the best of the same month in earlier years, so just add a row for each new record. The program never changes the file.
+**Records** have the columns `record`, `value` and `date` (a day or a month). They're for `highest_temperature`, `lowest_temperature`, `highest_pressure`, `lowest_pressure`, `highest_wind`, `highest_gust`, `warmest_month` and `coldest_month`. A month is compared with the best of the same month in earlier years, so just add a row for each new record. Only this file gives past records, and earlier years in the log don't. The program never changes the file.
 
 **The station** is JSON, with its `name` and these rules:
 
@@ -39,6 +39,7 @@ That prints [example/summary.txt](example/summary.txt), for an invented station.
 ## How the figures are formed
 - A daily mean weights each reading by half the gap on each side of it. A monthly mean is the mean of the daily values as they're printed. Halves are rounded away from zero.
 - Winds are averaged twice: as speeds, and as vectors. Calm and variable winds pull the vector in no direction.
+- The highest gust is the highest that was logged, unless the month's highest wind is above every logged gust. That wind then stands as the highest gust, with the time at which it was first read, and a line under the extremes says so. It's compared with the gust record like any other gust. The log can't say what the true gust was, so this is only the least that it can have been, and a record that it ties or falls short of may really have been beaten. A month with no logged gust has no highest gust, since the station may not measure gusts.
 - A day is a blizzard day (`yes`) if a blizzard touches it. It's `no` if the readings that rule one out make a complete day, and none of its minutes is in doubt. Otherwise it's `unknown`.
 - Doubt comes from bad weather: a reading whose wind or visibility meets the definition, and which doesn't rule a blizzard out. Take the last reading before it that rules one out, and the first after it, in whatever day or month they lie. Unless they're at most `min_minutes` apart, every minute strictly between them is in doubt. Where the log has no such reading on one side, the doubt has no end on that side. So a fair reading at 00:00 keeps an earlier storm out of its day, and one at 23:59 keeps a later storm out. A gap in which no bad weather was read is judged only by `complete_day`.
 
@@ -48,7 +49,8 @@ Proved of `summarize`, which works out all the figures, for every month, station
 - A monthly mean is withheld exactly when no day has a value, or too many days, or too many in a row, are missing. Otherwise it's the rounded mean of the daily values, and lies between them. Its counts of missing days are right, and its normal is the station's for that month and that mean.
 - A day has a vector mean exactly when its winds that aren't missing meet the station's rule. The month's vector mean and shares of time are withheld by the same rule as a monthly mean.
 - The wind table's totals count each of the month's observations once, in its own sector or as calm, variable or missing. North has just the winds from 349 to 11 degrees that aren't calm.
-- An extreme is one of the month's readings of its element, and none goes beyond it. It's left out only if there are no readings.
+- An extreme is one of the month's readings of its element, and none goes beyond it. It's left out only if there are no readings. The one exception is that the highest gust is the month's highest wind, and is marked as a wind, exactly when there are logged gusts and that wind is above them all.
+- A highest gust that's given, or compared with the record, is never below any of the month's winds or gusts.
 - Each extreme and the mean temperature are compared with the best record of their kind for that month in earlier years. A new record beats every one of those, and a figure that equals the best is a tie. Which way each kind is beaten is proved too. A withheld mean can't be the warmest or coldest month.
 - A day's `yes`, `no` or `unknown` is exactly what the rules above give for the log. So no blizzard in the log is overlooked or invented, a day that one may have reached is never `no`, and a day is `unknown` only when the rules call for it.
 
@@ -61,8 +63,8 @@ Apart from that, the proofs begin at the values that were read. They end before 
 - Reading the files, including that a good row is accepted and kept, that each cell is taken from the right column, that times are read rightly, and handing the month, the rules and the records to `summarize`.
 - The speed and direction of a vector mean, with their rounding, the speed bands and the shares of time.
 - Which reason is given for a withheld figure, that the first of equal extremes is shown, and which outages are listed.
-- The printed text, including which figure stands under which title.
+- The printed text, including which figure stands under which title, and the line that says a wind stands as the gust.
 
-Random months are also read from CSV and compared with a slow model, for the daily values, means, extremes, records, wind table, vector means and blizzard days. They're of any length, with readings at any minute, and many around midnight. The model leaves out normals, the word `CALM` and the list of outages, which have plain tests. Other tests draw extra columns, and remarks with stray quotes, to see that no row is lost. A script times the program on long files of every kind.
+Random months are also read from CSV and compared with a slow model, for the daily values, means, extremes, records, wind table, vector means and blizzard days. They're of any length, with readings at any minute, and many around midnight. The model leaves out normals, the word `CALM` and the list of outages, which have plain tests. Drawn winds and gusts, with many ties, check the printed highest gust. Other tests draw extra columns, and remarks with stray quotes, to see that no row is lost. A script times the program on long files of every kind.
 
 Checked at run time: the range of each number that's read, and that a day's readings are in order when they're averaged.
