@@ -311,7 +311,8 @@ data PastRecord { name: Text, value: Int, year: Int, month: Int }
 fn Trial.random_records(self, edit rng: random.Rng) -> List<PastRecord> {
   var past = List<PastRecord>()
   for name in record_names {
-    figure = @figure(name) else 0
+    // A month may have no gust, and a record gust is never negative.
+    figure = @figure(name) else 10
     for _ in 0..rng.below(5) {
       past.push(PastRecord {
         name,
