@@ -1,18 +1,20 @@
 # Notes
 
 ## Open questions
-- **Should a past record wind count as a past gust?** It doesn't: a gust is compared only with the `highest_gust` rows. So if the records file has a wind of 100 kt and a gust of 96 for July, a gust of 98 is a new record. To prevent that, add a `highest_gust` row for that wind.
+- **Should a minimum count toward the maximum, and the other way around?** It doesn't: a maximum comes only from ordinary readings and maxima, and `min_c` is compared only with the `max_c` in its own row. So if the two thermometers have rows of their own and disagree, or one was out, a minimum that was read can be above the maximum that's given for its day or month.
 
 ## Rules that must always hold
 1. I never get a monthly mean when too many days, or too many in a row, are missing, nor a departure or a record made from one. Otherwise I always get it.
-2. A day with too few readings, or too long a gap, has no value. A mean never lies outside the values that it came from.
-3. Nothing that an instrument showed while it was out gets into my summary.
+2. A day with too few readings, or too long a gap, has no value, except for a maximum or a minimum whose thermometer covers the day. A mean never lies outside the values that it came from.
+3. Nothing that an instrument showed while it was out gets into my summary, nor anything that a maximum or minimum thermometer showed for a period in which it was out.
 4. Calm, variable and missing winds are counted separately and never as north, and each observation is counted once.
 5. A new record has beaten every earlier one in my records file. An extreme that only equals the record is a tie.
 6. A day is called a blizzard day only if my readings show the station's definition was met, and a day that I couldn't observe is never called free of one.
 7. A day is never called free of blizzard while bad weather that I read, on whatever day, may have lasted long enough and reached into it. Doubt alone never makes a blizzard day.
 8. A highest gust that's given is never below the month's highest wind, nor below any gust that I logged in the month.
 9. The highest gust is always a gust or a wind that I really read in that month, and the summary tells me when it's a wind.
+10. A maximum or minimum counts only toward the day and the month that its period belongs to, so never toward two.
+11. No reading that counts toward a day or a month lies beyond the extreme given for it, and that extreme is one that I really read.
 
 ## Other rules
 - A mistake anywhere in a file, even in another month's row, stops the run, and nothing is printed. The cells of an instrument that's out aren't read, so they may hold anything, as long as the file is still CSV in UTF-8.
@@ -24,9 +26,12 @@
 - A month's vector mean is the mean of its days' vectors before they're rounded.
 - A vector mean that's slower than the calm limit, once it's rounded, has no direction. A direction's half degree is rounded clockwise.
 - The vector mean and the wind table's share of time follow the rule for a monthly mean. The table's counts are always given.
-- A day's minimum and maximum are its lowest and highest readings.
+- Periods are compared one thermometer at a time. So two rows for the same period may give a thermometer each, or one may leave empty what the other gives. A reading that an outage voids overlaps nothing, and isn't compared with the other in its row.
+- A day that's covered takes in its ordinary readings too, however few they are.
+- A period that only touches a month, at its first or last midnight, isn't partly in it.
 - An extreme counts even in a month with gaps, and one reading can set a record. The summary says how many days are missing, as a greater extreme may have gone unseen.
 - The highest gust's missing days are those of the wind speed.
+- A gust is compared only with past gusts, even if a past wind in the records file is above them.
 - Blowing snow isn't read, so fog in a long gale counts as a blizzard.
 - A run of missing days is counted within the month, but a blizzard is followed into the months on either side.
 - With no earlier record in the file, a figure isn't called a new record. A tie names the earliest year of the record.
