@@ -94,6 +94,7 @@ test "an outage drops its own instrument's cells, whatever they hold, and no oth
     :vane => ("-5,990,{shown},10,15,50", Observation { ..all, direction: none })
     :anemometer => ("-5,990,90,{shown},{shown},50", Observation { ..all, speed: none, gust: none })
     :visibility => ("-5,990,90,10,15,{shown}", Observation { ..all, visibility: none })
+    :max_thermometer | :min_thermometer => ("-5,990,90,10,15,50", all)
   }
 
   expect parse_rows("1970-01-01 00:00,{cells}", [Outage { instrument, from: 0, to: 0 }]) == [left]

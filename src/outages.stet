@@ -2,7 +2,14 @@
 import ./clock { Minute }
 import ./sheet { Row }
 
-pub type Instrument = thermometer | barometer | anemometer | vane | visibility
+pub type Instrument =
+  | thermometer
+  | barometer
+  | anemometer
+  | vane
+  | visibility
+  | max_thermometer
+  | min_thermometer
 
 // Both ends are included. `to` is none if the instrument is still out.
 pub data Outage { instrument: Instrument, from: Minute, to: Minute? }
@@ -16,6 +23,20 @@ pub spec fn is_out(outages: [Outage], instrument: Instrument, time: Minute) -> B
     outage.instrument == instrument
       and outage.from <= time
       and not (outage.to is some(end) and end < time)
+  }
+}
+
+// Whether an outage touches the time from `first` to `last`, even at an end.
+pub spec fn is_out_during(
+  outages: [Outage],
+  instrument: Instrument,
+  first: Minute,
+  last: Minute,
+) -> Bool {
+  any outage in outages {
+    outage.instrument == instrument
+      and outage.from <= last
+      and not (outage.to is some(end) and end < first)
   }
 }
 
@@ -80,9 +101,15 @@ pub fn Downtime.new(outages: [Outage]) -> Downtime {
 pub fn Downtime.is_out(self, instrument: Instrument, time: Minute) -> Bool {
   claim result == is_out(@outages, instrument, time)
 
+  @is_out_during(instrument, time, time)
+}
+
+pub fn Downtime.is_out_during(self, instrument: Instrument, first: Minute, last: Minute) -> Bool {
+  claim result == is_out_during(@outages, instrument, first, last)
+
   own = @by_instrument[Int(instrument)]
-  at = own.partition_point(outage => outage.last_minute() < time)
-  at < own.size and own[at].from <= time
+  at = own.partition_point(outage => outage.last_minute() < first)
+  at < own.size and own[at].from <= last
 }
 
 fn read_outage(row: Row) -> Outage {

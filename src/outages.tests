@@ -21,6 +21,20 @@ test "outages may come in any order, repeat, overlap or lie inside one another" 
     == [1, 2, 3, 4, 5, 6, 9]
 }
 
+test "an outage touches a period at either end, inside it or all around it" {
+  downtime = Downtime(parse_rows("max_thermometer,1970-01-01 01:00,1970-01-01 02:00"))
+  (first, last, is_touched) = each(
+    (0, 59, false),
+    (0, 60, true),
+    (0, 180, true),
+    (70, 80, true),
+    (120, 180, true),
+    (121, 180, false),
+  )
+  expect downtime.is_out_during(:max_thermometer, first, last) == is_touched
+  expect not downtime.is_out_during(:min_thermometer, first, last)
+}
+
 test "an outage that ends before it starts is refused" {
   expect parse_rows("barometer,1970-01-02 00:00,1970-01-01 00:00") fails Mistake {
     message: `line 2: to is "1970-01-01 00:00", but should be no earlier than from`,

@@ -153,6 +153,7 @@ fn Trial.new(seed: u64) -> Trial {
         :anemometer => (row.speed, row.gust) = (none, none)
         :vane => row.direction = none
         :visibility => row.visibility = none
+        :max_thermometer | :min_thermometer => {}
       }
     }
   }
