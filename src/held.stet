@@ -1,6 +1,10 @@
-// What a maximum or a minimum thermometer held when it was read.
-import ./clock { Minute }
+// What a maximum or a minimum thermometer held, and which day and month that belongs to.
+import time
+import ./clock { Minute, Period, minutes_per_day }
 import ./measures { Celsius }
+
+// How many minutes of a period may lie outside its day or month.
+pub type Slack = Int where 0 <= it <= 720
 
 // The thermometer was reset at `from`, and read at `to`.
 pub data HeldReading { from: Minute, to: Minute, value: Celsius } where from < to
@@ -10,4 +14,67 @@ pub spec fn are_in_order(readings: [HeldReading]) -> Bool {
   every j in 0..readings.size {
     every i in 0..j { readings[i].to <= readings[j].from }
   }
+}
+
+pub spec fn overlap(reading: HeldReading, start: Int, end: Int) -> Int {
+  max(0, min(reading.to, end) - max(reading.from, start))
+}
+
+// `home` is a day or a month. It has to hold more of the period than lies before it, and no less
+// than lies after it.
+pub spec fn belongs(reading: HeldReading, home: Period, slack: Slack) -> Bool {
+  before = overlap(reading, reading.from, home.start)
+  inside = overlap(reading, home.start, home.end)
+  after = overlap(reading, home.end, reading.to)
+  inside > before and inside >= after and before + after <= slack
+}
+
+pub proof fn never_belongs_to_two(
+  reading: HeldReading,
+  earlier: Period,
+  later: Period,
+  slack: Slack,
+) {
+  claim if earlier.end <= later.start {
+    not (belongs(reading, earlier, slack) and belongs(reading, later, slack))
+  }
+}
+
+pub fn HeldReading.minutes_in(self, span: Period) -> Int {
+  claim result == overlap(self, span.start, span.end)
+
+  max(0, min(@to, span.end) - max(@from, span.start))
+}
+
+// Of two middle minutes this is the earlier, so that an even split goes to the earlier day.
+fn HeldReading.middle(self) -> Minute { @from + (@to - @from - 1) / 2 }
+
+// A day or a month that holds most of a period holds its middle.
+pub fn HeldReading.belongs_to(self, home: Period, slack: Slack) -> Bool {
+  require home.end - home.start >= minutes_per_day
+  claim result == belongs(self, home, slack)
+
+  home.has(@middle()) and @to - @from - @minutes_in(home) <= slack
+}
+
+pub fn HeldReading.has_month(self, slack: Slack) -> Bool {
+  claim result == any month: time.YearMonth {
+    belongs(self, Period(month.first_day(), month.last_day()), slack)
+  }
+
+  month = clock.date_of(@middle()).year_month()
+  @belongs_to(Period(month.first_day(), month.last_day()), slack)
+}
+
+// Periods never overlap, so no minute is counted twice.
+pub spec fn is_covered(day: Period, readings: [HeldReading], slack: Slack) -> Bool {
+  own = readings.filter(reading => belongs(reading, day, slack))
+  1440 - own.sum(reading => overlap(reading, day.start, day.end)) <= slack
+}
+
+pub fn covers(readings: [HeldReading], day: Period, slack: Slack) -> Bool {
+  claim result == is_covered(day, readings, slack)
+
+  own = readings.filter(reading => reading.belongs_to(day, slack))
+  minutes_per_day - own.sum(reading => reading.minutes_in(day)) <= slack
 }
