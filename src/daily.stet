@@ -12,8 +12,6 @@ pub data DayRule { min_readings: AtLeastOne, max_gap_minutes: AtLeastOne }
 
 pub data Reading { time: Minute, value: Value }
 
-pub data DayValues { mean: Value, lowest: Value, highest: Value }
-
 // Weights are in half minutes, since a reading gets half of the gap on each side of it.
 pub const whole_day = 2 * minutes_per_day
 pub type Weight = Int where 1 <= it <= whole_day
@@ -87,25 +85,22 @@ spec fn weighted_total(readings: [Reading], count: Int) -> Int {
     + readings[count - 1].value.units * stands_for(readings.map(reading => reading.time), count - 1)
 }
 
-pub spec fn are_values_of(found: DayValues?, readings: [Reading], rule: DayRule) -> Bool {
+pub spec fn is_mean_of(found: Value?, readings: [Reading], rule: DayRule) -> Bool {
   (found is not none) == meets_rule(readings.map(reading => reading.time), rule)
-    and if found is some(day) {
-      day.lowest <= day.mean <= day.highest
-        and (every reading in readings { day.lowest <= reading.value <= day.highest })
-        and (any reading in readings { reading.value == day.lowest })
-        and (any reading in readings { reading.value == day.highest })
-        and is_rounded(day.mean.units, weighted_total(readings, readings.size), 2880)
+    and if found is some(value) {
+      (any reading in readings { reading.value <= value })
+        and (any reading in readings { value <= reading.value })
+        and is_rounded(value.units, weighted_total(readings, readings.size), 2880)
     }
 }
 
 // Returns none if the day is incomplete.
-pub fn values(readings: [Reading], rule: DayRule) -> DayValues? {
-  claim are_values_of(result, readings, rule)
+pub fn mean(readings: [Reading], rule: DayRule) -> Value? {
+  claim is_mean_of(result, readings, rule)
 
   shares = try weights(readings.map(reading => reading.time), rule)
-  numbers = readings.map(reading => reading.value)
-  lowest = numbers.min() else panic("a complete day has readings")
-  highest = numbers.max() else panic("a complete day has readings")
+  spec lowest = readings.map(reading => reading.value).min() else 0
+  spec highest = readings.map(reading => reading.value).max() else 0
   var total: Tenths = 0
   for at, reading in readings {
     invariant lowest.units * shares[..at].sum() <= total.units <= highest.units * shares[..at].sum()
@@ -114,5 +109,5 @@ pub fn values(readings: [Reading], rule: DayRule) -> DayValues? {
     total += reading.value * shares[at]
   }
 
-  DayValues { mean: total.div(whole_day, :half_up), lowest, highest }
+  total.div(whole_day, :half_up)
 }

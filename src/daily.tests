@@ -5,13 +5,13 @@ fn at(hour: Int, value: Value) -> Reading { Reading { time: hour * 60, value } }
 test "evenly spaced readings give their ordinary mean, whenever they start" {
   first = each(0, 3, 5)
   readings = [at(first, -20), at(first + 6, -24), at(first + 12, -10), at(first + 18, -18)]
-  expect values(readings, synoptic) == DayValues { mean: -18, lowest: -24, highest: -10 }
+  expect mean(readings, synoptic) == -18
 }
 
 test "a burst of readings doesn't outweigh the rest of the day" {
   burst = List.filled_by(7, i => at(12 + i, -10))
   readings = [at(0, -30), at(6, -30)] + burst
-  expect values(readings, synoptic)?.mean == -20
+  expect mean(readings, synoptic) == -20
 }
 
 test "a gap may reach the limit but not pass it, even through midnight" {
@@ -22,13 +22,13 @@ test "a gap may reach the limit but not pass it, even through midnight" {
 }
 
 test "too few readings leave a day without values" {
-  expect values([], synoptic) is none
+  expect mean([], synoptic) is none
   expect weights([0, 720], DayRule { min_readings: 3, max_gap_minutes: 720 }) is none
   expect weights([700], DayRule { min_readings: 1, max_gap_minutes: 1440 }) == [whole_day]
 }
 
 test "a half is rounded away from zero" {
   rule = DayRule { min_readings: 2, max_gap_minutes: 720 }
-  expect values([at(0, -0.2), at(12, -0.3)], rule)?.mean == -0.3
-  expect values([at(0, 0.2), at(12, 0.3)], rule)?.mean == 0.3
+  expect mean([at(0, -0.2), at(12, -0.3)], rule) == -0.3
+  expect mean([at(0, 0.2), at(12, 0.3)], rule) == 0.3
 }

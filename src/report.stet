@@ -29,11 +29,11 @@ fn describe_resultant(resultant: Resultant) -> Text {
 fn day_cells(day: Day) -> List<Text> {
   [
     "{day.date.day}",
-    or_dash(day.temperature?.mean),
-    or_dash(day.temperature?.lowest),
-    or_dash(day.temperature?.highest),
-    or_dash(day.pressure?.mean),
-    or_dash(day.speed?.mean),
+    or_dash(day.temperature),
+    or_dash(day.minimum),
+    or_dash(day.maximum),
+    or_dash(day.pressure),
+    or_dash(day.speed),
     day.resultant.map(resultant => describe_resultant(resultant)) else "-",
     day.blizzard.name,
   ]

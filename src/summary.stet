@@ -4,8 +4,8 @@ part summary_rules, proofs/summary
 import time
 import ./blizzard { Evidence, Verdict }
 import ./clock { Period }
-import ./daily { DayValues, Reading }
-import ./extremes { Kind }
+import ./daily { DayRule, Reading }
+import ./extremes { End, Kind }
 import ./measures { Element, Tenths, Value }
 import ./monthly { Figure, Gaps, MonthRule }
 import ./observations { Observation }
@@ -19,9 +19,11 @@ import ./wind_table { Heading, WindTable }
 // Each value is none if the day's readings of that element are incomplete.
 pub data Day {
   date: time.Date,
-  temperature: DayValues?,
-  pressure: DayValues?,
-  speed: DayValues?,
+  temperature: Value?,
+  maximum: Value?,
+  minimum: Value?,
+  pressure: Value?,
+  speed: Value?,
   winds: List<Share>?,
   resultant: Resultant?,
   blizzard: Verdict,
@@ -37,11 +39,11 @@ pub table Mean  | title: Str {
 
 fn Day.value(self, mean: Mean) -> Value? {
   match mean {
-    :temperature => @temperature?.mean
-    :daily_maximum => @temperature?.highest
-    :daily_minimum => @temperature?.lowest
-    :pressure => @pressure?.mean
-    :wind_speed => @speed?.mean
+    :temperature => @temperature
+    :daily_maximum => @maximum
+    :daily_minimum => @minimum
+    :pressure => @pressure
+    :wind_speed => @speed
   }
 }
 
@@ -111,6 +113,13 @@ fn winds_of(log: [Observation], station: Station) -> List<TimedWind> {
   })
 }
 
+fn day_extreme(end: End, readings: [Reading], rule: DayRule) -> Value? {
+  claim is_day_extreme(result, end, readings, rule)
+
+  if not daily.is_complete(readings.map(reading => reading.time), rule) { return none }
+  extremes.find(readings, end)?.value
+}
+
 fn summarize_day(
   date: time.Date,
   in_month: [Observation],
@@ -123,12 +132,15 @@ fn summarize_day(
 
   rule = station.complete_day
   in_day = observed_in(in_month, Period(date, date))
+  temperatures = readings_of(in_day, :temperature)
   winds = wind.share_out_day(winds_of(in_day, station), rule)
   Day {
     date,
-    temperature: daily.values(readings_of(in_day, :temperature), rule),
-    pressure: daily.values(readings_of(in_day, :pressure), rule),
-    speed: daily.values(readings_of(in_day, :speed), rule),
+    temperature: daily.mean(temperatures, rule),
+    maximum: day_extreme(:highest, temperatures, rule),
+    minimum: day_extreme(:lowest, temperatures, rule),
+    pressure: daily.mean(readings_of(in_day, :pressure), rule),
+    speed: daily.mean(readings_of(in_day, :speed), rule),
     winds,
     resultant: winds.map(shares => vector_mean.of_day(shares).resultant(station.calm_below_kt)),
     blizzard: evidence.verdict(Period(date, date), rule),
@@ -147,12 +159,13 @@ fn mean_row(mean: Mean, days: [Day], rule: MonthRule, normals: Normals) -> MeanR
   }
 }
 
-fn Day.is_missing(self, element: Element) -> Bool {
-  match element {
-    :temperature => @temperature is none
-    :pressure => @pressure is none
+fn Day.is_missing(self, kind: Kind) -> Bool {
+  match kind {
+    :highest_temperature => @maximum is none
+    :lowest_temperature => @minimum is none
+    :highest_pressure | :lowest_pressure => @pressure is none
     // Gusts are only logged when there are some, so they were watched for whenever the wind was.
-    :speed | :gust => @speed is none
+    :highest_wind | :highest_gust => @speed is none
   }
 }
 
@@ -176,7 +189,7 @@ fn extreme_row(kind: Kind, in_month: [Observation], days: [Day]) -> ExtremeRow {
     kind,
     reading: stand_in else extremes.find(readings_of(in_month, kind.element), kind.end),
     is_wind_as_gust: stand_in is not none,
-    missing_days: days.count(day => day.is_missing(kind.element)),
+    missing_days: days.count(day => day.is_missing(kind)),
   }
 }
 

@@ -46,14 +46,25 @@ spec fn winds_in(log: [Observation], calm_below: CalmLimit) -> [TimedWind] {
   log.map(seen => TimedWind { time: seen.time, wind: wind_in(seen, calm_below) })
 }
 
+spec fn is_day_extreme(found: Value?, end: End, readings: [Reading], rule: DayRule) -> Bool {
+  (found is not none) == daily.meets_rule(readings.map(reading => reading.time), rule)
+    and if found is some(value) {
+      (any reading in readings { reading.value == value }) and every reading in readings {
+        if end == :highest { reading.value <= value } else { reading.value >= value }
+      }
+    }
+}
+
 spec fn is_day_of(day: Day, log: [Observation], station: Station) -> Bool {
   opaque
   period = day_period(day.date)
   taken = taken_in(log, period)
   rule = station.complete_day
-  daily.are_values_of(day.temperature, readings_in(taken, :temperature), rule)
-    and daily.are_values_of(day.pressure, readings_in(taken, :pressure), rule)
-    and daily.are_values_of(day.speed, readings_in(taken, :speed), rule)
+  daily.is_mean_of(day.temperature, readings_in(taken, :temperature), rule)
+    and is_day_extreme(day.maximum, :highest, readings_in(taken, :temperature), rule)
+    and is_day_extreme(day.minimum, :lowest, readings_in(taken, :temperature), rule)
+    and daily.is_mean_of(day.pressure, readings_in(taken, :pressure), rule)
+    and daily.is_mean_of(day.speed, readings_in(taken, :speed), rule)
     and wind.are_shares_of(day.winds, winds_in(taken, station.calm_below_kt), rule)
     and (day.resultant is none) == (day.winds is none)
     and day.blizzard == blizzard.verdict_by_rules(period, log, station.blizzard, rule)
@@ -61,11 +72,11 @@ spec fn is_day_of(day: Day, log: [Observation], station: Station) -> Bool {
 
 spec fn daily_values(days: [Day], mean: Mean) -> [Value?] {
   days.map(day => match mean {
-    :temperature => day.temperature?.mean
-    :daily_maximum => day.temperature?.highest
-    :daily_minimum => day.temperature?.lowest
-    :pressure => day.pressure?.mean
-    :wind_speed => day.speed?.mean
+    :temperature => day.temperature
+    :daily_maximum => day.maximum
+    :daily_minimum => day.minimum
+    :pressure => day.pressure
+    :wind_speed => day.speed
   })
 }
 
@@ -118,7 +129,8 @@ spec fn is_extreme_row_of(row: ExtremeRow, taken: [Observation], days: [Day]) ->
     })
     and row.is_wind_as_gust == (row.kind == :highest_gust and has_wind_above_gusts(taken))
     and row.missing_days == days.count(day => match row.kind {
-      :highest_temperature | :lowest_temperature => day.temperature is none
+      :highest_temperature => day.maximum is none
+      :lowest_temperature => day.minimum is none
       :highest_pressure | :lowest_pressure => day.pressure is none
       :highest_wind | :highest_gust => day.speed is none
     })
