@@ -1,5 +1,6 @@
 // The month's highest and lowest readings.
 import ./daily { Reading }
+import ./held { HeldReading }
 import ./measures { Element, Value }
 
 pub type End = highest | lowest
@@ -20,6 +21,11 @@ pub fn End.beats(self, value: Value, other: Value) -> Bool {
   }
 }
 
+// Whether `value` beats the extreme so far, or there's none yet.
+pub fn End.passes(self, value: Value, extreme: Value?) -> Bool {
+  if extreme is some(other) { @beats(value, other) } else { true }
+}
+
 // If the extreme was read more than once, this returns the first reading of it.
 pub fn find(readings: [Reading], end: End) -> Reading? {
   claim (result is none) == readings.is_empty()
@@ -35,6 +41,16 @@ pub fn find(readings: [Reading], end: End) -> Reading? {
   }
 
   extreme
+}
+
+// Returns the first of the most extreme held readings, if it beats the `ordinary` extreme.
+pub fn find_held(readings: [HeldReading], ordinary: Value?, end: End) -> HeldReading? {
+  var best: HeldReading? = none
+  for reading in readings {
+    if end.passes(reading.value, best?.value else ordinary) { best = reading }
+  }
+
+  best
 }
 
 test "the first of equal extremes is the one that's reported" {

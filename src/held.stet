@@ -1,6 +1,7 @@
 // What a maximum or a minimum thermometer held, and which day and month that belongs to.
 import time
 import ./clock { Minute, Period, minutes_per_day }
+import ./daily { Reading }
 import ./measures { Celsius }
 
 // How many minutes of a period may lie outside its day or month.
@@ -8,6 +9,8 @@ pub type Slack = Int where 0 <= it <= 720
 
 // The thermometer was reset at `from`, and read at `to`.
 pub data HeldReading { from: Minute, to: Minute, value: Celsius } where from < to
+
+pub fn HeldReading.when_read(self) -> Reading { Reading { time: @to, value: @value } }
 
 // Whether the periods are in order of time, and at most touch.
 pub spec fn are_in_order(readings: [HeldReading]) -> Bool {

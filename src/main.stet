@@ -3,6 +3,7 @@ import cli
 import io
 import system
 import time
+import ./max_min
 import ./observations
 import ./outages
 import ./records
@@ -16,6 +17,7 @@ data Options {
   month: time.YearMonth,
   station: cli.File,       // the station's rules (JSON)
   observations: cli.File,  // the timed readings (CSV)
+  max_min: cli.File?,      // the maximum and minimum thermometers (CSV)
   outages: cli.File?,      // when instruments were out (CSV)
   records: cli.File?,      // past records (CSV)
 }
@@ -24,6 +26,7 @@ Options is cli.Cli {
   month as "MONTH"
   station as "--station FILE"
   observations as "--observations FILE"
+  max_min as "--max-min FILE"
   outages as "--outages FILE"
   records as "--records FILE"
 }
@@ -40,8 +43,14 @@ fn run(options: Options) {
   rules = load(options.station, station.parse)
   out = if options.outages is some(file) { load(file, outages.parse) } else { [] }
   log = load(options.observations, text => observations.parse(text, out, rules.calm_below_kt))
+  held = if options.max_min is some(file) {
+    some(load(file, text => max_min.parse(text, out)))
+  } else {
+    none
+  }
+
   past = if options.records is some(file) { load(file, records.parse) } else { [] }
-  figures = summary.summarize(options.month, rules, log, out, past)
+  figures = summary.summarize(options.month, rules, log, held, out, past)
   io.with_stdout(add => add(report.text(rules, figures))) catch e {
     fail Failure.write_failed("the summary is incomplete: {e}")
   }

@@ -440,6 +440,94 @@ test "a highest gust was really read, nothing read is above it, and a wind is ca
   })
 }
 
+const with_max_min = "{july} --max-min max-min.csv"
+
+// Each period is written as "MM-DD HH:MM,MM-DD HH:MM,max_c,min_c".
+fn write_max_min(periods: [Str], slack: Int? = none) {
+  lines = periods.map(period => "2026-{period[..12]}2026-{period[12..]}\n")
+  write_file("max-min.csv", "from,to,max_c,min_c\n{lines.join("")}")
+  if slack is some(minutes) {
+    write_file(
+      "station.json",
+      rules.replace(`"name"`, "\"max_min_slack_minutes\": {minutes}, \"name\""),
+    )
+  }
+}
+
+// Returns all the lines below the table of extremes.
+fn extremes_remarks(command: Str = with_max_min) -> List<Text> {
+  (_, some(rest)) =
+    run_command(command).stdout.cut_text("EXTREMES\n") else panic("it has that section")
+  rest.cut_text("\n\n").0.lines()[7..].map(line => Text(line))
+}
+
+test "a period that belongs to the month can give its extreme, and set a record" with scenarios {
+  with_tool(() => {
+    write_file("records.csv", past_records)
+    write_max_min(
+      [
+        "06-30 09:00,07-01 09:00,-1,-40",
+        "07-12 09:00,07-15 09:00,-6.8,-22",
+        "07-31 09:00,08-01 09:00,-17,-30",
+      ],
+      slack: 540,
+    )
+    expect printed("Highest temperature (C)", with_max_min) == "-6.8 2026-07-15 09:00 0"
+    expect printed("Lowest temperature (C)", with_max_min) == "-30.0 2026-08-01 09:00 0"
+    expect printed("Temperature (C)", with_max_min) == printed("Temperature (C)")
+    expect extremes_remarks() == [
+      "The maximum thermometer gave the highest temperature, between 2026-07-12 09:00 and 2026-07-15 09:00.",
+      "The minimum thermometer gave the lowest temperature, between 2026-07-31 09:00 and 2026-08-01 09:00.",
+    ]
+
+    expect run_command("{with_max_min} --records records.csv").stdout.contains("""
+      Highest temperature (C)   -6.8  NEW RECORD: beats -20.1 in 1990
+      Lowest temperature (C)   -30.0  NEW RECORD: beats -23.0 in 1991
+      """)
+  })
+}
+
+test "among equal extremes, an ordinary reading is shown first, then the earliest period"
+    with scenarios {
+  with_tool(() => {
+    write_max_min(["07-20 00:00,07-21 00:00,-9,-23", "07-01 00:00,07-01 06:00,-9,-23"])
+    expect printed("Highest temperature (C)", with_max_min) == "-9.0 2026-07-01 06:00 0"
+    expect printed("Lowest temperature (C)", with_max_min) == "-23.0 2026-07-01 18:00 0"
+    expect extremes_remarks() == [
+      "The maximum thermometer gave the highest temperature, between 2026-07-01 00:00 and 2026-07-01 06:00.",
+    ]
+  })
+}
+
+test "a mistake in any month of the max-min file is named, and nothing is printed" with scenarios {
+  (period, message) = each(
+    ("07-01 23:59,07-03 00:00,-16.0,", "lines 2 and 3 give max_c for periods that overlap"),
+    (
+      "03-01 00:00,03-02 00:00,-23.0,-22.9",
+      `line 3: min_c is "-22.9", but should be empty, or at most max_c`,
+    ),
+    (
+      "07-05 09:00,07-05 09:00,-17.0,-23.0",
+      `line 3: to is "2026-07-05 09:00", but should be later than from`,
+    ),
+  )
+  with_tool(() => {
+    write_max_min(["07-01 00:00,07-02 00:00,-17.0,-23.0", period])
+    expect run_command(with_max_min)
+      == CommandResult { exit_code: 1, stderr: "weather-summary: max-min.csv: {message}\n" }
+  })
+}
+
+test "the slack is from 0 to 720 minutes" with scenarios {
+  (slack, is_refused) = each((-1, true), (0, false), (720, false), (721, true))
+  with_tool(() => {
+    write_max_min([], slack)
+    ran = run_command(with_max_min)
+    expect (ran.exit_code, ran.stdout == "") == if is_refused { (1, true) } else { (0, false) }
+    expect ran.stderr.contains("max_min_slack_minutes") == is_refused
+  })
+}
+
 const past_records = """
   record,value,date
   highest_temperature,-20.1,1990-07-02
@@ -545,13 +633,15 @@ test "a second file for an option is refused, and doesn't silently replace the f
   (option, file) = each(
     ("--station", "station.json"),
     ("--observations", "log.csv"),
+    ("--max-min", "max-min.csv"),
     ("--outages", "outages.csv"),
     ("--records", "records.csv"),
   )
   with_tool(() => {
     write_file("outages.csv", "instrument,from,to\n")
     write_file("records.csv", past_records)
-    expect run_command("{july} --outages outages.csv --records records.csv {option} {file}")
+    write_max_min([])
+    expect run_command("{with_max_min} --outages outages.csv --records records.csv {option} {file}")
       == CommandResult {
         exit_code: 2,
         stderr: "weather-summary: {option} was given twice (see --help)\n",

@@ -8,6 +8,10 @@ import ./sheet { Mistake, Row }
 // The two thermometers are kept apart, since they needn't be reset at the same times.
 pub data MaxMin { maxima: List<HeldReading> = [], minima: List<HeldReading> = [] }
 
+pub fn MaxMin.filter(self, keep: fn(HeldReading) -> Bool) -> MaxMin {
+  MaxMin { maxima: @maxima.filter(keep), minima: @minima.filter(keep) }
+}
+
 spec fn respects(reading: HeldReading, instrument: Instrument, outages: [Outage]) -> Bool {
   not is_out_during(outages, instrument, reading.from, reading.to)
 }

@@ -3,6 +3,8 @@ import printf
 import time
 import unicode { Align }
 import ./clock
+import ./extremes { End }
+import ./held { HeldReading }
 import ./measures { Value }
 import ./monthly { Figure, Shortfall }
 import ./outages { Outage }
@@ -86,6 +88,21 @@ fn extreme_cells(row: ExtremeRow) -> List<Text> {
   [row.kind.title, "{reading.value}", clock.format(reading.time), "{row.missing_days}"]
 }
 
+table thermometer_for(end: End) -> Str {
+  :highest => "maximum"
+  :lowest  => "minimum"
+}
+
+fn between(reading: HeldReading) -> Text {
+  "between {clock.format(reading.from)} and {clock.format(reading.to)}"
+}
+
+fn thermometer_lines(row: ExtremeRow) -> Text {
+  end = row.kind.end
+  reading = row.held else return ""
+  "The {thermometer_for(end)} thermometer gave the {end.name} temperature, {between(reading)}.\n"
+}
+
 fn extremes_section(rows: [ExtremeRow]) -> Text {
   header: List<Text> = ["", "Value", "First read", "Days missing"]
   stand_in = if rows.any(row => row.is_wind_as_gust) {
@@ -103,6 +120,7 @@ fn extremes_section(rows: [ExtremeRow]) -> Text {
   "EXTREMES\n"
     + unicode.format_table([header] + rows.map(extreme_cells), [:left, :right, :left, :right])
     + stand_in
+    + rows.map(thermometer_lines).join("")
     + caution
 }
 

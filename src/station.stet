@@ -3,6 +3,7 @@ import json { Json }
 import time
 import ./blizzard
 import ./daily { DayRule }
+import ./held { Slack }
 import ./measures { Celsius, Hectopascals, Knots }
 import ./monthly { MonthRule }
 import ./sheet { Mistake }
@@ -30,6 +31,7 @@ pub data Station {
   complete_month: MonthRule,
   calm_below_kt: CalmLimit,
   blizzard: blizzard.Definition,
+  max_min_slack_minutes: Slack = 0,
   normals: NormalsByMonth = [],
 }
 
@@ -50,8 +52,7 @@ pub fn Station.normals_for(self, month: time.Month) -> Normals {
   @normals.first_where(each => each.month == month) else Normals { month }
 }
 
-// The rules have no defaults and unknown names are refused, so a misspelled rule can't go
-// unnoticed.
+// Unknown names are refused, so a misspelled rule can't go unnoticed.
 pub fn parse(text: Str) -> Station {
   json.decode_strict<Station>(text) catch e { fail Mistake { message: "{e}" } }
 }

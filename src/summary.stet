@@ -6,6 +6,8 @@ import ./blizzard { Evidence, Verdict }
 import ./clock { Period }
 import ./daily { DayRule, Reading }
 import ./extremes { End, Kind }
+import ./held { HeldReading, Slack }
+import ./max_min { MaxMin }
 import ./measures { Element, Tenths, Value }
 import ./monthly { Figure, Gaps, MonthRule }
 import ./observations { Observation }
@@ -72,6 +74,7 @@ pub data ExtremeRow {
   kind: Kind,
   reading: Reading?,
   is_wind_as_gust: Bool,  // The highest wind stands as the highest gust.
+  held: HeldReading?,     // The maximum or minimum thermometer gave the reading.
   missing_days: Size,
 }
 
@@ -177,50 +180,73 @@ fn wind_above_gusts(in_month: [Observation]) -> Reading? {
   if speed.value > gust.value { speed } else { none }
 }
 
-// A reading counts even if its day is incomplete, since it was really taken.
-fn extreme_row(kind: Kind, in_month: [Observation], days: [Day]) -> ExtremeRow {
-  claim result.kind == kind and is_extreme_row_of(result, in_month, days)
+fn held_for(kind: Kind, thermometers: MaxMin) -> [HeldReading] {
+  match kind {
+    :highest_temperature => thermometers.maxima
+    :lowest_temperature => thermometers.minima
+    :highest_pressure | :lowest_pressure | :highest_wind | :highest_gust => []
+  }
+}
+
+// A reading counts even if its day is incomplete, since it was really taken. `own` has the periods
+// that belong to the month.
+fn extreme_row(kind: Kind, in_month: [Observation], own: MaxMin, days: [Day]) -> ExtremeRow {
+  claim result.kind == kind and is_extreme_row_of(result, in_month, own, days)
   claim if kind == :highest_gust and result.reading is some(gust) {
     tops_all_winds(gust.value, in_month)
   }
 
   stand_in = if kind == :highest_gust { wind_above_gusts(in_month) } else { none }
+  ordinary = stand_in else extremes.find(readings_of(in_month, kind.element), kind.end)
+  beyond = extremes.find_held(held_for(kind, own), ordinary?.value, kind.end)
   ExtremeRow {
     kind,
-    reading: stand_in else extremes.find(readings_of(in_month, kind.element), kind.end),
+    reading: beyond?.when_read() else ordinary,
     is_wind_as_gust: stand_in is not none,
+    held: beyond,
     missing_days: days.count(day => day.is_missing(kind)),
   }
 }
 
 // Returns this month's figure for a category, or none if there's none to set a record with.
-fn contender(category: Category, in_month: [Observation], days: [Day], rule: MonthRule) -> Value? {
+fn contender(
+  category: Category,
+  in_month: [Observation],
+  own: MaxMin,
+  days: [Day],
+  rule: MonthRule,
+) -> Value? {
   claim if category is :warmest_month | :coldest_month {
     (result is none)
       == (monthly.shortfall(monthly.missing_days(days.map(day => day.value(:temperature))), rule)
         is not none)
   }
 
-  claim is_figure_for(category, result, in_month, days, rule)
+  claim is_figure_for(category, result, in_month, own, days, rule)
 
   match category {
-    :extreme(kind) => extreme_row(kind, in_month, days).reading?.value
+    :extreme(kind) => extreme_row(kind, in_month, own, days).reading?.value
     :warmest_month | :coldest_month =>
       monthly.mean(days.map(day => day.value(:temperature)), rule).value()
   }
 }
 
 // `log` is in order of time, with one observation for each time, and may cover other months too.
+// `max_min` is none if no file of the maximum and minimum thermometers was given.
 pub fn summarize(
   month: time.YearMonth,
   station: Station,
   log: [Observation],
+  max_min: MaxMin?,
   outages: [Outage],
   past: [Record],
 ) -> Summary {
   proved require blizzard.is_in_order(log)
   proved require every seen in log { observations.respects(seen, outages) }
+  proved require if max_min is some(given) { given.is_sound(outages) }
   spec taken = taken_in(log, month_period(month))
+  spec counted =
+    belonging_to(month_period(month), max_min else MaxMin {}, station.max_min_slack_minutes)
   claim result.month == month and has_each_day(result.days, month)
   claim result.observation_count == taken.size
   claim every day in result.days { is_day_of(day, log, station) }
@@ -232,7 +258,7 @@ pub fn summarize(
   }
 
   claim result.extremes.map(row => row.kind) == Kind.all
-  claim every row in result.extremes { is_extreme_row_of(row, taken, result.days) }
+  claim every row in result.extremes { is_extreme_row_of(row, taken, counted, result.days) }
 
   // Wherever a highest gust is given, nothing that the anemometer read that month is above it.
   claim every row in result.extremes {
@@ -245,13 +271,13 @@ pub fn summarize(
 
   // Only the month's own figures are compared with the records, and each of them is.
   claim every row in result.records {
-    is_figure_for(row.category, row.value, taken, result.days, station.complete_month)
+    is_figure_for(row.category, row.value, taken, counted, result.days, station.complete_month)
       and records.is_standing(row.standing, past, row.category, month, row.value)
   }
 
   claim every category: Category {
     (any row in result.records { row.category == category })
-      or is_figure_for(category, none, taken, result.days, station.complete_month)
+      or is_figure_for(category, none, taken, counted, result.days, station.complete_month)
   }
 
   claim counts_each_wind(result.wind_table.counts, taken, station.calm_below_kt)
@@ -270,6 +296,9 @@ pub fn summarize(
     narrowing(log, whole_month, day_period(date))
   }
 
+  thermometers = max_min else MaxMin {}
+  slack = station.max_min_slack_minutes
+  own = thermometers.filter(reading => reading.belongs_to(whole_month, slack))
   evidence = Evidence(log, station.blizzard)
   days = dates.map(date => summarize_day(date, in_month, evidence, station))
   normals = station.normals_for(month.month)
@@ -280,7 +309,7 @@ pub fn summarize(
   prove monthly.missing_days(vectors) == days.map(day => day.winds is none)
   prove monthly.missing_days(days.map(day => day.winds)) == days.map(day => day.winds is none)
   record_rows = Category.all().filter_map(category => {
-    value = try contender(category, in_month, days, station.complete_month)
+    value = try contender(category, in_month, own, days, station.complete_month)
     RecordRow { category, value, standing: records.compare(past, category, month, value) }
   })
 
@@ -289,7 +318,7 @@ pub fn summarize(
     observation_count: in_month.size,
     days,
     means,
-    extremes: Kind.all.map(kind => extreme_row(kind, in_month, days)),
+    extremes: Kind.all.map(kind => extreme_row(kind, in_month, own, days)),
     records: record_rows,
     resultant: vector_mean.of_month(vectors, station.complete_month, station.calm_below_kt),
     wind_table: wind_table.build(winds, days.map(day => day.winds), station.complete_month),

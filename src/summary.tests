@@ -159,7 +159,13 @@ fn Trial.new(seed: u64) -> Trial {
 
   out = outages.parse(outage_file)
   observed = observations.parse(log_file, out, station.calm_below_kt)
-  Trial { month, station, log, observed, summary: summarize(month, station, observed, out, []) }
+  Trial {
+    month,
+    station,
+    log,
+    observed,
+    summary: summarize(month, station, observed, none, out, []),
+  }
 }
 
 fn Trial.in_month(self) -> List<Logged> {
@@ -347,7 +353,8 @@ fn Trial.printed_records(self, past: [PastRecord]) -> List<Text> {
     file.add("{record.name},{Tenths.units(record.value)},{date}\n")
   }
 
-  text = report.text(@station, summarize(@month, @station, @observed, [], records.parse(file)))
+  text =
+    report.text(@station, summarize(@month, @station, @observed, none, [], records.parse(file)))
   (_, some(rest)) = text.cut_text("RECORDS FOR") else panic("a summary has that section")
   rest.cut_text("\n\n").0
     .lines()[1..]

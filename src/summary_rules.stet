@@ -46,6 +46,13 @@ spec fn winds_in(log: [Observation], calm_below: CalmLimit) -> [TimedWind] {
   log.map(seen => TimedWind { time: seen.time, wind: wind_in(seen, calm_below) })
 }
 
+spec fn belonging_to(home: Period, thermometers: MaxMin, slack: Slack) -> MaxMin {
+  MaxMin {
+    maxima: thermometers.maxima.filter(reading => held.belongs(reading, home, slack)),
+    minima: thermometers.minima.filter(reading => held.belongs(reading, home, slack)),
+  }
+}
+
 spec fn is_day_extreme(found: Value?, end: End, readings: [Reading], rule: DayRule) -> Bool {
   (found is not none) == daily.meets_rule(readings.map(reading => reading.time), rule)
     and if found is some(value) {
@@ -113,19 +120,36 @@ spec fn source_of(kind: Kind, taken: [Observation]) -> Element {
   }
 }
 
-spec fn is_extreme(value: Value?, kind: Kind, taken: [Observation]) -> Bool {
-  readings = readings_in(taken, source_of(kind, taken))
-  extreme = value else return readings.is_empty()
-  (any reading in readings { reading.value == extreme }) and every reading in readings {
-    not records.is_beyond(:extreme(kind), reading.value, extreme)
-  }
+spec fn held_in(thermometers: MaxMin, kind: Kind) -> [HeldReading] {
+  if kind == :highest_temperature { return thermometers.maxima }
+  if kind == :lowest_temperature { thermometers.minima } else { [] }
 }
 
-spec fn is_extreme_row_of(row: ExtremeRow, taken: [Observation], days: [Day]) -> Bool {
+// Whether `value` was really read, and nothing that counts toward it lies beyond it.
+spec fn is_extreme(value: Value?, kind: Kind, taken: [Observation], own: MaxMin) -> Bool {
+  readings = readings_in(taken, source_of(kind, taken))
+  periods = held_in(own, kind)
+  extreme = value else return readings.is_empty() and periods.is_empty()
+  ((any reading in readings { reading.value == extreme })
+      or (any period in periods { period.value == extreme }))
+    and (every reading in readings {
+      not records.is_beyond(:extreme(kind), reading.value, extreme)
+    })
+    and (every period in periods { not records.is_beyond(:extreme(kind), period.value, extreme) })
+}
+
+spec fn is_extreme_row_of(row: ExtremeRow, taken: [Observation], own: MaxMin, days: [Day]) -> Bool {
   opaque
-  is_extreme(row.reading?.value, row.kind, taken)
-    and (if row.reading is some(reading) {
-      readings_in(taken, source_of(row.kind, taken)).has(reading)
+  readings = readings_in(taken, source_of(row.kind, taken))
+  is_extreme(row.reading?.value, row.kind, taken, own)
+    and (if row.held is some(period) {
+      held_in(own, row.kind).has(period)
+        and row.reading == Reading { time: period.to, value: period.value }
+        and every reading in readings { reading.value != period.value }
+    } else if row.reading is some(reading) {
+      readings.has(reading)
+    } else {
+      true
     })
     and row.is_wind_as_gust == (row.kind == :highest_gust and has_wind_above_gusts(taken))
     and row.missing_days == days.count(day => match row.kind {
@@ -148,11 +172,12 @@ spec fn is_figure_for(
   category: Category,
   value: Value?,
   taken: [Observation],
+  own: MaxMin,
   days: [Day],
   rule: MonthRule,
 ) -> Bool {
   opaque
-  if category is :extreme(kind) { return is_extreme(value, kind, taken) }
+  if category is :extreme(kind) { return is_extreme(value, kind, taken, own) }
   temperatures = daily_values(days, :temperature)
   mean = value else return monthly.falls_short(temperatures.map(day => day is none), rule)
   monthly.is_mean_of(:given(mean), temperatures, rule)
