@@ -499,6 +499,46 @@ test "among equal extremes, an ordinary reading is shown first, then the earlies
   })
 }
 
+test "a period of no month isn't counted, and is pointed out if it goes beyond the extreme"
+    with scenarios {
+  with_tool(() => {
+    write_max_min(
+      [
+        "07-30 00:00,08-02 00:00,-4.5,-35.0",
+        "07-02 00:00,07-03 01:00,-10.0,-23.5",
+        "06-30 22:59,07-02 00:00,-3.0,-23.5",
+      ],
+      slack: 60,
+    )
+    expect printed("Highest temperature (C)", with_max_min) == "-10.0 2026-07-03 01:00 0"
+    expect printed("Lowest temperature (C)", with_max_min) == "-23.5 2026-07-03 01:00 0"
+    expect extremes_remarks() == [
+      "The maximum thermometer gave the highest temperature, between 2026-07-02 00:00 and 2026-07-03 01:00.",
+      "A maximum of -3.0, between 2026-06-30 22:59 and 2026-07-02 00:00, may be another month's and isn't counted.",
+      "A maximum of -4.5, between 2026-07-30 00:00 and 2026-08-02 00:00, may be another month's and isn't counted.",
+      "The minimum thermometer gave the lowest temperature, between 2026-07-02 00:00 and 2026-07-03 01:00.",
+      "A minimum of -35.0, between 2026-07-30 00:00 and 2026-08-02 00:00, may be another month's and isn't counted.",
+    ]
+  })
+}
+
+test "a period of no month is pointed out where there's no extreme, but not if it only touches the month"
+    with scenarios {
+  with_tool(() => {
+    write_file("log.csv", header)
+    write_max_min([
+      "05-30 00:00,07-01 00:00,-1,-2",
+      "07-31 23:59,08-02 00:00,-3,",
+      "08-01 00:00,09-02 00:00,,-4",
+    ])
+    expect printed("Highest temperature (C)", with_max_min) == "- no readings 31"
+    expect extremes_remarks() == [
+      "A maximum of -3.0, between 2026-07-31 23:59 and 2026-08-02 00:00, may be another month's and isn't counted.",
+      days_missing.trim(),
+    ]
+  })
+}
+
 test "a mistake in any month of the max-min file is named, and nothing is printed" with scenarios {
   (period, message) = each(
     ("07-01 23:59,07-03 00:00,-16.0,", "lines 2 and 3 give max_c for periods that overlap"),

@@ -99,8 +99,19 @@ fn between(reading: HeldReading) -> Text {
 
 fn thermometer_lines(row: ExtremeRow) -> Text {
   end = row.kind.end
-  reading = row.held else return ""
-  "The {thermometer_for(end)} thermometer gave the {end.name} temperature, {between(reading)}.\n"
+  name = thermometer_for(end)
+  var lines = ""
+  if row.held is some(reading) {
+    lines.add("The {name} thermometer gave the {end.name} temperature, {between(reading)}.\n")
+  }
+
+  for stray in row.uncounted {
+    lines.add(
+      "A {name} of {stray.value}, {between(stray)}, may be another month's and isn't counted.\n"
+    )
+  }
+
+  lines
 }
 
 fn extremes_section(rows: [ExtremeRow]) -> Text {

@@ -73,8 +73,9 @@ pub fn MeanRow.departure(self) -> Tenths? {
 pub data ExtremeRow {
   kind: Kind,
   reading: Reading?,
-  is_wind_as_gust: Bool,  // The highest wind stands as the highest gust.
-  held: HeldReading?,     // The maximum or minimum thermometer gave the reading.
+  is_wind_as_gust: Bool,         // The highest wind stands as the highest gust.
+  held: HeldReading?,            // The maximum or minimum thermometer gave the reading.
+  uncounted: List<HeldReading>,  // These go beyond the reading, but may be another month's.
   missing_days: Size,
 }
 
@@ -180,6 +181,18 @@ fn wind_above_gusts(in_month: [Observation]) -> Reading? {
   if speed.value > gust.value { speed } else { none }
 }
 
+// `own` belong to the month. `strays` are partly in it, but belong to no month.
+data MonthPeriods { own: MaxMin, strays: MaxMin }
+
+fn month_periods(thermometers: MaxMin, month: Period, slack: Slack) -> MonthPeriods {
+  MonthPeriods {
+    own: thermometers.filter(reading => reading.belongs_to(month, slack)),
+    strays: thermometers.filter(
+      reading => reading.minutes_in(month) > 0 and not reading.has_month(slack)
+    ),
+  }
+}
+
 fn held_for(kind: Kind, thermometers: MaxMin) -> [HeldReading] {
   match kind {
     :highest_temperature => thermometers.maxima
@@ -188,22 +201,30 @@ fn held_for(kind: Kind, thermometers: MaxMin) -> [HeldReading] {
   }
 }
 
-// A reading counts even if its day is incomplete, since it was really taken. `own` has the periods
-// that belong to the month.
-fn extreme_row(kind: Kind, in_month: [Observation], own: MaxMin, days: [Day]) -> ExtremeRow {
-  claim result.kind == kind and is_extreme_row_of(result, in_month, own, days)
+// A reading counts even if its day is incomplete, since it was really taken.
+fn extreme_row(
+  kind: Kind,
+  in_month: [Observation],
+  periods: MonthPeriods,
+  days: [Day],
+) -> ExtremeRow {
+  claim result.kind == kind and is_extreme_row_of(result, in_month, periods.own, days)
+  claim lists_uncounted(result, periods.strays)
   claim if kind == :highest_gust and result.reading is some(gust) {
     tops_all_winds(gust.value, in_month)
   }
 
   stand_in = if kind == :highest_gust { wind_above_gusts(in_month) } else { none }
   ordinary = stand_in else extremes.find(readings_of(in_month, kind.element), kind.end)
-  beyond = extremes.find_held(held_for(kind, own), ordinary?.value, kind.end)
+  beyond = extremes.find_held(held_for(kind, periods.own), ordinary?.value, kind.end)
+  reading = beyond?.when_read() else ordinary
   ExtremeRow {
     kind,
-    reading: beyond?.when_read() else ordinary,
+    reading,
     is_wind_as_gust: stand_in is not none,
     held: beyond,
+    uncounted: held_for(kind, periods.strays)
+      .filter(stray => kind.end.passes(stray.value, reading?.value)),
     missing_days: days.count(day => day.is_missing(kind)),
   }
 }
@@ -212,7 +233,7 @@ fn extreme_row(kind: Kind, in_month: [Observation], own: MaxMin, days: [Day]) ->
 fn contender(
   category: Category,
   in_month: [Observation],
-  own: MaxMin,
+  periods: MonthPeriods,
   days: [Day],
   rule: MonthRule,
 ) -> Value? {
@@ -222,10 +243,10 @@ fn contender(
         is not none)
   }
 
-  claim is_figure_for(category, result, in_month, own, days, rule)
+  claim is_figure_for(category, result, in_month, periods.own, days, rule)
 
   match category {
-    :extreme(kind) => extreme_row(kind, in_month, own, days).reading?.value
+    :extreme(kind) => extreme_row(kind, in_month, periods, days).reading?.value
     :warmest_month | :coldest_month =>
       monthly.mean(days.map(day => day.value(:temperature)), rule).value()
   }
@@ -245,8 +266,9 @@ pub fn summarize(
   proved require every seen in log { observations.respects(seen, outages) }
   proved require if max_min is some(given) { given.is_sound(outages) }
   spec taken = taken_in(log, month_period(month))
-  spec counted =
-    belonging_to(month_period(month), max_min else MaxMin {}, station.max_min_slack_minutes)
+  spec thermometers = max_min else MaxMin {}
+  spec counted = belonging_to(month_period(month), thermometers, station.max_min_slack_minutes)
+  spec strays = strays_in(month_period(month), thermometers, station.max_min_slack_minutes)
   claim result.month == month and has_each_day(result.days, month)
   claim result.observation_count == taken.size
   claim every day in result.days { is_day_of(day, log, station) }
@@ -259,6 +281,7 @@ pub fn summarize(
 
   claim result.extremes.map(row => row.kind) == Kind.all
   claim every row in result.extremes { is_extreme_row_of(row, taken, counted, result.days) }
+  claim every row in result.extremes { lists_uncounted(row, strays) }
 
   // Wherever a highest gust is given, nothing that the anemometer read that month is above it.
   claim every row in result.extremes {
@@ -296,9 +319,7 @@ pub fn summarize(
     narrowing(log, whole_month, day_period(date))
   }
 
-  thermometers = max_min else MaxMin {}
-  slack = station.max_min_slack_minutes
-  own = thermometers.filter(reading => reading.belongs_to(whole_month, slack))
+  periods = month_periods(max_min else MaxMin {}, whole_month, station.max_min_slack_minutes)
   evidence = Evidence(log, station.blizzard)
   days = dates.map(date => summarize_day(date, in_month, evidence, station))
   normals = station.normals_for(month.month)
@@ -309,7 +330,7 @@ pub fn summarize(
   prove monthly.missing_days(vectors) == days.map(day => day.winds is none)
   prove monthly.missing_days(days.map(day => day.winds)) == days.map(day => day.winds is none)
   record_rows = Category.all().filter_map(category => {
-    value = try contender(category, in_month, own, days, station.complete_month)
+    value = try contender(category, in_month, periods, days, station.complete_month)
     RecordRow { category, value, standing: records.compare(past, category, month, value) }
   })
 
@@ -318,7 +339,7 @@ pub fn summarize(
     observation_count: in_month.size,
     days,
     means,
-    extremes: Kind.all.map(kind => extreme_row(kind, in_month, own, days)),
+    extremes: Kind.all.map(kind => extreme_row(kind, in_month, periods, days)),
     records: record_rows,
     resultant: vector_mean.of_month(vectors, station.complete_month, station.calm_below_kt),
     wind_table: wind_table.build(winds, days.map(day => day.winds), station.complete_month),

@@ -53,6 +53,19 @@ spec fn belonging_to(home: Period, thermometers: MaxMin, slack: Slack) -> MaxMin
   }
 }
 
+spec fn is_stray(reading: HeldReading, month: Period, slack: Slack) -> Bool {
+  reading.from < month.end
+    and month.start < reading.to
+    and every other: time.YearMonth { not held.belongs(reading, month_period(other), slack) }
+}
+
+spec fn strays_in(month: Period, thermometers: MaxMin, slack: Slack) -> MaxMin {
+  MaxMin {
+    maxima: thermometers.maxima.filter(reading => is_stray(reading, month, slack)),
+    minima: thermometers.minima.filter(reading => is_stray(reading, month, slack)),
+  }
+}
+
 spec fn is_day_extreme(found: Value?, end: End, readings: [Reading], rule: DayRule) -> Bool {
   (found is not none) == daily.meets_rule(readings.map(reading => reading.time), rule)
     and if found is some(value) {
@@ -158,6 +171,17 @@ spec fn is_extreme_row_of(row: ExtremeRow, taken: [Observation], own: MaxMin, da
       :highest_pressure | :lowest_pressure => day.pressure is none
       :highest_wind | :highest_gust => day.speed is none
     })
+}
+
+spec fn lists_uncounted(row: ExtremeRow, strays: MaxMin) -> Bool {
+  opaque
+  row.uncounted == held_in(strays, row.kind).filter(stray => {
+    if row.reading is some(extreme) {
+      records.is_beyond(:extreme(row.kind), stray.value, extreme.value)
+    } else {
+      true
+    }
+  })
 }
 
 spec fn tops_all_winds(value: Value, taken: [Observation]) -> Bool {
