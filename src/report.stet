@@ -32,8 +32,8 @@ fn day_cells(day: Day) -> List<Text> {
   [
     "{day.date.day}",
     or_dash(day.temperature),
-    or_dash(day.minimum),
-    or_dash(day.maximum),
+    or_dash(day.minimum.value),
+    or_dash(day.maximum.value),
     or_dash(day.pressure),
     or_dash(day.speed),
     day.resultant.map(resultant => describe_resultant(resultant)) else "-",
@@ -81,6 +81,13 @@ fn means_section(station: Station, means: [MeanRow]) -> Text {
     + number_table(header, means.map(mean_cells))
     + "A mean allows {rule.max_missing_days.with_noun("missing day")}, "
     + "and {rule.max_missing_in_a_row} in a row.\n"
+}
+
+fn coverage_line(figures: Summary) -> Text {
+  if not figures.has_max_min { return "" }
+  by_maximum = figures.days.count(day => day.maximum.is_covered)
+  by_minimum = figures.days.count(day => day.minimum.is_covered)
+  "Days covered by the maximum thermometer: {by_maximum}, and by the minimum: {by_minimum}.\n"
 }
 
 fn extreme_cells(row: ExtremeRow) -> List<Text> {
@@ -224,7 +231,7 @@ fn heading(station: Station, figures: Summary) -> Text {
 pub fn text(station: Station, figures: Summary) -> Text {
   [
     heading(station, figures),
-    means_section(station, figures.means),
+    means_section(station, figures.means) + coverage_line(figures),
     extremes_section(figures.extremes),
     records_section(figures.month, figures.records),
     wind_section(figures.wind_table) + resultant_line(figures.resultant),

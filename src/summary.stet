@@ -4,7 +4,7 @@ part summary_rules, proofs/summary
 import time
 import ./blizzard { Evidence, Verdict }
 import ./clock { Period }
-import ./daily { DayRule, Reading }
+import ./daily { Reading }
 import ./extremes { End, Kind }
 import ./held { HeldReading, Slack }
 import ./max_min { MaxMin }
@@ -18,12 +18,16 @@ import ./vector_mean { Resultant }
 import ./wind { CalmLimit, Share, TimedWind, Wind }
 import ./wind_table { Heading, WindTable }
 
+// A day's maximum or minimum. It has a value if that thermometer covers the day, or the ordinary
+// readings are complete.
+pub data DayExtreme { value: Value?, is_covered: Bool }
+
 // Each value is none if the day's readings of that element are incomplete.
 pub data Day {
   date: time.Date,
   temperature: Value?,
-  maximum: Value?,
-  minimum: Value?,
+  maximum: DayExtreme,
+  minimum: DayExtreme,
   pressure: Value?,
   speed: Value?,
   winds: List<Share>?,
@@ -42,8 +46,8 @@ pub table Mean  | title: Str {
 fn Day.value(self, mean: Mean) -> Value? {
   match mean {
     :temperature => @temperature
-    :daily_maximum => @maximum
-    :daily_minimum => @minimum
+    :daily_maximum => @maximum.value
+    :daily_minimum => @minimum.value
     :pressure => @pressure
     :wind_speed => @speed
   }
@@ -84,6 +88,7 @@ pub data RecordRow { category: Category, value: Value, standing: Standing }
 pub data Summary {
   month: time.YearMonth,
   observation_count: Size,
+  has_max_min: Bool,
   days: List<Day>,
   means: List<MeanRow>,
   extremes: List<ExtremeRow>,
@@ -117,37 +122,50 @@ fn winds_of(log: [Observation], station: Station) -> List<TimedWind> {
   })
 }
 
-fn day_extreme(end: End, readings: [Reading], rule: DayRule) -> Value? {
-  claim is_day_extreme(result, end, readings, rule)
+// `own` has one thermometer's periods that belong to the day.
+fn day_extreme(
+  end: End,
+  readings: [Reading],
+  own: [HeldReading],
+  day: Period,
+  station: Station,
+) -> DayExtreme {
+  claim is_day_extreme(result, end, readings, own, day, station)
 
-  if not daily.is_complete(readings.map(reading => reading.time), rule) { return none }
-  extremes.find(readings, end)?.value
+  is_covered = held.covers(own, day, station.max_min_slack_minutes)
+  is_complete = daily.is_complete(readings.map(reading => reading.time), station.complete_day)
+  ordinary = extremes.find(readings, end)?.value
+  value = extremes.find_held(own, ordinary, end)?.value else ordinary
+  DayExtreme { value: if is_covered or is_complete { value } else { none }, is_covered }
 }
 
 fn summarize_day(
   date: time.Date,
   in_month: [Observation],
+  thermometers: MaxMin,
   evidence: Evidence,
   station: Station,
 ) -> Day {
   proved require evidence.definition == station.blizzard
   proved require taken_in(in_month, day_period(date)) == taken_in(evidence.log, day_period(date))
-  claim result.date == date and is_day_of(result, evidence.log, station)
+  claim result.date == date and is_day_of(result, evidence.log, thermometers, station)
 
   rule = station.complete_day
-  in_day = observed_in(in_month, Period(date, date))
+  whole_day = Period(date, date)
+  in_day = observed_in(in_month, whole_day)
+  own = thermometers.filter(reading => reading.belongs_to(whole_day, station.max_min_slack_minutes))
   temperatures = readings_of(in_day, :temperature)
   winds = wind.share_out_day(winds_of(in_day, station), rule)
   Day {
     date,
     temperature: daily.mean(temperatures, rule),
-    maximum: day_extreme(:highest, temperatures, rule),
-    minimum: day_extreme(:lowest, temperatures, rule),
+    maximum: day_extreme(:highest, temperatures, own.maxima, whole_day, station),
+    minimum: day_extreme(:lowest, temperatures, own.minima, whole_day, station),
     pressure: daily.mean(readings_of(in_day, :pressure), rule),
     speed: daily.mean(readings_of(in_day, :speed), rule),
     winds,
     resultant: winds.map(shares => vector_mean.of_day(shares).resultant(station.calm_below_kt)),
-    blizzard: evidence.verdict(Period(date, date), rule),
+    blizzard: evidence.verdict(whole_day, rule),
   }
 }
 
@@ -165,8 +183,8 @@ fn mean_row(mean: Mean, days: [Day], rule: MonthRule, normals: Normals) -> MeanR
 
 fn Day.is_missing(self, kind: Kind) -> Bool {
   match kind {
-    :highest_temperature => @maximum is none
-    :lowest_temperature => @minimum is none
+    :highest_temperature => @maximum.value is none
+    :lowest_temperature => @minimum.value is none
     :highest_pressure | :lowest_pressure => @pressure is none
     // Gusts are only logged when there are some, so they were watched for whenever the wind was.
     :highest_wind | :highest_gust => @speed is none
@@ -266,12 +284,12 @@ pub fn summarize(
   proved require every seen in log { observations.respects(seen, outages) }
   proved require if max_min is some(given) { given.is_sound(outages) }
   spec taken = taken_in(log, month_period(month))
-  spec thermometers = max_min else MaxMin {}
-  spec counted = belonging_to(month_period(month), thermometers, station.max_min_slack_minutes)
-  spec strays = strays_in(month_period(month), thermometers, station.max_min_slack_minutes)
+  spec all_periods = max_min else MaxMin {}
+  spec counted = belonging_to(month_period(month), all_periods, station.max_min_slack_minutes)
+  spec strays = strays_in(month_period(month), all_periods, station.max_min_slack_minutes)
   claim result.month == month and has_each_day(result.days, month)
   claim result.observation_count == taken.size
-  claim every day in result.days { is_day_of(day, log, station) }
+  claim every day in result.days { is_day_of(day, log, all_periods, station) }
   claim result.means.map(row => row.mean) == Mean.all
   claim any normals: Normals {
     station.has_normals(normals, month.month) and every row in result.means {
@@ -319,9 +337,10 @@ pub fn summarize(
     narrowing(log, whole_month, day_period(date))
   }
 
-  periods = month_periods(max_min else MaxMin {}, whole_month, station.max_min_slack_minutes)
+  thermometers = max_min else MaxMin {}
+  periods = month_periods(thermometers, whole_month, station.max_min_slack_minutes)
   evidence = Evidence(log, station.blizzard)
-  days = dates.map(date => summarize_day(date, in_month, evidence, station))
+  days = dates.map(date => summarize_day(date, in_month, thermometers, evidence, station))
   normals = station.normals_for(month.month)
   means = Mean.all.map(mean => mean_row(mean, days, station.complete_month, normals))
   winds = winds_of(in_month, station).map(timed => timed.wind)
@@ -337,6 +356,7 @@ pub fn summarize(
   Summary {
     month,
     observation_count: in_month.size,
+    has_max_min: max_min is not none,
     days,
     means,
     extremes: Kind.all.map(kind => extreme_row(kind, in_month, periods, days)),

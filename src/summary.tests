@@ -2,6 +2,7 @@
 // the program. Its times are minutes from the start of the month, and its numbers are tenths.
 import random
 import ./blizzard { Definition }
+import ./daily { DayRule }
 import ./outages { Instrument }
 import ./report
 

@@ -66,23 +66,43 @@ spec fn strays_in(month: Period, thermometers: MaxMin, slack: Slack) -> MaxMin {
   }
 }
 
-spec fn is_day_extreme(found: Value?, end: End, readings: [Reading], rule: DayRule) -> Bool {
-  (found is not none) == daily.meets_rule(readings.map(reading => reading.time), rule)
-    and if found is some(value) {
-      (any reading in readings { reading.value == value }) and every reading in readings {
-        if end == :highest { reading.value <= value } else { reading.value >= value }
-      }
-    }
+// Whether `found` was really read, and nothing that counts toward it lies beyond it.
+spec fn is_furthest(found: Value?, end: End, readings: [Reading], periods: [HeldReading]) -> Bool {
+  extreme = found else return readings.is_empty() and periods.is_empty()
+  ((any reading in readings { reading.value == extreme })
+      or (any period in periods { period.value == extreme }))
+    and (every reading in readings {
+      if end == :highest { reading.value <= extreme } else { reading.value >= extreme }
+    })
+    and (every period in periods {
+      if end == :highest { period.value <= extreme } else { period.value >= extreme }
+    })
 }
 
-spec fn is_day_of(day: Day, log: [Observation], station: Station) -> Bool {
+spec fn is_day_extreme(
+  found: DayExtreme,
+  end: End,
+  readings: [Reading],
+  own: [HeldReading],
+  day: Period,
+  station: Station,
+) -> Bool {
+  is_complete = daily.meets_rule(readings.map(reading => reading.time), station.complete_day)
+  found.is_covered == held.is_covered(day, own, station.max_min_slack_minutes)
+    and (found.value is not none) == (found.is_covered or is_complete)
+    and if found.value is not none { is_furthest(found.value, end, readings, own) }
+}
+
+spec fn is_day_of(day: Day, log: [Observation], thermometers: MaxMin, station: Station) -> Bool {
   opaque
   period = day_period(day.date)
   taken = taken_in(log, period)
+  temperatures = readings_in(taken, :temperature)
+  own = belonging_to(period, thermometers, station.max_min_slack_minutes)
   rule = station.complete_day
-  daily.is_mean_of(day.temperature, readings_in(taken, :temperature), rule)
-    and is_day_extreme(day.maximum, :highest, readings_in(taken, :temperature), rule)
-    and is_day_extreme(day.minimum, :lowest, readings_in(taken, :temperature), rule)
+  daily.is_mean_of(day.temperature, temperatures, rule)
+    and is_day_extreme(day.maximum, :highest, temperatures, own.maxima, period, station)
+    and is_day_extreme(day.minimum, :lowest, temperatures, own.minima, period, station)
     and daily.is_mean_of(day.pressure, readings_in(taken, :pressure), rule)
     and daily.is_mean_of(day.speed, readings_in(taken, :speed), rule)
     and wind.are_shares_of(day.winds, winds_in(taken, station.calm_below_kt), rule)
@@ -93,8 +113,8 @@ spec fn is_day_of(day: Day, log: [Observation], station: Station) -> Bool {
 spec fn daily_values(days: [Day], mean: Mean) -> [Value?] {
   days.map(day => match mean {
     :temperature => day.temperature
-    :daily_maximum => day.maximum
-    :daily_minimum => day.minimum
+    :daily_maximum => day.maximum.value
+    :daily_minimum => day.minimum.value
     :pressure => day.pressure
     :wind_speed => day.speed
   })
@@ -138,17 +158,9 @@ spec fn held_in(thermometers: MaxMin, kind: Kind) -> [HeldReading] {
   if kind == :lowest_temperature { thermometers.minima } else { [] }
 }
 
-// Whether `value` was really read, and nothing that counts toward it lies beyond it.
 spec fn is_extreme(value: Value?, kind: Kind, taken: [Observation], own: MaxMin) -> Bool {
-  readings = readings_in(taken, source_of(kind, taken))
-  periods = held_in(own, kind)
-  extreme = value else return readings.is_empty() and periods.is_empty()
-  ((any reading in readings { reading.value == extreme })
-      or (any period in periods { period.value == extreme }))
-    and (every reading in readings {
-      not records.is_beyond(:extreme(kind), reading.value, extreme)
-    })
-    and (every period in periods { not records.is_beyond(:extreme(kind), period.value, extreme) })
+  end: End = if kind is :lowest_temperature | :lowest_pressure { :lowest } else { :highest }
+  is_furthest(value, end, readings_in(taken, source_of(kind, taken)), held_in(own, kind))
 }
 
 spec fn is_extreme_row_of(row: ExtremeRow, taken: [Observation], own: MaxMin, days: [Day]) -> Bool {
@@ -166,8 +178,8 @@ spec fn is_extreme_row_of(row: ExtremeRow, taken: [Observation], own: MaxMin, da
     })
     and row.is_wind_as_gust == (row.kind == :highest_gust and has_wind_above_gusts(taken))
     and row.missing_days == days.count(day => match row.kind {
-      :highest_temperature => day.maximum is none
-      :lowest_temperature => day.minimum is none
+      :highest_temperature => day.maximum.value is none
+      :lowest_temperature => day.minimum.value is none
       :highest_pressure | :lowest_pressure => day.pressure is none
       :highest_wind | :highest_gust => day.speed is none
     })
