@@ -43,10 +43,26 @@ pub fn find(readings: [Reading], end: End) -> Reading? {
   extreme
 }
 
+spec fn is_best_held(
+  found: HeldReading?,
+  readings: [HeldReading],
+  ordinary: Value?,
+  end: End,
+) -> Bool {
+  best = found else return every reading in readings { not end.passes(reading.value, ordinary) }
+  readings.has(best)
+    and end.passes(best.value, ordinary)
+    and every reading in readings { not end.beats(reading.value, best.value) }
+}
+
 // Returns the first of the most extreme held readings, if it beats the `ordinary` extreme.
 pub fn find_held(readings: [HeldReading], ordinary: Value?, end: End) -> HeldReading? {
+  claim is_best_held(result, readings, ordinary, end)
+
   var best: HeldReading? = none
-  for reading in readings {
+  for at, reading in readings {
+    invariant is_best_held(best, readings[..at], ordinary, end)
+
     if end.passes(reading.value, best?.value else ordinary) { best = reading }
   }
 

@@ -122,6 +122,12 @@ fn winds_of(log: [Observation], station: Station) -> List<TimedWind> {
   })
 }
 
+fn own_periods(home: Period, thermometers: MaxMin, slack: Slack) -> MaxMin {
+  claim result == belonging_to(home, thermometers, slack)
+
+  thermometers.filter(reading => reading.belongs_to(home, slack))
+}
+
 // `own` has one thermometer's periods that belong to the day.
 fn day_extreme(
   end: End,
@@ -153,7 +159,7 @@ fn summarize_day(
   rule = station.complete_day
   whole_day = Period(date, date)
   in_day = observed_in(in_month, whole_day)
-  own = thermometers.filter(reading => reading.belongs_to(whole_day, station.max_min_slack_minutes))
+  own = own_periods(whole_day, thermometers, station.max_min_slack_minutes)
   temperatures = readings_of(in_day, :temperature)
   winds = wind.share_out_day(winds_of(in_day, station), rule)
   Day {
@@ -199,15 +205,24 @@ fn wind_above_gusts(in_month: [Observation]) -> Reading? {
   if speed.value > gust.value { speed } else { none }
 }
 
+fn strays_into(month: Period, reading: HeldReading, slack: Slack) -> Bool {
+  require month.start < month.end
+  claim result == is_stray(reading, month, slack)
+
+  reading.minutes_in(month) > 0 and not reading.has_month(slack)
+}
+
 // `own` belong to the month. `strays` are partly in it, but belong to no month.
 data MonthPeriods { own: MaxMin, strays: MaxMin }
 
 fn month_periods(thermometers: MaxMin, month: Period, slack: Slack) -> MonthPeriods {
+  require month.start < month.end
+  claim result.own == belonging_to(month, thermometers, slack)
+  claim result.strays == strays_in(month, thermometers, slack)
+
   MonthPeriods {
-    own: thermometers.filter(reading => reading.belongs_to(month, slack)),
-    strays: thermometers.filter(
-      reading => reading.minutes_in(month) > 0 and not reading.has_month(slack)
-    ),
+    own: own_periods(month, thermometers, slack),
+    strays: thermometers.filter(reading => strays_into(month, reading, slack)),
   }
 }
 

@@ -54,6 +54,7 @@ spec fn belonging_to(home: Period, thermometers: MaxMin, slack: Slack) -> MaxMin
 }
 
 spec fn is_stray(reading: HeldReading, month: Period, slack: Slack) -> Bool {
+  opaque
   reading.from < month.end
     and month.start < reading.to
     and every other: time.YearMonth { not held.belongs(reading, month_period(other), slack) }
