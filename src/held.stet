@@ -32,17 +32,6 @@ pub spec fn belongs(reading: HeldReading, home: Period, slack: Slack) -> Bool {
   inside > before and inside >= after and before + after <= slack
 }
 
-pub proof fn never_belongs_to_two(
-  reading: HeldReading,
-  earlier: Period,
-  later: Period,
-  slack: Slack,
-) {
-  claim if earlier.end <= later.start {
-    not (belongs(reading, earlier, slack) and belongs(reading, later, slack))
-  }
-}
-
 pub fn HeldReading.minutes_in(self, span: Period) -> Int {
   claim result == overlap(self, span.start, span.end)
 

@@ -316,6 +316,11 @@ pub fn summarize(
   claim every row in result.extremes { is_extreme_row_of(row, taken, counted, result.days) }
   claim every row in result.extremes { lists_uncounted(row, strays) }
 
+  // No day's maximum or minimum goes beyond the month's, which the record is compared with.
+  claim every row in result.extremes {
+    every day in result.days { is_within_extreme(day, row) }
+  }
+
   // Wherever a highest gust is given, nothing that the anemometer read that month is above it.
   claim every row in result.extremes {
     if row.kind == :highest_gust and row.reading is some(gust) { tops_all_winds(gust.value, taken) }
@@ -368,13 +373,20 @@ pub fn summarize(
     RecordRow { category, value, standing: records.compare(past, category, month, value) }
   })
 
+  extreme_rows = Kind.all.map(kind => extreme_row(kind, in_month, periods, days))
+  prove every row in extreme_rows {
+    every day in days { is_within_extreme(day, row) }
+  } by {
+    day_is_within_extreme(day, row, days, whole_month, log, thermometers, station)
+  }
+
   Summary {
     month,
     observation_count: in_month.size,
     has_max_min: max_min is not none,
     days,
     means,
-    extremes: Kind.all.map(kind => extreme_row(kind, in_month, periods, days)),
+    extremes: extreme_rows,
     records: record_rows,
     resultant: vector_mean.of_month(vectors, station.complete_month, station.calm_below_kt),
     wind_table: wind_table.build(winds, days.map(day => day.winds), station.complete_month),

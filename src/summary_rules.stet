@@ -53,6 +53,28 @@ spec fn belonging_to(home: Period, thermometers: MaxMin, slack: Slack) -> MaxMin
   }
 }
 
+// A period counts toward one day at most, and toward one month at most, which is that day's.
+pub proof fn a_period_counts_once(
+  reading: HeldReading,
+  slack: Slack,
+  date: time.Date,
+  other: time.Date,
+) {
+  claim if held.belongs(reading, day_period(date), slack)
+      and held.belongs(reading, day_period(other), slack) {
+    date == other
+  }
+
+  claim if held.belongs(reading, month_period(date.year_month()), slack)
+      and held.belongs(reading, month_period(other.year_month()), slack) {
+    date.year_month() == other.year_month()
+  }
+
+  claim if held.belongs(reading, day_period(date), slack) {
+    held.belongs(reading, month_period(date.year_month()), slack)
+  }
+}
+
 spec fn is_stray(reading: HeldReading, month: Period, slack: Slack) -> Bool {
   opaque
   reading.from < month.end
@@ -195,6 +217,16 @@ spec fn lists_uncounted(row: ExtremeRow, strays: MaxMin) -> Bool {
       true
     }
   })
+}
+
+spec fn is_within_extreme(day: Day, row: ExtremeRow) -> Bool {
+  opaque
+  (if row.kind == :highest_temperature and day.maximum.value is some(value) {
+    row.reading is some(highest) and value <= highest.value
+  })
+    and (if row.kind == :lowest_temperature and day.minimum.value is some(value) {
+      row.reading is some(lowest) and value >= lowest.value
+    })
 }
 
 spec fn tops_all_winds(value: Value, taken: [Observation]) -> Bool {

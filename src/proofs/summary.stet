@@ -13,6 +13,53 @@ proof fn dates_fill_the_month(month: time.YearMonth) {
   }
 }
 
+proof fn day_is_within_extreme(
+  day: Day,
+  row: ExtremeRow,
+  days: [Day],
+  month: Period,
+  log: [Observation],
+  thermometers: MaxMin,
+  station: Station,
+) {
+  spec slack = station.max_min_slack_minutes
+
+  require month.start <= day_period(day.date).start, day_period(day.date).end <= month.end
+  require is_day_of(day, log, thermometers, station)
+  require is_extreme_row_of(
+    row,
+    taken_in(log, month),
+    belonging_to(month, thermometers, slack),
+    days,
+  )
+
+  claim is_within_extreme(day, row)
+
+  // Whatever counts toward the day counts toward the month.
+  spec on_day = belonging_to(day_period(day.date), thermometers, slack)
+  spec in_month = belonging_to(month, thermometers, slack)
+  spec day_readings = readings_in(taken_in(log, day_period(day.date)), :temperature)
+  spec month_readings = readings_in(taken_in(log, month), :temperature)
+  prove every reading in on_day.maxima { in_month.maxima.has(reading) }
+  prove every reading in on_day.minima { in_month.minima.has(reading) }
+  prove every reading in day_readings { month_readings.has(reading) }
+  prove if day.maximum.value is not none {
+    is_furthest(day.maximum.value, :highest, day_readings, on_day.maxima)
+  }
+
+  prove if day.minimum.value is not none {
+    is_furthest(day.minimum.value, :lowest, day_readings, on_day.minima)
+  }
+
+  prove if row.kind == :highest_temperature {
+    is_furthest(row.reading?.value, :highest, month_readings, in_month.maxima)
+  }
+
+  prove if row.kind == :lowest_temperature {
+    is_furthest(row.reading?.value, :lowest, month_readings, in_month.minima)
+  }
+}
+
 proof fn headings_are_right(taken: [Observation], calm_below: CalmLimit) {
   claim every heading: Heading {
     winds_in(taken, calm_below)
