@@ -101,6 +101,47 @@ fn random_log(edit rng: random.Rng, day_count: Int) -> List<Logged> {
   log
 }
 
+// A row of the max-min file.
+data LoggedPeriod { from: Int, to: Int, maximum: Int?, minimum: Int? }
+
+// The thermometers are read at about the same time each day, but may be left for days or read
+// twice. Their values are often within a tenth or two of the ordinary extremes.
+fn random_periods(edit rng: random.Rng, day_count: Int, slack: Int) -> List<LoggedPeriod> {
+  usual = one_of(edit rng, [0, slack, -slack, slack / 2])
+  var periods = List<LoggedPeriod>(), from = -3 * 1440
+  for day in -2..day_count + 3 {
+    if rng.below(if day == 0 or day == day_count { 3 } else { 15 }) == 0 { continue }
+    last = day * 1440 + usual + one_of(edit rng, [0, 0, 0, 0, 0, 0, -1, 1])
+    for to in [if rng.below(6) == 0 { last - 1 - rng.below(1440) } else { from }, last] {
+      if to <= from { continue }
+      spread = if to - from > 2000 or rng.below(20) == 0 { 6 } else { 140 }
+      maximum = 7 - rng.below(spread)
+      minimum = -296 + rng.below(spread)
+      periods.push(LoggedPeriod {
+        from,
+        to,
+        maximum: usually(edit rng, maximum),
+        minimum: usually(edit rng, minimum),
+      })
+
+      from = to
+    }
+  }
+
+  periods
+}
+
+// Some observers read the two thermometers at different times, and some have none.
+fn random_max_min(edit rng: random.Rng, day_count: Int, slack: Int) -> List<LoggedPeriod>? {
+  periods = random_periods(edit rng, day_count, slack)
+  match rng.below(4) {
+    0 => none
+    1 => periods.map(row => LoggedPeriod { ..row, minimum: none })
+      + random_periods(edit rng, day_count, slack).map(row => LoggedPeriod { ..row, maximum: none })
+    else => periods
+  }
+}
+
 fn written_time(month: time.YearMonth, minute: Int) -> Text {
   time.format(month.first_day().start_of_day() + 1m * minute)[..16]
 }
@@ -125,26 +166,53 @@ fn written_log(month: time.YearMonth, log: [Logged]) -> Text {
   text
 }
 
-// `log` is what's left once the outages are taken out, and `observed` is what the program read.
+// The rows are shuffled, and some are repeated.
+fn written_max_min(edit rng: random.Rng, month: time.YearMonth, periods: [LoggedPeriod]) -> Text {
+  var rows = periods + periods[..3]
+  rng.shuffle(edit rows)
+  var text = "from,to,max_c,min_c\n"
+  for row in rows {
+    times = "{written_time(month, row.from)},{written_time(month, row.to)}"
+    text.add("{times},{written_tenths(row.maximum)},{written_tenths(row.minimum)}\n")
+  }
+
+  text
+}
+
+// `log` and `periods` are what's left once the outages are taken out. `observed` and `thermometers`
+// are what the program read.
 type Trial {
   month: time.YearMonth,
   station: Station,
   log: List<Logged>,
+  periods: List<LoggedPeriod>,
   observed: List<Observation>,
+  thermometers: MaxMin?,
   summary: Summary,
 }
 
 fn Trial.new(seed: u64) -> Trial {
   var rng = random.new(seed), outage_file = "instrument,from,to\n"
   month = random_month(edit rng)
-  station = random_station(edit rng)
+  var station = random_station(edit rng)
   var log = random_log(edit rng, days_in(month))
   log_file = written_log(month, log)
+  slack = one_of(edit rng, [0, 1, 60, 540, 719, 720])
+  station.max_min_slack_minutes = slack
+  drawn = random_max_min(edit rng, days_in(month), slack)
+  max_min_file = drawn.map(rows => written_max_min(edit rng, month, rows))
+  var periods: List<LoggedPeriod> = drawn else []
   for instrument in Instrument.all {
     // An outage begins at a reading or a minute off it.
     from = log[rng.below(log.size)].minute + rng.below(3) - 1
     to = from + 30 * rng.below(96)
     outage_file.add("{instrument.name},{written_time(month, from)},{written_time(month, to)}\n")
+    for edit row in periods {
+      if row.to < from or row.from > to { continue }
+      if instrument == :max_thermometer { row.maximum = none }
+      if instrument == :min_thermometer { row.minimum = none }
+    }
+
     for edit row in log {
       if row.minute < from or row.minute > to { continue }
       match instrument {
@@ -160,12 +228,15 @@ fn Trial.new(seed: u64) -> Trial {
 
   out = outages.parse(outage_file)
   observed = observations.parse(log_file, out, station.calm_below_kt)
+  thermometers = max_min_file.map(file => max_min.parse(file, out))
   Trial {
     month,
     station,
     log,
+    periods,
     observed,
-    summary: summarize(month, station, observed, none, out, []),
+    thermometers,
+    summary: summarize(month, station, observed, thermometers, out, []),
   }
 }
 
@@ -210,11 +281,52 @@ fn Logged.reading_for(self, mean: Mean) -> Int? {
   }
 }
 
+// One thermometer's reading. This is month 0, and the period may belong to no day or no month.
+data Placed { from: Int, to: Int, value: Int, day: Int?, month: Int? }
+
+// Counts a period's minutes one by one, to find the day or the month that it belongs to.
+fn Trial.home_of(self, row: LoggedPeriod, holder_of: fn(Int) -> Int) -> Int? {
+  first = holder_of(row.from)
+  var counts = List.filled(holder_of(row.to) - first + 1, 0)
+  for minute in row.from..row.to { counts[holder_of(minute) - first] += 1 }
+  most = try counts.max()
+  if counts.sum() - most > @station.max_min_slack_minutes { return none }
+  first + (try counts.find(most))
+}
+
+// Returns the readings of the thermometer that a mean is taken from, if any, in order of time.
+fn Trial.placed(self, mean: Mean) -> List<Placed> {
+  end = days_in(@month) * 1440
+  @periods.filter_map(row => {
+    value = try match mean {
+      :daily_maximum => row.maximum
+      :daily_minimum => row.minimum
+      else => none
+    }
+
+    day = @home_of(row, minute => minute.floor_div(1440))
+    month = @home_of(row, minute => if minute < 0 { -1 } else if minute < end { 0 } else { 1 })
+    Placed { from: row.from, to: row.to, value, day, month }
+  })
+}
+
+fn Trial.is_covered(self, day: Int, placed: [Placed]) -> Bool {
+  own = placed.filter(period => period.day == day)
+  var left_out = 0
+  for minute in day * 1440..(day + 1) * 1440 {
+    if not own.any(period => period.from <= minute < period.to) { left_out += 1 }
+  }
+
+  left_out <= @station.max_min_slack_minutes
+}
+
 fn Trial.daily_values(self, mean: Mean) -> List<Int?> {
+  placed = @placed(mean)
   List.filled_by(days_in(@month), day => {
     rows = @on_day(day, row => row.reading_for(mean) is not none)
-    if not @covers_day(rows) { return none }
+    if not @covers_day(rows) and not @is_covered(day, placed) { return none }
     numbers = rows.filter_map(row => row.reading_for(mean))
+      + placed.filter(period => period.day == day).map(period => period.value)
     if mean == :daily_maximum { return numbers.max() }
     if mean == :daily_minimum { return numbers.min() }
     var total = 0
@@ -279,8 +391,29 @@ fn Trial.has_wind_as_gust(self) -> Bool {
   gusts.size > 0 and @readings_for("highest_wind").any(wind => gusts.all(gust => wind.1 > gust.1))
 }
 
+fn Trial.placed_for(self, kind: Str) -> List<Placed> {
+  match kind {
+    "highest_temperature" => @placed(:daily_maximum)
+    "lowest_temperature" => @placed(:daily_minimum)
+    else => []
+  }
+}
+
+// Returns the period that gives a kind of extreme, unless an ordinary reading does.
+fn Trial.extreme_period(self, kind: Str) -> Placed? {
+  sign = sign_for(kind)
+  own = @placed_for(kind).filter(period => period.month == 0)
+  best = try own.sorted_by(period => (-sign * period.value, period.from)).first()
+  if @readings_for(kind).any(reading => sign * reading.1 >= sign * best.value) {
+    none
+  } else {
+    best
+  }
+}
+
 fn Trial.extreme(self, kind: Str) -> (Int, Int)? {
   if kind == "highest_gust" and @has_wind_as_gust() { return @extreme("highest_wind") }
+  if @extreme_period(kind) is some(period) { return (period.to, period.value) }
   @readings_for(kind).sorted_by(((minute, value)) => (-sign_for(kind) * value, minute)).first()
 }
 
@@ -291,7 +424,14 @@ const record_names: [Str] = [
 
 test "the extremes match the model" (seed: u64) {
   trial = Trial(seed)
-  means: List<Mean> = [:temperature, :temperature, :pressure, :pressure, :wind_speed, :wind_speed]
+  means: List<Mean> = [
+    :daily_maximum,
+    :daily_minimum,
+    :pressure,
+    :pressure,
+    :wind_speed,
+    :wind_speed,
+  ]
   expect trial.summary.extremes.map(row => row.kind.name) == record_names[..6]
   for at, row in trial.summary.extremes {
     expect row.reading.map(reading => (clock.format(reading.time), reading.value.units))
@@ -300,6 +440,72 @@ test "the extremes match the model" (seed: u64) {
 
     expect row.is_wind_as_gust == (record_names[at] == "highest_gust" and trial.has_wind_as_gust())
     expect row.missing_days == pattern_of(trial.daily_values(means[at])).count("x")
+  }
+}
+
+fn Trial.between(self, period: Placed) -> Text {
+  "between {written_time(@month, period.from)} and {written_time(@month, period.to)}".replace(
+    "T",
+    " ",
+  )
+}
+
+// Returns the lines that the summary should have about the maximum and minimum thermometers.
+fn Trial.thermometer_lines(self) -> List<Text> {
+  if @thermometers is none { return [] }
+  var covered = List<Int>(), lines = List<Text>()
+  for (name, end) in [("maximum", "highest"), ("minimum", "lowest")] {
+    kind = "{end}_temperature"
+    placed = @placed_for(kind)
+    covered.push(
+      List
+        .filled_by(days_in(@month), day => @is_covered(day, placed))
+        .count(is_covered => is_covered)
+    )
+    if @extreme_period(kind) is some(period) {
+      lines.push("The {name} thermometer gave the {end} temperature, {@between(period)}.")
+    }
+
+    extreme = @extreme(kind)?.1
+    for period in placed {
+      if period.month is not none or period.to <= 0 or period.from >= days_in(@month) * 1440 {
+        continue
+      }
+
+      if extreme is some(value) and sign_for(kind) * (period.value - value) <= 0 { continue }
+      lines.push(
+        "A {name} of {Tenths.units(period.value)}, {@between(period)}, may be another month's and isn't counted."
+      )
+    }
+  }
+
+  ["Days covered by the maximum thermometer: {covered[0]}, and by the minimum: {covered[1]}."]
+    + lines
+}
+
+test "the printed lines about the maximum and minimum thermometers match the model" (seed: u64) {
+  trial = Trial(seed)
+  text = report.text(trial.station, trial.summary)
+  lines = text.lines().filter(line => line.contains("Days covered") or line.contains("between"))
+  expect lines.join("\n") == trial.thermometer_lines().join("\n")
+}
+
+test "the random periods reach every outcome" {
+  summaries = List.filled_by(60, seed => Trial(u64(seed)).summary)
+  expect summaries.any(summary => not summary.has_max_min)
+  with_file = summaries.filter(summary => summary.has_max_min)
+  for at in 0..2 {
+    rows = with_file.map(summary => summary.extremes[at])
+    expect rows.any(row => row.held is none) and rows.any(row => row.held is not none)
+    expect rows.any(row => not row.uncounted.is_empty())
+  }
+
+  // A day may be covered, complete, both or neither.
+  days = with_file.flat_map(summary => summary.days)
+  for is_covered in [false, true] {
+    own = days.filter(day => day.maximum.is_covered == is_covered)
+    expect own.count(day => day.temperature is none) > 50
+      and own.count(day => day.temperature is not none) > 50
   }
 }
 
@@ -354,8 +560,10 @@ fn Trial.printed_records(self, past: [PastRecord]) -> List<Text> {
     file.add("{record.name},{Tenths.units(record.value)},{date}\n")
   }
 
-  text =
-    report.text(@station, summarize(@month, @station, @observed, none, [], records.parse(file)))
+  text = report.text(
+    @station,
+    summarize(@month, @station, @observed, @thermometers, [], records.parse(file)),
+  )
   (_, some(rest)) = text.cut_text("RECORDS FOR") else panic("a summary has that section")
   rest.cut_text("\n\n").0
     .lines()[1..]
