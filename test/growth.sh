@@ -9,6 +9,7 @@ cat > station.json <<'END'
   "complete_day": { "min_readings": 1000, "max_gap_minutes": 60 },
   "complete_month": { "max_missing_days": 0, "max_missing_in_a_row": 0 },
   "calm_below_kt": 1,
+  "max_min_slack_minutes": 1,
   "blizzard": { "min_wind_kt": 34, "max_visibility_m": 100, "min_minutes": 1, "max_gap_minutes": 5 }
 }
 END
@@ -55,3 +56,11 @@ each_minute instrument,from,to 'if (month > 7) {
   print instruments[minute % 5 + 1] "," time "," (minute % 2 ? "2026-12-31 23:59" : "")
 }' > outages.csv
 expect 'missing 0' --outages outages.csv
+
+# The maximum and minimum thermometers are read every minute, and one of them keeps dropping out.
+each_minute from,to,max_c,min_c \
+  'if (minute > 0) print last "," time ",-5,-35"; last = time' > max-min.csv
+each_minute instrument,from,to \
+  'if (minute % 5 == 0) print "min_thermometer," time "," time' > outages.csv
+expect 'Days covered by the maximum thermometer: 31, and by the minimum: 0.' \
+  --max-min max-min.csv --outages outages.csv
