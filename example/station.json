@@ -10,6 +10,7 @@
     "min_minutes": 60,
     "max_gap_minutes": 180
   },
+  "max_min_slack_minutes": 540,
   "normals": [
     {
       "month": 7,

@@ -843,3 +843,17 @@ test "the example in README.md prints example/summary.txt" with scenarios {
     expect ran.stdout == read_file("summary.txt")
   })
 }
+
+const readme = embed "../README.md"
+
+test "with --max-min, the example prints the lines that README.md shows" with scenarios {
+  text = readme.utf8() else panic("it's text")
+  (_, some(rest)) = text.cut_text("between two readings:\n\n") else panic("it shows them")
+  shown = rest.cut_text("\n\n").0.lines().map(line => line.trim()).filter(line => line != "...")
+  expect shown.size == 6
+  scenarios.run(main, autostart: false, files: example_files, () => {
+    inputs = "--observations observations.csv --outages outages.csv --records records.csv"
+    ran = run_command("2026-07 --station station.json {inputs} --max-min max-min.csv")
+    for line in shown { expect ran.stdout.lines().has(line) }
+  })
+}
