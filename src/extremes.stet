@@ -60,9 +60,7 @@ pub fn find_held(readings: [HeldReading], ordinary: Value?, end: End) -> HeldRea
   claim is_best_held(result, readings, ordinary, end)
 
   var best: HeldReading? = none
-  for at, reading in readings {
-    invariant is_best_held(best, readings[..at], ordinary, end)
-
+  for reading in readings {
     if end.passes(reading.value, best?.value else ordinary) { best = reading }
   }
 

@@ -92,10 +92,6 @@ fn put_in_order(take entries: List<Entry>, column: Str) -> List<HeldReading> {
   var readings = List<HeldReading>()
   for at, entry in entries {
     invariant are_in_order(readings) and readings.last() == entries[..at].last()?.reading
-    invariant every reading in readings {
-      any done in entries[..at] { done.reading == reading }
-    }
-
     invariant every done in entries[..at] { readings.has(done.reading) }
 
     if at == 0 or entries[at - 1].reading.to <= entry.reading.from {

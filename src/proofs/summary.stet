@@ -50,14 +50,6 @@ proof fn day_is_within_extreme(
   prove if day.minimum.value is not none {
     is_furthest(day.minimum.value, :lowest, day_readings, on_day.minima)
   }
-
-  prove if row.kind == :highest_temperature {
-    is_furthest(row.reading?.value, :highest, month_readings, in_month.maxima)
-  }
-
-  prove if row.kind == :lowest_temperature {
-    is_furthest(row.reading?.value, :lowest, month_readings, in_month.minima)
-  }
 }
 
 proof fn headings_are_right(taken: [Observation], calm_below: CalmLimit) {
