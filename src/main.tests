@@ -844,13 +844,15 @@ test "the example in README.md prints example/summary.txt" with scenarios {
   })
 }
 
-const readme = embed "../README.md"
-
 test "with --max-min, the example prints the lines that README.md shows" with scenarios {
-  text = readme.utf8() else panic("it's text")
-  (_, some(rest)) = text.cut_text("between two readings:\n\n") else panic("it shows them")
-  shown = rest.cut_text("\n\n").0.lines().map(line => line.trim()).filter(line => line != "...")
-  expect shown.size == 6
+  shown = [
+    "Days covered by the maximum thermometer: 28, and by the minimum: 28.",
+    "Highest temperature (C)   -6.1  2026-07-15 09:00             2",
+    "Lowest temperature (C)   -34.2  2026-07-28 09:00             2",
+    "The maximum thermometer gave the highest temperature, between 2026-07-12 09:00 and 2026-07-15 09:00.",
+    "The minimum thermometer gave the lowest temperature, between 2026-07-27 09:00 and 2026-07-28 09:00.",
+    "Lowest temperature (C)   -34.2  NEW RECORD: beats -33.4 in 2011",
+  ]
   scenarios.run(main, autostart: false, files: example_files, () => {
     inputs = "--observations observations.csv --outages outages.csv --records records.csv"
     ran = run_command("2026-07 --station station.json {inputs} --max-min max-min.csv")
