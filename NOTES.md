@@ -1,7 +1,7 @@
 # Notes
 
 ## Open questions
-- **Should a minimum count toward the maximum, and the other way around?** It doesn't: a maximum comes only from ordinary readings and maxima, and `min_c` is compared only with the `max_c` in its own row. So if the two thermometers have rows of their own and disagree, or one was out, a minimum that was read can be above the maximum that's given for its day or month.
+- **What should a day or a month with only calm or variable winds give as its prevailing wind?** All 16 sectors tie there with no time at all, so "the first in the table" would be north, against rule 4. The day shows `none`, since a dash means that readings are lacking. The month's line is `Prevailing wind: none, as the days with complete winds had only calm or variable winds`. If your form has its own word for this, say which.
 
 ## Rules that must always hold
 1. I never get a monthly mean when too many days, or too many in a row, are missing, nor a departure or a record made from one. Otherwise I always get it.
@@ -15,6 +15,7 @@
 9. The highest gust is always a gust or a wind that I really read in that month, and the summary tells me when it's a wind.
 10. A maximum or minimum counts only toward the day and the month that its period belongs to, so never toward two.
 11. No reading that counts toward a day or a month lies beyond the extreme given for it, and that extreme is one that I really read.
+12. No sector had the wind for longer than the one that's given as prevailing, for a day or for the month.
 
 ## Other rules
 - A mistake anywhere in a file, even in another month's row, stops the run, and nothing is printed. The cells of an instrument that's out aren't read, so they may hold anything, as long as the file is still CSV in UTF-8.
@@ -25,7 +26,9 @@
 - A wind with no speed is missing, unless its direction says CALM. One with a speed but no direction counts toward the mean speed, and is missing from the table's sectors and the vector mean. The two means can so rest on different readings, and the vector can come out the faster.
 - A month's vector mean is the mean of its days' vectors before they're rounded.
 - A vector mean that's slower than the calm limit, once it's rounded, has no direction. A direction's half degree is rounded clockwise.
-- The vector mean and the wind table's share of time follow the rule for a monthly mean. The table's counts are always given.
+- The vector mean, the prevailing wind and the wind table's share of time follow the rule for a monthly mean. The table's counts are always given.
+- The prevailing wind is the sector with the most time, before rounding, and the first in the table among equals. The month's comes from all the time in the days with complete winds. Calm and variable winds never prevail, even if they lasted longer than any sector's.
+- A minimum never counts toward a maximum, or the other way around, and `min_c` is compared only with the `max_c` in its own row.
 - Periods are compared one thermometer at a time. So two rows for the same period may give a thermometer each, or one may leave empty what the other gives. A reading that an outage voids overlaps nothing, and isn't compared with the other in its row.
 - A day that's covered takes in its ordinary readings too, however few they are.
 - A period that only touches a month, at its first or last midnight, isn't partly in it.
