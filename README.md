@@ -62,6 +62,7 @@ The summary then has the high that fell while a storm kept the observer indoors,
 - A day is covered if its own periods with a maximum span all of it, but for the slack at most. It has a maximum if it's covered, or its ordinary temperature readings are complete. That's the highest of those readings and its own periods' maxima, so a day may have a maximum and no mean. The monthly `Daily maximum` comes from these, and its missing days are also the highest temperature's.
 - The highest temperature is the highest of the month's ordinary readings and its own periods' maxima. Among equals, an ordinary reading is shown first, then the earliest period. A period is shown with the time at which it was read, and a line under the extremes. One that's partly in the month but belongs to no month isn't counted, and gets a line if its maximum is above the highest temperature, or there's none.
 - Minima mirror maxima. Neither affects a mean temperature, a blizzard or the count of observations.
+- A minimum never counts toward a maximum, or the other way around. **So thermometers that disagree can put a minimum above a maximum,** for a day or for the month. That's refused only where both are in one row of the max-min file.
 - Winds are averaged twice: as speeds, and as vectors. Calm and variable winds pull the vector in no direction.
 - The highest gust is the highest that was logged, unless the month's highest wind is above every logged gust. That wind then stands as the highest gust, with the time at which it was first read, and a line under the extremes says so. It's compared with the gust record like any other gust. The log can't say what the true gust was, so this is only the least that it can have been, and a record that it ties or falls short of may really have been beaten. A month with no logged gust has no highest gust, since the station may not measure gusts.
 - A day is a blizzard day (`yes`) if a blizzard touches it. It's `no` if the readings that rule one out make a complete day, and none of its minutes is in doubt. Otherwise it's `unknown`.

@@ -643,6 +643,16 @@ test "a covered day takes in its ordinary readings, however few" with scenarios 
   })
 }
 
+test "thermometers that disagree can put a minimum above a maximum" with scenarios {
+  with_tool(() => {
+    write_file("log.csv", header)
+    write_max_min(["07-10 00:00,07-11 00:00,-20,", "07-10 00:00,07-11 00:00,,-18"])
+    expect temperatures_on(10) == "- -18.0 -20.0"
+    expect printed("Highest temperature (C)", with_max_min) == "-20.0 2026-07-11 00:00 30"
+    expect printed("Lowest temperature (C)", with_max_min) == "-18.0 2026-07-11 00:00 30"
+  })
+}
+
 test "each thermometer has its own periods, outages and missing days" with scenarios {
   with_tool(() => {
     maxima = List.filled_by(28, at => "{from_february(at + 1, "00:00")},{Tenths.units(-101 - at)},")
