@@ -58,38 +58,38 @@ BLIZZARDS
 At least 2 days. The readings leave 1 other day unknown.
 
 DAILY VALUES
-Day  Mean C  Min C  Max C    hPa  Wind kt           Vector mean  Blizzard
-  1   -21.2  -22.0  -20.0  994.1      6.7       4.2 kt from 186        no
-  2   -20.6  -22.6  -18.9  993.4      1.5  0.8 kt, no direction        no
-  3   -21.6  -22.8  -20.0  991.7      2.5       1.0 kt from 190        no
-  4   -22.6  -23.6  -22.0  988.9      7.8       4.3 kt from 135        no
-  5   -26.0  -26.9  -24.1  986.7     17.5      16.4 kt from 094        no
-  6   -29.7  -30.9  -28.1  984.7     15.9      11.3 kt from 086        no
-  7   -29.8  -30.7  -28.9  982.8     11.2       3.6 kt from 102        no
-  8   -31.2  -32.0  -30.0  982.2      7.3       4.6 kt from 126        no
-  9   -30.4  -32.7  -28.7  982.4      4.3       3.7 kt from 209        no
- 10   -26.9  -29.1  -25.4  983.7      4.0       1.8 kt from 183        no
- 11   -22.1  -23.7  -19.2  983.9     13.5       7.6 kt from 089        no
- 12   -12.2  -18.0   -6.8  969.0     52.7      50.7 kt from 083       yes
- 13       -      -      -      -        -                     -       yes
- 14       -      -      -      -        -                     -   unknown
- 15   -23.6  -24.1  -23.3  993.5      5.4                     -        no
- 16   -28.3  -29.3  -26.7  993.7      1.8       1.8 kt from 170        no
- 17   -28.5  -29.9  -27.6  992.6      3.0       2.5 kt from 208        no
- 18   -31.1  -31.5  -30.4  990.7     13.5       9.2 kt from 100        no
- 19   -30.8  -32.3  -29.8  988.1     17.5      14.9 kt from 108        no
- 20   -28.1  -28.7  -27.4  985.5     15.4      14.7 kt from 123        no
- 21   -26.4  -28.6  -24.2  983.7     11.0       8.7 kt from 137        no
- 22   -23.0  -24.4  -22.1      -      4.2       3.4 kt from 158        no
- 23   -21.1  -22.0  -20.3      -      2.3       1.7 kt from 197        no
- 24   -20.2  -22.2  -18.4      -      4.5       4.1 kt from 187        no
- 25   -21.8  -22.5  -20.8      -     10.5       5.9 kt from 120        no
- 26   -24.8  -26.4  -23.4  987.6     15.7      12.8 kt from 086        no
- 27   -27.9  -29.2  -27.1  989.9     15.7      14.2 kt from 080        no
- 28   -31.6  -33.4  -30.1  991.7      9.0       5.6 kt from 135        no
- 29   -31.3  -33.2  -29.3  993.8      3.3       3.3 kt from 190        no
- 30   -30.3  -31.8  -29.4  993.7      2.8       1.8 kt from 250        no
- 31   -26.8  -28.9  -24.8  993.7      4.0       3.3 kt from 169        no
+Day  Mean C  Min C  Max C    hPa  Wind kt           Vector mean  Prevailing  Blizzard
+  1   -21.2  -22.0  -20.0  994.1      6.7       4.2 kt from 186          SW        no
+  2   -20.6  -22.6  -18.9  993.4      1.5  0.8 kt, no direction         WSW        no
+  3   -21.6  -22.8  -20.0  991.7      2.5       1.0 kt from 190           S        no
+  4   -22.6  -23.6  -22.0  988.9      7.8       4.3 kt from 135           S        no
+  5   -26.0  -26.9  -24.1  986.7     17.5      16.4 kt from 094         ESE        no
+  6   -29.7  -30.9  -28.1  984.7     15.9      11.3 kt from 086           E        no
+  7   -29.8  -30.7  -28.9  982.8     11.2       3.6 kt from 102           E        no
+  8   -31.2  -32.0  -30.0  982.2      7.3       4.6 kt from 126           E        no
+  9   -30.4  -32.7  -28.7  982.4      4.3       3.7 kt from 209         SSW        no
+ 10   -26.9  -29.1  -25.4  983.7      4.0       1.8 kt from 183          SE        no
+ 11   -22.1  -23.7  -19.2  983.9     13.5       7.6 kt from 089         SSE        no
+ 12   -12.2  -18.0   -6.8  969.0     52.7      50.7 kt from 083           E       yes
+ 13       -      -      -      -        -                     -           -       yes
+ 14       -      -      -      -        -                     -           -   unknown
+ 15   -23.6  -24.1  -23.3  993.5      5.4                     -           -        no
+ 16   -28.3  -29.3  -26.7  993.7      1.8       1.8 kt from 170           S        no
+ 17   -28.5  -29.9  -27.6  992.6      3.0       2.5 kt from 208         SSW        no
+ 18   -31.1  -31.5  -30.4  990.7     13.5       9.2 kt from 100           E        no
+ 19   -30.8  -32.3  -29.8  988.1     17.5      14.9 kt from 108           E        no
+ 20   -28.1  -28.7  -27.4  985.5     15.4      14.7 kt from 123         SSE        no
+ 21   -26.4  -28.6  -24.2  983.7     11.0       8.7 kt from 137           S        no
+ 22   -23.0  -24.4  -22.1      -      4.2       3.4 kt from 158         SSW        no
+ 23   -21.1  -22.0  -20.3      -      2.3       1.7 kt from 197         SSW        no
+ 24   -20.2  -22.2  -18.4      -      4.5       4.1 kt from 187           S        no
+ 25   -21.8  -22.5  -20.8      -     10.5       5.9 kt from 120         SSE        no
+ 26   -24.8  -26.4  -23.4  987.6     15.7      12.8 kt from 086           E        no
+ 27   -27.9  -29.2  -27.1  989.9     15.7      14.2 kt from 080         ENE        no
+ 28   -31.6  -33.4  -30.1  991.7      9.0       5.6 kt from 135           E        no
+ 29   -31.3  -33.2  -29.3  993.8      3.3       3.3 kt from 190           S        no
+ 30   -30.3  -31.8  -29.4  993.7      2.8       1.8 kt from 250         WSW        no
+ 31   -26.8  -28.9  -24.8  993.7      4.0       3.3 kt from 169          SE        no
 A dash marks a value that too few readings, or too long a gap, would make unreliable.
 
 OUTAGES

@@ -57,7 +57,7 @@ test "a complete month has daily values, means and departures" with scenarios {
     expect printed("Pressure (hPa)") == "990.0 985.0 +5.0 0 0"
     expect printed("Wind speed (kt)") == "12.0 - - 0 0"
     expect printed("Vector mean wind:") == "12.0 kt from 090"
-    expect printed("31") == "-21.5 -23.0 -20.0 990.0 12.0 12.0 kt from 090 no"
+    expect printed("31") == "-21.5 -23.0 -20.0 990.0 12.0 12.0 kt from 090 E no"
   })
 }
 
@@ -65,7 +65,7 @@ test "a withheld mean says why, and has no departure" with scenarios {
   with_tool(() => {
     write_file("log.csv", steady_log(indoors: [10, 11, 12, 13]))
     expect printed("Temperature (C)") == "withheld -23.0 - 4 4 too many days in a row are missing"
-    expect printed("10") == "- - - - - - unknown"
+    expect printed("10") == "- - - - - - - unknown"
 
     write_file("log.csv", steady_log(indoors: [1, 3, 5, 7, 9, 31]))
     expect printed("Temperature (C)") == "withheld -23.0 - 6 1 too many days are missing"
@@ -138,6 +138,89 @@ test "without a vane, the mean speed is given but nothing that needs a direction
     expect printed("Vector mean wind:", command) == "withheld, as too many days are missing"
     expect printed("missing", command) == "120"
     expect printed("Counts", command).ends_with("is withheld: too many days are missing.")
+  })
+}
+
+const february = "2026-02 --station station.json --observations log.csv"
+
+// Returns the same rows for each day from `first` to `last` of February. Each wind is written as
+// "HH:MM,wind_dir,wind_kt", with spaces between them.
+fn windy_days(first: Int, last: Int, winds: Str) -> Text {
+  var text = ""
+  for day in first..=last {
+    for wind in winds.words() {
+      text.add("2026-02-{day.zero_pad(2)} {wind[..5]},-10,985{wind[5..]},,9000\n")
+    }
+  }
+
+  text
+}
+
+fn write_february(log: [Text]) {
+  write_file("station.json", rules.replace(": 360", ": 480"))
+  write_file("log.csv", header + log.join(""))
+}
+
+// Returns what the `Prevailing` column has for each of the days.
+fn prevailing_on(days: [Int], command: Str = february) -> Text {
+  (_, some(rest)) =
+    run_command(command).stdout.cut_text("DAILY VALUES\n") else panic("it has that section")
+  lines = rest.lines()
+  days.map(day => Text(lines[day].words().list().reversed()[1])).join(" ")
+}
+
+test "the prevailing wind goes by time, and not by the number of readings" with scenarios {
+  with_tool(() => {
+    hourly = "12:00,180,10 13:00,180,10 14:00,180,10 15:00,180,10"
+    write_february([windy_days(1, 28, "00:00,90,10 06:00,90,10 {hourly} 18:00,90,10")])
+    expect run_command(february).stdout.contains("""
+      Day  Mean C  Min C  Max C    hPa  Wind kt      Vector mean  Prevailing  Blizzard
+        1   -10.0  -10.0  -10.0  985.0     10.0  7.6 kt from 114           E        no
+      """)
+  })
+}
+
+test "a day's prevailing wind takes no account of speed, and is the first among equals"
+    with scenarios {
+  with_tool(() => {
+    write_february([
+      windy_days(1, 1, "00:00,270,10 06:00,270,10 12:00,90,10 18:00,90,10"),
+      windy_days(2, 2, "00:00,349,10 06:00,11,10 12:00,12,10 18:00,348,10"),
+      windy_days(3, 3, "00:00,340,10 06:00,340,10 12:00,360,10 18:00,360,10"),
+      windy_days(4, 4, "00:00,45,10 06:00,45,10 12:00,315,10 18:01,315,10"),
+      windy_days(5, 5, "00:00,90,10 08:00,90,10 16:00,90,10"),
+      windy_days(6, 6, "00:00,180,3 06:00,180,3 12:00,90,60 18:00,180,3"),
+      windy_days(7, 7, "03:00,200,10 11:00,200,10 15:00,110,10 16:00,110,10 19:00,110,10"),
+    ])
+    expect prevailing_on([1, 2, 3, 4, 5, 6, 7, 8]) == "E N N NW - S SSW -"
+  })
+}
+
+test "a vane's outage leaves no prevailing wind" with scenarios {
+  with_tool(() => {
+    write_february([windy_days(1, 28, "00:00,160,10 06:00,160,10 12:00,110,10 18:00,VRB,10")])
+    write_file("outages.csv", "instrument,from,to\nvane,2026-02-10 00:00,2026-02-13 23:59\n")
+    command = "{february} --outages outages.csv"
+    expect prevailing_on([9, 10, 13, 14], command) == "SSE - - SSE"
+  })
+}
+
+test "calm and variable winds don't prevail, however long they last" with scenarios {
+  with_tool(() => {
+    write_february([windy_days(1, 28, "00:00,CALM,0 06:00,CALM,0 12:00,225,10 18:00,VRB,10")])
+    expect prevailing_on([1, 28]) == "SW SW"
+  })
+}
+
+test "with only calm or variable winds, no sector prevails, and north isn't named" with scenarios {
+  with_tool(() => {
+    write_february([
+      windy_days(1, 9, "00:00,CALM,0 06:00,CALM, 12:00,0,0 18:00,360,0.9"),
+      windy_days(10, 19, "00:00,VRB,3 06:00,VRB,3 12:00,VRB,3 18:00,VRB,3"),
+      windy_days(20, 27, "00:00,CALM,0 03:00,,20 06:00,VRB,3 12:00,CALM,0 18:00,VRB,3"),
+      windy_days(28, 28, "12:00,90,20"),
+    ])
+    expect prevailing_on([1, 10, 20, 28]) == "none none none -"
   })
 }
 

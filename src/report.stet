@@ -12,7 +12,7 @@ import ./records { Category, Standing }
 import ./station { Station }
 import ./summary { Day, ExtremeRow, MeanRow, RecordRow, Summary }
 import ./vector_mean { Resultant }
-import ./wind_table { Band, Heading, WindTable }
+import ./wind_table { Band, Heading, Prevailing, WindTable }
 
 fn or_dash(value: Value?) -> Text {
   if value is some(number) { "{number}" } else { "-" }
@@ -28,6 +28,14 @@ fn describe_resultant(resultant: Resultant) -> Text {
   "{resultant.speed} kt from {degrees.zero_pad(3)}"
 }
 
+fn heading_title(heading: Heading) -> Text {
+  if Int(heading) < wind_table.sector_count { heading.name.upper_ascii() } else { heading.name }
+}
+
+fn describe_prevailing(prevailing: Prevailing) -> Text {
+  if prevailing is :sector(sector) { heading_title(sector) } else { "none" }
+}
+
 fn day_cells(day: Day) -> List<Text> {
   [
     "{day.date.day}",
@@ -37,13 +45,14 @@ fn day_cells(day: Day) -> List<Text> {
     or_dash(day.pressure),
     or_dash(day.speed),
     day.resultant.map(resultant => describe_resultant(resultant)) else "-",
+    day.prevailing.map(prevailing => describe_prevailing(prevailing)) else "-",
     day.blizzard.name,
   ]
 }
 
 fn daily_section(days: [Day]) -> Text {
   header: List<Text> = [
-    "Day", "Mean C", "Min C", "Max C", "hPa", "Wind kt", "Vector mean", "Blizzard",
+    "Day", "Mean C", "Min C", "Max C", "hPa", "Wind kt", "Vector mean", "Prevailing", "Blizzard",
   ]
   "DAILY VALUES\n"
     + unicode.format_table([header] + days.map(day_cells), List.filled(header.size, Align.right))
@@ -169,7 +178,6 @@ fn records_section(month: time.YearMonth, rows: [RecordRow]) -> Text {
 
 fn wind_cells(heading: Heading, winds: WindTable) -> List<Text> {
   at = Int(heading)
-  title: Text = if at < wind_table.sector_count { heading.name.upper_ascii() } else { heading.name }
   by_band = winds.counts_by_band.map(counts => if heading is :calm | :missing {
     ""
   } else {
@@ -182,7 +190,7 @@ fn wind_cells(heading: Heading, winds: WindTable) -> List<Text> {
     :withheld(_) => "-"
   }
 
-  [title] + by_band + ["{winds.counts[at]}", percent]
+  [heading_title(heading)] + by_band + ["{winds.counts[at]}", percent]
 }
 
 fn wind_section(winds: WindTable) -> Text {

@@ -16,7 +16,7 @@ import ./records { Category, Record, Standing }
 import ./station { Normals, Station }
 import ./vector_mean { Resultant }
 import ./wind { CalmLimit, Share, TimedWind, Wind }
-import ./wind_table { Heading, WindTable }
+import ./wind_table { Heading, Prevailing, WindTable }
 
 // A day's maximum or minimum. It has a value if that thermometer covers the day, or the ordinary
 // readings are complete.
@@ -32,6 +32,7 @@ pub data Day {
   speed: Value?,
   winds: List<Share>?,
   resultant: Resultant?,
+  prevailing: Prevailing?,
   blizzard: Verdict,
 }
 
@@ -171,6 +172,7 @@ fn summarize_day(
     speed: daily.mean(readings_of(in_day, :speed), rule),
     winds,
     resultant: winds.map(shares => vector_mean.of_day(shares).resultant(station.calm_below_kt)),
+    prevailing: winds.map(shares => wind_table.prevailing(shares)),
     blizzard: evidence.verdict(whole_day, rule),
   }
 }

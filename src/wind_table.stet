@@ -87,6 +87,27 @@ fn is_in_band(wind: Wind, band: Band) -> Bool {
   wind is :from(_, speed) | :variable(speed) and band_of(speed) == band
 }
 
+// Returns the half minutes of each heading, in order.
+fn time_by_heading(shares: [Share]) -> List<Int> {
+  var times = List.filled(Heading.all.size, 0)
+  for share in shares { times[Int(heading_of(share.wind))] += share.weight }
+  times
+}
+
+// Winds that were all calm or variable have no sector, and mustn't be taken for north.
+pub type Prevailing = sector(Heading) | no_sector
+
+// Returns the sector that had the wind for longest, or the first in the table among equals.
+pub fn prevailing(shares: [Share]) -> Prevailing {
+  times = time_by_heading(shares)
+  var longest = 0
+  for at in 1..sector_count {
+    if times[at] > times[longest] { longest = at }
+  }
+
+  if times[longest] > 0 { :sector(Heading.all[longest]) } else { :no_sector }
+}
+
 // Each list has an item for each heading, in order.
 pub data WindTable {
   counts: List<Int>,
@@ -101,12 +122,8 @@ fn percent_of_time(days: [List<Share>?], rule: MonthRule) -> Figure<List<Tenths>
   }
 
   complete = days.filter_map(day => day)
-  var weights = List.filled(Heading.all.size, 0)
-  for day in complete {
-    for share in day { weights[Int(heading_of(share.wind))] += share.weight }
-  }
-
-  :given(weights.map(weight => Tenths(100 * weight).div(complete.size * whole_day, :half_up)))
+  times = time_by_heading(complete.flat_map(day => day))
+  :given(times.map(time => Tenths(100 * time).div(complete.size * whole_day, :half_up)))
 }
 
 // `winds` has one for each of the month's observations, and `days` is none for an incomplete day.
