@@ -53,6 +53,7 @@ variable      13          0          0       0     13       10.7
 missing                                             3
 Counts are of observations. The share of time is taken over the days with complete winds.
 Vector mean wind: 6.3 kt from 108
+Prevailing wind: E, 17.1% of the time
 
 BLIZZARDS
 At least 2 days. The readings leave 1 other day unknown.

@@ -177,6 +177,13 @@ test "the prevailing wind goes by time, and not by the number of readings" with 
       Day  Mean C  Min C  Max C    hPa  Wind kt      Vector mean  Prevailing  Blizzard
         1   -10.0  -10.0  -10.0  985.0     10.0  7.6 kt from 114           E        no
       """)
+
+    expect run_command(february).stdout.contains("""
+      Vector mean wind: 7.6 kt from 114
+      Prevailing wind: E, 68.8% of the time
+
+      BLIZZARDS
+      """)
   })
 }
 
@@ -193,6 +200,42 @@ test "a day's prevailing wind takes no account of speed, and is the first among 
       windy_days(7, 7, "03:00,200,10 11:00,200,10 15:00,110,10 16:00,110,10 19:00,110,10"),
     ])
     expect prevailing_on([1, 2, 3, 4, 5, 6, 7, 8]) == "E N N NW - S SSW -"
+    expect printed("Prevailing wind:", february) == "withheld, as too many days are missing"
+  })
+}
+
+test "the month's prevailing wind isn't a vote among the days" with scenarios {
+  with_tool(() => {
+    write_february([
+      windy_days(1, 18, "00:00,270,10 06:00,270,10 12:00,180,10 18:00,90,10"),
+      windy_days(19, 28, "00:00,180,10 06:00,180,10 12:00,180,10 18:00,180,10"),
+    ])
+    expect prevailing_on([1, 18, 19, 28]) == "W W S S"
+    expect printed("Prevailing wind:", february) == "S, 51.8% of the time"
+  })
+}
+
+test "an incomplete day's winds don't break the month's tie" with scenarios {
+  with_tool(() => {
+    write_february([
+      windy_days(1, 13, "00:00,270,10 06:00,270,10 12:00,270,10 18:00,270,10"),
+      windy_days(14, 15, "08:00,270,10 09:00,270,10 10:00,270,10 11:00,270,10 12:00,270,10"),
+      windy_days(16, 28, "00:00,135,10 06:00,135,10 12:00,135,10 18:00,135,10"),
+    ])
+    expect prevailing_on([13, 14, 15, 16]) == "W - - SE"
+    expect printed("Prevailing wind:", february) == "SE, 50.0% of the time"
+  })
+}
+
+test "the sectors' times are compared before they're rounded" with scenarios {
+  with_tool(() => {
+    write_february([
+      windy_days(1, 27, "00:00,90,10 06:00,90,10 12:00,270,10 18:00,270,10"),
+      windy_days(28, 28, "00:00,90,10 06:00,90,10 12:00,270,10 18:01,270,10"),
+    ])
+    expect prevailing_on([27, 28]) == "E W"
+    expect printed("E", february) == "56 0 0 0 56 50.0"
+    expect printed("Prevailing wind:", february) == "W, 50.0% of the time"
   })
 }
 
@@ -202,6 +245,7 @@ test "a vane's outage leaves no prevailing wind" with scenarios {
     write_file("outages.csv", "instrument,from,to\nvane,2026-02-10 00:00,2026-02-13 23:59\n")
     command = "{february} --outages outages.csv"
     expect prevailing_on([9, 10, 13, 14], command) == "SSE - - SSE"
+    expect printed("Prevailing wind:", command) == "withheld, as too many days in a row are missing"
   })
 }
 
@@ -209,6 +253,7 @@ test "calm and variable winds don't prevail, however long they last" with scenar
   with_tool(() => {
     write_february([windy_days(1, 28, "00:00,CALM,0 06:00,CALM,0 12:00,225,10 18:00,VRB,10")])
     expect prevailing_on([1, 28]) == "SW SW"
+    expect printed("Prevailing wind:", february) == "SW, 25.0% of the time"
   })
 }
 
@@ -221,6 +266,20 @@ test "with only calm or variable winds, no sector prevails, and north isn't name
       windy_days(28, 28, "12:00,90,20"),
     ])
     expect prevailing_on([1, 10, 20, 28]) == "none none none -"
+    expect printed("Prevailing wind:", february)
+      == "none, as the days with complete winds had only calm or variable winds"
+  })
+}
+
+test "one minute of wind prevails in a calm month, though its share is rounded to nothing"
+    with scenarios {
+  with_tool(() => {
+    write_february([
+      windy_days(1, 28, "00:00,CALM,0 06:00,CALM,0 12:00,CALM,0 18:00,CALM,0"),
+      windy_days(5, 5, "00:01,340,2 00:02,CALM,0"),
+    ])
+    expect prevailing_on([4, 5]) == "none NNW"
+    expect printed("Prevailing wind:", february) == "NNW, 0.0% of the time"
   })
 }
 
@@ -843,6 +902,7 @@ test "a month with no observations still gets a summary" with scenarios {
     leap_february = july.replace("2026-07", "2028-02")
     expect printed("Temperature (C)", leap_february) == "withheld - - 29 29 no day is complete"
     expect printed("Highest gust (kt)", leap_february) == "- no readings 29"
+    expect printed("Prevailing wind:", leap_february) == "withheld, as no day is complete"
   })
 }
 

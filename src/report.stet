@@ -12,7 +12,7 @@ import ./records { Category, Standing }
 import ./station { Station }
 import ./summary { Day, ExtremeRow, MeanRow, RecordRow, Summary }
 import ./vector_mean { Resultant }
-import ./wind_table { Band, Heading, Prevailing, WindTable }
+import ./wind_table { Band, Heading, Prevailing, TimeShares, WindTable }
 
 fn or_dash(value: Value?) -> Text {
   if value is some(number) { "{number}" } else { "-" }
@@ -184,9 +184,9 @@ fn wind_cells(heading: Heading, winds: WindTable) -> List<Text> {
     "{counts[at]}"
   })
 
-  percent = match winds.percent_of_time {
+  percent = match winds.time {
     _ if heading is :missing => ""
-    :given(percents) => "{percents[at]}"
+    :given(shares) => "{shares.percents[at]}"
     :withheld(_) => "-"
   }
 
@@ -196,7 +196,7 @@ fn wind_cells(heading: Heading, winds: WindTable) -> List<Text> {
 fn wind_section(winds: WindTable) -> Text {
   header = [Text("From")] + Band.all.map(band => "{band.title} kt") + ["Total", "% of time"]
   rows = Heading.all.map(heading => wind_cells(heading, winds))
-  remark = match winds.percent_of_time {
+  remark = match winds.time {
     :given(_) => "is taken over the days with complete winds"
     :withheld(reason) => "is withheld: {explain(reason)}"
   }
@@ -211,6 +211,18 @@ fn resultant_line(figure: Figure<Resultant>) -> Text {
     :given(resultant) => "Vector mean wind: {describe_resultant(resultant)}\n"
     :withheld(reason) => "Vector mean wind: withheld, as {explain(reason)}\n"
   }
+}
+
+fn prevailing_line(figure: Figure<TimeShares>) -> Text {
+  said: Text = match figure {
+    :given(shares) => match shares.prevailing {
+      :sector(sector) => "{heading_title(sector)}, {shares.percents[Int(sector)]}% of the time"
+      :no_sector => "none, as the days with complete winds had only calm or variable winds"
+    }
+    :withheld(reason) => "withheld, as {explain(reason)}"
+  }
+
+  "Prevailing wind: {said}\n"
 }
 
 fn blizzard_section(days: [Day]) -> Text {
@@ -242,7 +254,9 @@ pub fn text(station: Station, figures: Summary) -> Text {
     means_section(station, figures.means) + coverage_line(figures),
     extremes_section(figures.extremes),
     records_section(figures.month, figures.records),
-    wind_section(figures.wind_table) + resultant_line(figures.resultant),
+    wind_section(figures.wind_table)
+      + resultant_line(figures.resultant)
+      + prevailing_line(figures.wind_table.time),
     blizzard_section(figures.days),
     daily_section(figures.days),
     outages_section(figures.outages),

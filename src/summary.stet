@@ -347,7 +347,7 @@ pub fn summarize(
   spec lacks_winds =
     monthly.falls_short(result.days.map(day => day.winds is none), station.complete_month)
   claim (result.resultant is :withheld(_)) == lacks_winds
-  claim (result.wind_table.percent_of_time is :withheld(_)) == lacks_winds
+  claim (result.wind_table.time is :withheld(_)) == lacks_winds
 
   whole_month = Period(month.first_day(), month.last_day())
   in_month = observed_in(log, whole_month)

@@ -641,7 +641,7 @@ test "the wind table matches the model" (seed: u64) {
       })
     })
 
-  expect wind_table.percent_of_time.value().map(percents => percents.map(percent => percent.units))
+  expect wind_table.time.value().map(shares => shares.percents.map(percent => percent.units))
     == trial.monthly_winds().map(winds => List.filled_by(19, heading => {
       own = winds.filter(((row, _)) => trial.heading(row) == heading)
       rounded(1000 * own.sum(wind => wind.1), winds.sum(wind => wind.1))

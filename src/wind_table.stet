@@ -108,22 +108,27 @@ pub fn prevailing(shares: [Share]) -> Prevailing {
   if times[longest] > 0 { :sector(Heading.all[longest]) } else { :no_sector }
 }
 
+// How the time in the complete days was spent. `percents` has one for each heading, in order.
+pub data TimeShares { percents: List<Tenths>, prevailing: Prevailing }
+
 // Each list has an item for each heading, in order.
 pub data WindTable {
   counts: List<Int>,
   counts_by_band: List<List<Int>>,
   // Counts lean toward the weather in which most readings were taken, and these don't.
-  percent_of_time: Figure<List<Tenths>>,
+  time: Figure<TimeShares>,
 }
 
-fn percent_of_time(days: [List<Share>?], rule: MonthRule) -> Figure<List<Tenths>> {
+fn time_shares(days: [List<Share>?], rule: MonthRule) -> Figure<TimeShares> {
   if monthly.shortfall(monthly.missing_days(days), rule) is some(reason) {
     return :withheld(reason)
   }
 
   complete = days.filter_map(day => day)
-  times = time_by_heading(complete.flat_map(day => day))
-  :given(times.map(time => Tenths(100 * time).div(complete.size * whole_day, :half_up)))
+  shares = complete.flat_map(day => day)
+  percents =
+    time_by_heading(shares).map(time => Tenths(100 * time).div(complete.size * whole_day, :half_up))
+  :given(TimeShares { percents, prevailing: prevailing(shares) })
 }
 
 // `winds` has one for each of the month's observations, and `days` is none for an incomplete day.
@@ -133,12 +138,12 @@ pub fn build(winds: [Wind], days: [List<Share>?], rule: MonthRule) -> WindTable 
     result.counts[Int(heading)] == winds.count(wind => heading_of(wind) == heading)
   }
 
-  claim (result.percent_of_time is :withheld(_))
+  claim (result.time is :withheld(_))
     == (monthly.shortfall(monthly.missing_days(days), rule) is not none)
 
   WindTable {
     counts: tally(winds),
     counts_by_band: Band.all.map(band => tally(winds.filter(wind => is_in_band(wind, band)))),
-    percent_of_time: percent_of_time(days, rule),
+    time: time_shares(days, rule),
   }
 }

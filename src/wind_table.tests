@@ -22,7 +22,7 @@ test "time is shared out over the complete days" {
     Share { wind: :calm, weight: 960 },
     Share { wind: :from(90, 5), weight: 1920 },
   ]
-  :given(percents) = percent_of_time([day, none], lax) else panic("one day may be missing")
-  expect (percents[Int(Heading.calm)], percents[Int(Heading.e)]) == (33.3, 66.7)
-  expect percent_of_time([none, day, none], lax) == :withheld(:too_many_missing)
+  :given(shares) = time_shares([day, none], lax) else panic("one day may be missing")
+  expect (shares.percents[Int(Heading.calm)], shares.percents[Int(Heading.e)]) == (33.3, 66.7)
+  expect time_shares([none, day, none], lax) == :withheld(:too_many_missing)
 }
