@@ -648,6 +648,73 @@ test "the wind table matches the model" (seed: u64) {
     }))
 }
 
+const compass: [Str] = [
+  "N", "NNE", "NE", "ENE", "E", "ESE", "SE", "SSE", "S", "SSW", "SW", "WSW", "W", "WNW", "NW",
+  "NNW",
+]
+
+fn Trial.time_from(self, heading: Int, winds: [(Logged, Int)]) -> Int {
+  winds.filter(((row, _)) => @heading(row) == heading).sum(wind => wind.1)
+}
+
+// Returns each sector that the wind blew from, and that no other outlasted, in the table's order.
+fn Trial.longest_sectors(self, winds: [(Logged, Int)]) -> List<Int> {
+  blown = winds.map(wind => @heading(wind.0)).filter(heading => heading < 16)
+  sectors = List.filled_by(16, sector => sector).filter(sector => blown.has(sector))
+  sectors.filter(sector => {
+    sectors.all(other => @time_from(other, winds) <= @time_from(sector, winds))
+  })
+}
+
+fn Trial.prevailing_cell(self, day: Int) -> Text {
+  winds = @winds_on(day) else return "-"
+  sector = @longest_sectors(winds).first() else return "none"
+  compass[sector]
+}
+
+// Returns what the summary should say of the month's prevailing wind, unless it's withheld.
+fn Trial.prevailing_words(self) -> Text? {
+  winds = try @monthly_winds()
+  sector = @longest_sectors(winds).first()
+    else return "none, as the days with complete winds had only calm or variable winds"
+  share = rounded(1000 * @time_from(sector, winds), winds.sum(wind => wind.1))
+  "{compass[sector]}, {Tenths.units(share)}% of the time"
+}
+
+fn text_after(text: Str, label: Str) -> Text {
+  text.cut_text(label).1 else panic("a summary has that label")
+}
+
+test "the printed prevailing winds match the model" (seed: u64) {
+  trial = Trial(seed)
+  text = report.text(trial.station, trial.summary)
+  daily_values = text_after(text, "DAILY VALUES\n")
+  for day, row in daily_values.lines()[1..=days_in(trial.month)] {
+    expect row.words().list().reversed()[1] == trial.prevailing_cell(day)
+  }
+
+  expected = trial.prevailing_words()
+    else "withheld, as {text_after(text, "The share of time is withheld: ").cut('.').0}"
+  expect text_after(text, "Prevailing wind: ").cut('\n').0 == expected
+}
+
+test "the random days have sectors that tie, and variable winds that outlast every sector" {
+  var tied = 0, outlasted = 0
+  for seed in 0..60 {
+    trial = Trial(u64(seed))
+    for winds in trial.daily_winds().filter_map(day => day) {
+      longest = trial.longest_sectors(winds)
+      if longest.size > 1 { tied += 1 }
+      if longest.first() is some(sector)
+          and trial.time_from(17, winds) > trial.time_from(sector, winds) {
+        outlasted += 1
+      }
+    }
+  }
+
+  expect tied > 10 and outlasted > 10
+}
+
 fn Trial.expect_vector_mean(self, actual: Resultant?, expected: List<(Logged, Int)>?) {
   expect (actual is none) == (expected is none)
   (some(resultant), some(winds)) = (actual, expected) else return
