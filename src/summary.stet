@@ -16,7 +16,7 @@ import ./records { Category, Record, Standing }
 import ./station { Normals, Station }
 import ./vector_mean { Resultant }
 import ./wind { CalmLimit, Share, TimedWind, Wind }
-import ./wind_table { Heading, Prevailing, WindTable }
+import ./wind_table { Heading, Prevailing, WindTable, belongs_in }
 
 // A day's maximum or minimum. It has a value if that thermometer covers the day, or the ordinary
 // readings are complete.
@@ -348,6 +348,12 @@ pub fn summarize(
     monthly.falls_short(result.days.map(day => day.winds is none), station.complete_month)
   claim (result.resultant is :withheld(_)) == lacks_winds
   claim (result.wind_table.time is :withheld(_)) == lacks_winds
+  claim if result.wind_table.time is :given(shares) {
+    wind_table.is_prevailing(
+      shares.prevailing,
+      wind_table.all_winds(result.days.map(day => day.winds)),
+    )
+  }
 
   whole_month = Period(month.first_day(), month.last_day())
   in_month = observed_in(log, whole_month)

@@ -130,6 +130,10 @@ spec fn is_day_of(day: Day, log: [Observation], thermometers: MaxMin, station: S
     and daily.is_mean_of(day.speed, readings_in(taken, :speed), rule)
     and wind.are_shares_of(day.winds, winds_in(taken, station.calm_below_kt), rule)
     and (day.resultant is none) == (day.winds is none)
+    and (day.prevailing is none) == (day.winds is none)
+    and (if day.prevailing is some(found) and day.winds is some(shares) {
+      wind_table.is_prevailing(found, shares)
+    })
     and day.blizzard == blizzard.verdict_by_rules(period, log, station.blizzard, rule)
 }
 
@@ -250,17 +254,6 @@ spec fn is_figure_for(
   temperatures = daily_values(days, :temperature)
   mean = value else return monthly.falls_short(temperatures.map(day => day is none), rule)
   monthly.is_mean_of(:given(mean), temperatures, rule)
-}
-
-// A sector takes in the whole degrees that are within 11.25 of its center, either way around.
-spec fn belongs_in(wind: Wind, heading: Heading) -> Bool {
-  match wind {
-    :from(degrees, _) =>
-      Int(heading) < 16 and (4 * degrees - 90 * Int(heading) + 45).floor_mod(1440) < 90
-    :variable(_) => heading == :variable
-    :calm => heading == :calm
-    :missing => heading == :missing
-  }
 }
 
 spec fn counts_each_wind(counts: [Int], taken: [Observation], calm_below: CalmLimit) -> Bool {

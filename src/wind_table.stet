@@ -87,8 +87,26 @@ fn is_in_band(wind: Wind, band: Band) -> Bool {
   wind is :from(_, speed) | :variable(speed) and band_of(speed) == band
 }
 
+// A sector takes in the whole degrees that are within 11.25 of its center, either way around.
+pub spec fn belongs_in(wind: Wind, heading: Heading) -> Bool {
+  match wind {
+    :from(degrees, _) =>
+      Int(heading) < 16 and (4 * degrees - 90 * Int(heading) + 45).floor_mod(1440) < 90
+    :variable(_) => heading == :variable
+    :calm => heading == :calm
+    :missing => heading == :missing
+  }
+}
+
+pub spec fn time_from(heading: Heading, shares: [Share]) -> Int {
+  shares.sum(share => if belongs_in(share.wind, heading) { share.weight } else { 0 })
+}
+
 // Returns the half minutes of each heading, in order.
 fn time_by_heading(shares: [Share]) -> List<Int> {
+  claim result.size == Heading.all.size
+  claim every heading: Heading { result[Int(heading)] == time_from(heading, shares) }
+
   var times = List.filled(Heading.all.size, 0)
   for share in shares { times[Int(heading_of(share.wind))] += share.weight }
   times
@@ -97,8 +115,24 @@ fn time_by_heading(shares: [Share]) -> List<Int> {
 // Winds that were all calm or variable have no sector, and mustn't be taken for north.
 pub type Prevailing = sector(Heading) | no_sector
 
+pub spec fn is_prevailing(found: Prevailing, shares: [Share]) -> Bool {
+  opaque
+  :sector(sector) = found else return every share in shares { share.wind is not :from(_, _) }
+
+  // The wind really blew from there, so a calm or a variable wind is never given as north.
+  (any share in shares { share.wind is :from(_, _) and belongs_in(share.wind, sector) })
+    and (every other: Heading {
+      if Int(other) < 16 { time_from(other, shares) <= time_from(sector, shares) }
+    })
+    and (every other: Heading {
+      if Int(other) < Int(sector) { time_from(other, shares) < time_from(sector, shares) }
+    })
+}
+
 // Returns the sector that had the wind for longest, or the first in the table among equals.
 pub fn prevailing(shares: [Share]) -> Prevailing {
+  claim is_prevailing(result, shares)
+
   times = time_by_heading(shares)
   var longest = 0
   for at in 1..sector_count {
@@ -119,7 +153,15 @@ pub data WindTable {
   time: Figure<TimeShares>,
 }
 
+pub spec fn all_winds(days: [List<Share>?]) -> [Share] {
+  days.filter_map(day => day).flat_map(day => day)
+}
+
 fn time_shares(days: [List<Share>?], rule: MonthRule) -> Figure<TimeShares> {
+  claim (result is :withheld(_))
+    == (monthly.shortfall(monthly.missing_days(days), rule) is not none)
+  claim if result is :given(found) { is_prevailing(found.prevailing, all_winds(days)) }
+
   if monthly.shortfall(monthly.missing_days(days), rule) is some(reason) {
     return :withheld(reason)
   }
@@ -140,6 +182,8 @@ pub fn build(winds: [Wind], days: [List<Share>?], rule: MonthRule) -> WindTable 
 
   claim (result.time is :withheld(_))
     == (monthly.shortfall(monthly.missing_days(days), rule) is not none)
+
+  claim if result.time is :given(found) { is_prevailing(found.prevailing, all_winds(days)) }
 
   WindTable {
     counts: tally(winds),
