@@ -28,6 +28,7 @@ awk 'BEGIN {
 }'
 
 "$PROGRAM" 2026-07 --station station.json --observations log.csv --outages outages.csv > out
-for line in '44,640 observations' 'Temperature (C) -20.0 - - 0 0' 'missing 310' '31 days.'; do
+for line in '44,640 observations' 'Temperature (C) -20.0 - - 0 0' 'missing 310' '31 days.' \
+  'Prevailing wind: E, 100.0% of the time'; do
   tr -s ' ' < out | grep -qxF "$line" || { echo "expected '$line' in:"; cat out; exit 1; }
 done
