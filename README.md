@@ -1,6 +1,6 @@
 # Monthly Station Weather Summary
 
-Condenses an observer's irregular weather readings into a month's climate summary: daily values, monthly means and their departures from normal, extremes, records, a table of wind by compass sector, and blizzard days. It withholds whatever the gaps make unreliable.
+Condenses an observer's irregular weather readings into a month's climate summary: daily values, monthly means and their departures from normal, extremes, records, a table of wind by compass sector, the prevailing wind, and blizzard days. It withholds whatever the gaps make unreliable.
 
     stet build
     tmp/main 2026-07 --station example/station.json --observations example/observations.csv \
@@ -64,6 +64,7 @@ The summary then has the high that fell while a storm kept the observer indoors,
 - Minima mirror maxima. Neither affects a mean temperature, a blizzard or the count of observations.
 - A minimum never counts toward a maximum, or the other way around. **So thermometers that disagree can put a minimum above a maximum,** for a day or for the month. That's refused only where both are in one row of the max-min file.
 - Winds are averaged twice: as speeds, and as vectors. Calm and variable winds pull the vector in no direction.
+- The prevailing wind is the one of the 16 sectors that the wind blew from for the longest time, whatever its speed. Time is reckoned as for the wind table's share, by half the gap on each side of a wind, and is compared before it's rounded. Among equals, it's the first in the table. A day whose winds aren't complete has a dash. The month's comes from all the time in the days with complete winds, and is withheld when the share of time is. Calm and variable winds never prevail, so a sector can do so with a small share, and if they're all that there was, the summary says `none`.
 - The highest gust is the highest that was logged, unless the month's highest wind is above every logged gust. That wind then stands as the highest gust, with the time at which it was first read, and a line under the extremes says so. It's compared with the gust record like any other gust. The log can't say what the true gust was, so this is only the least that it can have been, and a record that it ties or falls short of may really have been beaten. A month with no logged gust has no highest gust, since the station may not measure gusts.
 - A day is a blizzard day (`yes`) if a blizzard touches it. It's `no` if the readings that rule one out make a complete day, and none of its minutes is in doubt. Otherwise it's `unknown`.
 - Doubt comes from bad weather: a reading whose wind or visibility meets the definition, and which doesn't rule a blizzard out. Take the last reading before it that rules one out, and the first after it, in whatever day or month they lie. Unless they're at most `min_minutes` apart, every minute strictly between them is in doubt. Where the log has no such reading on one side, the doubt has no end on that side. So a fair reading at 00:00 keeps an earlier storm out of its day, and one at 23:59 keeps a later storm out. A gap in which no bad weather was read is judged only by `complete_day`.
@@ -74,7 +75,8 @@ Proved of `summarize`, which works out all the figures, for every month, station
 - A day has a maximum exactly when it's covered or its temperature readings are complete. That's one of its ordinary readings or its own periods' maxima, and none of those is above it. The same goes for its minimum.
 - A period belongs to one day at most, and to one month at most, which is that day's if it has a day. No day's maximum is above the month's highest temperature, and no day's minimum is below the lowest.
 - A monthly mean is withheld exactly when no day has a value, or too many days, or too many in a row, are missing. Otherwise it's the rounded mean of the daily values, and lies between them. Its counts of missing days are right, and its normal is the station's for that month and that mean.
-- A day has a vector mean exactly when its winds that aren't missing meet the station's rule. The month's vector mean and shares of time are withheld by the same rule as a monthly mean.
+- A day has a vector mean, and a prevailing wind or `none`, exactly when its winds that aren't missing meet the station's rule. The month's vector mean, prevailing wind and shares of time are withheld by the same rule as a monthly mean.
+- No sector had the wind for longer than the prevailing one, in its day or in the month's days with complete winds, and none before it in the table had it for as long. The wind really blew from it, and it's `none` exactly when all those winds were calm or variable.
 - The wind table's totals count each of the month's observations once, in its own sector or as calm, variable or missing. North has just the winds from 349 to 11 degrees that aren't calm.
 - An extreme is one of the month's readings of its element, and none goes beyond it. Those include the maxima of the month's own periods for the highest temperature, and their minima for the lowest, but a period is named only if no ordinary reading equals it. An extreme is left out only if there are no readings. The one exception is that the highest gust is the month's highest wind, and is marked as a wind, exactly when there are logged gusts and that wind is above them all.
 - The periods that are pointed out as not counted are exactly those that the rule above calls for.
@@ -90,10 +92,10 @@ Proved of the code around it:
 
 Apart from that, the proofs begin at the values that were read. They end before the figures are printed, and are about runs that finish. These are only tested:
 - Reading the files, including that a good row is accepted and kept, that each cell is taken from the right column, that times are read rightly, and handing the month, the rules, the periods and the records to `summarize`.
-- The speed and direction of a vector mean, with their rounding, the speed bands and the shares of time.
+- The speed and direction of a vector mean, with their rounding, the speed bands and the shares of time, including the one beside the prevailing wind.
 - Which reason is given for a withheld figure, that the first of equal extremes is shown, and which outages are listed.
 - The printed text, including which figure stands under which title, the line that says a wind stands as the gust, and the lines about the maximum and minimum thermometers.
 
-Random months are also read from CSV and compared with a slow model, for the daily values, means, extremes, records, wind table, vector means, blizzard days and the lines about the maximum and minimum thermometers. They're of any length, with readings at any minute, and many around midnight. Most have periods, many of which just meet the slack or just miss it. The model leaves out normals, the word `CALM` and the list of outages, which have plain tests. Drawn winds and gusts, with many ties, check the printed highest gust. Other tests draw extra columns, and remarks with stray quotes, to see that no row is lost. A script times the program on long files of every kind.
+Random months are also read from CSV and compared with a slow model, for the daily values, means, extremes, records, wind table, vector means, prevailing winds, blizzard days and the lines about the maximum and minimum thermometers. They're of any length, with readings at any minute, and many around midnight. Most have periods, many of which just meet the slack or just miss it. The model leaves out normals, the word `CALM` and the list of outages, which have plain tests. Drawn winds and gusts, with many ties, check the printed highest gust. Other tests draw extra columns, and remarks with stray quotes, to see that no row is lost. A script times the program on long files of every kind.
 
 Checked at run time: the range of each number that's read, that a period ends after it begins, and that a day's readings are in order when they're averaged.
