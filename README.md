@@ -71,18 +71,23 @@ The summary then has the high that fell while a storm kept the observer indoors,
 
 ## What's proved, and what's tested
 Proved of `summarize`, which works out all the figures, for every month, station and log, and any periods and past records. [src/summary_rules.stet](src/summary_rules.stet) spells out its claims.
-- The summary has each day of the month. A day has a mean of an element exactly when that day's readings of it meet the station's rule. The mean lies between those readings, and is weighted and rounded as above.
-- A day has a maximum exactly when it's covered or its temperature readings are complete. That's one of its ordinary readings or its own periods' maxima, and none of those is above it. The same goes for its minimum.
+- The summary has each day of the month. A day has a mean exactly when its readings meet `complete_day`. The mean lies between those readings, and is weighted and rounded as above.
+- A day has a maximum exactly when it's covered or its temperature readings are complete. That's the highest of its ordinary readings and its own periods' maxima. The same goes for its minimum.
 - A period belongs to one day at most, and to one month at most, which is that day's if it has a day. No day's maximum is above the month's highest temperature, and no day's minimum is below the lowest.
-- A monthly mean is withheld exactly when no day has a value, or too many days, or too many in a row, are missing. Otherwise it's the rounded mean of the daily values, and lies between them. Its counts of missing days are right, and its normal is the station's for that month and that mean.
-- A day has a vector mean, and a prevailing wind or `none`, exactly when its winds that aren't missing meet the station's rule. The month's vector mean, prevailing wind and shares of time are withheld by the same rule as a monthly mean.
-- No sector had the wind for longer than the prevailing one, in its day or in the month's days with complete winds, and none before it in the table had it for as long. The wind really blew from it, and it's `none` exactly when all those winds were calm or variable.
+- A monthly mean is withheld exactly when no day has a value, or too many days, or too many in a row, are missing. Otherwise it's the rounded mean of the daily values, and lies between them. Its counts of missing days are right, and its normal is the one that the station gives.
+- A day has a vector mean, and a prevailing wind or `none`, exactly when its winds are complete. The month's vector mean, prevailing wind and shares of time are withheld by the same rule as a monthly mean.
+- No sector had the wind for longer than the prevailing one, and none before it in the table had it for as long. That holds for a day, and for the month's days with complete winds. The wind really blew from that sector, and it's `none` exactly when every wind that counts was calm or variable.
 - The wind table's totals count each of the month's observations once, in its own sector or as calm, variable or missing. North has just the winds from 349 to 11 degrees that aren't calm.
-- An extreme is one of the month's readings of its element, and none goes beyond it. Those include the maxima of the month's own periods for the highest temperature, and their minima for the lowest, but a period is named only if no ordinary reading equals it. An extreme is left out only if there are no readings. The one exception is that the highest gust is the month's highest wind, and is marked as a wind, exactly when there are logged gusts and that wind is above them all.
-- The periods that are pointed out as not counted are exactly those that the rule above calls for.
-- A highest gust that's given, or compared with the record, is never below any of the month's winds or gusts.
-- Each extreme and the mean temperature are compared with the best record of their kind for that month in earlier years. A new record beats every one of those, and a figure that equals the best is a tie. Which way each kind is beaten is proved too. A withheld mean can't be the warmest or coldest month.
-- A day's `yes`, `no` or `unknown` is exactly what the rules above give for the log. So no blizzard in the log is overlooked or invented, a day that one may have reached is never `no`, and a day is `unknown` only when the rules call for it.
+- An extreme was really read, and none of the month's readings of that kind goes beyond it. It's left out only if there are none. For temperatures, the month's own periods count as readings, but a period is named only if no ordinary reading equals it.
+- A period is pointed out as not counted exactly when it's partly in the month, belongs to no month, and goes beyond the month's extreme or there's none.
+- The highest wind stands as the highest gust exactly when gusts were logged and it's above them all. So a highest gust that's given, or compared with the record, is never below any of the month's winds or gusts.
+- Each extreme and the mean temperature are compared with the best record of their kind that the records file has for that month in earlier years. A new record beats every one of those, and a figure that equals the best is a tie. A withheld mean can't be the warmest or coldest month.
+- A day's `yes`, `no` or `unknown` is exactly what the blizzard rules above give. It's `yes` exactly when the readings show a blizzard that touches it, and never `no` while bad weather that was read leaves any of its minutes in doubt.
+
+These are proved of the readings, and can't speak for the time between them:
+- A wind of at least the calm limit with no direction is missing, and its time goes to the winds on either side. So while the vane is out, a few calms can make a day complete, and **a windy day can show `none`.**
+- The gap after a day's last reading and before its first is shared between those two, so an evening reading can stand for part of that morning.
+- **A day can be `no` though a blizzard passed unread,** in a gap that `complete_day` allows.
 
 Proved of the code around it:
 - The log that's summarized is in order of time, and holds no reading from an instrument that was out. What such an instrument showed can't change the other readings in its row either.
@@ -91,7 +96,8 @@ Proved of the code around it:
 - A departure is the mean less its normal, and a withheld mean has none.
 
 Apart from that, the proofs begin at the values that were read. They end before the figures are printed, and are about runs that finish. These are only tested:
-- Reading the files, including that a good row is accepted and kept, that each cell is taken from the right column, that times are read rightly, and handing the month, the rules, the periods and the records to `summarize`.
+- Reading the files: that a good row is accepted and kept, that each cell comes from the right column, and that times, outages, records and the station's rules are read rightly.
+- That the month, and all that was read, reach `summarize`.
 - The speed and direction of a vector mean, with their rounding, the speed bands and the shares of time, including the one beside the prevailing wind.
 - Which reason is given for a withheld figure, that the first of equal extremes is shown, and which outages are listed.
 - The printed text, including which figure stands under which title, the line that says a wind stands as the gust, and the lines about the maximum and minimum thermometers.
