@@ -36,3 +36,23 @@ These follow README.md or NOTES.md, but could put a wrong figure on your form.
 8. **Should thermometers that disagree get a warning in the summary?** Two rows for one day, with a maximum of -25 and a minimum of -5, print just that.
 9. **Should a wind stand as the gust in a month with none logged?** A 100 kt wind then gives `no readings` for the gust, though the gust record is 96.
 10. **Should a last line with no line break be pointed out?** A max-min file cut short inside a final `max_c` of -18.5 gives a maximum of -1.0. An outage cut short before its `to` is listed as still out.
+
+## 2027-01-07, second review, at aa46d5e
+No new bug. The two above are still there, as the code hasn't changed. Cases are July 2026 with example/station.json and example/records.csv, as above.
+
+**Tried**
+- What the first review's model left out: blizzard days, normals and departures. 3,000 random months agreed with a new model on those, and on the daily values, means, missing days and days covered. Each had its own station rules, outages and periods, and readings on the blizzard's limits and around midnight. They included leap Februaries, and years from 1900 to 2100.
+- The station's file with rules at zero and at their largest, nulls, extra decimals, wrong types and control characters. Odd spellings of times, directions, visibilities and temperatures. Each was read rightly or refused, and none caused a panic.
+- Malformed months, files given to the wrong option, a folder, a file name that isn't UTF-8, a pipe that stalls for 40 s, and standard output closed.
+- A shuffled year of one-minute readings with 200 other columns (440 MB), which took 3 s, and one row repeated a million times, which took under 1 s.
+- Adding a month's new record to the records file, and then running the next year.
+
+### For the owner to decide
+These too follow README.md or NOTES.md, but could put a wrong figure on your form. The first two matter most.
+1. **Which date goes in the records file when a month's extreme was read in the next month?** A minimum of -40 from 07-31 09:00 to 08-01 09:00 is July's new record, and is shown as first read on `2026-08-01 09:00`. Add it with that date, and it becomes an August record. In July 2027, -35 is then `NEW RECORD: beats -33.4 in 2011`, and August 2027 says `the record is -40.0 in 2026`. For now, write the summary's month, `2026-07`, as the date.
+2. **Should reading the thermometers a minute late drop them from the daily values?** Take six-hourly readings of -20, and periods with -15 and -25 every day. Read at 09:00, they give a mean daily maximum of -15.0 and minimum of -25.0. Read at 09:01, they miss the slack of 540, and both means are -20.0, with no day missing. Only the count of days covered, 0, shows it. For now, set the slack to allow for your latest reading.
+3. **Should one cold night set records in two months?** Take the period in question 1, an ordinary reading of -40 at 08-01 06:00, and a past August record of -36. Both July and August say `NEW RECORD` for -40.0, though the log puts that low in August.
+4. **Should a long gap across midnight leave a day incomplete?** Read on the 10th at 00:00, 06:00, 12:00 and 16:00, and on the 11th at 07:00, 12:00, 18:00 and 23:00. That leaves 15 hours unread, where `max_gap_minutes` is 480, yet both days have all their values and `no` for blizzard.
+5. **Should calms alone give a day a mean wind speed?** Take three-hourly rows that alternate between `CALM` and a direction of 90, with every speed empty and no outage listed. The day's wind is 0.0 kt, and goes into the monthly mean. This is like the first review's first question, but for the speed.
+6. **Should a record dated in the future be refused?** A `lowest_temperature` of -41 on `2058-07-03`, a slip for 1958, is passed over without a word, and -35 is a `NEW RECORD`.
+7. **Should a blizzard that's last seen at 00:00 count for the new day?** Blizzard readings at 23:00 and 00:00, with a fair one at 00:01, give `2 days.`
