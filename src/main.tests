@@ -143,13 +143,13 @@ test "without a vane, the mean speed is given but nothing that needs a direction
 
 const february = "2026-02 --station station.json --observations log.csv"
 
-// Returns the same rows for each day from `first` to `last` of February. Each wind is written as
+// Returns the same rows for each day from `first` to `last`. Each wind is written as
 // "HH:MM,wind_dir,wind_kt", with spaces between them.
-fn windy_days(first: Int, last: Int, winds: Str) -> Text {
+fn windy_days(first: Int, last: Int, winds: Str, month: Str = "2026-02") -> Text {
   var text = ""
   for day in first..=last {
     for wind in winds.words() {
-      text.add("2026-02-{day.zero_pad(2)} {wind[..5]},-10,985{wind[5..]},,9000\n")
+      text.add("{month}-{day.zero_pad(2)} {wind[..5]},-10,985{wind[5..]},,9000\n")
     }
   }
 
@@ -280,6 +280,95 @@ test "one minute of wind prevails in a calm month, though its share is rounded t
     ])
     expect prevailing_on([4, 5]) == "none NNW"
     expect printed("Prevailing wind:", february) == "NNW, 0.0% of the time"
+  })
+}
+
+// Returns a day of July. Its winds are written as "wind_dir,wind_kt", and are evenly spaced.
+fn spaced_winds(day: Int, winds: Str) -> Text {
+  cells = winds.words().list()
+  timed = List.filled_by(cells.size, at => "{(24 * at / cells.size).zero_pad(2)}:00,{cells[at]}")
+  windy_days(day, day, timed.join(" "), month: "2026-07")
+}
+
+// The station allows any number of missing days, so the month's figures show which days count.
+fn write_july(log: [Text]) {
+  station = rules.replace(": 360", ": 480").replace(`days": 5`, `days": 31`)
+  write_file("station.json", station.replace(`row": 3`, `row": 31`))
+  write_file("log.csv", header + log.join(""))
+}
+
+// Returns a day's mean speed, vector mean and prevailing wind.
+fn winds_on(day: Int, command: Str = july) -> Text {
+  (_, some(rest)) =
+    run_command(command).stdout.cut_text("DAILY VALUES\n") else panic("it has that section")
+  cells = rest.lines()[day].words().list()
+  cells[5..cells.size - 1].join(" ")
+}
+
+test "a month of gales with no direction isn't called calm" with scenarios {
+  (gale, outages) = each(("90,40", "vane,2026-07-01 00:00,\n"), (",40", ""))
+  with_tool(() => {
+    write_july(List.filled_by(31, at => spaced_winds(at + 1, "CALM,0 {gale} ".repeat(4))))
+    write_file("outages.csv", "instrument,from,to\n{outages}")
+    command = "{july} --outages outages.csv"
+    expect printed("calm", command) == "124 -"
+    expect printed("missing", command) == "124"
+    expect printed("Vector mean wind:", command) == "withheld, as no day is complete"
+    expect printed("Prevailing wind:", command) == "withheld, as no day is complete"
+    expect printed("Wind speed (kt)", command) == "20.0 - - 0 0"
+    expect winds_on(31, command) == "20.0 - -"
+  })
+}
+
+test "where half-read winds outnumber those from a sector, those have to make a complete day"
+    with scenarios {
+  with_tool(() => {
+    write_july([
+      spaced_winds(1, "CALM,0 ,15 ".repeat(4)),
+      spaced_winds(2, "CALM,0 ".repeat(8)),
+      spaced_winds(3, "CALM,0 90,16 CALM,0 ,16 CALM,0 90,16 CALM,0 ,16"),
+      spaced_winds(4, "CALM,0 180,16 CALM,0 ,16 CALM,0 CALM,0 CALM,0 ,16"),
+      spaced_winds(5, "270,10 ,10 ,10 ,10 ,10 ,10 ".repeat(4)),
+      spaced_winds(6, "VRB,4 ".repeat(4)) + "2026-07-06 03:00,,,,4,,\n",
+      spaced_winds(7, "CALM,0 , CALM,0 CALM,0 CALM,0 CALM,0 CALM,0 CALM,0"),
+    ])
+    expect List.filled_by(7, at => winds_on(at + 1)) == [
+      "7.5 - -",
+      "0.0 0.0 kt, no direction none",
+      "8.0 4.0 kt from 090 E",
+      "6.0 - -",
+      "10.0 10.0 kt from 270 W",
+      "4.0 - -",
+      "0.0 0.0 kt, no direction none",
+    ]
+
+    expect ["S", "calm", "variable", "missing"].map(label => printed(label))
+      == ["0 1 0 0 1 0.0", "28 68.8", "4 0 0 0 4 0.0", "30"]
+    expect printed("Vector mean wind:") == "1.5 kt from 270"
+    expect printed("Prevailing wind:") == "W, 25.0% of the time"
+  })
+}
+
+test "a wind is half-read if it shows that the air moved, but lacks its speed or its direction"
+    with scenarios {
+  (wind, out, prevailing): (Str, Str, Str) = each(
+    (",1", "", "-"),
+    ("360,", "", "-"),
+    ("VRB,", "", "-"),
+    ("90,0", "anemometer", "-"),
+    ("90,1", "vane", "-"),
+    (",0.9", "", "none"),
+    ("0,", "", "none"),
+    ("90,", "vane", "none"),
+    (",40", "anemometer", "none"),
+    ("CALM,", "anemometer", "none"),
+    ("90,40", "vane anemometer", "none"),
+  )
+  with_tool(() => {
+    write_july([spaced_winds(1, "CALM,0 ".repeat(4)), "2026-07-01 03:00,,,{wind},,\n"])
+    outages = out.words().map(instrument => "{instrument},2026-07-01 03:00,2026-07-01 03:00\n")
+    write_file("outages.csv", "instrument,from,to\n{outages.join("")}")
+    expect prevailing_on([1], "{july} --outages outages.csv") == prevailing
   })
 }
 
