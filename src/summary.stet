@@ -355,6 +355,17 @@ pub fn summarize(
     )
   }
 
+  // No day or month is said to have had only calm or variable winds if it had a half-read one.
+  claim every day in result.days {
+    if day.prevailing == :no_sector { not has_half_read_wind(day.date, log, station.calm_below_kt) }
+  }
+
+  claim if result.wind_table.time is :given(shares) and shares.prevailing == :no_sector {
+    every day in result.days {
+      day.winds is none or not has_half_read_wind(day.date, log, station.calm_below_kt)
+    }
+  }
+
   whole_month = Period(month.first_day(), month.last_day())
   in_month = observed_in(log, whole_month)
   dates = month.first_day().through(month.last_day())

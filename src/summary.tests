@@ -101,6 +101,17 @@ fn random_log(edit rng: random.Rng, day_count: Int) -> List<Logged> {
   log
 }
 
+// At some stations the air is often still, and the vane or the anemometer often gives nothing.
+fn make_winds_patchy(edit rng: random.Rng, edit log: List<Logged>, calm_below: Int) {
+  (lost_directions, lost_speeds) = (rng.below(5), rng.below(5))
+  for edit row in log {
+    if rng.below(2) == 0 { (row.speed, row.gust) = (calm_below - rng.below(2), none) }
+    if rng.below(2) == 0 and row.gust is none { row.speed = 0 }
+    if rng.below(10) < lost_directions { row.direction = none }
+    if rng.below(10) < lost_speeds { row.speed = none }
+  }
+}
+
 // A row of the max-min file.
 data LoggedPeriod { from: Int, to: Int, maximum: Int?, minimum: Int? }
 
@@ -196,6 +207,10 @@ fn Trial.new(seed: u64) -> Trial {
   month = random_month(edit rng)
   var station = random_station(edit rng)
   var log = random_log(edit rng, days_in(month))
+  if rng.below(3) == 0 {
+    make_winds_patchy(edit rng, edit log, station.calm_below_kt.units)
+  }
+
   log_file = written_log(month, log)
   slack = one_of(edit rng, [0, 1, 60, 540, 719, 720])
   station.max_min_slack_minutes = slack
@@ -606,10 +621,27 @@ fn Trial.heading(self, row: Logged) -> Int {
   ((F64(direction) / 22.5).round().to_int() else panic("it's small")) % 16
 }
 
+fn Trial.is_moving(self, row: Logged) -> Bool {
+  row.speed is some(speed) and speed >= @station.calm_below_kt.units
+}
+
+fn Trial.half_read_on(self, day: Int) -> List<Logged> {
+  @on_day(day, row => @is_moving(row) and row.direction is none)
+    + @on_day(day, row => row.direction is not none and row.speed is none)
+}
+
+fn Trial.from_sector_on(self, day: Int) -> List<Logged> { @on_day(day, row => @heading(row) < 16) }
+
 // Returns each wind of a day with its half minutes, or none if they leave the day incomplete.
 fn Trial.winds_on(self, day: Int) -> List<(Logged, Int)>? {
   rows = @on_day(day, row => @heading(row) != 18)
-  if not @covers_day(rows) { return none }
+  needed = if @half_read_on(day).size > @from_sector_on(day).size {
+    @from_sector_on(day)
+  } else {
+    rows
+  }
+
+  if not @covers_day(needed) { return none }
   counts = half_minutes(rows)
   List.filled_by(rows.size, at => (rows[at], counts[at]))
 }
@@ -713,6 +745,25 @@ test "the random days have sectors that tie, and variable winds that outlast eve
   }
 
   expect tied > 10 and outlasted > 10
+}
+
+// Names how a day's lost readings stand against those that were kept, if they could matter.
+fn Trial.balance(self, all: [Logged], kept: [Logged], lost: [Logged]) -> Text {
+  if lost.is_empty() or not @covers_day(all) { return "no matter" }
+  "{["fewer", "equal", "more"][1 + (lost.size - kept.size).sign()]} {@covers_day(kept)}"
+}
+
+test "the random days have fewer, as many and more half-read winds than winds from a sector" {
+  var seen = Map<Text, Int>()
+  for seed in 0..100 {
+    trial = Trial(u64(seed))
+    for day in 0..days_in(trial.month) {
+      known = trial.on_day(day, row => trial.heading(row) != 18)
+      seen.increment(trial.balance(known, trial.from_sector_on(day), trial.half_read_on(day)))
+    }
+  }
+
+  expect seen.size == 7 and seen.all((_, count) => count >= 3)
 }
 
 fn Trial.expect_vector_mean(self, actual: Resultant?, expected: List<(Logged, Int)>?) {

@@ -46,6 +46,28 @@ spec fn winds_in(log: [Observation], calm_below: CalmLimit) -> [TimedWind] {
   log.map(seen => TimedWind { time: seen.time, wind: wind_in(seen, calm_below) })
 }
 
+// The air was seen to move, but the wind lacks its direction or its speed.
+spec fn was_half_read(seen: Observation, calm_below: CalmLimit) -> Bool {
+  speed = seen.speed else return seen.direction is not none
+  speed >= calm_below and seen.direction is none
+}
+
+// Whether half-read winds outnumber those from a sector, which don't make a complete day either.
+spec fn lacks_sectors(taken: [Observation], station: Station) -> Bool {
+  from_sector = winds_in(taken, station.calm_below_kt).filter(timed => timed.wind is :from(_, _))
+  taken.count(seen => was_half_read(seen, station.calm_below_kt)) > from_sector.size
+    and not daily.meets_rule(from_sector.map(timed => timed.time), station.complete_day)
+}
+
+spec fn are_winds_of(found: List<Share>?, taken: [Observation], station: Station) -> Bool {
+  if lacks_sectors(taken, station) { return found is none }
+  wind.are_shares_of(found, winds_in(taken, station.calm_below_kt), station.complete_day)
+}
+
+spec fn has_half_read_wind(date: time.Date, log: [Observation], calm_below: CalmLimit) -> Bool {
+  any seen in taken_in(log, day_period(date)) { was_half_read(seen, calm_below) }
+}
+
 spec fn belonging_to(home: Period, thermometers: MaxMin, slack: Slack) -> MaxMin {
   MaxMin {
     maxima: thermometers.maxima.filter(reading => held.belongs(reading, home, slack)),
@@ -128,7 +150,7 @@ spec fn is_day_of(day: Day, log: [Observation], thermometers: MaxMin, station: S
     and is_day_extreme(day.minimum, :lowest, temperatures, own.minima, period, station)
     and daily.is_mean_of(day.pressure, readings_in(taken, :pressure), rule)
     and daily.is_mean_of(day.speed, readings_in(taken, :speed), rule)
-    and wind.are_shares_of(day.winds, winds_in(taken, station.calm_below_kt), rule)
+    and are_winds_of(day.winds, taken, station)
     and (day.resultant is none) == (day.winds is none)
     and (day.prevailing is none) == (day.winds is none)
     and (if day.prevailing is some(found) and day.winds is some(shares) {
