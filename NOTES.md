@@ -1,7 +1,7 @@
 # Notes
 
 ## Open questions
-- **What should a day or a month with only calm or variable winds give as its prevailing wind?** All 16 sectors tie there with no time at all, so "the first in the table" would be north, against rule 4. The day shows `none`, since a dash means that readings are lacking. The month's line is `Prevailing wind: none, as the days with complete winds had only calm or variable winds`. If your form has its own word for this, say which.
+None.
 
 ## Rules that must always hold
 1. I never get a monthly mean when too many days, or too many in a row, are missing, nor a departure or a record made from one. Otherwise I always get it.
@@ -16,6 +16,7 @@
 10. A maximum or minimum counts only toward the day and the month that its period belongs to, so never toward two.
 11. No reading that counts toward a day or a month lies beyond the extreme given for it, and that extreme is one that I really read.
 12. No sector had the wind for longer than the one that's given as prevailing, for a day or for the month.
+13. The prevailing wind is never `none` if a day that it comes from had a half-read wind.
 
 ## Other rules
 - A mistake anywhere in a file, even in another month's row, stops the run, and nothing is printed. The cells of an instrument that's out aren't read, so they may hold anything, as long as the file is still CSV in UTF-8.
@@ -28,6 +29,7 @@
 - A vector mean that's slower than the calm limit, once it's rounded, has no direction. A direction's half degree is rounded clockwise.
 - The vector mean, the prevailing wind and the wind table's share of time follow the rule for a monthly mean. The table's counts are always given.
 - The prevailing wind is the sector with the most time, before rounding, and the first in the table among equals. The month's comes from all the time in the days with complete winds. Calm and variable winds never prevail, even if they lasted longer than any sector's.
+- A day with complete winds that were all calm or variable shows `none`, since a dash means that readings are lacking. The month's line is then `Prevailing wind: none, as the days with complete winds had only calm or variable winds`.
 - A minimum never counts toward a maximum, or the other way around, and `min_c` is compared only with the `max_c` in its own row.
 - Periods are compared one thermometer at a time. So two rows for the same period may give a thermometer each, or one may leave empty what the other gives. A reading that an outage voids overlaps nothing, and isn't compared with the other in its row.
 - A day that's covered takes in its ordinary readings too, however few they are.

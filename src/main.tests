@@ -262,7 +262,7 @@ test "with only calm or variable winds, no sector prevails, and north isn't name
     write_february([
       windy_days(1, 9, "00:00,CALM,0 06:00,CALM, 12:00,0,0 18:00,360,0.9"),
       windy_days(10, 19, "00:00,VRB,3 06:00,VRB,3 12:00,VRB,3 18:00,VRB,3"),
-      windy_days(20, 27, "00:00,CALM,0 03:00,,20 06:00,VRB,3 12:00,CALM,0 18:00,VRB,3"),
+      windy_days(20, 27, "00:00,CALM,0 03:00,, 06:00,VRB,3 12:00,CALM,0 18:00,VRB,3"),
       windy_days(28, 28, "12:00,90,20"),
     ])
     expect prevailing_on([1, 10, 20, 28]) == "none none none -"

@@ -123,6 +123,18 @@ fn winds_of(log: [Observation], station: Station) -> List<TimedWind> {
   })
 }
 
+// A calm needs only one instrument. So if the other fails, calms could fill a windy day.
+fn day_winds(in_day: [Observation], station: Station) -> List<Share>? {
+  claim are_winds_of(result, in_day, station)
+
+  winds = winds_of(in_day, station)
+  from_sector = winds.filter(timed => timed.wind is :from(_, _)).map(timed => timed.time)
+  half_read =
+    in_day.count(seen => wind.is_half_read(seen.direction, seen.speed, station.calm_below_kt))
+  if not daily.makes_up_for(from_sector, half_read, station.complete_day) { return none }
+  wind.share_out_day(winds, station.complete_day)
+}
+
 fn own_periods(home: Period, thermometers: MaxMin, slack: Slack) -> MaxMin {
   claim result == belonging_to(home, thermometers, slack)
 
@@ -162,7 +174,7 @@ fn summarize_day(
   in_day = observed_in(in_month, whole_day)
   own = own_periods(whole_day, thermometers, station.max_min_slack_minutes)
   temperatures = readings_of(in_day, :temperature)
-  winds = wind.share_out_day(winds_of(in_day, station), rule)
+  winds = day_winds(in_day, station)
   Day {
     date,
     temperature: daily.mean(temperatures, rule),
@@ -397,6 +409,13 @@ pub fn summarize(
     every day in days { is_within_extreme(day, row) }
   } by {
     day_is_within_extreme(day, row, days, whole_month, log, thermometers, station)
+  }
+
+  proof calm_month_has_no_half_read_day(days, log, thermometers, station)
+  prove every day in days {
+    if day.prevailing == :no_sector { not has_half_read_wind(day.date, log, station.calm_below_kt) }
+  } by {
+    half_read_day_has_a_sector(day, log, thermometers, station)
   }
 
   Summary {

@@ -65,6 +65,7 @@ spec fn are_winds_of(found: List<Share>?, taken: [Observation], station: Station
 }
 
 spec fn has_half_read_wind(date: time.Date, log: [Observation], calm_below: CalmLimit) -> Bool {
+  opaque
   any seen in taken_in(log, day_period(date)) { was_half_read(seen, calm_below) }
 }
 

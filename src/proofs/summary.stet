@@ -64,3 +64,58 @@ proof fn headings_are_right(taken: [Observation], calm_below: CalmLimit) {
     (wind_table.heading_of(wind) == heading) == belongs_in(wind, heading)
   }
 }
+
+proof fn half_read_day_has_a_sector(
+  day: Day,
+  log: [Observation],
+  thermometers: MaxMin,
+  station: Station,
+) {
+  require is_day_of(day, log, thermometers, station)
+  claim if day.winds is some(shares) and has_half_read_wind(day.date, log, station.calm_below_kt) {
+    any share in shares { share.wind is :from(_, _) }
+  }
+
+  claim if day.prevailing == :no_sector {
+    not has_half_read_wind(day.date, log, station.calm_below_kt)
+  }
+
+  spec taken = taken_in(log, day_period(day.date))
+  spec winds = winds_in(taken, station.calm_below_kt)
+  prove are_winds_of(day.winds, taken, station)
+  if day.winds is some(shares) and has_half_read_wind(day.date, log, station.calm_below_kt) {
+    prove taken.count(seen => was_half_read(seen, station.calm_below_kt)) > 0
+    prove winds.filter(timed => timed.wind is :from(_, _)).size > 0
+    prove any timed in winds { timed.wind is :from(_, _) }
+    prove any timed in winds.filter(timed => timed.wind is not :missing) {
+      timed.wind is :from(_, _)
+    }
+
+    prove any share in shares { share.wind is :from(_, _) }
+  }
+}
+
+proof fn calm_month_has_no_half_read_day(
+  days: [Day],
+  log: [Observation],
+  thermometers: MaxMin,
+  station: Station,
+) {
+  spec all_winds = wind_table.all_winds(days.map(day => day.winds))
+
+  require every day in days { is_day_of(day, log, thermometers, station) }
+
+  claim if wind_table.is_prevailing(:no_sector, all_winds) {
+    every day in days {
+      day.winds is none or not has_half_read_wind(day.date, log, station.calm_below_kt)
+    }
+  }
+
+  prove every day in days {
+    if day.winds is not none and has_half_read_wind(day.date, log, station.calm_below_kt) {
+      any share in all_winds { share.wind is :from(_, _) }
+    }
+  } by {
+    half_read_day_has_a_sector(day, log, thermometers, station)
+  }
+}
