@@ -372,6 +372,41 @@ test "a wind is half-read if it shows that the air moved, but lacks its speed or
   })
 }
 
+test "where directions with no speed outnumber the speeds that aren't calm, those have to make a complete day"
+    with scenarios {
+  with_tool(() => {
+    write_july([
+      spaced_winds(1, "CALM, 90, ".repeat(4)),
+      spaced_winds(2, "CALM, ".repeat(8)),
+      spaced_winds(3, "CALM,0 90,16 CALM,0 90, CALM,0 90,16 CALM,0 VRB,"),
+      spaced_winds(4, "CALM,0 90,16 CALM,0 90, CALM,0 CALM,0 CALM,0 VRB,"),
+      spaced_winds(5, "270,10 270, 270, 270, 270, 270, ".repeat(4)),
+    ])
+    expect List.filled_by(5, at => winds_on(at + 1)) == [
+      "- - -",
+      "0.0 0.0 kt, no direction none",
+      "4.0 4.0 kt from 090 E",
+      "- - -",
+      "10.0 10.0 kt from 270 W",
+    ]
+
+    expect printed("Wind speed (kt)") == "4.7 - - 28 26"
+    expect printed("Highest wind (kt)") == "16.0 2026-07-03 03:00 28"
+    expect printed("Highest gust (kt)") == "- no readings 28"
+    expect printed("Prevailing wind:") == "W, 33.3% of the time"
+  })
+}
+
+test "any speed that isn't calm can make up for one that the anemometer's outage lost"
+    with scenarios {
+  (other, speed) = each((",0.9", "-"), (",1", "0.1"), ("VRB,8", "1.0"))
+  with_tool(() => {
+    write_july([spaced_winds(1, "CALM,0 90,40 CALM,0 CALM,0 CALM,0 {other} CALM,0 CALM,0")])
+    write_file("outages.csv", "instrument,from,to\nanemometer,2026-07-01 03:00,2026-07-01 03:00\n")
+    expect winds_on(1, "{july} --outages outages.csv") == "{speed} - -"
+  })
+}
+
 test "a blizzard that runs on into the next month counts" with scenarios {
   with_tool(() => {
     expect run_command(july).stdout.contains("BLIZZARDS\n0 days.\n")
