@@ -378,6 +378,11 @@ pub fn summarize(
     }
   }
 
+  // A mean speed never rests on calms alone if the day had a direction without a speed.
+  claim every day in result.days {
+    if has_only_calms_for_wind(day.date, log, station.calm_below_kt) { day.speed is none }
+  }
+
   whole_month = Period(month.first_day(), month.last_day())
   in_month = observed_in(log, whole_month)
   dates = month.first_day().through(month.last_day())

@@ -335,11 +335,23 @@ fn Trial.is_covered(self, day: Int, placed: [Placed]) -> Bool {
   left_out <= @station.max_min_slack_minutes
 }
 
+fn Trial.is_moving(self, row: Logged) -> Bool {
+  row.speed is some(speed) and speed >= @station.calm_below_kt.units
+}
+
+fn Trial.moving_on(self, day: Int) -> List<Logged> { @on_day(day, row => @is_moving(row)) }
+
+fn Trial.speedless_on(self, day: Int) -> List<Logged> {
+  @on_day(day, row => row.direction is not none and row.speed is none)
+}
+
 fn Trial.daily_values(self, mean: Mean) -> List<Int?> {
   placed = @placed(mean)
   List.filled_by(days_in(@month), day => {
     rows = @on_day(day, row => row.reading_for(mean) is not none)
-    if not @covers_day(rows) and not @is_covered(day, placed) { return none }
+    is_in_doubt = mean == :wind_speed and @speedless_on(day).size > @moving_on(day).size
+    needed = if is_in_doubt { @moving_on(day) } else { rows }
+    if not @covers_day(needed) and not @is_covered(day, placed) { return none }
     numbers = rows.filter_map(row => row.reading_for(mean))
       + placed.filter(period => period.day == day).map(period => period.value)
     if mean == :daily_maximum { return numbers.max() }
@@ -621,13 +633,8 @@ fn Trial.heading(self, row: Logged) -> Int {
   ((F64(direction) / 22.5).round().to_int() else panic("it's small")) % 16
 }
 
-fn Trial.is_moving(self, row: Logged) -> Bool {
-  row.speed is some(speed) and speed >= @station.calm_below_kt.units
-}
-
 fn Trial.half_read_on(self, day: Int) -> List<Logged> {
-  @on_day(day, row => @is_moving(row) and row.direction is none)
-    + @on_day(day, row => row.direction is not none and row.speed is none)
+  @on_day(day, row => @is_moving(row) and row.direction is none) + @speedless_on(day)
 }
 
 fn Trial.from_sector_on(self, day: Int) -> List<Logged> { @on_day(day, row => @heading(row) < 16) }
@@ -753,17 +760,19 @@ fn Trial.balance(self, all: [Logged], kept: [Logged], lost: [Logged]) -> Text {
   "{["fewer", "equal", "more"][1 + (lost.size - kept.size).sign()]} {@covers_day(kept)}"
 }
 
-test "the random days have fewer, as many and more half-read winds than winds from a sector" {
-  var seen = Map<Text, Int>()
+test "the random days lose fewer, as many and more winds and speeds than they keep" {
+  var winds = Map<Text, Int>(), speeds = Map<Text, Int>()
   for seed in 0..100 {
     trial = Trial(u64(seed))
     for day in 0..days_in(trial.month) {
       known = trial.on_day(day, row => trial.heading(row) != 18)
-      seen.increment(trial.balance(known, trial.from_sector_on(day), trial.half_read_on(day)))
+      winds.increment(trial.balance(known, trial.from_sector_on(day), trial.half_read_on(day)))
+      measured = trial.on_day(day, row => row.speed is not none)
+      speeds.increment(trial.balance(measured, trial.moving_on(day), trial.speedless_on(day)))
     }
   }
 
-  expect seen.size == 7 and seen.all((_, count) => count >= 3)
+  for seen in [winds, speeds] { expect seen.size == 7 and seen.all((_, count) => count >= 3) }
 }
 
 fn Trial.expect_vector_mean(self, actual: Resultant?, expected: List<(Logged, Int)>?) {

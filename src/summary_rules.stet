@@ -69,6 +69,33 @@ spec fn has_half_read_wind(date: time.Date, log: [Observation], calm_below: Calm
   any seen in taken_in(log, day_period(date)) { was_half_read(seen, calm_below) }
 }
 
+// Whether directions with no speed outnumber the speeds that aren't calm, which don't make a
+// complete day either.
+spec fn lacks_speeds(taken: [Observation], station: Station) -> Bool {
+  moving = readings_in(taken, :speed).filter(speed => speed.value >= station.calm_below_kt)
+  taken.count(seen => seen.direction is not none and seen.speed is none) > moving.size
+    and not daily.meets_rule(moving.map(speed => speed.time), station.complete_day)
+}
+
+spec fn is_speed_of(found: Value?, taken: [Observation], station: Station) -> Bool {
+  if lacks_speeds(taken, station) { return found is none }
+  daily.is_mean_of(found, readings_in(taken, :speed), station.complete_day)
+}
+
+// Whether the vane showed a wind whose speed wasn't read, and every speed that was read is calm.
+spec fn has_only_calms_for_wind(
+  date: time.Date,
+  log: [Observation],
+  calm_below: CalmLimit,
+) -> Bool {
+  opaque
+  taken = taken_in(log, day_period(date))
+  (any seen in taken { seen.direction is not none and seen.speed is none })
+    and (every seen in taken {
+      if seen.speed is some(speed) { speed < calm_below }
+    })
+}
+
 spec fn belonging_to(home: Period, thermometers: MaxMin, slack: Slack) -> MaxMin {
   MaxMin {
     maxima: thermometers.maxima.filter(reading => held.belongs(reading, home, slack)),
@@ -150,7 +177,7 @@ spec fn is_day_of(day: Day, log: [Observation], thermometers: MaxMin, station: S
     and is_day_extreme(day.maximum, :highest, temperatures, own.maxima, period, station)
     and is_day_extreme(day.minimum, :lowest, temperatures, own.minima, period, station)
     and daily.is_mean_of(day.pressure, readings_in(taken, :pressure), rule)
-    and daily.is_mean_of(day.speed, readings_in(taken, :speed), rule)
+    and is_speed_of(day.speed, taken, station)
     and are_winds_of(day.winds, taken, station)
     and (day.resultant is none) == (day.winds is none)
     and (day.prevailing is none) == (day.winds is none)
