@@ -17,6 +17,7 @@ None.
 11. No reading that counts toward a day or a month lies beyond the extreme given for it, and that extreme is one that I really read.
 12. No sector had the wind for longer than the one that's given as prevailing, for a day or for the month.
 13. The prevailing wind is never `none` if a day that it comes from had a half-read wind.
+14. A day's mean speed never rests on calms alone if that day had a direction without a speed.
 
 ## Other rules
 - A mistake anywhere in a file, even in another month's row, stops the run, and nothing is printed. The cells of an instrument that's out aren't read, so they may hold anything, as long as the file is still CSV in UTF-8.

@@ -65,6 +65,8 @@ The summary then has the high that fell while a storm kept the observer indoors,
 - A minimum never counts toward a maximum, or the other way around. **So thermometers that disagree can put a minimum above a maximum,** for a day or for the month. That's refused only where both are in one row of the max-min file.
 - Winds are averaged twice: as speeds, and as vectors. Calm and variable winds pull the vector in no direction.
 - A wind is half-read if it has a speed that isn't calm but no direction, or a direction (1 to 360, or `VRB`) but no speed. What an instrument showed while it was out counts as empty. The table counts a half-read wind as missing. A day's winds are complete if those that aren't missing meet `complete_day`. But if it has more half-read winds than winds from a sector, those from a sector have to meet `complete_day` by themselves.
+- If a day has more directions without a speed than speeds that aren't calm, it has a mean speed only if those speeds meet `complete_day` by themselves. Otherwise it's a missing day, like any other.
+- The log can't say what was lost, so **a day that passes those two rules can still overstate its calms.** A lost reading's time goes to the readings on either side, and they may be calms. Take eight three-hourly rows, of which four are calm, two have 16 kt from the east and two have only a direction. That day counts as calm for 75% of the time, with a mean speed of 4.0 kt.
 - The prevailing wind is the one of the 16 sectors that the wind blew from for the longest time, whatever its speed. Time is reckoned as for the wind table's share, by half the gap on each side of a wind, and is compared before it's rounded. Among equals, it's the first in the table. A day whose winds aren't complete has a dash. The month's comes from all the time in the days with complete winds, and is withheld when the share of time is. Calm and variable winds never prevail, so a sector can do so with a small share, and if they're all that there was, the summary says `none`.
 - The highest gust is the highest that was logged, unless the month's highest wind is above every logged gust. That wind then stands as the highest gust, with the time at which it was first read, and a line under the extremes says so. It's compared with the gust record like any other gust. The log can't say what the true gust was, so this is only the least that it can have been, and a record that it ties or falls short of may really have been beaten. A month with no logged gust has no highest gust, since the station may not measure gusts.
 - A day is a blizzard day (`yes`) if a blizzard touches it. It's `no` if the readings that rule one out make a complete day, and none of its minutes is in doubt. Otherwise it's `unknown`.

@@ -135,6 +135,17 @@ fn day_winds(in_day: [Observation], station: Station) -> List<Share>? {
   wind.share_out_day(winds, station.complete_day)
 }
 
+// The word CALM needs no speed. So if the anemometer gives none, calms could fill a windy day.
+fn day_speed(in_day: [Observation], station: Station) -> Value? {
+  claim is_speed_of(result, in_day, station)
+
+  speeds = readings_of(in_day, :speed)
+  moving = speeds.filter(speed => speed.value >= station.calm_below_kt).map(speed => speed.time)
+  unmeasured = in_day.count(seen => seen.direction is not none and seen.speed is none)
+  if not daily.makes_up_for(moving, unmeasured, station.complete_day) { return none }
+  daily.mean(speeds, station.complete_day)
+}
+
 fn own_periods(home: Period, thermometers: MaxMin, slack: Slack) -> MaxMin {
   claim result == belonging_to(home, thermometers, slack)
 
@@ -181,7 +192,7 @@ fn summarize_day(
     maximum: day_extreme(:highest, temperatures, own.maxima, whole_day, station),
     minimum: day_extreme(:lowest, temperatures, own.minima, whole_day, station),
     pressure: daily.mean(readings_of(in_day, :pressure), rule),
-    speed: daily.mean(readings_of(in_day, :speed), rule),
+    speed: day_speed(in_day, station),
     winds,
     resultant: winds.map(shares => vector_mean.of_day(shares).resultant(station.calm_below_kt)),
     prevailing: winds.map(shares => wind_table.prevailing(shares)),
@@ -421,6 +432,12 @@ pub fn summarize(
     if day.prevailing == :no_sector { not has_half_read_wind(day.date, log, station.calm_below_kt) }
   } by {
     half_read_day_has_a_sector(day, log, thermometers, station)
+  }
+
+  prove every day in days {
+    if has_only_calms_for_wind(day.date, log, station.calm_below_kt) { day.speed is none }
+  } by {
+    calms_alone_give_no_speed(day, log, thermometers, station)
   }
 
   Summary {

@@ -119,3 +119,20 @@ proof fn calm_month_has_no_half_read_day(
     half_read_day_has_a_sector(day, log, thermometers, station)
   }
 }
+
+proof fn calms_alone_give_no_speed(
+  day: Day,
+  log: [Observation],
+  thermometers: MaxMin,
+  station: Station,
+) {
+  require is_day_of(day, log, thermometers, station)
+  claim if has_only_calms_for_wind(day.date, log, station.calm_below_kt) { day.speed is none }
+
+  spec taken = taken_in(log, day_period(day.date))
+  prove is_speed_of(day.speed, taken, station)
+  if has_only_calms_for_wind(day.date, log, station.calm_below_kt) {
+    prove every speed in readings_in(taken, :speed) { speed.value < station.calm_below_kt }
+    prove lacks_speeds(taken, station)
+  }
+}
