@@ -754,6 +754,25 @@ test "a period that belongs to the month can give its extreme, and set a record"
   })
 }
 
+test "an extreme that was read after the month ended says which date its record takes"
+    with scenarios {
+  (month, from, to, sentence) = each(
+    ("2026-07", "2026-07-31 09:00", "2026-08-01 09:00", " As a record, its date is 2026-07."),
+    ("2026-12", "2026-12-31 00:00", "2027-01-01 00:00", " As a record, its date is 2026-12."),
+    ("2026-07", "2026-07-31 00:00", "2026-07-31 23:59", ""),
+    ("2026-07", "2026-06-30 21:00", "2026-07-01 21:00", ""),
+  )
+  with_tool(() => {
+    write_max_min([], slack: 540)
+    write_file("max-min.csv", "from,to,max_c,min_c\n{from},{to},-2.5,-40\n")
+    command = with_max_min.replace("2026-07", month)
+    expect printed("The maximum thermometer", command)
+      == "gave the highest temperature, between {from} and {to}.{sentence}"
+    expect printed("The minimum thermometer", command)
+      == "gave the lowest temperature, between {from} and {to}.{sentence}"
+  })
+}
+
 test "among equal extremes, an ordinary reading is shown first, then the earliest period"
     with scenarios {
   with_tool(() => {
