@@ -116,7 +116,8 @@ fn make_winds_patchy(edit rng: random.Rng, edit log: List<Logged>, calm_below: I
 data LoggedPeriod { from: Int, to: Int, maximum: Int?, minimum: Int? }
 
 // The thermometers are read at about the same time each day, but may be left for days or read
-// twice. Their values are often within a tenth or two of the ordinary extremes.
+// twice. Their values are often within a tenth or two of the ordinary extremes, and those that are
+// read around the month's end often go beyond all the others.
 fn random_periods(edit rng: random.Rng, day_count: Int, slack: Int) -> List<LoggedPeriod> {
   usual = one_of(edit rng, [0, slack, -slack, slack / 2])
   var periods = List<LoggedPeriod>(), from = -3 * 1440
@@ -126,8 +127,9 @@ fn random_periods(edit rng: random.Rng, day_count: Int, slack: Int) -> List<Logg
     for to in [if rng.below(6) == 0 { last - 1 - rng.below(1440) } else { from }, last] {
       if to <= from { continue }
       spread = if to - from > 2000 or rng.below(20) == 0 { 6 } else { 140 }
-      maximum = 7 - rng.below(spread)
-      minimum = -296 + rng.below(spread)
+      stands_out = day == day_count and rng.below(2) == 0
+      maximum = if stands_out { 8 } else { 7 - rng.below(spread) }
+      minimum = if stands_out { -297 } else { -296 + rng.below(spread) }
       periods.push(LoggedPeriod {
         from,
         to,
@@ -490,7 +492,9 @@ fn Trial.thermometer_lines(self) -> List<Text> {
         .count(is_covered => is_covered)
     )
     if @extreme_period(kind) is some(period) {
-      lines.push("The {name} thermometer gave the {end} temperature, {@between(period)}.")
+      is_late = period.to >= days_in(@month) * 1440
+      date = if is_late { " As a record, its date is {@month}." } else { "" }
+      lines.push("The {name} thermometer gave the {end} temperature, {@between(period)}.{date}")
     }
 
     extreme = @extreme(kind)?.1
@@ -517,6 +521,27 @@ test "the printed lines about the maximum and minimum thermometers match the mod
   expect lines.join("\n") == trial.thermometer_lines().join("\n")
 }
 
+// Returns the date that the observer would copy into her records file for an extreme.
+fn date_to_file(text: Str, kind: Kind) -> Text {
+  name = kind.name.replace("_", " ")
+  line = text.lines().first_where(line => line.contains("gave the {name}")) else ""
+  if line.cut_text("its date is ").1 is some(date) { return date.trim_suffix(".") }
+  text_after(text, kind.title).words().list()[1]
+}
+
+test "an extreme that's filed by the date that the summary gives is a record of its own month" (
+  seed: u64,
+) {
+  trial = Trial(seed)
+  text = report.text(trial.station, trial.summary)
+  for row in trial.summary.extremes {
+    value = row.reading?.value else continue
+    date = date_to_file(text, row.kind)
+    expect records.parse("record,value,date\n{row.kind.name},{value},{date}\n")
+      == [Record { category: :extreme(row.kind), value, month: trial.month }]
+  }
+}
+
 test "the random periods reach every outcome" {
   summaries = List.filled_by(60, seed => Trial(u64(seed)).summary)
   expect summaries.any(summary => not summary.has_max_min)
@@ -526,6 +551,13 @@ test "the random periods reach every outcome" {
     expect rows.any(row => row.held is none) and rows.any(row => row.held is not none)
     expect rows.any(row => not row.uncounted.is_empty())
   }
+
+  // An extreme may be read after its month has ended.
+  late = with_file.filter(summary => summary.extremes.any(row => {
+    row.held is some(period) and clock.date_of(period.to).year_month() != summary.month
+  }))
+
+  expect late.size > 3
 
   // A day may be covered, complete, both or neither.
   days = with_file.flat_map(summary => summary.days)
