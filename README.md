@@ -43,7 +43,7 @@ The summary then has the high that fell while a storm kept the observer indoors,
 
 **Outages** have the columns `instrument`, `from` and `to`. The instruments are `thermometer`, `barometer`, `anemometer`, `vane`, `visibility`, `max_thermometer` and `min_thermometer`. Both ends are included, and an empty `to` means that it's still out. An outage of the maximum or minimum thermometer that touches a period, even at an end, voids that thermometer's reading for it. A `thermometer` outage doesn't.
 
-**Records** have the columns `record`, `value` and `date` (a day or a month). They're for `highest_temperature`, `lowest_temperature`, `highest_pressure`, `lowest_pressure`, `highest_wind`, `highest_gust`, `warmest_month` and `coldest_month`. A month is compared with the best of the same month in earlier years, so just add a row for each new record. Only this file gives past records, and earlier years in the log don't. The program never changes the file.
+**Records** have the columns `record`, `value` and `date` (a day or a month). They're for `highest_temperature`, `lowest_temperature`, `highest_pressure`, `lowest_pressure`, `highest_wind`, `highest_gust`, `warmest_month` and `coldest_month`. A month is compared with the best of the same month in earlier years, so just add a row for each new record. A record's date decides its month, so where the summary says `As a record, its date is 2026-07.`, use that date, and not the one on which it was read. Only this file gives past records, and earlier years in the log don't. The program never changes the file.
 
 **The station** is JSON, with its `name` and these rules:
 
@@ -60,7 +60,7 @@ The summary then has the high that fell while a storm kept the observer indoors,
 - A daily mean weights each reading by half the gap on each side of it. A monthly mean is the mean of the daily values as they're printed. Halves are rounded away from zero.
 - A period of the maximum and minimum thermometers belongs to the day that holds most of it, the earlier if equal, provided that no more than the slack lies outside that day. Otherwise it belongs to no day. The same rule gives its month. So with a slack of 540, a period from 09:00 to 09:00 belongs to its first day, and one of three days can belong only to a month. **A period that crosses midnight may give its day a neighbor's extreme, which widens the daily range.**
 - A day is covered if its own periods with a maximum span all of it, but for the slack at most. It has a maximum if it's covered, or its ordinary temperature readings are complete. That's the highest of those readings and its own periods' maxima, so a day may have a maximum and no mean. The monthly `Daily maximum` comes from these, and its missing days are also the highest temperature's.
-- The highest temperature is the highest of the month's ordinary readings and its own periods' maxima. Among equals, an ordinary reading is shown first, then the earliest period. A period is shown with the time at which it was read, and a line under the extremes. One that's partly in the month but belongs to no month isn't counted, and gets a line if its maximum is above the highest temperature, or there's none.
+- The highest temperature is the highest of the month's ordinary readings and its own periods' maxima. Among equals, an ordinary reading is shown first, then the earliest period. A period is shown with the time at which it was read, and a line under the extremes. If it was read after the month ended, even at 00:00, that line adds the date to file it by, as in `As a record, its date is 2026-07.` One that's partly in the month but belongs to no month isn't counted, and gets a line if its maximum is above the highest temperature, or there's none.
 - Minima mirror maxima. Neither affects a mean temperature, a blizzard or the count of observations.
 - A minimum never counts toward a maximum, or the other way around. **So thermometers that disagree can put a minimum above a maximum,** for a day or for the month. That's refused only where both are in one row of the max-min file.
 - Winds are averaged twice: as speeds, and as vectors. Calm and variable winds pull the vector in no direction.

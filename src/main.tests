@@ -744,7 +744,7 @@ test "a period that belongs to the month can give its extreme, and set a record"
     expect printed("Temperature (C)", with_max_min) == printed("Temperature (C)")
     expect extremes_remarks() == [
       "The maximum thermometer gave the highest temperature, between 2026-07-12 09:00 and 2026-07-15 09:00.",
-      "The minimum thermometer gave the lowest temperature, between 2026-07-31 09:00 and 2026-08-01 09:00.",
+      "The minimum thermometer gave the lowest temperature, between 2026-07-31 09:00 and 2026-08-01 09:00. As a record, its date is 2026-07.",
     ]
 
     expect run_command("{with_max_min} --records records.csv").stdout.contains("""

@@ -113,12 +113,19 @@ fn between(reading: HeldReading) -> Text {
   "between {clock.format(reading.from)} and {clock.format(reading.to)}"
 }
 
-fn thermometer_lines(row: ExtremeRow) -> Text {
+// A record that's filed by the date on which it was read could go to the next month.
+fn record_date(reading: HeldReading, month: time.YearMonth) -> Text {
+  is_late = clock.date_of(reading.to) > month.last_day()
+  if is_late { " As a record, its date is {month}." } else { "" }
+}
+
+fn thermometer_lines(row: ExtremeRow, month: time.YearMonth) -> Text {
   end = row.kind.end
   name = thermometer_for(end)
   var lines = ""
   if row.held is some(reading) {
-    lines.add("The {name} thermometer gave the {end.name} temperature, {between(reading)}.\n")
+    lines.add("The {name} thermometer gave the {end.name} temperature, {between(reading)}.")
+    lines.add("{record_date(reading, month)}\n")
   }
 
   for stray in row.uncounted {
@@ -130,7 +137,7 @@ fn thermometer_lines(row: ExtremeRow) -> Text {
   lines
 }
 
-fn extremes_section(rows: [ExtremeRow]) -> Text {
+fn extremes_section(month: time.YearMonth, rows: [ExtremeRow]) -> Text {
   header: List<Text> = ["", "Value", "First read", "Days missing"]
   stand_in = if rows.any(row => row.is_wind_as_gust) {
     "No gust was logged with the highest wind, so that wind stands as the highest gust.\n"
@@ -147,7 +154,7 @@ fn extremes_section(rows: [ExtremeRow]) -> Text {
   "EXTREMES\n"
     + unicode.format_table([header] + rows.map(extreme_cells), [:left, :right, :left, :right])
     + stand_in
-    + rows.map(thermometer_lines).join("")
+    + rows.map(row => thermometer_lines(row, month)).join("")
     + caution
 }
 
@@ -252,7 +259,7 @@ pub fn text(station: Station, figures: Summary) -> Text {
   [
     heading(station, figures),
     means_section(station, figures.means) + coverage_line(figures),
-    extremes_section(figures.extremes),
+    extremes_section(figures.month, figures.extremes),
     records_section(figures.month, figures.records),
     wind_section(figures.wind_table)
       + resultant_line(figures.resultant)
