@@ -7,49 +7,51 @@ import ./measures { Celsius }
 // How many minutes of a period may lie outside its day or month.
 pub type Slack = Int where 0 <= it <= 720
 
-// The thermometer was reset at `from`, and read at `to`.
-pub data HeldReading { from: Minute, to: Minute, value: Celsius } where from < to
+// A period's times. The thermometers were reset at `from`, and read at `to`.
+pub data Span { from: Minute, to: Minute } where from < to
 
-pub fn HeldReading.when_read(self) -> Reading { Reading { time: @to, value: @value } }
+pub data HeldReading { span: Span, value: Celsius }
+
+pub fn HeldReading.when_read(self) -> Reading { Reading { time: @span.to, value: @value } }
 
 // Whether the periods are in order of time, and at most touch.
 pub spec fn are_in_order(readings: [HeldReading]) -> Bool {
   every j in 0..readings.size {
-    every i in 0..j { readings[i].to <= readings[j].from }
+    every i in 0..j { readings[i].span.to <= readings[j].span.from }
   }
 }
 
-pub spec fn overlap(reading: HeldReading, start: Int, end: Int) -> Int {
-  max(0, min(reading.to, end) - max(reading.from, start))
+pub spec fn overlap(span: Span, start: Int, end: Int) -> Int {
+  max(0, min(span.to, end) - max(span.from, start))
 }
 
 // `home` is a day or a month. It has to hold more of the period than lies before it, and no less
 // than lies after it.
-pub spec fn belongs(reading: HeldReading, home: Period, slack: Slack) -> Bool {
-  before = overlap(reading, reading.from, home.start)
-  inside = overlap(reading, home.start, home.end)
-  after = overlap(reading, home.end, reading.to)
+pub spec fn belongs(span: Span, home: Period, slack: Slack) -> Bool {
+  before = overlap(span, span.from, home.start)
+  inside = overlap(span, home.start, home.end)
+  after = overlap(span, home.end, span.to)
   inside > before and inside >= after and before + after <= slack
 }
 
-pub fn HeldReading.minutes_in(self, span: Period) -> Int {
-  claim result == overlap(self, span.start, span.end)
+pub fn Span.minutes_in(self, period: Period) -> Int {
+  claim result == overlap(self, period.start, period.end)
 
-  max(0, min(@to, span.end) - max(@from, span.start))
+  max(0, min(@to, period.end) - max(@from, period.start))
 }
 
 // Of two middle minutes this is the earlier, so that an even split goes to the earlier day.
-fn HeldReading.middle(self) -> Minute { @from + (@to - @from - 1) / 2 }
+fn Span.middle(self) -> Minute { @from + (@to - @from - 1) / 2 }
 
 // A day or a month that holds most of a period holds its middle.
-pub fn HeldReading.belongs_to(self, home: Period, slack: Slack) -> Bool {
+pub fn Span.belongs_to(self, home: Period, slack: Slack) -> Bool {
   require home.end - home.start >= minutes_per_day
   claim result == belongs(self, home, slack)
 
   home.has(@middle()) and @to - @from - @minutes_in(home) <= slack
 }
 
-pub fn HeldReading.has_month(self, slack: Slack) -> Bool {
+pub fn Span.has_month(self, slack: Slack) -> Bool {
   claim result == any month: time.YearMonth {
     belongs(self, Period(month.first_day(), month.last_day()), slack)
   }
@@ -60,13 +62,13 @@ pub fn HeldReading.has_month(self, slack: Slack) -> Bool {
 
 // Periods never overlap, so no minute is counted twice.
 pub spec fn is_covered(day: Period, readings: [HeldReading], slack: Slack) -> Bool {
-  own = readings.filter(reading => belongs(reading, day, slack))
-  1440 - own.sum(reading => overlap(reading, day.start, day.end)) <= slack
+  own = readings.filter(reading => belongs(reading.span, day, slack))
+  1440 - own.sum(reading => overlap(reading.span, day.start, day.end)) <= slack
 }
 
 pub fn covers(readings: [HeldReading], day: Period, slack: Slack) -> Bool {
   claim result == is_covered(day, readings, slack)
 
-  own = readings.filter(reading => reading.belongs_to(day, slack))
-  minutes_per_day - own.sum(reading => reading.minutes_in(day)) <= slack
+  own = readings.filter(reading => reading.span.belongs_to(day, slack))
+  minutes_per_day - own.sum(reading => reading.span.minutes_in(day)) <= slack
 }

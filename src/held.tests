@@ -1,9 +1,11 @@
 // A period is written as "MM-DD HH:MM MM-DD HH:MM", in 2026.
-fn held(period: Str) -> HeldReading {
+fn span_of(period: Str) -> Span {
   from = clock.parse("2026-{period[..11]}") else panic("it's a time")
   to = clock.parse("2026-{period[12..]}") else panic("it's a time")
-  HeldReading { from, to, value: -20 }
+  Span { from, to }
 }
+
+fn held(period: Str) -> HeldReading { HeldReading { span: span_of(period), value: -20 } }
 
 fn july(first: time.Day, last: time.Day) -> Period {
   Period(
@@ -27,7 +29,8 @@ test "a period belongs to the day that holds most of it, if no more than the sla
     ("07-10 23:30 07-12 00:31", 60, []),
     ("07-10 09:00 07-13 09:00", 720, []),
   )
-  expect [9, 10, 11, 12, 13].filter(day => held(period).belongs_to(july(day, day), slack)) == days
+  expect [9, 10, 11, 12, 13].filter(day => span_of(period).belongs_to(july(day, day), slack))
+    == days
 }
 
 test "the same rule gives a period's month" {
@@ -42,8 +45,8 @@ test "the same rule gives a period's month" {
     ("06-30 20:00 08-01 05:00", true, true),
     ("06-30 20:00 08-01 05:01", false, false),
   )
-  expect held(period).belongs_to(july(1, 31), 540) == is_in_july
-  expect held(period).has_month(540) == has_month
+  expect span_of(period).belongs_to(july(1, 31), 540) == is_in_july
+  expect span_of(period).has_month(540) == has_month
 }
 
 test "a day is covered if its own periods leave no more of it than the slack" {

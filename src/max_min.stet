@@ -1,6 +1,6 @@
 // Reads the file of the maximum and minimum thermometers.
-import ./clock { Minute }
-import ./held { HeldReading, are_in_order }
+import ./clock
+import ./held { HeldReading, Span, are_in_order }
 import ./measures { Tenths }
 import ./outages { Downtime, Instrument, Outage, is_out_during }
 import ./sheet { Mistake, Row }
@@ -13,7 +13,7 @@ pub fn MaxMin.filter(self, keep: fn(HeldReading) -> Bool) -> MaxMin {
 }
 
 spec fn respects(reading: HeldReading, instrument: Instrument, outages: [Outage]) -> Bool {
-  not is_out_during(outages, instrument, reading.from, reading.to)
+  not is_out_during(outages, instrument, reading.span.from, reading.span.to)
 }
 
 // Whether each thermometer's periods are in order, and no outage of it touches any of them.
@@ -39,8 +39,8 @@ spec fn is_read(
   }
 
   found is some(reading)
-    and reading.from == from
-    and reading.to == to
+    and reading.span.from == from
+    and reading.span.to == to
     and Tenths.read(row.cell(column)) == reading.value
 }
 
@@ -54,16 +54,17 @@ fn read_row(row: Row, downtime: Downtime) -> (HeldReading?, HeldReading?) {
   from = row.time("from")
   to = row.time("to")
   if to <= from { fail row.mistake("to", "later than from") }
+  span = Span { from, to }
   maximum = if downtime.is_out_during(:max_thermometer, from, to) {
     none
   } else {
-    read_cell(row, "max_c", from, to)
+    read_cell(row, "max_c", span)
   }
 
   minimum = if downtime.is_out_during(:min_thermometer, from, to) {
     none
   } else {
-    read_cell(row, "min_c", from, to)
+    read_cell(row, "min_c", span)
   }
 
   if maximum is some(high) and minimum is some(low) and low.value > high.value {
@@ -73,8 +74,8 @@ fn read_row(row: Row, downtime: Downtime) -> (HeldReading?, HeldReading?) {
   (maximum, minimum)
 }
 
-fn read_cell(row: Row, column: Str, from: Minute, to: Minute) -> HeldReading? {
-  HeldReading { from, to, value: try row.optional_number(column, :temperature) }
+fn read_cell(row: Row, column: Str, span: Span) -> HeldReading? {
+  HeldReading { span, value: try row.optional_number(column, :temperature) }
 }
 
 data Entry { line: Int, reading: HeldReading }
@@ -88,13 +89,13 @@ fn put_in_order(take entries: List<Entry>, column: Str) -> List<HeldReading> {
     }) and (every entry in old entries { result.has(entry.reading) })
   }
 
-  entries.sort_by_int(entry => entry.reading.from)
+  entries.sort_by_int(entry => entry.reading.span.from)
   var readings = List<HeldReading>()
   for at, entry in entries {
     invariant are_in_order(readings) and readings.last() == entries[..at].last()?.reading
     invariant every done in entries[..at] { readings.has(done.reading) }
 
-    if at == 0 or entries[at - 1].reading.to <= entry.reading.from {
+    if at == 0 or entries[at - 1].reading.span.to <= entry.reading.span.from {
       readings.push(entry.reading)
     } else if entries[at - 1].reading != entry.reading {
       lines = "lines {entries[at - 1].line} and {entry.line}"

@@ -12,7 +12,7 @@ fn mistake_in(rows: [Str]) -> Text {
 }
 
 fn hours(from: Int, to: Int, value: Celsius) -> HeldReading {
-  HeldReading { from: from * 60, to: to * 60, value }
+  HeldReading { span: Span { from: from * 60, to: to * 60 }, value }
 }
 
 test "periods are put in order and may touch, and an empty cell is a missing reading" {

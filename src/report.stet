@@ -4,7 +4,7 @@ import time
 import unicode { Align }
 import ./clock
 import ./extremes { End }
-import ./held { HeldReading }
+import ./held { Span }
 import ./measures { Value }
 import ./monthly { Figure, Shortfall }
 import ./outages { Outage }
@@ -109,13 +109,13 @@ table thermometer_for(end: End) -> Str {
   :lowest  => "minimum"
 }
 
-fn between(reading: HeldReading) -> Text {
-  "between {clock.format(reading.from)} and {clock.format(reading.to)}"
+fn between(span: Span) -> Text {
+  "between {clock.format(span.from)} and {clock.format(span.to)}"
 }
 
 // A record that's filed by the date on which it was read could go to the next month.
-fn record_date(reading: HeldReading, month: time.YearMonth) -> Text {
-  is_late = clock.date_of(reading.to) > month.last_day()
+fn record_date(span: Span, month: time.YearMonth) -> Text {
+  is_late = clock.date_of(span.to) > month.last_day()
   if is_late { " As a record, its date is {month}." } else { "" }
 }
 
@@ -124,13 +124,13 @@ fn thermometer_lines(row: ExtremeRow, month: time.YearMonth) -> Text {
   name = thermometer_for(end)
   var lines = ""
   if row.held is some(reading) {
-    lines.add("The {name} thermometer gave the {end.name} temperature, {between(reading)}.")
-    lines.add("{record_date(reading, month)}\n")
+    lines.add("The {name} thermometer gave the {end.name} temperature, {between(reading.span)}.")
+    lines.add("{record_date(reading.span, month)}\n")
   }
 
   for stray in row.uncounted {
     lines.add(
-      "A {name} of {stray.value}, {between(stray)}, may be another month's and isn't counted.\n"
+      "A {name} of {stray.value}, {between(stray.span)}, may be another month's and isn't counted.\n"
     )
   }
 

@@ -6,7 +6,7 @@ import ./blizzard { Evidence, Verdict }
 import ./clock { Period }
 import ./daily { Reading }
 import ./extremes { End, Kind }
-import ./held { HeldReading, Slack }
+import ./held { HeldReading, Slack, Span }
 import ./max_min { MaxMin }
 import ./measures { Element, Tenths, Value }
 import ./monthly { Figure, Gaps, MonthRule }
@@ -149,7 +149,7 @@ fn day_speed(in_day: [Observation], station: Station) -> Value? {
 fn own_periods(home: Period, thermometers: MaxMin, slack: Slack) -> MaxMin {
   claim result == belonging_to(home, thermometers, slack)
 
-  thermometers.filter(reading => reading.belongs_to(home, slack))
+  thermometers.filter(reading => reading.span.belongs_to(home, slack))
 }
 
 // `own` has one thermometer's periods that belong to the day.
@@ -230,11 +230,11 @@ fn wind_above_gusts(in_month: [Observation]) -> Reading? {
   if speed.value > gust.value { speed } else { none }
 }
 
-fn strays_into(month: Period, reading: HeldReading, slack: Slack) -> Bool {
+fn strays_into(month: Period, span: Span, slack: Slack) -> Bool {
   require month.start < month.end
-  claim result == is_stray(reading, month, slack)
+  claim result == is_stray(span, month, slack)
 
-  reading.minutes_in(month) > 0 and not reading.has_month(slack)
+  span.minutes_in(month) > 0 and not span.has_month(slack)
 }
 
 // `own` belong to the month. `strays` are partly in it, but belong to no month.
@@ -247,7 +247,7 @@ fn month_periods(thermometers: MaxMin, month: Period, slack: Slack) -> MonthPeri
 
   MonthPeriods {
     own: own_periods(month, thermometers, slack),
-    strays: thermometers.filter(reading => strays_into(month, reading, slack)),
+    strays: thermometers.filter(reading => strays_into(month, reading.span, slack)),
   }
 }
 

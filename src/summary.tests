@@ -554,7 +554,7 @@ test "the random periods reach every outcome" {
 
   // An extreme may be read after its month has ended.
   late = with_file.filter(summary => summary.extremes.any(row => {
-    row.held is some(period) and clock.date_of(period.to).year_month() != summary.month
+    row.held is some(period) and clock.date_of(period.span.to).year_month() != summary.month
   }))
 
   expect late.size > 3

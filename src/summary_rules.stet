@@ -98,44 +98,39 @@ spec fn has_only_calms_for_wind(
 
 spec fn belonging_to(home: Period, thermometers: MaxMin, slack: Slack) -> MaxMin {
   MaxMin {
-    maxima: thermometers.maxima.filter(reading => held.belongs(reading, home, slack)),
-    minima: thermometers.minima.filter(reading => held.belongs(reading, home, slack)),
+    maxima: thermometers.maxima.filter(reading => held.belongs(reading.span, home, slack)),
+    minima: thermometers.minima.filter(reading => held.belongs(reading.span, home, slack)),
   }
 }
 
 // A period counts toward one day at most, and toward one month at most, which is that day's.
-pub proof fn a_period_counts_once(
-  reading: HeldReading,
-  slack: Slack,
-  date: time.Date,
-  other: time.Date,
-) {
-  claim if held.belongs(reading, day_period(date), slack)
-      and held.belongs(reading, day_period(other), slack) {
+pub proof fn a_period_counts_once(span: Span, slack: Slack, date: time.Date, other: time.Date) {
+  claim if held.belongs(span, day_period(date), slack)
+      and held.belongs(span, day_period(other), slack) {
     date == other
   }
 
-  claim if held.belongs(reading, month_period(date.year_month()), slack)
-      and held.belongs(reading, month_period(other.year_month()), slack) {
+  claim if held.belongs(span, month_period(date.year_month()), slack)
+      and held.belongs(span, month_period(other.year_month()), slack) {
     date.year_month() == other.year_month()
   }
 
-  claim if held.belongs(reading, day_period(date), slack) {
-    held.belongs(reading, month_period(date.year_month()), slack)
+  claim if held.belongs(span, day_period(date), slack) {
+    held.belongs(span, month_period(date.year_month()), slack)
   }
 }
 
-spec fn is_stray(reading: HeldReading, month: Period, slack: Slack) -> Bool {
+spec fn is_stray(span: Span, month: Period, slack: Slack) -> Bool {
   opaque
-  reading.from < month.end
-    and month.start < reading.to
-    and every other: time.YearMonth { not held.belongs(reading, month_period(other), slack) }
+  span.from < month.end
+    and month.start < span.to
+    and every other: time.YearMonth { not held.belongs(span, month_period(other), slack) }
 }
 
 spec fn strays_in(month: Period, thermometers: MaxMin, slack: Slack) -> MaxMin {
   MaxMin {
-    maxima: thermometers.maxima.filter(reading => is_stray(reading, month, slack)),
-    minima: thermometers.minima.filter(reading => is_stray(reading, month, slack)),
+    maxima: thermometers.maxima.filter(reading => is_stray(reading.span, month, slack)),
+    minima: thermometers.minima.filter(reading => is_stray(reading.span, month, slack)),
   }
 }
 
@@ -246,7 +241,7 @@ spec fn is_extreme_row_of(row: ExtremeRow, taken: [Observation], own: MaxMin, da
   is_extreme(row.reading?.value, row.kind, taken, own)
     and (if row.held is some(period) {
       held_in(own, row.kind).has(period)
-        and row.reading == Reading { time: period.to, value: period.value }
+        and row.reading == Reading { time: period.span.to, value: period.value }
         and every reading in readings { reading.value != period.value }
     } else if row.reading is some(reading) {
       readings.has(reading)
