@@ -12,6 +12,9 @@ pub fn MaxMin.filter(self, keep: fn(HeldReading) -> Bool) -> MaxMin {
   MaxMin { maxima: @maxima.filter(keep), minima: @minima.filter(keep) }
 }
 
+// `spans` has every row's period, even if its cells are empty or void, so they may overlap.
+pub data MaxMinFile { readings: MaxMin = MaxMin {}, spans: List<Span> = [] }
+
 spec fn respects(reading: HeldReading, instrument: Instrument, outages: [Outage]) -> Bool {
   not is_out_during(outages, instrument, reading.span.from, reading.span.to)
 }
@@ -44,11 +47,14 @@ spec fn is_read(
     and Tenths.read(row.cell(column)) == reading.value
 }
 
-// Returns the row's maximum and minimum. The cell of a thermometer that was out isn't even read.
-fn read_row(row: Row, downtime: Downtime) -> (HeldReading?, HeldReading?) {
+// Returns the row's period, maximum and minimum. The cell of a thermometer that was out isn't even
+// read.
+fn read_row(row: Row, downtime: Downtime) -> (Span, HeldReading?, HeldReading?) {
   claim if succeeds {
-    is_read(result.0, row, "max_c", :max_thermometer, downtime.outages)
-      and is_read(result.1, row, "min_c", :min_thermometer, downtime.outages)
+    clock.parse(row.cell("from")) == result.0.from
+      and clock.parse(row.cell("to")) == result.0.to
+      and is_read(result.1, row, "max_c", :max_thermometer, downtime.outages)
+      and is_read(result.2, row, "min_c", :min_thermometer, downtime.outages)
   }
 
   from = row.time("from")
@@ -71,7 +77,7 @@ fn read_row(row: Row, downtime: Downtime) -> (HeldReading?, HeldReading?) {
     fail row.mistake("min_c", "empty, or at most max_c")
   }
 
-  (maximum, minimum)
+  (span, maximum, minimum)
 }
 
 fn read_cell(row: Row, column: Str, span: Span) -> HeldReading? {
@@ -106,19 +112,21 @@ fn put_in_order(take entries: List<Entry>, column: Str) -> List<HeldReading> {
   readings
 }
 
-pub fn parse(text: Str, outages: [Outage]) -> MaxMin {
-  claim if succeeds { result.is_sound(outages) }
+pub fn parse(text: Str, outages: [Outage]) -> MaxMinFile {
+  claim if succeeds { result.readings.is_sound(outages) }
 
   downtime = Downtime(outages)
-  var maxima = List<Entry>(), minima = List<Entry>()
+  var maxima = List<Entry>(), minima = List<Entry>(), spans = List<Span>()
   sheet.each_row(text, ["from", "to", "max_c", "min_c"], row => {
     invariant every entry in maxima { respects(entry.reading, :max_thermometer, outages) }
     invariant every entry in minima { respects(entry.reading, :min_thermometer, outages) }
 
-    (maximum, minimum) = read_row(row, downtime)
+    (span, maximum, minimum) = read_row(row, downtime)
+    spans.push(span)
     if maximum is some(reading) { maxima.push(Entry { line: row.line, reading }) }
     if minimum is some(reading) { minima.push(Entry { line: row.line, reading }) }
   })
 
-  MaxMin { maxima: put_in_order(maxima, "max_c"), minima: put_in_order(minima, "min_c") }
+  readings = MaxMin { maxima: put_in_order(maxima, "max_c"), minima: put_in_order(minima, "min_c") }
+  MaxMinFile { readings, spans }
 }

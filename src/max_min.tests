@@ -1,10 +1,12 @@
 import ./measures { Celsius }
 
 // Each row is written as "HH,HH,max_c,min_c", in hours of the first day of 1970.
-fn parse_rows(rows: [Str], outages: [Outage] = []) -> MaxMin {
+fn parse_file(rows: [Str], outages: [Outage]) -> MaxMinFile {
   lines = rows.map(row => "1970-01-01 {row[..2]}:00,1970-01-01 {row[3..5]}:00{row[5..]}\n")
   parse("from,to,max_c,min_c\n{lines.join("")}", outages)
 }
+
+fn parse_rows(rows: [Str], outages: [Outage] = []) -> MaxMin { parse_file(rows, outages).readings }
 
 fn mistake_in(rows: [Str]) -> Text {
   _ = parse_rows(rows) catch e { return e.message }
@@ -23,8 +25,10 @@ test "periods are put in order and may touch, and an empty cell is a missing rea
 }
 
 test "columns are found by name, and each is needed" {
-  expect parse("Min_C,to,remarks,from,max_c\n-9,1970-01-01T02:00,rime,1970-01-01 01:00,-2", [])
-    == MaxMin { maxima: [hours(1, 2, -2)], minima: [hours(1, 2, -9)] }
+  expect parse(
+    "Min_C,to,remarks,from,max_c\n-9,1970-01-01T02:00,rime,1970-01-01 01:00,-2",
+    [],
+  ).readings == MaxMin { maxima: [hours(1, 2, -2)], minima: [hours(1, 2, -9)] }
 
   expect parse("from,to,max_c\n", []) fails Mistake {
     message: "the first line has no column called min_c",
@@ -85,4 +89,10 @@ test "an outage of another instrument, or a minute away, voids nothing" {
 test "a reading that's void overlaps nothing" {
   out = Outage { instrument: :max_thermometer, from: 0, to: 0 }
   expect parse_rows(["00,06,-1,", "03,06,-3,"], [out]) == MaxMin { maxima: [hours(3, 6, -3)] }
+}
+
+test "a row's period is kept even if its cells are empty or void" {
+  out = Outage { instrument: :max_thermometer, from: 0, to: 0 }
+  expect parse_file(["03,06,,", "00,04,-1,"], [out])
+    == MaxMinFile { spans: [Span { from: 180, to: 360 }, Span { from: 0, to: 240 }] }
 }

@@ -7,7 +7,7 @@ import ./clock { Period }
 import ./daily { Reading }
 import ./extremes { End, Kind }
 import ./held { HeldReading, Slack, Span }
-import ./max_min { MaxMin }
+import ./max_min { MaxMin, MaxMinFile }
 import ./measures { Element, Tenths, Value }
 import ./monthly { Figure, Gaps, MonthRule }
 import ./observations { Observation }
@@ -316,15 +316,15 @@ pub fn summarize(
   month: time.YearMonth,
   station: Station,
   log: [Observation],
-  max_min: MaxMin?,
+  max_min: MaxMinFile?,
   outages: [Outage],
   past: [Record],
 ) -> Summary {
   proved require blizzard.is_in_order(log)
   proved require every seen in log { observations.respects(seen, outages) }
-  proved require if max_min is some(given) { given.is_sound(outages) }
+  proved require if max_min is some(given) { given.readings.is_sound(outages) }
   spec taken = taken_in(log, month_period(month))
-  spec all_periods = max_min else MaxMin {}
+  spec all_periods = (max_min else MaxMinFile {}).readings
   spec counted = belonging_to(month_period(month), all_periods, station.max_min_slack_minutes)
   spec strays = strays_in(month_period(month), all_periods, station.max_min_slack_minutes)
   claim result.month == month and has_each_day(result.days, month)
@@ -404,7 +404,8 @@ pub fn summarize(
     narrowing(log, whole_month, day_period(date))
   }
 
-  thermometers = max_min else MaxMin {}
+  file = max_min else MaxMinFile {}
+  thermometers = file.readings
   periods = month_periods(thermometers, whole_month, station.max_min_slack_minutes)
   evidence = Evidence(log, station.blizzard)
   days = dates.map(date => summarize_day(date, in_month, thermometers, evidence, station))

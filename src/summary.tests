@@ -200,7 +200,7 @@ type Trial {
   log: List<Logged>,
   periods: List<LoggedPeriod>,
   observed: List<Observation>,
-  thermometers: MaxMin?,
+  thermometers: MaxMinFile?,
   summary: Summary,
 }
 
