@@ -969,6 +969,50 @@ test "each thermometer has its own periods, outages and missing days" with scena
   })
 }
 
+test "a thermometer's outage is listed if it touches one of the month's own periods"
+    with scenarios {
+  cells = each("1,", ",-25", ",")
+  with_tool(() => {
+    write_max_min(
+      [
+        "06-30 09:00,07-01 09:00,-15,-25",
+        "07-31 09:00,08-01 09:00,{cells}",
+        "08-01 09:00,08-02 09:00,-15,-25",
+      ],
+      slack: 540,
+    )
+    write_file(
+      "outages.csv",
+      """
+        instrument,from,to
+        min_thermometer,2026-06-30 10:00,2026-06-30 11:00
+        max_thermometer,2026-08-01 05:00,2026-08-01 06:00
+        thermometer,2026-08-01 05:00,2026-08-01 06:00
+        min_thermometer,2026-08-01 09:00,2026-08-01 10:00
+        max_thermometer,2026-08-01 09:01,
+        """,
+    )
+    command = "{with_max_min} --outages outages.csv"
+    expect printed("Highest temperature (C)", command) == "-20.0 2026-07-01 00:00 0"
+    expect run_command(command).stdout.cut_text("OUTAGES\n").1 == """
+      max_thermometer  from 2026-08-01 05:00 to 2026-08-01 06:00
+      min_thermometer  from 2026-08-01 09:00 to 2026-08-01 10:00
+
+      """
+  })
+}
+
+test "an outage that ends before the month is listed if it touches the month's first period"
+    with scenarios {
+  (to, is_listed) = each(("06-30 20:59", false), ("06-30 21:00", true))
+  with_tool(() => {
+    write_max_min(["06-30 21:00,07-01 21:00,-15,-25"], slack: 540)
+    write_file("outages.csv", "instrument,from,to\nmin_thermometer,2026-06-01 00:00,2026-{to}\n")
+    expect printed("min_thermometer", "{with_max_min} --outages outages.csv")
+      == if is_listed { "from 2026-06-01 00:00 to 2026-{to}" } else { "no such line" }
+  })
+}
+
 test "a file with no periods adds only the count of days covered" with scenarios {
   with_tool(() => {
     write_max_min([])
