@@ -11,7 +11,7 @@ import ./max_min { MaxMin, MaxMinFile }
 import ./measures { Element, Tenths, Value }
 import ./monthly { Figure, Gaps, MonthRule }
 import ./observations { Observation }
-import ./outages { Outage }
+import ./outages { Outage, is_out_during }
 import ./records { Category, Record, Standing }
 import ./station { Normals, Station }
 import ./vector_mean { Resultant }
@@ -393,6 +393,20 @@ pub fn summarize(
   claim every day in result.days {
     if has_only_calms_for_wind(day.date, log, station.calm_below_kt) { day.speed is none }
   }
+
+  spec spans = (max_min else MaxMinFile {}).spans
+  claim result.outages == outages.filter(outage => {
+    is_listed(outage, month_period(month), spans, station.max_min_slack_minutes)
+  })
+
+  // No outage costs one of the month's own periods a reading without being listed.
+  claim lists_voiding(
+    result.outages,
+    outages,
+    month_period(month),
+    spans,
+    station.max_min_slack_minutes,
+  )
 
   whole_month = Period(month.first_day(), month.last_day())
   in_month = observed_in(log, whole_month)

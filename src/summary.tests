@@ -311,9 +311,13 @@ fn Trial.home_of(self, row: LoggedPeriod, holder_of: fn(Int) -> Int) -> Int? {
   first + (try counts.find(most))
 }
 
+fn Trial.month_of(self, row: LoggedPeriod) -> Int? {
+  end = days_in(@month) * 1440
+  @home_of(row, minute => if minute < 0 { -1 } else if minute < end { 0 } else { 1 })
+}
+
 // Returns the readings of the thermometer that a mean is taken from, if any, in order of time.
 fn Trial.placed(self, mean: Mean) -> List<Placed> {
-  end = days_in(@month) * 1440
   @periods.filter_map(row => {
     value = try match mean {
       :daily_maximum => row.maximum
@@ -322,8 +326,7 @@ fn Trial.placed(self, mean: Mean) -> List<Placed> {
     }
 
     day = @home_of(row, minute => minute.floor_div(1440))
-    month = @home_of(row, minute => if minute < 0 { -1 } else if minute < end { 0 } else { 1 })
-    Placed { from: row.from, to: row.to, value, day, month }
+    Placed { from: row.from, to: row.to, value, day, month: @month_of(row) }
   })
 }
 
@@ -566,6 +569,61 @@ test "the random periods reach every outcome" {
     expect own.count(day => day.temperature is none) > 50
       and own.count(day => day.temperature is not none) > 50
   }
+}
+
+data LoggedOutage { instrument: Text, from: Int, to: Int? }
+
+// Each begins or ends within a minute of one of the month's ends, or of a period's end near those.
+fn Trial.random_outages(self, edit rng: random.Rng) -> List<LoggedOutage> {
+  end = days_in(@month) * 1440
+  edges =
+    @periods.map(row => row.to).filter(to => min(to.abs(), (to - end).abs()) <= 1440) + [0, end]
+  List.filled_by(40, _ => {
+    instrument = Instrument.all[one_of(edit rng, [rng.below(5), 5, 6])].name
+    edge = one_of(edit rng, edges) + rng.below(3) - 1
+    length = one_of(edit rng, [0, 60, 3000])
+    match rng.below(5) {
+      0 => LoggedOutage { instrument, from: edge, to: none }
+      1 | 2 => LoggedOutage { instrument, from: edge, to: edge + length }
+      else => LoggedOutage { instrument, from: edge - length, to: edge }
+    }
+  })
+}
+
+fn LoggedOutage.shares_a_minute(self, first: Int, last: Int) -> Bool {
+  max(@from, first) <= min(@to else last, last)
+}
+
+// Returns the lines of the printed list of outages, with single spaces.
+fn Trial.printed_outages(self, edit rng: random.Rng, drawn: [LoggedOutage]) -> List<Text> {
+  var file = "instrument,from,to\n"
+  for outage in drawn {
+    to = outage.to.map(minute => written_time(@month, minute)) else ""
+    file.add("{outage.instrument},{written_time(@month, outage.from)},{to}\n")
+  }
+
+  out = outages.parse(file)
+  thermometers =
+    @thermometers.map(_ => max_min.parse(written_max_min(edit rng, @month, @periods), out))
+  text = report.text(@station, summarize(@month, @station, [], thermometers, out, []))
+  text_after(text, "OUTAGES\n").lines().map(line => line.words().list().join(" "))
+}
+
+test "the printed outages match the model" (seed: u64) {
+  trial = Trial(seed)
+  var rng = random.new(seed +% 1)
+  drawn = trial.random_outages(edit rng)
+  own = trial.periods.filter(row => trial.month_of(row) == 0)
+  listed = drawn.filter(outage => {
+    outage.shares_a_minute(0, days_in(trial.month) * 1440 - 1)
+      or (outage.instrument.ends_with("_thermometer")
+        and own.any(row => outage.shares_a_minute(row.from, row.to)))
+  })
+
+  expect trial.printed_outages(edit rng, drawn) == listed.map(outage => {
+    end = outage.to.map(to => "to {written_time(trial.month, to)}") else "and still out"
+    "{outage.instrument} from {written_time(trial.month, outage.from)} {end}".replace("T", " ")
+  })
 }
 
 // Returns the figure that could set a record.

@@ -307,3 +307,37 @@ spec fn counts_each_wind(counts: [Int], taken: [Observation], calm_below: CalmLi
     counts[Int(heading)] == taken.count(seen => belongs_in(wind_in(seen, calm_below), heading))
   }
 }
+
+// Whether any minute of the outage lies from `first` to `last`.
+spec fn touches(outage: Outage, first: Int, last: Int) -> Bool {
+  outage.from <= last and not (outage.to is some(end) and end < first)
+}
+
+spec fn is_listed(outage: Outage, month: Period, spans: [Span], slack: Slack) -> Bool {
+  opaque
+  touches(outage, month.start, month.end - 1)
+    or (outage.instrument is :max_thermometer | :min_thermometer and any span in spans {
+      held.belongs(span, month, slack) and touches(outage, span.from, span.to)
+    })
+}
+
+// Whether the outage would by itself void the maximum or the minimum of that period.
+spec fn voids(outage: Outage, span: Span) -> Bool {
+  is_out_during([outage], :max_thermometer, span.from, span.to)
+    or is_out_during([outage], :min_thermometer, span.from, span.to)
+}
+
+spec fn lists_voiding(
+  listed: [Outage],
+  all: [Outage],
+  month: Period,
+  spans: [Span],
+  slack: Slack,
+) -> Bool {
+  opaque
+  every outage in all {
+    every span in spans {
+      if held.belongs(span, month, slack) and voids(outage, span) { listed.has(outage) }
+    }
+  }
+}
