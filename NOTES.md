@@ -18,6 +18,7 @@ None.
 12. No sector had the wind for longer than the one that's given as prevailing, for a day or for the month.
 13. The prevailing wind is never `none` if a day that it comes from had a half-read wind.
 14. A day's mean speed never rests on calms alone if that day had a direction without a speed.
+15. Every outage that voids a reading of one of the month's own periods is listed.
 
 ## Other rules
 - A mistake anywhere in a file, even in another month's row, stops the run, and nothing is printed. The cells of an instrument that's out aren't read, so they may hold anything, as long as the file is still CSV in UTF-8.
@@ -41,4 +42,4 @@ None.
 - Blowing snow isn't read, so fog in a long gale counts as a blizzard.
 - A run of missing days is counted within the month, but a blizzard is followed into the months on either side.
 - With no earlier record in the file, a figure isn't called a new record. A tie names the earliest year of the record.
-- An outage is listed if any minute of it is in the month.
+- Outages are listed in the order of their file.

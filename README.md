@@ -41,7 +41,7 @@ The summary then has the high that fell while a storm kept the observer indoors,
 
 **The max-min file** has the columns `from` (when the thermometers were reset), `to` (when they were read), `max_c` and `min_c`. Each row is a period, and its times, temperatures and empty cells are as in the observations. `to` has to be after `from`, and `min_c` can't be above `max_c`. Two periods with readings of the same thermometer may touch but not overlap, and a repeat that agrees counts once.
 
-**Outages** have the columns `instrument`, `from` and `to`. The instruments are `thermometer`, `barometer`, `anemometer`, `vane`, `visibility`, `max_thermometer` and `min_thermometer`. Both ends are included, and an empty `to` means that it's still out. An outage of the maximum or minimum thermometer that touches a period, even at an end, voids that thermometer's reading for it. A `thermometer` outage doesn't.
+**Outages** have the columns `instrument`, `from` and `to`. The instruments are `thermometer`, `barometer`, `anemometer`, `vane`, `visibility`, `max_thermometer` and `min_thermometer`. Both ends are included, and an empty `to` means that it's still out. An outage of the maximum or minimum thermometer that touches a period, even at an end, voids that thermometer's reading for it. A `thermometer` outage doesn't. The summary lists an outage if any minute of it is in the month. It also lists one of the maximum or minimum thermometer that touches a period that belongs to the month, even at an end, and whatever that row's temperatures are, even empty.
 
 **Records** have the columns `record`, `value` and `date` (a day or a month). They're for `highest_temperature`, `lowest_temperature`, `highest_pressure`, `lowest_pressure`, `highest_wind`, `highest_gust`, `warmest_month` and `coldest_month`. A month is compared with the best of the same month in earlier years, so just add a row for each new record. A record's date decides its month, so where the summary says `As a record, its date is 2026-07.`, use that date, and not the one on which it was read. Only this file gives past records, and earlier years in the log don't. The program never changes the file.
 

@@ -12,7 +12,7 @@ pub type Instrument =
   | min_thermometer
 
 // Both ends are included. `to` is none if the instrument is still out.
-pub data Outage { instrument: Instrument, from: Minute, to: Minute? }
+pub data Outage { instrument: Instrument, from: Minute, to: Minute? } where from <= (to else from)
 
 pub fn Outage.overlaps(self, first: Int, last: Int) -> Bool {
   @from <= last and first <= (@to else first)

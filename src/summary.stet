@@ -310,6 +310,34 @@ fn contender(
   }
 }
 
+fn listed_outages(outages: [Outage], month: Period, spans: [Span], slack: Slack) -> List<Outage> {
+  require month.start < month.end
+  claim result == outages.filter(outage => is_listed(outage, month, spans, slack))
+
+  // Each of the month's own periods overlaps it, so together with it they make one stretch of time.
+  var first = month.start, last = month.end - 1
+  for at, span in spans {
+    invariant first <= month.start and month.end - 1 <= last
+    invariant every done in spans[..at] {
+      if held.belongs(done, month, slack) { first <= done.from and done.to <= last }
+    }
+
+    invariant first == month.start
+      or any own in spans { held.belongs(own, month, slack) and own.from == first }
+    invariant last == month.end - 1
+      or any own in spans { held.belongs(own, month, slack) and own.to == last }
+
+    if not span.belongs_to(month, slack) { continue }
+    first = min(first, span.from)
+    last = max(last, span.to)
+  }
+
+  outages.filter(outage => match outage.instrument {
+    :max_thermometer | :min_thermometer => outage.overlaps(first, last)
+    else => outage.overlaps(month.start, month.end - 1)
+  })
+}
+
 // `log` is in order of time, with one observation for each time, and may cover other months too.
 // `max_min` is none if no file of the maximum and minimum thermometers was given.
 pub fn summarize(
@@ -465,6 +493,6 @@ pub fn summarize(
     records: record_rows,
     resultant: vector_mean.of_month(vectors, station.complete_month, station.calm_below_kt),
     wind_table: wind_table.build(winds, days.map(day => day.winds), station.complete_month),
-    outages: outages.filter(outage => outage.overlaps(whole_month.start, whole_month.end - 1)),
+    outages: listed_outages(outages, whole_month, file.spans, station.max_min_slack_minutes),
   }
 }

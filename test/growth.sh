@@ -64,3 +64,11 @@ each_minute instrument,from,to \
   'if (minute % 5 == 0) print "min_thermometer," time "," time' > outages.csv
 expect 'Days covered by the maximum thermometer: 31, and by the minimum: 0.' \
   --max-min max-min.csv --outages outages.csv
+
+# The last of July's periods touches the first of the many outages that come after the month.
+echo '2026-07-31 23:59,2026-08-01 00:00,-5,-35' >> max-min.csv
+each_minute instrument,from,to \
+  'if (month > 7) print "max_thermometer," time "," time' > outages.csv
+expect 'max_thermometer from 2026-08-01 00:00 to 2026-08-01 00:00' \
+  --max-min max-min.csv --outages outages.csv
+[ "$(grep -c '^max_thermometer' out)" = 1 ]
