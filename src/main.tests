@@ -1121,6 +1121,48 @@ test "ditto marks that would swallow a row are refused" with scenarios {
   })
 }
 
+test "a span of hours in a remark isn't taken for a row's date" with scenarios {
+  hours = each("0900-1200", "0600-0900", "1000-1100")
+  with_tool(() => {
+    write_file(
+      "outages.csv",
+      """
+        instrument,from,to,note
+        vane,2026-07-15 03:00,2026-07-15 20:00,"Iced, stuck, freed by hand
+        {hours} still stiff, so left out"
+        """,
+    )
+    write_file(
+      "log.csv",
+      """
+        time,temperature_c,pressure_hpa,wind_dir,wind_kt,gust_kt,visibility_m,remarks
+        2026-07-01 00:00,-20,990,90,10,,9000,"drift, fog, rime, snow,
+        {hours} halo, parhelia, pillar, arc"
+        """,
+    )
+    command = "{july} --outages outages.csv"
+    expect printed("vane", command) == "from 2026-07-15 03:00 to 2026-07-15 20:00"
+    expect printed("Lowest temperature (C)", command) == "-20.0 2026-07-01 00:00 31"
+  })
+}
+
+test "ditto marks are refused where a row's date is only a month" with scenarios {
+  with_tool(() => {
+    write_file(
+      "records.csv",
+      """
+        record,value,date,note
+        warmest_month,-16.8,2007-07,"
+        coldest_month,-24.1,2011-07,"
+        """,
+    )
+    expect run_command("{july} --records records.csv") == CommandResult {
+      exit_code: 1,
+      stderr: "weather-summary: records.csv: line 2: a quote that's left open takes in the next row\n",
+    }
+  })
+}
+
 test "a rule that's misspelled, left out or out of range is refused" with scenarios {
   (good, bad) = each(("min_readings", "min_reading"), (`"min_readings": 4,`, ""), (": 4", ": 0"))
   with_tool(() => {
