@@ -89,3 +89,29 @@ test "no three remarks lose a row" {
     }
   }
 }
+
+type Hour = Int where 0 <= it <= 24
+type MinuteOfHour = Int where 0 <= it <= 59
+
+test "a remark with any span of hours is read" (
+  from: (Hour, MinuteOfHour),
+  to: (Hour, MinuteOfHour),
+) {
+  hours = [from, to].map(((hour, minute)) => "{hour.zero_pad(2)}{minute.zero_pad(2)}").join("-")
+  for remark in ["iced,\n{hours}", "{hours} stiff,\nfreed", "iced, {hours}Z,\r\n{hours}, freed"] {
+    expect read("time,value\n2026-07-01 06:00,\"{remark}\"\n") == ["2026-07-01 06:00 {remark}"]
+  }
+}
+
+test "rows that ditto marks have joined are refused, whichever way their date is written" (
+  day: time.Date,
+) {
+  month = "{day.year_month()}"
+  for date in [month, " {month} ", "{day}", "{day} 06:00", "{day}T06:00"] {
+    for row in ["\",{date},1\n", "{date},\",1\r\n", "1,{date},\"\n", "\",1,{date}\r\n"] {
+      expect read("time,value,note\n{row}{row}") fails Mistake {
+        message: "line 2: a quote that's left open takes in the next row",
+      }
+    }
+  }
+}
