@@ -22,7 +22,7 @@ None.
 
 ## Other rules
 - A mistake anywhere in a file, even in another month's row, stops the run, and nothing is printed. The cells of an instrument that's out aren't read, so they may hold anything, as long as the file is still CSV in UTF-8.
-- A quoted cell may run over several lines. But if it has a date and as many commas as a row, it's taken for rows that stray quotes have joined, as ditto marks do, and is refused.
+- A quoted cell may run over several lines. But if it has a date and as many commas as a row, it's taken for rows that stray quotes have joined, as ditto marks do, and is refused. A span of hours, such as 0900-1200, isn't a date.
 - Rows for the same time count once if their readings agree, and are refused if they don't.
 - A time may have a T for its space, but no seconds or zone.
 - A wind direction of 0 or CALM is refused beside a speed that isn't calm.

@@ -52,13 +52,17 @@ fn check_header(names: [Text], columns: [Str]) fails Mistake {
 
 const separators = ascii_set(",\n")
 
+// A date may be only a month. But if more digits follow, as in 0900-1200, it's no month at all.
+fn begins_with_date(text: Str) -> Bool {
+  time.YearMonth.parse(text.first_bytes(7)) is not none and text.get(7) is not some('0'..='9')
+}
+
 // Two stray quotes, such as ditto marks, make one valid cell of the rows between them. Unlike a
 // remark of several lines, that cell has a whole row's commas, and the date that every row has.
 fn holds_a_row(cell: Str, width: Int) -> Bool {
   cell.has('\n')
     and cell.count(",") >= width - 1
-    and cell.split_in(separators)
-      .any(part => time.YearMonth.parse(part.trim().first_bytes(7)) is not none)
+    and cell.split_in(separators).any(part => begins_with_date(part.trim()))
 }
 
 // Returns false at the end of the file.
