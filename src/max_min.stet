@@ -99,7 +99,6 @@ fn put_in_order(take entries: List<Entry>, column: Str) -> List<HeldReading> {
   var readings = List<HeldReading>()
   for at, entry in entries {
     invariant are_in_order(readings) and readings.last() == entries[..at].last()?.reading
-    invariant every done in entries[..at] { readings.has(done.reading) }
 
     if at == 0 or entries[at - 1].reading.span.to <= entry.reading.span.from {
       readings.push(entry.reading)

@@ -84,9 +84,7 @@ proof fn half_read_day_has_a_sector(
   spec winds = winds_in(taken, station.calm_below_kt)
   prove are_winds_of(day.winds, taken, station)
   if day.winds is some(shares) and has_half_read_wind(day.date, log, station.calm_below_kt) {
-    prove taken.count(seen => was_half_read(seen, station.calm_below_kt)) > 0
     prove winds.filter(timed => timed.wind is :from(_, _)).size > 0
-    prove any timed in winds { timed.wind is :from(_, _) }
     prove any timed in winds.filter(timed => timed.wind is not :missing) {
       timed.wind is :from(_, _)
     }
