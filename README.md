@@ -53,7 +53,7 @@ The summary then has the high that fell while a storm kept the observer indoors,
 | `complete_month` | A monthly mean is withheld if more than `max_missing_days` have no value, or more than `max_missing_in_a_row` in a row. |
 | `calm_below_kt` | A slower wind is calm. |
 | `blizzard` | A wind of at least `min_wind_kt`, a visibility of at most `max_visibility_m` and, if it's given, a temperature of at most `max_temperature_c`. Such readings have to span `min_minutes`, at most `max_gap_minutes` apart, with none between them that shows otherwise. |
-| `max_min_slack_minutes` | Optional, from 0 (the default) to 720. How much of a period may lie outside its day or month, and how much of a covered day its periods may leave out. |
+| `max_min_slack_minutes` | Optional, from 0 (the default) to 720. How much of a period may lie outside its day or month, and how much of a covered day its periods may leave out. **Set it to allow for your latest reading of the thermometers.** With 540, a period from 09:01 to 09:01 belongs to no day, and is left out of the daily values. |
 | `normals` | Optional means for each calendar `month`: `temperature_c`, `daily_maximum_c`, `daily_minimum_c`, `pressure_hpa` and `wind_kt`. |
 
 ## How the figures are formed
@@ -74,21 +74,24 @@ The summary then has the high that fell while a storm kept the observer indoors,
 
 ## What's proved, and what's tested
 Proved of `summarize`, which works out all the figures, for every month, station and log, and any periods and past records. [src/summary_rules.stet](src/summary_rules.stet) spells out its claims.
-- The summary has each day of the month. A day has a mean exactly when its readings meet `complete_day`. The mean lies between those readings, and is weighted and rounded as above.
+- The summary has each day of the month. A day has a mean exactly when its readings meet `complete_day` and, for the speed, the rule for directions without a speed. The mean lies between those readings, and is weighted and rounded as above.
 - A day has a maximum exactly when it's covered or its temperature readings are complete. That's the highest of its ordinary readings and its own periods' maxima. The same goes for its minimum.
 - A period belongs to one day at most, and to one month at most, which is that day's if it has a day. No day's maximum is above the month's highest temperature, and no day's minimum is below the lowest.
 - A monthly mean is withheld exactly when no day has a value, or too many days, or too many in a row, are missing. Otherwise it's the rounded mean of the daily values, and lies between them. Its counts of missing days are right, and its normal is the one that the station gives.
-- A day has a vector mean, and a prevailing wind or `none`, exactly when its winds are complete. The month's vector mean, prevailing wind and shares of time are withheld by the same rule as a monthly mean.
+- A day has a vector mean, and a prevailing wind or `none`, exactly when its winds are complete, by `complete_day` and the rule for half-read winds. The month's vector mean, prevailing wind and shares of time are withheld by the same rule as a monthly mean.
 - No sector had the wind for longer than the prevailing one, and none before it in the table had it for as long. That holds for a day, and for the month's days with complete winds. The wind really blew from that sector, and it's `none` exactly when every wind that counts was calm or variable.
+- The prevailing wind is never `none`, for a day or for the month, if a day that it comes from had a half-read wind.
+- A day that had a direction without a speed has no mean speed if all the speeds that were read are calm.
 - The wind table's totals count each of the month's observations once, in its own sector or as calm, variable or missing. North has just the winds from 349 to 11 degrees that aren't calm.
 - An extreme was really read, and none of the month's readings of that kind goes beyond it. It's left out only if there are none. For temperatures, the month's own periods count as readings, but a period is named only if no ordinary reading equals it.
 - A period is pointed out as not counted exactly when it's partly in the month, belongs to no month, and goes beyond the month's extreme or there's none.
 - The highest wind stands as the highest gust exactly when gusts were logged and it's above them all. So a highest gust that's given, or compared with the record, is never below any of the month's winds or gusts.
 - Each extreme and the mean temperature are compared with the best record of their kind that the records file has for that month in earlier years. A new record beats every one of those, and a figure that equals the best is a tie. A withheld mean can't be the warmest or coldest month.
 - A day's `yes`, `no` or `unknown` is exactly what the blizzard rules above give. It's `yes` exactly when the readings show a blizzard that touches it, and never `no` while bad weather that was read leaves any of its minutes in doubt.
+- The outages that are listed are exactly those that the rule above gives, in their file's order. So every outage that voids a reading of one of the month's own periods is listed.
 
 These are proved of the readings, and can't speak for the time between them:
-- A wind of at least the calm limit with no direction is missing, and its time goes to the winds on either side. So while the vane is out, a few calms can make a day complete, and **a windy day can show `none`.**
+- A half-read wind's time goes to the winds on either side, so a day that passes the rules for them can still overstate its calms. A row with neither a direction nor a speed isn't half-read, even if both instruments were out. So **a day can show `none` and 0.0 kt though a wind blew unread,** in a gap that `complete_day` allows.
 - The gap after a day's last reading and before its first is shared between those two, so an evening reading can stand for part of that morning.
 - **A day can be `no` though a blizzard passed unread,** in a gap that `complete_day` allows.
 
@@ -99,12 +102,12 @@ Proved of the code around it:
 - A departure is the mean less its normal, and a withheld mean has none.
 
 Apart from that, the proofs begin at the values that were read. They end before the figures are printed, and are about runs that finish. These are only tested:
-- Reading the files: that a good row is accepted and kept, that each cell comes from the right column, and that times, outages, records and the station's rules are read rightly.
+- Reading the files: that a good row is accepted and kept, even a max-min row with no temperatures, that each cell comes from the right column, and that times, outages, records and the station's rules are read rightly.
 - That the month, and all that was read, reach `summarize`.
 - The speed and direction of a vector mean, with their rounding, the speed bands and the shares of time, including the one beside the prevailing wind.
-- Which reason is given for a withheld figure, that the first of equal extremes is shown, and which outages are listed.
-- The printed text, including which figure stands under which title, the line that says a wind stands as the gust, and the lines about the maximum and minimum thermometers.
+- Which reason is given for a withheld figure, and that the first of equal extremes is shown.
+- The printed text, including which figure stands under which title, the line that says a wind stands as the gust, and the lines about the maximum and minimum thermometers, with the date for a record.
 
-Random months are also read from CSV and compared with a slow model, for the daily values, means, extremes, records, wind table, vector means, prevailing winds, blizzard days and the lines about the maximum and minimum thermometers. They're of any length, with readings at any minute, and many around midnight. Most have periods, many of which just meet the slack or just miss it. The model leaves out normals, the word `CALM` and the list of outages, which have plain tests. Drawn winds and gusts, with many ties, check the printed highest gust. Other tests draw extra columns, and remarks with stray quotes, to see that no row is lost. A script times the program on long files of every kind.
+Random months are also read from CSV and compared with a slow model, for the daily values, means, extremes, records, wind table, vector means, prevailing winds, blizzard days, outages and the lines about the maximum and minimum thermometers. They're of any length, with readings at any minute, and many around midnight. Most have periods, many of which just meet the slack or just miss it. Some have many calms and half-read winds. The model leaves out normals and the word `CALM`, which have plain tests. Each of those months' extremes is also copied into a records file, by its printed date, to see that it stays in its month. Drawn winds and gusts, with many ties, check the printed highest gust. Other tests draw extra columns, and remarks with stray quotes, to see that no row is lost, and spans of hours, to see that none is taken for a date. A script times the program on long files of every kind.
 
 Checked at run time: the range of each number that's read, that a period ends after it begins, and that a day's readings are in order when they're averaged.

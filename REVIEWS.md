@@ -1,4 +1,5 @@
 # Reviews
+Both reviews below are closed. The two bugs are fixed, as are the first review's question 1 and the second's questions 1 and 5. For the other questions, the owner has decided that the behavior stays, and README.md says how to set the slack.
 
 ## 2027-01-07, at 844e357
 Two small bugs, and no figure that departs from README.md's rules. Every case below is July 2026 with example/station.json, and example/records.csv where a record is named.
