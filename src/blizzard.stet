@@ -1,7 +1,7 @@
 // Classifies days by the station's definition of a blizzard.
 part proofs/blizzard
 
-import ./clock { Minute, Period }
+import ./clock { Minute, Interval }
 import ./daily { AtLeastOne, DayRule }
 import ./measures { Celsius, Knots }
 import ./observations { Observation }
@@ -115,18 +115,18 @@ fn find_blizzards(judged: [Sighting], definition: Definition) -> List<Spell> {
 // sighting, the doubt has no end on that side.
 data Doubt { after: Minute?, before: Minute? }
 
-fn Doubt.reaches(self, day: Period) -> Bool {
+fn Doubt.reaches(self, day: Interval) -> Bool {
   not (@after is some(time) and time >= day.end - 1)
     and not (@before is some(time) and time <= day.start)
 }
 
-spec fn Doubt.covers(self, storm: Period) -> Bool {
+spec fn Doubt.covers(self, storm: Interval) -> Bool {
   (if @after is some(time) { time < storm.start })
     and (if @before is some(time) { storm.end <= time })
 }
 
-spec fn Doubt.span(self) -> Period {
-  Period {
+spec fn Doubt.interval(self) -> Interval {
+  Interval {
     start: if @after is some(time) { time + 1 } else { Int.min_value() },
     end: if @before is some(time) { time } else { Int.max_value() },
   }
@@ -138,7 +138,7 @@ pub spec fn is_in_order(log: [Observation]) -> Bool {
 
 // Whether a blizzard may have lasted all through `storm`, for all that the log shows: it's long
 // enough, bad weather was read in it, and no reading in it rules a blizzard out.
-spec fn may_have_raged(storm: Period, log: [Observation], definition: Definition) -> Bool {
+spec fn may_have_raged(storm: Interval, log: [Observation], definition: Definition) -> Bool {
   storm.end - storm.start >= definition.min_minutes
     and (any seen in log {
       storm.has(seen.time) and sign_of(seen, definition) is :met | :suspected
@@ -150,7 +150,7 @@ spec fn may_have_raged(storm: Period, log: [Observation], definition: Definition
 
 // Returns how far bad weather may have spread, wherever it may have lasted long enough.
 fn find_doubts(log: [Observation], definition: Definition) -> List<Doubt> {
-  claim every storm: Period {
+  claim every storm: Interval {
     if is_in_order(log) and may_have_raged(storm, log, definition) {
       any doubt in result { doubt.covers(storm) }
     }
@@ -158,7 +158,7 @@ fn find_doubts(log: [Observation], definition: Definition) -> List<Doubt> {
 
   // No doubt is groundless: a blizzard may have lasted all through it.
   claim if is_in_order(log) {
-    every doubt in result { may_have_raged(doubt.span(), log, definition) }
+    every doubt in result { may_have_raged(doubt.interval(), log, definition) }
   }
 
   var doubts = List<Doubt>(), last_clear: Minute? = none, was_bad = false
@@ -186,7 +186,7 @@ fn find_doubts(log: [Observation], definition: Definition) -> List<Doubt> {
     }
 
     // A storm that's been sighted is covered, or will be by the doubt that's still open.
-    invariant every storm: Period {
+    invariant every storm: Interval {
       if is_in_order(log)
           and may_have_raged(storm, log, definition)
           and (any i in 0..at {
@@ -239,19 +239,19 @@ spec fn shows_blizzard(from: Int, to: Int, log: [Observation], definition: Defin
     })
 }
 
-spec fn had_blizzard(day: Period, log: [Observation], definition: Definition) -> Bool {
+spec fn had_blizzard(day: Interval, log: [Observation], definition: Definition) -> Bool {
   any from: Minute, to: Minute {
     shows_blizzard(from, to, log, definition) and from < day.end and day.start <= to
   }
 }
 
-spec fn may_have_had_blizzard(day: Period, log: [Observation], definition: Definition) -> Bool {
-  any storm: Period {
+spec fn may_have_had_blizzard(day: Interval, log: [Observation], definition: Definition) -> Bool {
+  any storm: Interval {
     may_have_raged(storm, log, definition) and storm.start < day.end and day.start < storm.end
   }
 }
 
-spec fn fair_times(day: Period, log: [Observation], definition: Definition) -> [Minute] {
+spec fn fair_times(day: Interval, log: [Observation], definition: Definition) -> [Minute] {
   log
     .filter(seen => sign_of(seen, definition) == :ruled_out and day.start <= seen.time < day.end)
     .map(seen => seen.time)
@@ -261,7 +261,7 @@ pub type Verdict = yes | no | unknown
 
 // The rules in README.md, in terms of the log alone.
 pub spec fn verdict_by_rules(
-  day: Period,
+  day: Interval,
   log: [Observation],
   definition: Definition,
   rule: DayRule,
@@ -289,8 +289,8 @@ pub type Evidence {
     }
   }
   // The doubts cover the storms that may have raged, and nothing else.
-  claim every doubt in @doubts { may_have_raged(doubt.span(), @log, @definition) }
-  claim every storm: Period {
+  claim every doubt in @doubts { may_have_raged(doubt.interval(), @log, @definition) }
+  claim every storm: Interval {
     if may_have_raged(storm, @log, @definition) {
       any doubt in @doubts { doubt.covers(storm) }
     }
@@ -316,11 +316,11 @@ pub fn Evidence.new(log: [Observation], definition: Definition) -> Evidence {
   }
 }
 
-fn Evidence.touches(self, spell: Spell, day: Period) -> Bool {
+fn Evidence.touches(self, spell: Spell, day: Interval) -> Bool {
   @judged[spell.first].time < day.end and day.start <= @judged[spell.last].time
 }
 
-fn Evidence.clear_times(self, day: Period) -> List<Minute> {
+fn Evidence.clear_times(self, day: Interval) -> List<Minute> {
   claim result == fair_times(day, @log, @definition) by {
     clear_times_match_the_log(day, @log, @definition)
   }
@@ -330,7 +330,7 @@ fn Evidence.clear_times(self, day: Period) -> List<Minute> {
     .map(sighting => sighting.time)
 }
 
-pub fn Evidence.verdict(self, day: Period, rule: DayRule) -> Verdict {
+pub fn Evidence.verdict(self, day: Interval, rule: DayRule) -> Verdict {
   claim if result == :yes {
     any spell in @blizzards {
       is_blizzard(@judged, spell, @definition) and @touches(spell, day)
@@ -352,8 +352,8 @@ pub proof fn no_storm_is_denied(
   log: [Observation],
   definition: Definition,
   rule: DayRule,
-  day: Period,
-  storm: Period,
+  day: Interval,
+  storm: Interval,
 ) {
   require is_in_order(log)
   require may_have_raged(storm, log, definition), storm.start < day.end, day.start < storm.end

@@ -24,7 +24,7 @@ fn verdicts(hours: Str) -> List<Verdict> {
 
   evidence = Evidence(log, definition)
   List.filled_by(hours.size / 24, day => {
-    evidence.verdict(Period { start: day * 1440, end: (day + 1) * 1440 }, day_rule)
+    evidence.verdict(Interval { start: day * 1440, end: (day + 1) * 1440 }, day_rule)
   })
 }
 

@@ -8,14 +8,14 @@ pub type Minute = Int where -5_000_000_000 <= it <= 5_000_000_000
 
 pub fn midnight(date: time.Date) -> Minute { date.day_number() * minutes_per_day }
 
-// `end` is the first minute that's left out.
-pub data Period { start: Int, end: Int }
+// A stretch of time, such as a day, a month or a storm. `end` is the first minute that's left out.
+pub data Interval { start: Int, end: Int }
 
-pub fn Period.new(first: time.Date, last: time.Date) -> Period {
-  Period { start: midnight(first), end: midnight(last) + minutes_per_day }
+pub fn Interval.new(first: time.Date, last: time.Date) -> Interval {
+  Interval { start: midnight(first), end: midnight(last) + minutes_per_day }
 }
 
-pub fn Period.has(self, minute: Minute) -> Bool { @start <= minute < @end }
+pub fn Interval.has(self, minute: Minute) -> Bool { @start <= minute < @end }
 
 // Reads "2026-07-01 06:00", or the same with a T for the space.
 pub fn parse(text: Str) -> Minute? {

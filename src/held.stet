@@ -1,6 +1,6 @@
 // What a maximum or a minimum thermometer held, and which day and month that belongs to.
 import time
-import ./clock { Minute, Period, minutes_per_day }
+import ./clock { Minute, Interval, minutes_per_day }
 import ./daily { Reading }
 import ./measures { Celsius }
 
@@ -27,24 +27,24 @@ pub spec fn overlap(span: Span, start: Int, end: Int) -> Int {
 
 // `home` is a day or a month. It has to hold more of the period than lies before it, and no less
 // than lies after it.
-pub spec fn belongs(span: Span, home: Period, slack: Slack) -> Bool {
+pub spec fn belongs(span: Span, home: Interval, slack: Slack) -> Bool {
   before = overlap(span, span.from, home.start)
   inside = overlap(span, home.start, home.end)
   after = overlap(span, home.end, span.to)
   inside > before and inside >= after and before + after <= slack
 }
 
-pub fn Span.minutes_in(self, period: Period) -> Int {
-  claim result == overlap(self, period.start, period.end)
+pub fn Span.minutes_in(self, interval: Interval) -> Int {
+  claim result == overlap(self, interval.start, interval.end)
 
-  max(0, min(@to, period.end) - max(@from, period.start))
+  max(0, min(@to, interval.end) - max(@from, interval.start))
 }
 
 // Of two middle minutes this is the earlier, so that an even split goes to the earlier day.
 fn Span.middle(self) -> Minute { @from + (@to - @from - 1) / 2 }
 
 // A day or a month that holds most of a period holds its middle.
-pub fn Span.belongs_to(self, home: Period, slack: Slack) -> Bool {
+pub fn Span.belongs_to(self, home: Interval, slack: Slack) -> Bool {
   require home.end - home.start >= minutes_per_day
   claim result == belongs(self, home, slack)
 
@@ -53,20 +53,20 @@ pub fn Span.belongs_to(self, home: Period, slack: Slack) -> Bool {
 
 pub fn Span.has_month(self, slack: Slack) -> Bool {
   claim result == any month: time.YearMonth {
-    belongs(self, Period(month.first_day(), month.last_day()), slack)
+    belongs(self, Interval(month.first_day(), month.last_day()), slack)
   }
 
   month = clock.date_of(@middle()).year_month()
-  @belongs_to(Period(month.first_day(), month.last_day()), slack)
+  @belongs_to(Interval(month.first_day(), month.last_day()), slack)
 }
 
 // Periods never overlap, so no minute is counted twice.
-pub spec fn is_covered(day: Period, readings: [HeldReading], slack: Slack) -> Bool {
+pub spec fn is_covered(day: Interval, readings: [HeldReading], slack: Slack) -> Bool {
   own = readings.filter(reading => belongs(reading.span, day, slack))
   1440 - own.sum(reading => overlap(reading.span, day.start, day.end)) <= slack
 }
 
-pub fn covers(readings: [HeldReading], day: Period, slack: Slack) -> Bool {
+pub fn covers(readings: [HeldReading], day: Interval, slack: Slack) -> Bool {
   claim result == is_covered(day, readings, slack)
 
   own = readings.filter(reading => reading.span.belongs_to(day, slack))

@@ -7,8 +7,8 @@ fn span_of(period: Str) -> Span {
 
 fn held(period: Str) -> HeldReading { HeldReading { span: span_of(period), value: -20 } }
 
-fn july(first: time.Day, last: time.Day) -> Period {
-  Period(
+fn july(first: time.Day, last: time.Day) -> Interval {
+  Interval(
     time.Date { year: 2026, month: 7, day: first },
     time.Date { year: 2026, month: 7, day: last },
   )

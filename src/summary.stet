@@ -3,7 +3,7 @@ part summary_rules, proofs/summary
 
 import time
 import ./blizzard { Evidence, Verdict }
-import ./clock { Period }
+import ./clock { Interval }
 import ./daily { Reading }
 import ./extremes { End, Kind }
 import ./held { HeldReading, Slack, Span }
@@ -99,10 +99,10 @@ pub data Summary {
   outages: List<Outage>,
 }
 
-fn observed_in(log: [Observation], period: Period) -> List<Observation> {
-  claim result == taken_in(log, period)
+fn observed_in(log: [Observation], interval: Interval) -> List<Observation> {
+  claim result == taken_in(log, interval)
 
-  log.filter(observation => period.has(observation.time))
+  log.filter(observation => interval.has(observation.time))
 }
 
 fn readings_of(log: [Observation], element: Element) -> List<Reading> {
@@ -146,7 +146,7 @@ fn day_speed(in_day: [Observation], station: Station) -> Value? {
   daily.mean(speeds, station.complete_day)
 }
 
-fn own_periods(home: Period, thermometers: MaxMin, slack: Slack) -> MaxMin {
+fn own_periods(home: Interval, thermometers: MaxMin, slack: Slack) -> MaxMin {
   claim result == belonging_to(home, thermometers, slack)
 
   thermometers.filter(reading => reading.span.belongs_to(home, slack))
@@ -157,7 +157,7 @@ fn day_extreme(
   end: End,
   readings: [Reading],
   own: [HeldReading],
-  day: Period,
+  day: Interval,
   station: Station,
 ) -> DayExtreme {
   claim is_day_extreme(result, end, readings, own, day, station)
@@ -177,11 +177,12 @@ fn summarize_day(
   station: Station,
 ) -> Day {
   proved require evidence.definition == station.blizzard
-  proved require taken_in(in_month, day_period(date)) == taken_in(evidence.log, day_period(date))
+  proved require taken_in(in_month, day_interval(date))
+    == taken_in(evidence.log, day_interval(date))
   claim result.date == date and is_day_of(result, evidence.log, thermometers, station)
 
   rule = station.complete_day
-  whole_day = Period(date, date)
+  whole_day = Interval(date, date)
   in_day = observed_in(in_month, whole_day)
   own = own_periods(whole_day, thermometers, station.max_min_slack_minutes)
   temperatures = readings_of(in_day, :temperature)
@@ -230,7 +231,7 @@ fn wind_above_gusts(in_month: [Observation]) -> Reading? {
   if speed.value > gust.value { speed } else { none }
 }
 
-fn strays_into(month: Period, span: Span, slack: Slack) -> Bool {
+fn strays_into(month: Interval, span: Span, slack: Slack) -> Bool {
   require month.start < month.end
   claim result == is_stray(span, month, slack)
 
@@ -240,7 +241,7 @@ fn strays_into(month: Period, span: Span, slack: Slack) -> Bool {
 // `own` belong to the month. `strays` are partly in it, but belong to no month.
 data MonthPeriods { own: MaxMin, strays: MaxMin }
 
-fn month_periods(thermometers: MaxMin, month: Period, slack: Slack) -> MonthPeriods {
+fn month_periods(thermometers: MaxMin, month: Interval, slack: Slack) -> MonthPeriods {
   require month.start < month.end
   claim result.own == belonging_to(month, thermometers, slack)
   claim result.strays == strays_in(month, thermometers, slack)
@@ -310,7 +311,7 @@ fn contender(
   }
 }
 
-fn listed_outages(outages: [Outage], month: Period, spans: [Span], slack: Slack) -> List<Outage> {
+fn listed_outages(outages: [Outage], month: Interval, spans: [Span], slack: Slack) -> List<Outage> {
   require month.start < month.end
   claim result == outages.filter(outage => is_listed(outage, month, spans, slack))
 
@@ -351,10 +352,10 @@ pub fn summarize(
   proved require blizzard.is_in_order(log)
   proved require every seen in log { observations.respects(seen, outages) }
   proved require if max_min is some(given) { given.readings.is_sound(outages) }
-  spec taken = taken_in(log, month_period(month))
+  spec taken = taken_in(log, month_interval(month))
   spec all_periods = (max_min else MaxMinFile {}).readings
-  spec counted = belonging_to(month_period(month), all_periods, station.max_min_slack_minutes)
-  spec strays = strays_in(month_period(month), all_periods, station.max_min_slack_minutes)
+  spec counted = belonging_to(month_interval(month), all_periods, station.max_min_slack_minutes)
+  spec strays = strays_in(month_interval(month), all_periods, station.max_min_slack_minutes)
   claim result.month == month and has_each_day(result.days, month)
   claim result.observation_count == taken.size
   claim every day in result.days { is_day_of(day, log, all_periods, station) }
@@ -424,26 +425,26 @@ pub fn summarize(
 
   spec spans = (max_min else MaxMinFile {}).spans
   claim result.outages == outages.filter(outage => {
-    is_listed(outage, month_period(month), spans, station.max_min_slack_minutes)
+    is_listed(outage, month_interval(month), spans, station.max_min_slack_minutes)
   })
 
   // No outage costs one of the month's own periods a reading without being listed.
   claim lists_voiding(
     result.outages,
     outages,
-    month_period(month),
+    month_interval(month),
     spans,
     station.max_min_slack_minutes,
   )
 
-  whole_month = Period(month.first_day(), month.last_day())
+  whole_month = Interval(month.first_day(), month.last_day())
   in_month = observed_in(log, whole_month)
   dates = month.first_day().through(month.last_day())
   proof dates_fill_the_month(month)
   prove every date in dates {
-    taken_in(in_month, day_period(date)) == taken_in(log, day_period(date))
+    taken_in(in_month, day_interval(date)) == taken_in(log, day_interval(date))
   } by {
-    narrowing(log, whole_month, day_period(date))
+    narrowing(log, whole_month, day_interval(date))
   }
 
   file = max_min else MaxMinFile {}

@@ -2,12 +2,12 @@
 // none of the code's tables, so that a slip in one can't change the claims too.
 part of summary
 
-spec fn day_period(date: time.Date) -> Period {
-  Period { start: date.day_number() * 1440, end: (date.day_number() + 1) * 1440 }
+spec fn day_interval(date: time.Date) -> Interval {
+  Interval { start: date.day_number() * 1440, end: (date.day_number() + 1) * 1440 }
 }
 
-spec fn month_period(month: time.YearMonth) -> Period {
-  Period { start: day_period(month.first_day()).start, end: day_period(month.last_day()).end }
+spec fn month_interval(month: time.YearMonth) -> Interval {
+  Interval { start: day_interval(month.first_day()).start, end: day_interval(month.last_day()).end }
 }
 
 spec fn has_each_day(days: [Day], month: time.YearMonth) -> Bool {
@@ -16,8 +16,8 @@ spec fn has_each_day(days: [Day], month: time.YearMonth) -> Bool {
   }
 }
 
-spec fn taken_in(log: [Observation], period: Period) -> [Observation] {
-  log.filter(seen => period.start <= seen.time < period.end)
+spec fn taken_in(log: [Observation], interval: Interval) -> [Observation] {
+  log.filter(seen => interval.start <= seen.time < interval.end)
 }
 
 spec fn reading_in(seen: Observation, element: Element) -> Reading? {
@@ -66,7 +66,7 @@ spec fn are_winds_of(found: List<Share>?, taken: [Observation], station: Station
 
 spec fn has_half_read_wind(date: time.Date, log: [Observation], calm_below: CalmLimit) -> Bool {
   opaque
-  any seen in taken_in(log, day_period(date)) { was_half_read(seen, calm_below) }
+  any seen in taken_in(log, day_interval(date)) { was_half_read(seen, calm_below) }
 }
 
 // Whether directions with no speed outnumber the speeds that aren't calm, which don't make a
@@ -89,14 +89,14 @@ spec fn has_only_calms_for_wind(
   calm_below: CalmLimit,
 ) -> Bool {
   opaque
-  taken = taken_in(log, day_period(date))
+  taken = taken_in(log, day_interval(date))
   (any seen in taken { seen.direction is not none and seen.speed is none })
     and (every seen in taken {
       if seen.speed is some(speed) { speed < calm_below }
     })
 }
 
-spec fn belonging_to(home: Period, thermometers: MaxMin, slack: Slack) -> MaxMin {
+spec fn belonging_to(home: Interval, thermometers: MaxMin, slack: Slack) -> MaxMin {
   MaxMin {
     maxima: thermometers.maxima.filter(reading => held.belongs(reading.span, home, slack)),
     minima: thermometers.minima.filter(reading => held.belongs(reading.span, home, slack)),
@@ -105,29 +105,29 @@ spec fn belonging_to(home: Period, thermometers: MaxMin, slack: Slack) -> MaxMin
 
 // A period counts toward one day at most, and toward one month at most, which is that day's.
 pub proof fn a_period_counts_once(span: Span, slack: Slack, date: time.Date, other: time.Date) {
-  claim if held.belongs(span, day_period(date), slack)
-      and held.belongs(span, day_period(other), slack) {
+  claim if held.belongs(span, day_interval(date), slack)
+      and held.belongs(span, day_interval(other), slack) {
     date == other
   }
 
-  claim if held.belongs(span, month_period(date.year_month()), slack)
-      and held.belongs(span, month_period(other.year_month()), slack) {
+  claim if held.belongs(span, month_interval(date.year_month()), slack)
+      and held.belongs(span, month_interval(other.year_month()), slack) {
     date.year_month() == other.year_month()
   }
 
-  claim if held.belongs(span, day_period(date), slack) {
-    held.belongs(span, month_period(date.year_month()), slack)
+  claim if held.belongs(span, day_interval(date), slack) {
+    held.belongs(span, month_interval(date.year_month()), slack)
   }
 }
 
-spec fn is_stray(span: Span, month: Period, slack: Slack) -> Bool {
+spec fn is_stray(span: Span, month: Interval, slack: Slack) -> Bool {
   opaque
   span.from < month.end
     and month.start < span.to
-    and every other: time.YearMonth { not held.belongs(span, month_period(other), slack) }
+    and every other: time.YearMonth { not held.belongs(span, month_interval(other), slack) }
 }
 
-spec fn strays_in(month: Period, thermometers: MaxMin, slack: Slack) -> MaxMin {
+spec fn strays_in(month: Interval, thermometers: MaxMin, slack: Slack) -> MaxMin {
   MaxMin {
     maxima: thermometers.maxima.filter(reading => is_stray(reading.span, month, slack)),
     minima: thermometers.minima.filter(reading => is_stray(reading.span, month, slack)),
@@ -152,7 +152,7 @@ spec fn is_day_extreme(
   end: End,
   readings: [Reading],
   own: [HeldReading],
-  day: Period,
+  day: Interval,
   station: Station,
 ) -> Bool {
   is_complete = daily.meets_rule(readings.map(reading => reading.time), station.complete_day)
@@ -163,14 +163,14 @@ spec fn is_day_extreme(
 
 spec fn is_day_of(day: Day, log: [Observation], thermometers: MaxMin, station: Station) -> Bool {
   opaque
-  period = day_period(day.date)
-  taken = taken_in(log, period)
+  whole_day = day_interval(day.date)
+  taken = taken_in(log, whole_day)
   temperatures = readings_in(taken, :temperature)
-  own = belonging_to(period, thermometers, station.max_min_slack_minutes)
+  own = belonging_to(whole_day, thermometers, station.max_min_slack_minutes)
   rule = station.complete_day
   daily.is_mean_of(day.temperature, temperatures, rule)
-    and is_day_extreme(day.maximum, :highest, temperatures, own.maxima, period, station)
-    and is_day_extreme(day.minimum, :lowest, temperatures, own.minima, period, station)
+    and is_day_extreme(day.maximum, :highest, temperatures, own.maxima, whole_day, station)
+    and is_day_extreme(day.minimum, :lowest, temperatures, own.minima, whole_day, station)
     and daily.is_mean_of(day.pressure, readings_in(taken, :pressure), rule)
     and is_speed_of(day.speed, taken, station)
     and are_winds_of(day.winds, taken, station)
@@ -179,7 +179,7 @@ spec fn is_day_of(day: Day, log: [Observation], thermometers: MaxMin, station: S
     and (if day.prevailing is some(found) and day.winds is some(shares) {
       wind_table.is_prevailing(found, shares)
     })
-    and day.blizzard == blizzard.verdict_by_rules(period, log, station.blizzard, rule)
+    and day.blizzard == blizzard.verdict_by_rules(whole_day, log, station.blizzard, rule)
 }
 
 spec fn daily_values(days: [Day], mean: Mean) -> [Value?] {
@@ -313,7 +313,7 @@ spec fn touches(outage: Outage, first: Int, last: Int) -> Bool {
   outage.from <= last and not (outage.to is some(end) and end < first)
 }
 
-spec fn is_listed(outage: Outage, month: Period, spans: [Span], slack: Slack) -> Bool {
+spec fn is_listed(outage: Outage, month: Interval, spans: [Span], slack: Slack) -> Bool {
   opaque
   touches(outage, month.start, month.end - 1)
     or (outage.instrument is :max_thermometer | :min_thermometer and any span in spans {
@@ -330,7 +330,7 @@ spec fn voids(outage: Outage, span: Span) -> Bool {
 spec fn lists_voiding(
   listed: [Outage],
   all: [Outage],
-  month: Period,
+  month: Interval,
   spans: [Span],
   slack: Slack,
 ) -> Bool {

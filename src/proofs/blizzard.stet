@@ -35,7 +35,7 @@ proof fn spells_match_the_log(
     == shows_blizzard(judged[spell.first].time, judged[spell.last].time, log, definition)
 }
 
-proof fn shown_blizzard_is_found(evidence: Evidence, from: Minute, to: Minute, day: Period) {
+proof fn shown_blizzard_is_found(evidence: Evidence, from: Minute, to: Minute, day: Interval) {
   require shows_blizzard(from, to, evidence.log, evidence.definition)
   require from < day.end, day.start <= to
   claim any spell in evidence.blizzards { evidence.touches(spell, day) }
@@ -46,7 +46,7 @@ proof fn shown_blizzard_is_found(evidence: Evidence, from: Minute, to: Minute, d
   spells_match_the_log(evidence.judged, spell, evidence.log, evidence.definition)
 }
 
-proof fn blizzards_match_the_log(evidence: Evidence, day: Period) {
+proof fn blizzards_match_the_log(evidence: Evidence, day: Interval) {
   claim (any spell in evidence.blizzards { evidence.touches(spell, day) })
     == had_blizzard(day, evidence.log, evidence.definition)
 
@@ -61,7 +61,7 @@ proof fn blizzards_match_the_log(evidence: Evidence, day: Period) {
   }
 }
 
-proof fn clear_times_match_the_log(day: Period, log: [Observation], definition: Definition) {
+proof fn clear_times_match_the_log(day: Interval, log: [Observation], definition: Definition) {
   claim fair_times(day, log, definition)
     == judged_in(log, definition)
       .filter(sighting => sighting.sign == :ruled_out and day.has(sighting.time))

@@ -1,7 +1,7 @@
 // Lemmas for the claims on `summarize`.
 part of summary
 
-proof fn narrowing(log: [Observation], outer: Period, inner: Period) {
+proof fn narrowing(log: [Observation], outer: Interval, inner: Interval) {
   require outer.start <= inner.start, inner.end <= outer.end
   claim taken_in(taken_in(log, outer), inner) == taken_in(log, inner)
 }
@@ -17,14 +17,14 @@ proof fn day_is_within_extreme(
   day: Day,
   row: ExtremeRow,
   days: [Day],
-  month: Period,
+  month: Interval,
   log: [Observation],
   thermometers: MaxMin,
   station: Station,
 ) {
   spec slack = station.max_min_slack_minutes
 
-  require month.start <= day_period(day.date).start, day_period(day.date).end <= month.end
+  require month.start <= day_interval(day.date).start, day_interval(day.date).end <= month.end
   require is_day_of(day, log, thermometers, station)
   require is_extreme_row_of(
     row,
@@ -36,9 +36,9 @@ proof fn day_is_within_extreme(
   claim is_within_extreme(day, row)
 
   // Whatever counts toward the day counts toward the month.
-  spec on_day = belonging_to(day_period(day.date), thermometers, slack)
+  spec on_day = belonging_to(day_interval(day.date), thermometers, slack)
   spec in_month = belonging_to(month, thermometers, slack)
-  spec day_readings = readings_in(taken_in(log, day_period(day.date)), :temperature)
+  spec day_readings = readings_in(taken_in(log, day_interval(day.date)), :temperature)
   spec month_readings = readings_in(taken_in(log, month), :temperature)
   prove every reading in on_day.maxima { in_month.maxima.has(reading) }
   prove every reading in on_day.minima { in_month.minima.has(reading) }
@@ -80,7 +80,7 @@ proof fn half_read_day_has_a_sector(
     not has_half_read_wind(day.date, log, station.calm_below_kt)
   }
 
-  spec taken = taken_in(log, day_period(day.date))
+  spec taken = taken_in(log, day_interval(day.date))
   spec winds = winds_in(taken, station.calm_below_kt)
   prove are_winds_of(day.winds, taken, station)
   if day.winds is some(shares) and has_half_read_wind(day.date, log, station.calm_below_kt) {
@@ -127,7 +127,7 @@ proof fn calms_alone_give_no_speed(
   require is_day_of(day, log, thermometers, station)
   claim if has_only_calms_for_wind(day.date, log, station.calm_below_kt) { day.speed is none }
 
-  spec taken = taken_in(log, day_period(day.date))
+  spec taken = taken_in(log, day_interval(day.date))
   prove is_speed_of(day.speed, taken, station)
   if has_only_calms_for_wind(day.date, log, station.calm_below_kt) {
     prove every speed in readings_in(taken, :speed) { speed.value < station.calm_below_kt }
