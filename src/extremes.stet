@@ -1,6 +1,6 @@
 // The month's highest and lowest readings.
 import ./daily { Reading }
-import ./held { HeldReading }
+import ./periods { PeriodReading }
 import ./measures { Element, Value }
 
 pub type End = highest | lowest
@@ -43,24 +43,29 @@ pub fn find(readings: [Reading], end: End) -> Reading? {
   extreme
 }
 
-spec fn is_best_held(
-  found: HeldReading?,
-  readings: [HeldReading],
+spec fn is_best_in_periods(
+  found: PeriodReading?,
+  period_readings: [PeriodReading],
   ordinary: Value?,
   end: End,
 ) -> Bool {
-  best = found else return every reading in readings { not end.passes(reading.value, ordinary) }
-  readings.has(best)
+  best = found
+    else return every reading in period_readings { not end.passes(reading.value, ordinary) }
+  period_readings.has(best)
     and end.passes(best.value, ordinary)
-    and every reading in readings { not end.beats(reading.value, best.value) }
+    and every reading in period_readings { not end.beats(reading.value, best.value) }
 }
 
-// Returns the first of the most extreme held readings, if it beats the `ordinary` extreme.
-pub fn find_held(readings: [HeldReading], ordinary: Value?, end: End) -> HeldReading? {
-  claim is_best_held(result, readings, ordinary, end)
+// Returns the first of the most extreme ones, if it beats the `ordinary` extreme.
+pub fn find_in_periods(
+  period_readings: [PeriodReading],
+  ordinary: Value?,
+  end: End,
+) -> PeriodReading? {
+  claim is_best_in_periods(result, period_readings, ordinary, end)
 
-  var best: HeldReading? = none
-  for reading in readings {
+  var best: PeriodReading? = none
+  for reading in period_readings {
     if end.passes(reading.value, best?.value else ordinary) { best = reading }
   }
 

@@ -1,22 +1,22 @@
 // Reads the file of the maximum and minimum thermometers.
 import ./clock
-import ./held { HeldReading, Span, are_in_order }
+import ./periods { Period, PeriodReading, are_in_order }
 import ./measures { Tenths }
 import ./outages { Downtime, Instrument, Outage, is_out_during }
 import ./sheet { Mistake, Row }
 
 // The two thermometers are kept apart, since they needn't be reset at the same times.
-pub data MaxMin { maxima: List<HeldReading> = [], minima: List<HeldReading> = [] }
+pub data MaxMin { maxima: List<PeriodReading> = [], minima: List<PeriodReading> = [] }
 
-pub fn MaxMin.filter(self, keep: fn(HeldReading) -> Bool) -> MaxMin {
+pub fn MaxMin.filter(self, keep: fn(PeriodReading) -> Bool) -> MaxMin {
   MaxMin { maxima: @maxima.filter(keep), minima: @minima.filter(keep) }
 }
 
-// `spans` has every row's period, even if its cells are empty or void, so they may overlap.
-pub data MaxMinFile { readings: MaxMin = MaxMin {}, spans: List<Span> = [] }
+// `periods` has every row's period, even if its cells are empty or void, so they may overlap.
+pub data MaxMinFile { readings: MaxMin = MaxMin {}, periods: List<Period> = [] }
 
-spec fn respects(reading: HeldReading, instrument: Instrument, outages: [Outage]) -> Bool {
-  not is_out_during(outages, instrument, reading.span.from, reading.span.to)
+spec fn respects(reading: PeriodReading, instrument: Instrument, outages: [Outage]) -> Bool {
+  not is_out_during(outages, instrument, reading.period.from, reading.period.to)
 }
 
 // Whether each thermometer's periods are in order, and no outage of it touches any of them.
@@ -29,7 +29,7 @@ pub spec fn MaxMin.is_sound(self, outages: [Outage]) -> Bool {
 
 // Whether `found` is what the row has in that column, or is none if the thermometer was out.
 spec fn is_read(
-  found: HeldReading?,
+  found: PeriodReading?,
   row: Row,
   column: Str,
   instrument: Instrument,
@@ -42,14 +42,14 @@ spec fn is_read(
   }
 
   found is some(reading)
-    and reading.span.from == from
-    and reading.span.to == to
+    and reading.period.from == from
+    and reading.period.to == to
     and Tenths.read(row.cell(column)) == reading.value
 }
 
 // Returns the row's period, maximum and minimum. The cell of a thermometer that was out isn't even
 // read.
-fn read_row(row: Row, downtime: Downtime) -> (Span, HeldReading?, HeldReading?) {
+fn read_row(row: Row, downtime: Downtime) -> (Period, PeriodReading?, PeriodReading?) {
   claim if succeeds {
     clock.parse(row.cell("from")) == result.0.from
       and clock.parse(row.cell("to")) == result.0.to
@@ -60,34 +60,34 @@ fn read_row(row: Row, downtime: Downtime) -> (Span, HeldReading?, HeldReading?) 
   from = row.time("from")
   to = row.time("to")
   if to <= from { fail row.mistake("to", "later than from") }
-  span = Span { from, to }
+  period = Period { from, to }
   maximum = if downtime.is_out_during(:max_thermometer, from, to) {
     none
   } else {
-    read_cell(row, "max_c", span)
+    read_cell(row, "max_c", period)
   }
 
   minimum = if downtime.is_out_during(:min_thermometer, from, to) {
     none
   } else {
-    read_cell(row, "min_c", span)
+    read_cell(row, "min_c", period)
   }
 
   if maximum is some(high) and minimum is some(low) and low.value > high.value {
     fail row.mistake("min_c", "empty, or at most max_c")
   }
 
-  (span, maximum, minimum)
+  (period, maximum, minimum)
 }
 
-fn read_cell(row: Row, column: Str, span: Span) -> HeldReading? {
-  HeldReading { span, value: try row.optional_number(column, :temperature) }
+fn read_cell(row: Row, column: Str, period: Period) -> PeriodReading? {
+  PeriodReading { period, value: try row.optional_number(column, :temperature) }
 }
 
-data Entry { line: Int, reading: HeldReading }
+data Entry { line: Int, reading: PeriodReading }
 
 // Returns one thermometer's readings in order of time, without their repeats.
-fn put_in_order(take entries: List<Entry>, column: Str) -> List<HeldReading> {
+fn put_in_order(take entries: List<Entry>, column: Str) -> List<PeriodReading> {
   claim if succeeds { are_in_order(result) }
   claim if succeeds {
     (every reading in result {
@@ -95,37 +95,38 @@ fn put_in_order(take entries: List<Entry>, column: Str) -> List<HeldReading> {
     }) and (every entry in old entries { result.has(entry.reading) })
   }
 
-  entries.sort_by_int(entry => entry.reading.span.from)
-  var readings = List<HeldReading>()
+  entries.sort_by_int(entry => entry.reading.period.from)
+  var period_readings = List<PeriodReading>()
   for at, entry in entries {
-    invariant are_in_order(readings) and readings.last() == entries[..at].last()?.reading
+    invariant are_in_order(period_readings)
+      and period_readings.last() == entries[..at].last()?.reading
 
-    if at == 0 or entries[at - 1].reading.span.to <= entry.reading.span.from {
-      readings.push(entry.reading)
+    if at == 0 or entries[at - 1].reading.period.to <= entry.reading.period.from {
+      period_readings.push(entry.reading)
     } else if entries[at - 1].reading != entry.reading {
       lines = "lines {entries[at - 1].line} and {entry.line}"
       fail Mistake { message: "{lines} give {column} for periods that overlap" }
     }
   }
 
-  readings
+  period_readings
 }
 
 pub fn parse(text: Str, outages: [Outage]) -> MaxMinFile {
   claim if succeeds { result.readings.is_sound(outages) }
 
   downtime = Downtime(outages)
-  var maxima = List<Entry>(), minima = List<Entry>(), spans = List<Span>()
+  var maxima = List<Entry>(), minima = List<Entry>(), periods = List<Period>()
   sheet.each_row(text, ["from", "to", "max_c", "min_c"], row => {
     invariant every entry in maxima { respects(entry.reading, :max_thermometer, outages) }
     invariant every entry in minima { respects(entry.reading, :min_thermometer, outages) }
 
-    (span, maximum, minimum) = read_row(row, downtime)
-    spans.push(span)
+    (period, maximum, minimum) = read_row(row, downtime)
+    periods.push(period)
     if maximum is some(reading) { maxima.push(Entry { line: row.line, reading }) }
     if minimum is some(reading) { minima.push(Entry { line: row.line, reading }) }
   })
 
   readings = MaxMin { maxima: put_in_order(maxima, "max_c"), minima: put_in_order(minima, "min_c") }
-  MaxMinFile { readings, spans }
+  MaxMinFile { readings, periods }
 }

@@ -13,8 +13,8 @@ fn mistake_in(rows: [Str]) -> Text {
   "no mistake"
 }
 
-fn hours(from: Int, to: Int, value: Celsius) -> HeldReading {
-  HeldReading { span: Span { from: from * 60, to: to * 60 }, value }
+fn hours(from: Int, to: Int, value: Celsius) -> PeriodReading {
+  PeriodReading { period: Period { from: from * 60, to: to * 60 }, value }
 }
 
 test "periods are put in order and may touch, and an empty cell is a missing reading" {
@@ -94,5 +94,5 @@ test "a reading that's void overlaps nothing" {
 test "a row's period is kept even if its cells are empty or void" {
   out = Outage { instrument: :max_thermometer, from: 0, to: 0 }
   expect parse_file(["03,06,,", "00,04,-1,"], [out])
-    == MaxMinFile { spans: [Span { from: 180, to: 360 }, Span { from: 0, to: 240 }] }
+    == MaxMinFile { periods: [Period { from: 180, to: 360 }, Period { from: 0, to: 240 }] }
 }

@@ -4,7 +4,7 @@ import time
 import unicode { Align }
 import ./clock
 import ./extremes { End }
-import ./held { Span }
+import ./periods { Period }
 import ./measures { Value }
 import ./monthly { Figure, Shortfall }
 import ./outages { Outage }
@@ -109,13 +109,13 @@ table thermometer_for(end: End) -> Str {
   :lowest  => "minimum"
 }
 
-fn between(span: Span) -> Text {
-  "between {clock.format(span.from)} and {clock.format(span.to)}"
+fn between(period: Period) -> Text {
+  "between {clock.format(period.from)} and {clock.format(period.to)}"
 }
 
 // A record that's filed by the date on which it was read could go to the next month.
-fn record_date(span: Span, month: time.YearMonth) -> Text {
-  is_late = clock.date_of(span.to) > month.last_day()
+fn record_date(period: Period, month: time.YearMonth) -> Text {
+  is_late = clock.date_of(period.to) > month.last_day()
   if is_late { " As a record, its date is {month}." } else { "" }
 }
 
@@ -123,14 +123,14 @@ fn thermometer_lines(row: ExtremeRow, month: time.YearMonth) -> Text {
   end = row.kind.end
   name = thermometer_for(end)
   var lines = ""
-  if row.held is some(reading) {
-    lines.add("The {name} thermometer gave the {end.name} temperature, {between(reading.span)}.")
-    lines.add("{record_date(reading.span, month)}\n")
+  if row.from_period is some(reading) {
+    lines.add("The {name} thermometer gave the {end.name} temperature, {between(reading.period)}.")
+    lines.add("{record_date(reading.period, month)}\n")
   }
 
   for stray in row.uncounted {
     lines.add(
-      "A {name} of {stray.value}, {between(stray.span)}, may be another month's and isn't counted.\n"
+      "A {name} of {stray.value}, {between(stray.period)}, may be another month's and isn't counted.\n"
     )
   }
 

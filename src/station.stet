@@ -3,7 +3,7 @@ import json { Json }
 import time
 import ./blizzard
 import ./daily { DayRule }
-import ./held { Slack }
+import ./periods { Slack }
 import ./measures { Celsius, Hectopascals, Knots }
 import ./monthly { MonthRule }
 import ./sheet { Mistake }

@@ -6,7 +6,7 @@ import ./blizzard { Evidence, Verdict }
 import ./clock { Interval }
 import ./daily { Reading }
 import ./extremes { End, Kind }
-import ./held { HeldReading, Slack, Span }
+import ./periods { Period, PeriodReading, Slack, belongs }
 import ./max_min { MaxMin, MaxMinFile }
 import ./measures { Element, Tenths, Value }
 import ./monthly { Figure, Gaps, MonthRule }
@@ -78,9 +78,9 @@ pub fn MeanRow.departure(self) -> Tenths? {
 pub data ExtremeRow {
   kind: Kind,
   reading: Reading?,
-  is_wind_as_gust: Bool,         // The highest wind stands as the highest gust.
-  held: HeldReading?,            // The maximum or minimum thermometer gave the reading.
-  uncounted: List<HeldReading>,  // These go beyond the reading, but may be another month's.
+  is_wind_as_gust: Bool,           // The highest wind stands as the highest gust.
+  from_period: PeriodReading?,     // The maximum or minimum thermometer gave the reading.
+  uncounted: List<PeriodReading>,  // These go beyond the reading, but may be another month's.
   missing_days: Size,
 }
 
@@ -149,23 +149,23 @@ fn day_speed(in_day: [Observation], station: Station) -> Value? {
 fn own_periods(home: Interval, thermometers: MaxMin, slack: Slack) -> MaxMin {
   claim result == belonging_to(home, thermometers, slack)
 
-  thermometers.filter(reading => reading.span.belongs_to(home, slack))
+  thermometers.filter(reading => reading.period.belongs_to(home, slack))
 }
 
 // `own` has one thermometer's periods that belong to the day.
 fn day_extreme(
   end: End,
   readings: [Reading],
-  own: [HeldReading],
+  own: [PeriodReading],
   day: Interval,
   station: Station,
 ) -> DayExtreme {
   claim is_day_extreme(result, end, readings, own, day, station)
 
-  is_covered = held.covers(own, day, station.max_min_slack_minutes)
+  is_covered = periods.covers(own, day, station.max_min_slack_minutes)
   is_complete = daily.is_complete(readings.map(reading => reading.time), station.complete_day)
   ordinary = extremes.find(readings, end)?.value
-  value = extremes.find_held(own, ordinary, end)?.value else ordinary
+  value = extremes.find_in_periods(own, ordinary, end)?.value else ordinary
   DayExtreme { value: if is_covered or is_complete { value } else { none }, is_covered }
 }
 
@@ -231,11 +231,11 @@ fn wind_above_gusts(in_month: [Observation]) -> Reading? {
   if speed.value > gust.value { speed } else { none }
 }
 
-fn strays_into(month: Interval, span: Span, slack: Slack) -> Bool {
+fn strays_into(month: Interval, period: Period, slack: Slack) -> Bool {
   require month.start < month.end
-  claim result == is_stray(span, month, slack)
+  claim result == is_stray(period, month, slack)
 
-  span.minutes_in(month) > 0 and not span.has_month(slack)
+  period.minutes_in(month) > 0 and not period.has_month(slack)
 }
 
 // `own` belong to the month. `strays` are partly in it, but belong to no month.
@@ -248,11 +248,11 @@ fn month_periods(thermometers: MaxMin, month: Interval, slack: Slack) -> MonthPe
 
   MonthPeriods {
     own: own_periods(month, thermometers, slack),
-    strays: thermometers.filter(reading => strays_into(month, reading.span, slack)),
+    strays: thermometers.filter(reading => strays_into(month, reading.period, slack)),
   }
 }
 
-fn held_for(kind: Kind, thermometers: MaxMin) -> [HeldReading] {
+fn period_readings_for(kind: Kind, thermometers: MaxMin) -> [PeriodReading] {
   match kind {
     :highest_temperature => thermometers.maxima
     :lowest_temperature => thermometers.minima
@@ -275,14 +275,15 @@ fn extreme_row(
 
   stand_in = if kind == :highest_gust { wind_above_gusts(in_month) } else { none }
   ordinary = stand_in else extremes.find(readings_of(in_month, kind.element), kind.end)
-  beyond = extremes.find_held(held_for(kind, periods.own), ordinary?.value, kind.end)
+  beyond =
+    extremes.find_in_periods(period_readings_for(kind, periods.own), ordinary?.value, kind.end)
   reading = beyond?.when_read() else ordinary
   ExtremeRow {
     kind,
     reading,
     is_wind_as_gust: stand_in is not none,
-    held: beyond,
-    uncounted: held_for(kind, periods.strays)
+    from_period: beyond,
+    uncounted: period_readings_for(kind, periods.strays)
       .filter(stray => kind.end.passes(stray.value, reading?.value)),
     missing_days: days.count(day => day.is_missing(kind)),
   }
@@ -311,26 +312,31 @@ fn contender(
   }
 }
 
-fn listed_outages(outages: [Outage], month: Interval, spans: [Span], slack: Slack) -> List<Outage> {
+fn listed_outages(
+  outages: [Outage],
+  month: Interval,
+  periods: [Period],
+  slack: Slack,
+) -> List<Outage> {
   require month.start < month.end
-  claim result == outages.filter(outage => is_listed(outage, month, spans, slack))
+  claim result == outages.filter(outage => is_listed(outage, month, periods, slack))
 
   // Each of the month's own periods overlaps it, so together with it they make one stretch of time.
   var first = month.start, last = month.end - 1
-  for at, span in spans {
+  for at, period in periods {
     invariant first <= month.start and month.end - 1 <= last
-    invariant every done in spans[..at] {
-      if held.belongs(done, month, slack) { first <= done.from and done.to <= last }
+    invariant every done in periods[..at] {
+      if belongs(done, month, slack) { first <= done.from and done.to <= last }
     }
 
     invariant first == month.start
-      or any own in spans { held.belongs(own, month, slack) and own.from == first }
+      or any own in periods { belongs(own, month, slack) and own.from == first }
     invariant last == month.end - 1
-      or any own in spans { held.belongs(own, month, slack) and own.to == last }
+      or any own in periods { belongs(own, month, slack) and own.to == last }
 
-    if not span.belongs_to(month, slack) { continue }
-    first = min(first, span.from)
-    last = max(last, span.to)
+    if not period.belongs_to(month, slack) { continue }
+    first = min(first, period.from)
+    last = max(last, period.to)
   }
 
   outages.filter(outage => match outage.instrument {
@@ -423,9 +429,9 @@ pub fn summarize(
     if has_only_calms_for_wind(day.date, log, station.calm_below_kt) { day.speed is none }
   }
 
-  spec spans = (max_min else MaxMinFile {}).spans
+  spec periods = (max_min else MaxMinFile {}).periods
   claim result.outages == outages.filter(outage => {
-    is_listed(outage, month_interval(month), spans, station.max_min_slack_minutes)
+    is_listed(outage, month_interval(month), periods, station.max_min_slack_minutes)
   })
 
   // No outage costs one of the month's own periods a reading without being listed.
@@ -433,7 +439,7 @@ pub fn summarize(
     result.outages,
     outages,
     month_interval(month),
-    spans,
+    periods,
     station.max_min_slack_minutes,
   )
 
@@ -494,6 +500,6 @@ pub fn summarize(
     records: record_rows,
     resultant: vector_mean.of_month(vectors, station.complete_month, station.calm_below_kt),
     wind_table: wind_table.build(winds, days.map(day => day.winds), station.complete_month),
-    outages: listed_outages(outages, whole_month, file.spans, station.max_min_slack_minutes),
+    outages: listed_outages(outages, whole_month, file.periods, station.max_min_slack_minutes),
   }
 }

@@ -551,13 +551,13 @@ test "the random periods reach every outcome" {
   with_file = summaries.filter(summary => summary.has_max_min)
   for at in 0..2 {
     rows = with_file.map(summary => summary.extremes[at])
-    expect rows.any(row => row.held is none) and rows.any(row => row.held is not none)
+    expect rows.any(row => row.from_period is none) and rows.any(row => row.from_period is not none)
     expect rows.any(row => not row.uncounted.is_empty())
   }
 
   // An extreme may be read after its month has ended.
   late = with_file.filter(summary => summary.extremes.any(row => {
-    row.held is some(period) and clock.date_of(period.span.to).year_month() != summary.month
+    row.from_period is some(given) and clock.date_of(given.period.to).year_month() != summary.month
   }))
 
   expect late.size > 3

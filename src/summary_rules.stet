@@ -98,52 +98,57 @@ spec fn has_only_calms_for_wind(
 
 spec fn belonging_to(home: Interval, thermometers: MaxMin, slack: Slack) -> MaxMin {
   MaxMin {
-    maxima: thermometers.maxima.filter(reading => held.belongs(reading.span, home, slack)),
-    minima: thermometers.minima.filter(reading => held.belongs(reading.span, home, slack)),
+    maxima: thermometers.maxima.filter(reading => belongs(reading.period, home, slack)),
+    minima: thermometers.minima.filter(reading => belongs(reading.period, home, slack)),
   }
 }
 
 // A period counts toward one day at most, and toward one month at most, which is that day's.
-pub proof fn a_period_counts_once(span: Span, slack: Slack, date: time.Date, other: time.Date) {
-  claim if held.belongs(span, day_interval(date), slack)
-      and held.belongs(span, day_interval(other), slack) {
+pub proof fn a_period_counts_once(period: Period, slack: Slack, date: time.Date, other: time.Date) {
+  claim if belongs(period, day_interval(date), slack)
+      and belongs(period, day_interval(other), slack) {
     date == other
   }
 
-  claim if held.belongs(span, month_interval(date.year_month()), slack)
-      and held.belongs(span, month_interval(other.year_month()), slack) {
+  claim if belongs(period, month_interval(date.year_month()), slack)
+      and belongs(period, month_interval(other.year_month()), slack) {
     date.year_month() == other.year_month()
   }
 
-  claim if held.belongs(span, day_interval(date), slack) {
-    held.belongs(span, month_interval(date.year_month()), slack)
+  claim if belongs(period, day_interval(date), slack) {
+    belongs(period, month_interval(date.year_month()), slack)
   }
 }
 
-spec fn is_stray(span: Span, month: Interval, slack: Slack) -> Bool {
+spec fn is_stray(period: Period, month: Interval, slack: Slack) -> Bool {
   opaque
-  span.from < month.end
-    and month.start < span.to
-    and every other: time.YearMonth { not held.belongs(span, month_interval(other), slack) }
+  period.from < month.end
+    and month.start < period.to
+    and every other: time.YearMonth { not belongs(period, month_interval(other), slack) }
 }
 
 spec fn strays_in(month: Interval, thermometers: MaxMin, slack: Slack) -> MaxMin {
   MaxMin {
-    maxima: thermometers.maxima.filter(reading => is_stray(reading.span, month, slack)),
-    minima: thermometers.minima.filter(reading => is_stray(reading.span, month, slack)),
+    maxima: thermometers.maxima.filter(reading => is_stray(reading.period, month, slack)),
+    minima: thermometers.minima.filter(reading => is_stray(reading.period, month, slack)),
   }
 }
 
 // Whether `found` was really read, and nothing that counts toward it lies beyond it.
-spec fn is_furthest(found: Value?, end: End, readings: [Reading], periods: [HeldReading]) -> Bool {
-  extreme = found else return readings.is_empty() and periods.is_empty()
+spec fn is_furthest(
+  found: Value?,
+  end: End,
+  readings: [Reading],
+  period_readings: [PeriodReading],
+) -> Bool {
+  extreme = found else return readings.is_empty() and period_readings.is_empty()
   ((any reading in readings { reading.value == extreme })
-      or (any period in periods { period.value == extreme }))
+      or (any reading in period_readings { reading.value == extreme }))
     and (every reading in readings {
       if end == :highest { reading.value <= extreme } else { reading.value >= extreme }
     })
-    and (every period in periods {
-      if end == :highest { period.value <= extreme } else { period.value >= extreme }
+    and (every reading in period_readings {
+      if end == :highest { reading.value <= extreme } else { reading.value >= extreme }
     })
 }
 
@@ -151,12 +156,12 @@ spec fn is_day_extreme(
   found: DayExtreme,
   end: End,
   readings: [Reading],
-  own: [HeldReading],
+  own: [PeriodReading],
   day: Interval,
   station: Station,
 ) -> Bool {
   is_complete = daily.meets_rule(readings.map(reading => reading.time), station.complete_day)
-  found.is_covered == held.is_covered(day, own, station.max_min_slack_minutes)
+  found.is_covered == periods.is_covered(day, own, station.max_min_slack_minutes)
     and (found.value is not none) == (found.is_covered or is_complete)
     and if found.value is not none { is_furthest(found.value, end, readings, own) }
 }
@@ -225,24 +230,24 @@ spec fn source_of(kind: Kind, taken: [Observation]) -> Element {
   }
 }
 
-spec fn held_in(thermometers: MaxMin, kind: Kind) -> [HeldReading] {
+spec fn period_readings_in(thermometers: MaxMin, kind: Kind) -> [PeriodReading] {
   if kind == :highest_temperature { return thermometers.maxima }
   if kind == :lowest_temperature { thermometers.minima } else { [] }
 }
 
 spec fn is_extreme(value: Value?, kind: Kind, taken: [Observation], own: MaxMin) -> Bool {
   end: End = if kind is :lowest_temperature | :lowest_pressure { :lowest } else { :highest }
-  is_furthest(value, end, readings_in(taken, source_of(kind, taken)), held_in(own, kind))
+  is_furthest(value, end, readings_in(taken, source_of(kind, taken)), period_readings_in(own, kind))
 }
 
 spec fn is_extreme_row_of(row: ExtremeRow, taken: [Observation], own: MaxMin, days: [Day]) -> Bool {
   opaque
   readings = readings_in(taken, source_of(row.kind, taken))
   is_extreme(row.reading?.value, row.kind, taken, own)
-    and (if row.held is some(period) {
-      held_in(own, row.kind).has(period)
-        and row.reading == Reading { time: period.span.to, value: period.value }
-        and every reading in readings { reading.value != period.value }
+    and (if row.from_period is some(given) {
+      period_readings_in(own, row.kind).has(given)
+        and row.reading == Reading { time: given.period.to, value: given.value }
+        and every reading in readings { reading.value != given.value }
     } else if row.reading is some(reading) {
       readings.has(reading)
     } else {
@@ -259,7 +264,7 @@ spec fn is_extreme_row_of(row: ExtremeRow, taken: [Observation], own: MaxMin, da
 
 spec fn lists_uncounted(row: ExtremeRow, strays: MaxMin) -> Bool {
   opaque
-  row.uncounted == held_in(strays, row.kind).filter(stray => {
+  row.uncounted == period_readings_in(strays, row.kind).filter(stray => {
     if row.reading is some(extreme) {
       records.is_beyond(:extreme(row.kind), stray.value, extreme.value)
     } else {
@@ -313,31 +318,31 @@ spec fn touches(outage: Outage, first: Int, last: Int) -> Bool {
   outage.from <= last and not (outage.to is some(end) and end < first)
 }
 
-spec fn is_listed(outage: Outage, month: Interval, spans: [Span], slack: Slack) -> Bool {
+spec fn is_listed(outage: Outage, month: Interval, periods: [Period], slack: Slack) -> Bool {
   opaque
   touches(outage, month.start, month.end - 1)
-    or (outage.instrument is :max_thermometer | :min_thermometer and any span in spans {
-      held.belongs(span, month, slack) and touches(outage, span.from, span.to)
+    or (outage.instrument is :max_thermometer | :min_thermometer and any period in periods {
+      belongs(period, month, slack) and touches(outage, period.from, period.to)
     })
 }
 
 // Whether the outage would by itself void the maximum or the minimum of that period.
-spec fn voids(outage: Outage, span: Span) -> Bool {
-  is_out_during([outage], :max_thermometer, span.from, span.to)
-    or is_out_during([outage], :min_thermometer, span.from, span.to)
+spec fn voids(outage: Outage, period: Period) -> Bool {
+  is_out_during([outage], :max_thermometer, period.from, period.to)
+    or is_out_during([outage], :min_thermometer, period.from, period.to)
 }
 
 spec fn lists_voiding(
   listed: [Outage],
   all: [Outage],
   month: Interval,
-  spans: [Span],
+  periods: [Period],
   slack: Slack,
 ) -> Bool {
   opaque
   every outage in all {
-    every span in spans {
-      if held.belongs(span, month, slack) and voids(outage, span) { listed.has(outage) }
+    every period in periods {
+      if belongs(period, month, slack) and voids(outage, period) { listed.has(outage) }
     }
   }
 }

@@ -1,11 +1,11 @@
 // A period is written as "MM-DD HH:MM MM-DD HH:MM", in 2026.
-fn span_of(period: Str) -> Span {
-  from = clock.parse("2026-{period[..11]}") else panic("it's a time")
-  to = clock.parse("2026-{period[12..]}") else panic("it's a time")
-  Span { from, to }
+fn period_of(text: Str) -> Period {
+  from = clock.parse("2026-{text[..11]}") else panic("it's a time")
+  to = clock.parse("2026-{text[12..]}") else panic("it's a time")
+  Period { from, to }
 }
 
-fn held(period: Str) -> HeldReading { HeldReading { span: span_of(period), value: -20 } }
+fn reading_for(text: Str) -> PeriodReading { PeriodReading { period: period_of(text), value: -20 } }
 
 fn july(first: time.Day, last: time.Day) -> Interval {
   Interval(
@@ -15,7 +15,7 @@ fn july(first: time.Day, last: time.Day) -> Interval {
 }
 
 test "a period belongs to the day that holds most of it, if no more than the slack is outside" {
-  (period, slack, days): (Str, Slack, List<Int>) = each(
+  (text, slack, days): (Str, Slack, List<Int>) = each(
     ("07-10 00:00 07-11 00:00", 0, [10]),
     ("07-10 23:59 07-11 00:00", 0, [10]),
     ("07-10 00:00 07-11 00:01", 0, []),
@@ -29,12 +29,12 @@ test "a period belongs to the day that holds most of it, if no more than the sla
     ("07-10 23:30 07-12 00:31", 60, []),
     ("07-10 09:00 07-13 09:00", 720, []),
   )
-  expect [9, 10, 11, 12, 13].filter(day => span_of(period).belongs_to(july(day, day), slack))
+  expect [9, 10, 11, 12, 13].filter(day => period_of(text).belongs_to(july(day, day), slack))
     == days
 }
 
 test "the same rule gives a period's month" {
-  (period, is_in_july, has_month) = each(
+  (text, is_in_july, has_month) = each(
     ("07-10 09:00 07-13 09:00", true, true),
     ("07-29 09:00 08-01 09:00", true, true),
     ("07-29 09:00 08-01 09:01", false, false),
@@ -45,17 +45,17 @@ test "the same rule gives a period's month" {
     ("06-30 20:00 08-01 05:00", true, true),
     ("06-30 20:00 08-01 05:01", false, false),
   )
-  expect span_of(period).belongs_to(july(1, 31), 540) == is_in_july
-  expect span_of(period).has_month(540) == has_month
+  expect period_of(text).belongs_to(july(1, 31), 540) == is_in_july
+  expect period_of(text).has_month(540) == has_month
 }
 
 test "a day is covered if its own periods leave no more of it than the slack" {
-  halves = [held("07-10 00:10 07-10 12:00"), held("07-10 12:20 07-11 00:25")]
+  halves = [reading_for("07-10 00:10 07-10 12:00"), reading_for("07-10 12:20 07-11 00:25")]
   expect covers(halves, july(10, 10), 30) and not covers(halves, july(10, 10), 29)
   expect not covers([], july(10, 10), 720)
 }
 
 test "a neighbor's period covers none of a day" {
-  readings = [held("07-09 09:00 07-10 09:00"), held("07-10 09:00 07-10 23:59")]
-  expect not covers(readings, july(10, 10), 540)
+  period_readings = [reading_for("07-09 09:00 07-10 09:00"), reading_for("07-10 09:00 07-10 23:59")]
+  expect not covers(period_readings, july(10, 10), 540)
 }
