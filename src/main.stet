@@ -3,7 +3,7 @@ import cli
 import io
 import system
 import time
-import ./max_min
+import ./max_min { MaxMin }
 import ./observations
 import ./outages
 import ./records
@@ -40,18 +40,19 @@ fn load<T: Owned>(file: cli.File, parse: fn(Str) -> T fails Mistake) -> T {
 }
 
 fn run(options: Options) {
-  rules = load(options.station, station.parse)
-  out = if options.outages is some(file) { load(file, outages.parse) } else { [] }
-  log = load(options.observations, text => observations.parse(text, out, rules.calm_below_kt))
-  held = if options.max_min is some(file) {
-    some(load(file, text => max_min.parse(text, out)))
+  station = load(options.station, station.parse)
+  outages = if options.outages is some(file) { load(file, outages.parse) } else { [] }
+  log = load(options.observations, text => observations.parse(text, outages, station.calm_below_kt))
+  max_min = if options.max_min is some(file) {
+    load(file, text => max_min.parse(text, outages))
   } else {
-    none
+    MaxMin {}
   }
 
-  past = if options.records is some(file) { load(file, records.parse) } else { [] }
-  figures = summary.summarize(options.month, rules, log, held, out, past)
-  io.with_stdout(add => add(report.text(rules, figures))) catch e {
+  past_records = if options.records is some(file) { load(file, records.parse) } else { [] }
+  figures = summary.summarize(options.month, station, log, max_min, outages, past_records)
+  printed = report.text(station, figures, has_max_min: options.max_min is not none)
+  io.with_stdout(add => add(printed)) catch e {
     fail Failure.write_failed("the summary is incomplete: {e}")
   }
 }

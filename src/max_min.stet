@@ -5,15 +5,14 @@ import ./measures { Tenths }
 import ./outages { Downtime, Instrument, Outage, is_out_during }
 import ./sheet { Mistake, Row }
 
-// The two thermometers are kept apart, since they needn't be reset at the same times.
-pub data MaxMin { maxima: List<PeriodReading> = [], minima: List<PeriodReading> = [] }
-
-pub fn MaxMin.filter(self, keep: fn(PeriodReading) -> Bool) -> MaxMin {
-  MaxMin { maxima: @maxima.filter(keep), minima: @minima.filter(keep) }
+// What the file holds. The two thermometers are kept apart, since they needn't be reset at the same
+// times. `periods` has every row's period, even if its cells are empty or void, so they may
+// overlap.
+pub data MaxMin {
+  maxima: List<PeriodReading> = [],
+  minima: List<PeriodReading> = [],
+  periods: List<Period> = [],
 }
-
-// `periods` has every row's period, even if its cells are empty or void, so they may overlap.
-pub data MaxMinFile { readings: MaxMin = MaxMin {}, periods: List<Period> = [] }
 
 spec fn respects(reading: PeriodReading, instrument: Instrument, outages: [Outage]) -> Bool {
   not is_out_during(outages, instrument, reading.period.from, reading.period.to)
@@ -47,14 +46,15 @@ spec fn is_read(
     and Tenths.read(row.cell(column)) == reading.value
 }
 
-// Returns the row's period, maximum and minimum. The cell of a thermometer that was out isn't even
-// read.
-fn read_row(row: Row, downtime: Downtime) -> (Period, PeriodReading?, PeriodReading?) {
+data MaxMinRow { period: Period, maximum: PeriodReading?, minimum: PeriodReading? }
+
+// The cell of a thermometer that was out isn't even read.
+fn read_row(row: Row, downtime: Downtime) -> MaxMinRow {
   claim if succeeds {
-    clock.parse(row.cell("from")) == result.0.from
-      and clock.parse(row.cell("to")) == result.0.to
-      and is_read(result.1, row, "max_c", :max_thermometer, downtime.outages)
-      and is_read(result.2, row, "min_c", :min_thermometer, downtime.outages)
+    clock.parse(row.cell("from")) == result.period.from
+      and clock.parse(row.cell("to")) == result.period.to
+      and is_read(result.maximum, row, "max_c", :max_thermometer, downtime.outages)
+      and is_read(result.minimum, row, "min_c", :min_thermometer, downtime.outages)
   }
 
   from = row.time("from")
@@ -77,7 +77,7 @@ fn read_row(row: Row, downtime: Downtime) -> (Period, PeriodReading?, PeriodRead
     fail row.mistake("min_c", "empty, or at most max_c")
   }
 
-  (period, maximum, minimum)
+  MaxMinRow { period, maximum, minimum }
 }
 
 fn read_cell(row: Row, column: Str, period: Period) -> PeriodReading? {
@@ -112,8 +112,8 @@ fn put_in_order(take entries: List<Entry>, column: Str) -> List<PeriodReading> {
   period_readings
 }
 
-pub fn parse(text: Str, outages: [Outage]) -> MaxMinFile {
-  claim if succeeds { result.readings.is_sound(outages) }
+pub fn parse(text: Str, outages: [Outage]) -> MaxMin {
+  claim if succeeds { result.is_sound(outages) }
 
   downtime = Downtime(outages)
   var maxima = List<Entry>(), minima = List<Entry>(), periods = List<Period>()
@@ -121,12 +121,11 @@ pub fn parse(text: Str, outages: [Outage]) -> MaxMinFile {
     invariant every entry in maxima { respects(entry.reading, :max_thermometer, outages) }
     invariant every entry in minima { respects(entry.reading, :min_thermometer, outages) }
 
-    (period, maximum, minimum) = read_row(row, downtime)
+    MaxMinRow { period, maximum, minimum } = read_row(row, downtime)
     periods.push(period)
     if maximum is some(reading) { maxima.push(Entry { line: row.line, reading }) }
     if minimum is some(reading) { minima.push(Entry { line: row.line, reading }) }
   })
 
-  readings = MaxMin { maxima: put_in_order(maxima, "max_c"), minima: put_in_order(minima, "min_c") }
-  MaxMinFile { readings, periods }
+  MaxMin { maxima: put_in_order(maxima, "max_c"), minima: put_in_order(minima, "min_c"), periods }
 }

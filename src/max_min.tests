@@ -1,12 +1,15 @@
 import ./measures { Celsius }
 
 // Each row is written as "HH,HH,max_c,min_c", in hours of the first day of 1970.
-fn parse_file(rows: [Str], outages: [Outage]) -> MaxMinFile {
+fn parse_file(rows: [Str], outages: [Outage]) -> MaxMin {
   lines = rows.map(row => "1970-01-01 {row[..2]}:00,1970-01-01 {row[3..5]}:00{row[5..]}\n")
   parse("from,to,max_c,min_c\n{lines.join("")}", outages)
 }
 
-fn parse_rows(rows: [Str], outages: [Outage] = []) -> MaxMin { parse_file(rows, outages).readings }
+// Leaves out `periods`, which has a test of its own.
+fn parse_rows(rows: [Str], outages: [Outage] = []) -> MaxMin {
+  MaxMin { ..parse_file(rows, outages), periods: [] }
+}
 
 fn mistake_in(rows: [Str]) -> Text {
   _ = parse_rows(rows) catch e { return e.message }
@@ -25,10 +28,12 @@ test "periods are put in order and may touch, and an empty cell is a missing rea
 }
 
 test "columns are found by name, and each is needed" {
-  expect parse(
-    "Min_C,to,remarks,from,max_c\n-9,1970-01-01T02:00,rime,1970-01-01 01:00,-2",
-    [],
-  ).readings == MaxMin { maxima: [hours(1, 2, -2)], minima: [hours(1, 2, -9)] }
+  expect parse("Min_C,to,remarks,from,max_c\n-9,1970-01-01T02:00,rime,1970-01-01 01:00,-2", [])
+    == MaxMin {
+      maxima: [hours(1, 2, -2)],
+      minima: [hours(1, 2, -9)],
+      periods: [Period { from: 60, to: 120 }],
+    }
 
   expect parse("from,to,max_c\n", []) fails Mistake {
     message: "the first line has no column called min_c",
@@ -94,5 +99,5 @@ test "a reading that's void overlaps nothing" {
 test "a row's period is kept even if its cells are empty or void" {
   out = Outage { instrument: :max_thermometer, from: 0, to: 0 }
   expect parse_file(["03,06,,", "00,04,-1,"], [out])
-    == MaxMinFile { periods: [Period { from: 180, to: 360 }, Period { from: 0, to: 240 }] }
+    == MaxMin { periods: [Period { from: 180, to: 360 }, Period { from: 0, to: 240 }] }
 }

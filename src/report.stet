@@ -92,10 +92,9 @@ fn means_section(station: Station, means: [MeanRow]) -> Text {
     + "and {rule.max_missing_in_a_row} in a row.\n"
 }
 
-fn coverage_line(figures: Summary) -> Text {
-  if not figures.has_max_min { return "" }
-  by_maximum = figures.days.count(day => day.maximum.is_covered)
-  by_minimum = figures.days.count(day => day.minimum.is_covered)
+fn coverage_line(days: [Day]) -> Text {
+  by_maximum = days.count(day => day.maximum.is_covered)
+  by_minimum = days.count(day => day.minimum.is_covered)
   "Days covered by the maximum thermometer: {by_maximum}, and by the minimum: {by_minimum}.\n"
 }
 
@@ -255,10 +254,12 @@ fn heading(station: Station, figures: Summary) -> Text {
     + "{figures.observation_count.with_noun("observation")}\n"
 }
 
-pub fn text(station: Station, figures: Summary) -> Text {
+// `has_max_min` is whether a max-min file was given, even one with no periods.
+pub fn text(station: Station, figures: Summary, has_max_min: Bool) -> Text {
+  coverage = if has_max_min { coverage_line(figures.days) } else { "" }
   [
     heading(station, figures),
-    means_section(station, figures.means) + coverage_line(figures),
+    means_section(station, figures.means) + coverage,
     extremes_section(figures.month, figures.extremes),
     records_section(figures.month, figures.records),
     wind_section(figures.wind_table)

@@ -7,7 +7,7 @@ import ./clock { Interval }
 import ./daily { Reading }
 import ./extremes { End, Kind }
 import ./periods { Period, PeriodReading, Slack, belongs }
-import ./max_min { MaxMin, MaxMinFile }
+import ./max_min { MaxMin }
 import ./measures { Element, Tenths, Value }
 import ./monthly { Figure, Gaps, MonthRule }
 import ./observations { Observation }
@@ -89,7 +89,6 @@ pub data RecordRow { category: Category, value: Value, standing: Standing }
 pub data Summary {
   month: time.YearMonth,
   observation_count: Size,
-  has_max_min: Bool,
   days: List<Day>,
   means: List<MeanRow>,
   extremes: List<ExtremeRow>,
@@ -146,22 +145,26 @@ fn day_speed(in_day: [Observation], station: Station) -> Value? {
   daily.mean(speeds, station.complete_day)
 }
 
-fn own_periods(home: Interval, thermometers: MaxMin, slack: Slack) -> MaxMin {
-  claim result == belonging_to(home, thermometers, slack)
+fn own_period_readings(
+  home: Interval,
+  period_readings: [PeriodReading],
+  slack: Slack,
+) -> List<PeriodReading> {
+  claim result == belonging_to(home, period_readings, slack)
 
-  thermometers.filter(reading => reading.period.belongs_to(home, slack))
+  period_readings.filter(reading => reading.period.belongs_to(home, slack))
 }
 
-// `own` has one thermometer's periods that belong to the day.
 fn day_extreme(
   end: End,
   readings: [Reading],
-  own: [PeriodReading],
+  period_readings: [PeriodReading],
   day: Interval,
   station: Station,
 ) -> DayExtreme {
-  claim is_day_extreme(result, end, readings, own, day, station)
+  claim is_day_extreme(result, end, readings, period_readings, day, station)
 
+  own = own_period_readings(day, period_readings, station.max_min_slack_minutes)
   is_covered = periods.covers(own, day, station.max_min_slack_minutes)
   is_complete = daily.is_complete(readings.map(reading => reading.time), station.complete_day)
   ordinary = extremes.find(readings, end)?.value
@@ -172,26 +175,25 @@ fn day_extreme(
 fn summarize_day(
   date: time.Date,
   in_month: [Observation],
-  thermometers: MaxMin,
+  max_min: MaxMin,
   evidence: Evidence,
   station: Station,
 ) -> Day {
   proved require evidence.definition == station.blizzard
   proved require taken_in(in_month, day_interval(date))
     == taken_in(evidence.log, day_interval(date))
-  claim result.date == date and is_day_of(result, evidence.log, thermometers, station)
+  claim result.date == date and is_day_of(result, evidence.log, max_min, station)
 
   rule = station.complete_day
   whole_day = Interval(date, date)
   in_day = observed_in(in_month, whole_day)
-  own = own_periods(whole_day, thermometers, station.max_min_slack_minutes)
   temperatures = readings_of(in_day, :temperature)
   winds = day_winds(in_day, station)
   Day {
     date,
     temperature: daily.mean(temperatures, rule),
-    maximum: day_extreme(:highest, temperatures, own.maxima, whole_day, station),
-    minimum: day_extreme(:lowest, temperatures, own.minima, whole_day, station),
+    maximum: day_extreme(:highest, temperatures, max_min.maxima, whole_day, station),
+    minimum: day_extreme(:lowest, temperatures, max_min.minima, whole_day, station),
     pressure: daily.mean(readings_of(in_day, :pressure), rule),
     speed: day_speed(in_day, station),
     winds,
@@ -238,24 +240,22 @@ fn strays_into(month: Interval, period: Period, slack: Slack) -> Bool {
   period.minutes_in(month) > 0 and not period.has_month(slack)
 }
 
-// `own` belong to the month. `strays` are partly in it, but belong to no month.
-data MonthPeriods { own: MaxMin, strays: MaxMin }
-
-fn month_periods(thermometers: MaxMin, month: Interval, slack: Slack) -> MonthPeriods {
+// Returns those that are partly in the month, but belong to no month.
+fn stray_period_readings(
+  month: Interval,
+  period_readings: [PeriodReading],
+  slack: Slack,
+) -> List<PeriodReading> {
   require month.start < month.end
-  claim result.own == belonging_to(month, thermometers, slack)
-  claim result.strays == strays_in(month, thermometers, slack)
+  claim result == strays_in(month, period_readings, slack)
 
-  MonthPeriods {
-    own: own_periods(month, thermometers, slack),
-    strays: thermometers.filter(reading => strays_into(month, reading.period, slack)),
-  }
+  period_readings.filter(reading => strays_into(month, reading.period, slack))
 }
 
-fn period_readings_for(kind: Kind, thermometers: MaxMin) -> [PeriodReading] {
+fn period_readings_for(kind: Kind, max_min: MaxMin) -> [PeriodReading] {
   match kind {
-    :highest_temperature => thermometers.maxima
-    :lowest_temperature => thermometers.minima
+    :highest_temperature => max_min.maxima
+    :lowest_temperature => max_min.minima
     :highest_pressure | :lowest_pressure | :highest_wind | :highest_gust => []
   }
 }
@@ -264,26 +264,29 @@ fn period_readings_for(kind: Kind, thermometers: MaxMin) -> [PeriodReading] {
 fn extreme_row(
   kind: Kind,
   in_month: [Observation],
-  periods: MonthPeriods,
+  month: Interval,
+  max_min: MaxMin,
+  slack: Slack,
   days: [Day],
 ) -> ExtremeRow {
-  claim result.kind == kind and is_extreme_row_of(result, in_month, periods.own, days)
-  claim lists_uncounted(result, periods.strays)
+  claim result.kind == kind and is_extreme_row_of(result, in_month, month, max_min, slack, days)
+  claim lists_uncounted(result, month, max_min, slack)
   claim if kind == :highest_gust and result.reading is some(gust) {
     tops_all_winds(gust.value, in_month)
   }
 
   stand_in = if kind == :highest_gust { wind_above_gusts(in_month) } else { none }
   ordinary = stand_in else extremes.find(readings_of(in_month, kind.element), kind.end)
-  beyond =
-    extremes.find_in_periods(period_readings_for(kind, periods.own), ordinary?.value, kind.end)
+  period_readings = period_readings_for(kind, max_min)
+  own = own_period_readings(month, period_readings, slack)
+  beyond = extremes.find_in_periods(own, ordinary?.value, kind.end)
   reading = beyond?.when_read() else ordinary
   ExtremeRow {
     kind,
     reading,
     is_wind_as_gust: stand_in is not none,
     from_period: beyond,
-    uncounted: period_readings_for(kind, periods.strays)
+    uncounted: stray_period_readings(month, period_readings, slack)
       .filter(stray => kind.end.passes(stray.value, reading?.value)),
     missing_days: days.count(day => day.is_missing(kind)),
   }
@@ -293,7 +296,9 @@ fn extreme_row(
 fn contender(
   category: Category,
   in_month: [Observation],
-  periods: MonthPeriods,
+  month: Interval,
+  max_min: MaxMin,
+  slack: Slack,
   days: [Day],
   rule: MonthRule,
 ) -> Value? {
@@ -303,10 +308,10 @@ fn contender(
         is not none)
   }
 
-  claim is_figure_for(category, result, in_month, periods.own, days, rule)
+  claim is_figure_for(category, result, in_month, month, max_min, slack, days, rule)
 
   match category {
-    :extreme(kind) => extreme_row(kind, in_month, periods, days).reading?.value
+    :extreme(kind) => extreme_row(kind, in_month, month, max_min, slack, days).reading?.value
     :warmest_month | :coldest_month =>
       monthly.mean(days.map(day => day.value(:temperature)), rule).value()
   }
@@ -346,25 +351,21 @@ fn listed_outages(
 }
 
 // `log` is in order of time, with one observation for each time, and may cover other months too.
-// `max_min` is none if no file of the maximum and minimum thermometers was given.
 pub fn summarize(
   month: time.YearMonth,
   station: Station,
   log: [Observation],
-  max_min: MaxMinFile?,
+  max_min: MaxMin,
   outages: [Outage],
   past: [Record],
 ) -> Summary {
   proved require blizzard.is_in_order(log)
   proved require every seen in log { observations.respects(seen, outages) }
-  proved require if max_min is some(given) { given.readings.is_sound(outages) }
+  proved require max_min.is_sound(outages)
   spec taken = taken_in(log, month_interval(month))
-  spec all_periods = (max_min else MaxMinFile {}).readings
-  spec counted = belonging_to(month_interval(month), all_periods, station.max_min_slack_minutes)
-  spec strays = strays_in(month_interval(month), all_periods, station.max_min_slack_minutes)
   claim result.month == month and has_each_day(result.days, month)
   claim result.observation_count == taken.size
-  claim every day in result.days { is_day_of(day, log, all_periods, station) }
+  claim every day in result.days { is_day_of(day, log, max_min, station) }
   claim result.means.map(row => row.mean) == Mean.all
   claim any normals: Normals {
     station.has_normals(normals, month.month) and every row in result.means {
@@ -373,8 +374,20 @@ pub fn summarize(
   }
 
   claim result.extremes.map(row => row.kind) == Kind.all
-  claim every row in result.extremes { is_extreme_row_of(row, taken, counted, result.days) }
-  claim every row in result.extremes { lists_uncounted(row, strays) }
+  claim every row in result.extremes {
+    is_extreme_row_of(
+      row,
+      taken,
+      month_interval(month),
+      max_min,
+      station.max_min_slack_minutes,
+      result.days,
+    )
+  }
+
+  claim every row in result.extremes {
+    lists_uncounted(row, month_interval(month), max_min, station.max_min_slack_minutes)
+  }
 
   // No day's maximum or minimum goes beyond the month's, which the record is compared with.
   claim every row in result.extremes {
@@ -392,13 +405,30 @@ pub fn summarize(
 
   // Only the month's own figures are compared with the records, and each of them is.
   claim every row in result.records {
-    is_figure_for(row.category, row.value, taken, counted, result.days, station.complete_month)
-      and records.is_standing(row.standing, past, row.category, month, row.value)
+    is_figure_for(
+      row.category,
+      row.value,
+      taken,
+      month_interval(month),
+      max_min,
+      station.max_min_slack_minutes,
+      result.days,
+      station.complete_month,
+    ) and records.is_standing(row.standing, past, row.category, month, row.value)
   }
 
   claim every category: Category {
     (any row in result.records { row.category == category })
-      or is_figure_for(category, none, taken, counted, result.days, station.complete_month)
+      or is_figure_for(
+        category,
+        none,
+        taken,
+        month_interval(month),
+        max_min,
+        station.max_min_slack_minutes,
+        result.days,
+        station.complete_month,
+      )
   }
 
   claim counts_each_wind(result.wind_table.counts, taken, station.calm_below_kt)
@@ -429,9 +459,8 @@ pub fn summarize(
     if has_only_calms_for_wind(day.date, log, station.calm_below_kt) { day.speed is none }
   }
 
-  spec periods = (max_min else MaxMinFile {}).periods
   claim result.outages == outages.filter(outage => {
-    is_listed(outage, month_interval(month), periods, station.max_min_slack_minutes)
+    is_listed(outage, month_interval(month), max_min.periods, station.max_min_slack_minutes)
   })
 
   // No outage costs one of the month's own periods a reading without being listed.
@@ -439,7 +468,7 @@ pub fn summarize(
     result.outages,
     outages,
     month_interval(month),
-    periods,
+    max_min.periods,
     station.max_min_slack_minutes,
   )
 
@@ -453,11 +482,9 @@ pub fn summarize(
     narrowing(log, whole_month, day_interval(date))
   }
 
-  file = max_min else MaxMinFile {}
-  thermometers = file.readings
-  periods = month_periods(thermometers, whole_month, station.max_min_slack_minutes)
+  slack = station.max_min_slack_minutes
   evidence = Evidence(log, station.blizzard)
-  days = dates.map(date => summarize_day(date, in_month, thermometers, evidence, station))
+  days = dates.map(date => summarize_day(date, in_month, max_min, evidence, station))
   normals = station.normals_for(month.month)
   means = Mean.all.map(mean => mean_row(mean, days, station.complete_month, normals))
   winds = winds_of(in_month, station).map(timed => timed.wind)
@@ -466,40 +493,41 @@ pub fn summarize(
   prove monthly.missing_days(vectors) == days.map(day => day.winds is none)
   prove monthly.missing_days(days.map(day => day.winds)) == days.map(day => day.winds is none)
   record_rows = Category.all().filter_map(category => {
-    value = try contender(category, in_month, periods, days, station.complete_month)
+    value =
+      try contender(category, in_month, whole_month, max_min, slack, days, station.complete_month)
     RecordRow { category, value, standing: records.compare(past, category, month, value) }
   })
 
-  extreme_rows = Kind.all.map(kind => extreme_row(kind, in_month, periods, days))
+  extreme_rows =
+    Kind.all.map(kind => extreme_row(kind, in_month, whole_month, max_min, slack, days))
   prove every row in extreme_rows {
     every day in days { is_within_extreme(day, row) }
   } by {
-    day_is_within_extreme(day, row, days, whole_month, log, thermometers, station)
+    day_is_within_extreme(day, row, days, whole_month, log, max_min, station)
   }
 
-  proof calm_month_has_no_half_read_day(days, log, thermometers, station)
+  proof calm_month_has_no_half_read_day(days, log, max_min, station)
   prove every day in days {
     if day.prevailing == :no_sector { not has_half_read_wind(day.date, log, station.calm_below_kt) }
   } by {
-    half_read_day_has_a_sector(day, log, thermometers, station)
+    half_read_day_has_a_sector(day, log, max_min, station)
   }
 
   prove every day in days {
     if has_only_calms_for_wind(day.date, log, station.calm_below_kt) { day.speed is none }
   } by {
-    calms_alone_give_no_speed(day, log, thermometers, station)
+    calms_alone_give_no_speed(day, log, max_min, station)
   }
 
   Summary {
     month,
     observation_count: in_month.size,
-    has_max_min: max_min is not none,
     days,
     means,
     extremes: extreme_rows,
     records: record_rows,
     resultant: vector_mean.of_month(vectors, station.complete_month, station.calm_below_kt),
     wind_table: wind_table.build(winds, days.map(day => day.winds), station.complete_month),
-    outages: listed_outages(outages, whole_month, file.periods, station.max_min_slack_minutes),
+    outages: listed_outages(outages, whole_month, max_min.periods, slack),
   }
 }

@@ -192,7 +192,7 @@ fn written_max_min(edit rng: random.Rng, month: time.YearMonth, periods: [Logged
   text
 }
 
-// `log` and `periods` are what's left once the outages are taken out. `observed` and `thermometers`
+// `log` and `periods` are what's left once the outages are taken out. `observed` and `max_min`
 // are what the program read.
 type Trial {
   month: time.YearMonth,
@@ -200,7 +200,7 @@ type Trial {
   log: List<Logged>,
   periods: List<LoggedPeriod>,
   observed: List<Observation>,
-  thermometers: MaxMinFile?,
+  max_min: MaxMin?,
   summary: Summary,
 }
 
@@ -245,15 +245,15 @@ fn Trial.new(seed: u64) -> Trial {
 
   out = outages.parse(outage_file)
   observed = observations.parse(log_file, out, station.calm_below_kt)
-  thermometers = max_min_file.map(file => max_min.parse(file, out))
+  max_min = max_min_file.map(file => max_min.parse(file, out))
   Trial {
     month,
     station,
     log,
     periods,
     observed,
-    thermometers,
-    summary: summarize(month, station, observed, thermometers, out, []),
+    max_min,
+    summary: summarize(month, station, observed, max_min else MaxMin {}, out, []),
   }
 }
 
@@ -484,7 +484,7 @@ fn Trial.between(self, period: Placed) -> Text {
 
 // Returns the lines that the summary should have about the maximum and minimum thermometers.
 fn Trial.thermometer_lines(self) -> List<Text> {
-  if @thermometers is none { return [] }
+  if @max_min is none { return [] }
   var covered = List<Int>(), lines = List<Text>()
   for (name, end) in [("maximum", "highest"), ("minimum", "lowest")] {
     kind = "{end}_temperature"
@@ -519,7 +519,7 @@ fn Trial.thermometer_lines(self) -> List<Text> {
 
 test "the printed lines about the maximum and minimum thermometers match the model" (seed: u64) {
   trial = Trial(seed)
-  text = report.text(trial.station, trial.summary)
+  text = report.text(trial.station, trial.summary, trial.max_min is not none)
   lines = text.lines().filter(line => line.contains("Days covered") or line.contains("between"))
   expect lines.join("\n") == trial.thermometer_lines().join("\n")
 }
@@ -536,7 +536,7 @@ test "an extreme that's filed by the date that the summary gives is a record of 
   seed: u64,
 ) {
   trial = Trial(seed)
-  text = report.text(trial.station, trial.summary)
+  text = report.text(trial.station, trial.summary, trial.max_min is not none)
   for row in trial.summary.extremes {
     value = row.reading?.value else continue
     date = date_to_file(text, row.kind)
@@ -546,9 +546,9 @@ test "an extreme that's filed by the date that the summary gives is a record of 
 }
 
 test "the random periods reach every outcome" {
-  summaries = List.filled_by(60, seed => Trial(u64(seed)).summary)
-  expect summaries.any(summary => not summary.has_max_min)
-  with_file = summaries.filter(summary => summary.has_max_min)
+  trials = List.filled_by(60, seed => Trial(u64(seed)))
+  expect trials.any(trial => trial.max_min is none)
+  with_file = trials.filter(trial => trial.max_min is not none).map(trial => trial.summary)
   for at in 0..2 {
     rows = with_file.map(summary => summary.extremes[at])
     expect rows.any(row => row.from_period is none) and rows.any(row => row.from_period is not none)
@@ -603,9 +603,12 @@ fn Trial.printed_outages(self, edit rng: random.Rng, drawn: [LoggedOutage]) -> L
   }
 
   out = outages.parse(file)
-  thermometers =
-    @thermometers.map(_ => max_min.parse(written_max_min(edit rng, @month, @periods), out))
-  text = report.text(@station, summarize(@month, @station, [], thermometers, out, []))
+  max_min = @max_min.map(_ => max_min.parse(written_max_min(edit rng, @month, @periods), out))
+  text = report.text(
+    @station,
+    summarize(@month, @station, [], max_min else MaxMin {}, out, []),
+    max_min is not none,
+  )
   text_after(text, "OUTAGES\n").lines().map(line => line.words().list().join(" "))
 }
 
@@ -679,7 +682,8 @@ fn Trial.printed_records(self, past: [PastRecord]) -> List<Text> {
 
   text = report.text(
     @station,
-    summarize(@month, @station, @observed, @thermometers, [], records.parse(file)),
+    summarize(@month, @station, @observed, @max_min else MaxMin {}, [], records.parse(file)),
+    @max_min is not none,
   )
   (_, some(rest)) = text.cut_text("RECORDS FOR") else panic("a summary has that section")
   rest.cut_text("\n\n").0
@@ -816,7 +820,7 @@ fn text_after(text: Str, label: Str) -> Text {
 
 test "the printed prevailing winds match the model" (seed: u64) {
   trial = Trial(seed)
-  text = report.text(trial.station, trial.summary)
+  text = report.text(trial.station, trial.summary, trial.max_min is not none)
   daily_values = text_after(text, "DAILY VALUES\n")
   for day, row in daily_values.lines()[1..=days_in(trial.month)] {
     expect row.words().list().reversed()[1] == trial.prevailing_cell(day)

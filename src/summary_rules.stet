@@ -96,11 +96,12 @@ spec fn has_only_calms_for_wind(
     })
 }
 
-spec fn belonging_to(home: Interval, thermometers: MaxMin, slack: Slack) -> MaxMin {
-  MaxMin {
-    maxima: thermometers.maxima.filter(reading => belongs(reading.period, home, slack)),
-    minima: thermometers.minima.filter(reading => belongs(reading.period, home, slack)),
-  }
+spec fn belonging_to(
+  home: Interval,
+  period_readings: [PeriodReading],
+  slack: Slack,
+) -> [PeriodReading] {
+  period_readings.filter(reading => belongs(reading.period, home, slack))
 }
 
 // A period counts toward one day at most, and toward one month at most, which is that day's.
@@ -127,11 +128,12 @@ spec fn is_stray(period: Period, month: Interval, slack: Slack) -> Bool {
     and every other: time.YearMonth { not belongs(period, month_interval(other), slack) }
 }
 
-spec fn strays_in(month: Interval, thermometers: MaxMin, slack: Slack) -> MaxMin {
-  MaxMin {
-    maxima: thermometers.maxima.filter(reading => is_stray(reading.period, month, slack)),
-    minima: thermometers.minima.filter(reading => is_stray(reading.period, month, slack)),
-  }
+spec fn strays_in(
+  month: Interval,
+  period_readings: [PeriodReading],
+  slack: Slack,
+) -> [PeriodReading] {
+  period_readings.filter(reading => is_stray(reading.period, month, slack))
 }
 
 // Whether `found` was really read, and nothing that counts toward it lies beyond it.
@@ -156,26 +158,26 @@ spec fn is_day_extreme(
   found: DayExtreme,
   end: End,
   readings: [Reading],
-  own: [PeriodReading],
+  period_readings: [PeriodReading],
   day: Interval,
   station: Station,
 ) -> Bool {
+  own = belonging_to(day, period_readings, station.max_min_slack_minutes)
   is_complete = daily.meets_rule(readings.map(reading => reading.time), station.complete_day)
   found.is_covered == periods.is_covered(day, own, station.max_min_slack_minutes)
     and (found.value is not none) == (found.is_covered or is_complete)
     and if found.value is not none { is_furthest(found.value, end, readings, own) }
 }
 
-spec fn is_day_of(day: Day, log: [Observation], thermometers: MaxMin, station: Station) -> Bool {
+spec fn is_day_of(day: Day, log: [Observation], max_min: MaxMin, station: Station) -> Bool {
   opaque
   whole_day = day_interval(day.date)
   taken = taken_in(log, whole_day)
   temperatures = readings_in(taken, :temperature)
-  own = belonging_to(whole_day, thermometers, station.max_min_slack_minutes)
   rule = station.complete_day
   daily.is_mean_of(day.temperature, temperatures, rule)
-    and is_day_extreme(day.maximum, :highest, temperatures, own.maxima, whole_day, station)
-    and is_day_extreme(day.minimum, :lowest, temperatures, own.minima, whole_day, station)
+    and is_day_extreme(day.maximum, :highest, temperatures, max_min.maxima, whole_day, station)
+    and is_day_extreme(day.minimum, :lowest, temperatures, max_min.minima, whole_day, station)
     and daily.is_mean_of(day.pressure, readings_in(taken, :pressure), rule)
     and is_speed_of(day.speed, taken, station)
     and are_winds_of(day.winds, taken, station)
@@ -230,22 +232,34 @@ spec fn source_of(kind: Kind, taken: [Observation]) -> Element {
   }
 }
 
-spec fn period_readings_in(thermometers: MaxMin, kind: Kind) -> [PeriodReading] {
-  if kind == :highest_temperature { return thermometers.maxima }
-  if kind == :lowest_temperature { thermometers.minima } else { [] }
+spec fn period_readings_in(max_min: MaxMin, kind: Kind) -> [PeriodReading] {
+  if kind == :highest_temperature { return max_min.maxima }
+  if kind == :lowest_temperature { max_min.minima } else { [] }
 }
 
-spec fn is_extreme(value: Value?, kind: Kind, taken: [Observation], own: MaxMin) -> Bool {
+spec fn own_for(kind: Kind, month: Interval, max_min: MaxMin, slack: Slack) -> [PeriodReading] {
+  belonging_to(month, period_readings_in(max_min, kind), slack)
+}
+
+spec fn is_extreme(value: Value?, kind: Kind, taken: [Observation], own: [PeriodReading]) -> Bool {
   end: End = if kind is :lowest_temperature | :lowest_pressure { :lowest } else { :highest }
-  is_furthest(value, end, readings_in(taken, source_of(kind, taken)), period_readings_in(own, kind))
+  is_furthest(value, end, readings_in(taken, source_of(kind, taken)), own)
 }
 
-spec fn is_extreme_row_of(row: ExtremeRow, taken: [Observation], own: MaxMin, days: [Day]) -> Bool {
+spec fn is_extreme_row_of(
+  row: ExtremeRow,
+  taken: [Observation],
+  month: Interval,
+  max_min: MaxMin,
+  slack: Slack,
+  days: [Day],
+) -> Bool {
   opaque
+  own = own_for(row.kind, month, max_min, slack)
   readings = readings_in(taken, source_of(row.kind, taken))
   is_extreme(row.reading?.value, row.kind, taken, own)
     and (if row.from_period is some(given) {
-      period_readings_in(own, row.kind).has(given)
+      own.has(given)
         and row.reading == Reading { time: given.period.to, value: given.value }
         and every reading in readings { reading.value != given.value }
     } else if row.reading is some(reading) {
@@ -262,9 +276,9 @@ spec fn is_extreme_row_of(row: ExtremeRow, taken: [Observation], own: MaxMin, da
     })
 }
 
-spec fn lists_uncounted(row: ExtremeRow, strays: MaxMin) -> Bool {
+spec fn lists_uncounted(row: ExtremeRow, month: Interval, max_min: MaxMin, slack: Slack) -> Bool {
   opaque
-  row.uncounted == period_readings_in(strays, row.kind).filter(stray => {
+  row.uncounted == strays_in(month, period_readings_in(max_min, row.kind), slack).filter(stray => {
     if row.reading is some(extreme) {
       records.is_beyond(:extreme(row.kind), stray.value, extreme.value)
     } else {
@@ -295,12 +309,17 @@ spec fn is_figure_for(
   category: Category,
   value: Value?,
   taken: [Observation],
-  own: MaxMin,
+  month: Interval,
+  max_min: MaxMin,
+  slack: Slack,
   days: [Day],
   rule: MonthRule,
 ) -> Bool {
   opaque
-  if category is :extreme(kind) { return is_extreme(value, kind, taken, own) }
+  if category is :extreme(kind) {
+    return is_extreme(value, kind, taken, own_for(kind, month, max_min, slack))
+  }
+
   temperatures = daily_values(days, :temperature)
   mean = value else return monthly.falls_short(temperatures.map(day => day is none), rule)
   monthly.is_mean_of(:given(mean), temperatures, rule)

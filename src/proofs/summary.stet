@@ -19,36 +19,32 @@ proof fn day_is_within_extreme(
   days: [Day],
   month: Interval,
   log: [Observation],
-  thermometers: MaxMin,
+  max_min: MaxMin,
   station: Station,
 ) {
   spec slack = station.max_min_slack_minutes
 
   require month.start <= day_interval(day.date).start, day_interval(day.date).end <= month.end
-  require is_day_of(day, log, thermometers, station)
-  require is_extreme_row_of(
-    row,
-    taken_in(log, month),
-    belonging_to(month, thermometers, slack),
-    days,
-  )
+  require is_day_of(day, log, max_min, station)
+  require is_extreme_row_of(row, taken_in(log, month), month, max_min, slack, days)
 
   claim is_within_extreme(day, row)
 
   // Whatever counts toward the day counts toward the month.
-  spec on_day = belonging_to(day_interval(day.date), thermometers, slack)
-  spec in_month = belonging_to(month, thermometers, slack)
-  spec day_readings = readings_in(taken_in(log, day_interval(day.date)), :temperature)
+  spec whole_day = day_interval(day.date)
+  spec day_readings = readings_in(taken_in(log, whole_day), :temperature)
   spec month_readings = readings_in(taken_in(log, month), :temperature)
-  prove every reading in on_day.maxima { in_month.maxima.has(reading) }
-  prove every reading in on_day.minima { in_month.minima.has(reading) }
+  spec maxima = belonging_to(whole_day, max_min.maxima, slack)
+  spec minima = belonging_to(whole_day, max_min.minima, slack)
+  prove every reading in maxima { belonging_to(month, max_min.maxima, slack).has(reading) }
+  prove every reading in minima { belonging_to(month, max_min.minima, slack).has(reading) }
   prove every reading in day_readings { month_readings.has(reading) }
   prove if day.maximum.value is not none {
-    is_furthest(day.maximum.value, :highest, day_readings, on_day.maxima)
+    is_furthest(day.maximum.value, :highest, day_readings, maxima)
   }
 
   prove if day.minimum.value is not none {
-    is_furthest(day.minimum.value, :lowest, day_readings, on_day.minima)
+    is_furthest(day.minimum.value, :lowest, day_readings, minima)
   }
 }
 
@@ -68,10 +64,10 @@ proof fn headings_are_right(taken: [Observation], calm_below: CalmLimit) {
 proof fn half_read_day_has_a_sector(
   day: Day,
   log: [Observation],
-  thermometers: MaxMin,
+  max_min: MaxMin,
   station: Station,
 ) {
-  require is_day_of(day, log, thermometers, station)
+  require is_day_of(day, log, max_min, station)
   claim if day.winds is some(shares) and has_half_read_wind(day.date, log, station.calm_below_kt) {
     any share in shares { share.wind is :from(_, _) }
   }
@@ -96,12 +92,12 @@ proof fn half_read_day_has_a_sector(
 proof fn calm_month_has_no_half_read_day(
   days: [Day],
   log: [Observation],
-  thermometers: MaxMin,
+  max_min: MaxMin,
   station: Station,
 ) {
   spec all_winds = wind_table.all_winds(days.map(day => day.winds))
 
-  require every day in days { is_day_of(day, log, thermometers, station) }
+  require every day in days { is_day_of(day, log, max_min, station) }
 
   claim if wind_table.is_prevailing(:no_sector, all_winds) {
     every day in days {
@@ -114,17 +110,17 @@ proof fn calm_month_has_no_half_read_day(
       any share in all_winds { share.wind is :from(_, _) }
     }
   } by {
-    half_read_day_has_a_sector(day, log, thermometers, station)
+    half_read_day_has_a_sector(day, log, max_min, station)
   }
 }
 
 proof fn calms_alone_give_no_speed(
   day: Day,
   log: [Observation],
-  thermometers: MaxMin,
+  max_min: MaxMin,
   station: Station,
 ) {
-  require is_day_of(day, log, thermometers, station)
+  require is_day_of(day, log, max_min, station)
   claim if has_only_calms_for_wind(day.date, log, station.calm_below_kt) { day.speed is none }
 
   spec taken = taken_in(log, day_interval(day.date))
