@@ -15,9 +15,9 @@ pub data Definition {
   max_gap_minutes: AtLeastOne,
 }
 
-// What one observation shows. It's `suspected` if the wind or the visibility is bad enough, and a
-// missing reading is all that keeps it from being `met`.
-type Sign = met | suspected | ruled_out | unobserved
+// What one observation shows. It's `fair` if it rules a blizzard out. It's `suspected` if the wind
+// or the visibility is bad enough, and a missing reading is all that keeps it from being `met`.
+type Sign = met | suspected | fair | unobserved
 
 fn sign_of(observation: Observation, definition: Definition) -> Sign {
   claim (result == :met)
@@ -27,7 +27,7 @@ fn sign_of(observation: Observation, definition: Definition) -> Sign {
         observation.temperature is some(temperature) and temperature <= limit
       }))
 
-  claim (result == :ruled_out)
+  claim (result == :fair)
     == ((observation.speed is some(speed) and speed < definition.min_wind_kt)
       or (observation.visibility is some(meters) and meters > definition.max_visibility_m)
       or (definition.max_temperature_c is some(limit)
@@ -35,7 +35,7 @@ fn sign_of(observation: Observation, definition: Definition) -> Sign {
         and temperature > limit))
 
   claim (result == :unobserved)
-    == (result != :ruled_out and observation.speed is none and observation.visibility is none)
+    == (result != :fair and observation.speed is none and observation.visibility is none)
 
   is_windy = observation.speed.map(speed => speed >= definition.min_wind_kt)
   is_thick = observation.visibility.map(meters => meters <= definition.max_visibility_m)
@@ -45,7 +45,7 @@ fn sign_of(observation: Observation, definition: Definition) -> Sign {
     true
   }
 
-  if is_windy == false or is_thick == false or is_cold == false { return :ruled_out }
+  if is_windy == false or is_thick == false or is_cold == false { return :fair }
   if is_windy == true and is_thick == true and is_cold == true { return :met }
   if is_windy == true or is_thick == true { :suspected } else { :unobserved }
 }
@@ -74,7 +74,7 @@ spec fn is_blizzard(judged: [Sighting], spell: Spell, definition: Definition) ->
     and judged[spell.last].time - judged[spell.first].time >= definition.min_minutes
 }
 
-// `judged` has the sightings that either met the definition or ruled it out.
+// `judged` has the sightings that either met the definition or were fair.
 fn find_blizzards(judged: [Sighting], definition: Definition) -> List<Spell> {
   proved require is_ascending(judged)
   claim every spell in result { is_blizzard(judged, spell, definition) }
@@ -111,8 +111,8 @@ fn find_blizzards(judged: [Sighting], definition: Definition) -> List<Spell> {
   spells
 }
 
-// The minutes strictly between two sightings that ruled a blizzard out. Where the log has no such
-// sighting, the doubt has no end on that side.
+// The minutes strictly between two fair sightings. Where the log has no such sighting, the doubt
+// has no end on that side.
 data Doubt { after: Minute?, before: Minute? }
 
 fn Doubt.reaches(self, day: Interval) -> Bool {
@@ -137,14 +137,14 @@ pub spec fn is_in_order(log: [Observation]) -> Bool {
 }
 
 // Whether a blizzard may have lasted all through `storm`, for all that the log shows: it's long
-// enough, bad weather was read in it, and no reading in it rules a blizzard out.
+// enough, bad weather was read in it, and no reading in it is fair.
 spec fn may_have_raged(storm: Interval, log: [Observation], definition: Definition) -> Bool {
   storm.end - storm.start >= definition.min_minutes
     and (any seen in log {
       storm.has(seen.time) and sign_of(seen, definition) is :met | :suspected
     })
     and (every seen in log {
-      if storm.has(seen.time) { sign_of(seen, definition) != :ruled_out }
+      if storm.has(seen.time) { sign_of(seen, definition) != :fair }
     })
 }
 
@@ -161,27 +161,23 @@ fn find_doubts(log: [Observation], definition: Definition) -> List<Doubt> {
     every doubt in result { may_have_raged(doubt.interval(), log, definition) }
   }
 
-  var doubts = List<Doubt>(), last_clear: Minute? = none, was_bad = false
+  var doubts = List<Doubt>(), last_fair: Minute? = none, was_bad = false
   for at, observation in log {
-    invariant if last_clear is some(time) {
-      any i in 0..at {
-        log[i].time == time and sign_of(log[i], definition) == :ruled_out
-      }
+    invariant if last_fair is some(time) {
+      any i in 0..at { log[i].time == time and sign_of(log[i], definition) == :fair }
     }
 
-    // Nothing has ruled a blizzard out since `last_clear`.
+    // Nothing has been fair since `last_fair`.
     invariant if is_in_order(log) {
       every i in 0..at {
-        if sign_of(log[i], definition) == :ruled_out {
-          last_clear is some(time) and log[i].time <= time
-        }
+        if sign_of(log[i], definition) == :fair { last_fair is some(time) and log[i].time <= time }
       }
     }
 
     invariant if is_in_order(log) and was_bad {
       any i in 0..at {
         sign_of(log[i], definition) is :met | :suspected
-          and (if last_clear is some(time) { time < log[i].time })
+          and (if last_fair is some(time) { time < log[i].time })
       }
     }
 
@@ -193,26 +189,26 @@ fn find_doubts(log: [Observation], definition: Definition) -> List<Doubt> {
             storm.has(log[i].time) and sign_of(log[i], definition) is :met | :suspected
           }) {
         (any doubt in doubts { doubt.covers(storm) })
-          or (was_bad and (if last_clear is some(time) { time < storm.start }))
+          or (was_bad and (if last_fair is some(time) { time < storm.start }))
       }
     }
 
     match sign_of(observation, definition) {
       :met | :suspected => was_bad = true
-      :ruled_out => {
-        was_brief = last_clear is some(start) and observation.time - start <= definition.min_minutes
+      :fair => {
+        was_brief = last_fair is some(start) and observation.time - start <= definition.min_minutes
         if was_bad and not was_brief {
-          doubts.push(Doubt { after: last_clear, before: observation.time })
+          doubts.push(Doubt { after: last_fair, before: observation.time })
         }
 
         was_bad = false
-        last_clear = observation.time
+        last_fair = observation.time
       }
       :unobserved => {}
     }
   }
 
-  if was_bad { doubts.push(Doubt { after: last_clear, before: none }) }
+  if was_bad { doubts.push(Doubt { after: last_fair, before: none }) }
   doubts
 }
 
@@ -221,13 +217,13 @@ spec fn is_met_at(time: Int, log: [Observation], definition: Definition) -> Bool
 }
 
 // Whether the log shows a blizzard from one reading to another: both meet the definition, they're
-// far enough apart, none between them rules it out, and it was seen again often enough.
+// far enough apart, none between them is fair, and it was seen again often enough.
 spec fn shows_blizzard(from: Int, to: Int, log: [Observation], definition: Definition) -> Bool {
   to - from >= definition.min_minutes
     and is_met_at(from, log, definition)
     and is_met_at(to, log, definition)
     and (every seen in log {
-      if from <= seen.time <= to { sign_of(seen, definition) != :ruled_out }
+      if from <= seen.time <= to { sign_of(seen, definition) != :fair }
     })
     and (every seen in log {
       if from <= seen.time < to and sign_of(seen, definition) == :met {
@@ -253,7 +249,7 @@ spec fn may_have_had_blizzard(day: Interval, log: [Observation], definition: Def
 
 spec fn fair_times(day: Interval, log: [Observation], definition: Definition) -> [Minute] {
   log
-    .filter(seen => sign_of(seen, definition) == :ruled_out and day.start <= seen.time < day.end)
+    .filter(seen => sign_of(seen, definition) == :fair and day.start <= seen.time < day.end)
     .map(seen => seen.time)
 }
 
@@ -305,7 +301,7 @@ pub fn Evidence.new(log: [Observation], definition: Definition) -> Evidence {
     sign: sign_of(observation, definition),
   })
 
-  judged = sightings.filter(sighting => sighting.sign is :met | :ruled_out)
+  judged = sightings.filter(sighting => sighting.sign is :met | :fair)
   blizzards = find_blizzards(judged, definition)
   Evidence {
     log: proof_only(log),
@@ -320,13 +316,13 @@ fn Evidence.touches(self, spell: Spell, day: Interval) -> Bool {
   @judged[spell.first].time < day.end and day.start <= @judged[spell.last].time
 }
 
-fn Evidence.clear_times(self, day: Interval) -> List<Minute> {
+fn Evidence.fair_times(self, day: Interval) -> List<Minute> {
   claim result == fair_times(day, @log, @definition) by {
-    clear_times_match_the_log(day, @log, @definition)
+    fair_times_match_the_log(day, @log, @definition)
   }
 
   @judged
-    .filter(sighting => sighting.sign == :ruled_out and day.has(sighting.time))
+    .filter(sighting => sighting.sign == :fair and day.has(sighting.time))
     .map(sighting => sighting.time)
 }
 
@@ -338,13 +334,13 @@ pub fn Evidence.verdict(self, day: Interval, rule: DayRule) -> Verdict {
   }
 
   claim (result == :yes) == had_blizzard(day, @log, @definition)
-  claim if result == :no { daily.is_complete(@clear_times(day), rule) }
+  claim if result == :no { daily.is_complete(@fair_times(day), rule) }
   claim if day.start < day.end { result == verdict_by_rules(day, @log, @definition, rule) }
 
   proof blizzards_match_the_log(self, day)
   if @blizzards.any(spell => @touches(spell, day)) { return :yes }
   if @doubts.any(doubt => doubt.reaches(day)) { return :unknown }
-  if daily.is_complete(@clear_times(day), rule) { :no } else { :unknown }
+  if daily.is_complete(@fair_times(day), rule) { :no } else { :unknown }
 }
 
 // A day is never called free of blizzard if one may have reached into it, from whatever day.

@@ -70,7 +70,7 @@ test "a day spent indoors isn't called free of blizzards" {
 
 test "temperature counts only if the definition has one" {
   thaw = Observation { time: 0, temperature: 0.1, speed: 50, visibility: 10 }
-  expect sign_of(thaw, definition) == :ruled_out
+  expect sign_of(thaw, definition) == :fair
   expect sign_of(Observation { ..thaw, temperature: none }, definition) == :suspected
   expect sign_of(thaw, Definition { ..definition, max_temperature_c: none }) == :met
   expect sign_of(Observation { time: 0, temperature: -20 }, definition) == :unobserved

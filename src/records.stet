@@ -55,17 +55,17 @@ pub spec fn is_beyond(category: Category, value: Value, other: Value) -> Bool {
   }
 }
 
-// Whether no earlier record goes beyond `held`, or equaled it first.
+// Whether no earlier record goes beyond `best`, or equaled it first.
 spec fn is_best(
-  held: Record,
+  best: Record,
   records: [Record],
   category: Category,
   month: time.YearMonth,
 ) -> Bool {
-  records.has(held) and held.applies(category, month) and every record in records {
+  records.has(best) and best.applies(category, month) and every record in records {
     if record.applies(category, month) {
-      is_beyond(category, held.value, record.value)
-        or (record.value == held.value and held.month.year <= record.month.year)
+      is_beyond(category, best.value, record.value)
+        or (record.value == best.value and best.month.year <= record.month.year)
     }
   }
 }
@@ -78,19 +78,19 @@ pub spec fn is_standing(
   value: Value,
 ) -> Bool {
   match standing {
-    :beaten(held) =>
-      is_best(held, records, category, month) and is_beyond(category, value, held.value)
-    :tied(held) => is_best(held, records, category, month) and value == held.value
-    :stands(held) =>
-      is_best(held, records, category, month) and is_beyond(category, held.value, value)
+    :beaten(best) =>
+      is_best(best, records, category, month) and is_beyond(category, value, best.value)
+    :tied(best) => is_best(best, records, category, month) and value == best.value
+    :stands(best) =>
+      is_best(best, records, category, month) and is_beyond(category, best.value, value)
     :no_record => every record in records { not record.applies(category, month) }
   }
 }
 
 // The file may keep records that were later beaten. Of equal ones, the earliest is the record.
-fn best(records: [Record], category: Category, month: time.YearMonth) -> Record? {
+fn find_best(records: [Record], category: Category, month: time.YearMonth) -> Record? {
   claim (result is none) == every record in records { not record.applies(category, month) }
-  claim if result is some(held) { is_best(held, records, category, month) }
+  claim if result is some(best) { is_best(best, records, category, month) }
 
   records
     .filter(record => record.applies(category, month))
@@ -120,9 +120,9 @@ pub fn compare(
   claim if result is :tied(record) { records.has(record) and record.value == value }
   claim is_standing(result, records, category, month, value)
 
-  record = best(records, category, month) else return :no_record
-  if value == record.value { return :tied(record) }
-  if category.end().beats(value, record.value) { :beaten(record) } else { :stands(record) }
+  best = find_best(records, category, month) else return :no_record
+  if value == best.value { return :tied(best) }
+  if category.end().beats(value, best.value) { :beaten(best) } else { :stands(best) }
 }
 
 fn read_record(row: Row) -> Record {

@@ -357,7 +357,7 @@ pub fn summarize(
   log: [Observation],
   max_min: MaxMin,
   outages: [Outage],
-  past: [Record],
+  past_records: [Record],
 ) -> Summary {
   proved require blizzard.is_in_order(log)
   proved require every seen in log { observations.respects(seen, outages) }
@@ -414,7 +414,7 @@ pub fn summarize(
       station.max_min_slack_minutes,
       result.days,
       station.complete_month,
-    ) and records.is_standing(row.standing, past, row.category, month, row.value)
+    ) and records.is_standing(row.standing, past_records, row.category, month, row.value)
   }
 
   claim every category: Category {
@@ -495,7 +495,7 @@ pub fn summarize(
   record_rows = Category.all().filter_map(category => {
     value =
       try contender(category, in_month, whole_month, max_min, slack, days, station.complete_month)
-    RecordRow { category, value, standing: records.compare(past, category, month, value) }
+    RecordRow { category, value, standing: records.compare(past_records, category, month, value) }
   })
 
   extreme_rows =

@@ -1,16 +1,16 @@
 // Ties what's found among the sightings to the log that they came from.
 part of blizzard
 
-// Whether `judged` has just the observations that met the definition or ruled it out, in order.
+// Whether `judged` has just the observations that met the definition or were fair, in order.
 spec fn is_judged(judged: [Sighting], log: [Observation], definition: Definition) -> Bool {
   is_ascending(judged)
     and (every sighting in judged {
-      sighting.sign is :met | :ruled_out and any seen in log {
+      sighting.sign is :met | :fair and any seen in log {
         seen.time == sighting.time and sign_of(seen, definition) == sighting.sign
       }
     })
     and (every seen in log {
-      if sign_of(seen, definition) is :met | :ruled_out {
+      if sign_of(seen, definition) is :met | :fair {
         any sighting in judged {
           seen.time == sighting.time and sign_of(seen, definition) == sighting.sign
         }
@@ -21,7 +21,7 @@ spec fn is_judged(judged: [Sighting], log: [Observation], definition: Definition
 spec fn judged_in(log: [Observation], definition: Definition) -> [Sighting] {
   log
     .map(seen => Sighting { time: seen.time, sign: sign_of(seen, definition) })
-    .filter(sighting => sighting.sign is :met | :ruled_out)
+    .filter(sighting => sighting.sign is :met | :fair)
 }
 
 proof fn spells_match_the_log(
@@ -61,9 +61,9 @@ proof fn blizzards_match_the_log(evidence: Evidence, day: Interval) {
   }
 }
 
-proof fn clear_times_match_the_log(day: Interval, log: [Observation], definition: Definition) {
+proof fn fair_times_match_the_log(day: Interval, log: [Observation], definition: Definition) {
   claim fair_times(day, log, definition)
     == judged_in(log, definition)
-      .filter(sighting => sighting.sign == :ruled_out and day.has(sighting.time))
+      .filter(sighting => sighting.sign == :fair and day.has(sighting.time))
       .map(sighting => sighting.time)
 }
