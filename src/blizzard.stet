@@ -327,20 +327,24 @@ fn Evidence.fair_times(self, day: Interval) -> List<Minute> {
 }
 
 pub fn Evidence.verdict(self, day: Interval, rule: DayRule) -> Verdict {
-  claim if result == :yes {
-    any spell in @blizzards {
-      is_blizzard(@judged, spell, @definition) and @touches(spell, day)
-    }
-  }
-
-  claim (result == :yes) == had_blizzard(day, @log, @definition)
-  claim if result == :no { daily.is_complete(@fair_times(day), rule) }
   claim if day.start < day.end { result == verdict_by_rules(day, @log, @definition, rule) }
 
   proof blizzards_match_the_log(self, day)
   if @blizzards.any(spell => @touches(spell, day)) { return :yes }
   if @doubts.any(doubt => doubt.reaches(day)) { return :unknown }
   if daily.is_complete(@fair_times(day), rule) { :no } else { :unknown }
+}
+
+// A day is called a blizzard day just when the readings show that the definition was met, and one
+// that couldn't be observed is never called free of blizzard.
+pub proof fn a_verdict_rests_on_readings(evidence: Evidence, day: Interval, rule: DayRule) {
+  claim (evidence.verdict(day, rule) == :yes)
+    == had_blizzard(day, evidence.log, evidence.definition)
+  claim if evidence.verdict(day, rule) == :no {
+    daily.meets_rule(fair_times(day, evidence.log, evidence.definition), rule)
+  }
+
+  blizzards_match_the_log(evidence, day)
 }
 
 // A day is never called free of blizzard if one may have reached into it, from whatever day.

@@ -108,21 +108,31 @@ pub fn compare(
   month: time.YearMonth,
   value: Value,
 ) -> Standing {
-  claim (result is :no_record) == every record in records { not record.applies(category, month) }
-  claim (result is :beaten(_) | :no_record) == every record in records {
-    if record.applies(category, month) { is_beyond(category, value, record.value) }
-  }
-
-  claim (result is :stands(_)) == any record in records {
-    record.applies(category, month) and is_beyond(category, record.value, value)
-  }
-
-  claim if result is :tied(record) { records.has(record) and record.value == value }
   claim is_standing(result, records, category, month, value)
 
   best = find_best(records, category, month) else return :no_record
   if value == best.value { return :tied(best) }
   if category.end().beats(value, best.value) { :beaten(best) } else { :stands(best) }
+}
+
+// A new record has beaten every earlier one. A figure that only equals the record is a tie.
+pub proof fn only_a_better_figure_is_a_new_record(
+  records: [Record],
+  category: Category,
+  month: time.YearMonth,
+  value: Value,
+) {
+  claim if compare(records, category, month, value) is :beaten(_) {
+    every record in records {
+      if record.applies(category, month) { is_beyond(category, value, record.value) }
+    }
+  }
+
+  claim every best in records {
+    if is_best(best, records, category, month) and best.value == value {
+      compare(records, category, month, value) is :tied(_)
+    }
+  }
 }
 
 fn read_record(row: Row) -> Record {

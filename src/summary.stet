@@ -302,12 +302,6 @@ fn contender(
   days: [Day],
   rule: MonthRule,
 ) -> Value? {
-  claim if category is :warmest_month | :coldest_month {
-    (result is none)
-      == (monthly.shortfall(monthly.missing_days(days.map(day => day.value(:temperature))), rule)
-        is not none)
-  }
-
   claim is_figure_for(category, result, in_month, month, max_min, slack, days, rule)
 
   match category {
@@ -431,6 +425,16 @@ pub fn summarize(
       )
   }
 
+  // A mean that's withheld sets no record.
+  claim every row in result.records {
+    if row.category is :warmest_month | :coldest_month {
+      not monthly.falls_short(
+        result.days.map(day => day.temperature is none),
+        station.complete_month,
+      )
+    }
+  }
+
   claim counts_each_wind(result.wind_table.counts, taken, station.calm_below_kt)
   spec lacks_winds =
     monthly.falls_short(result.days.map(day => day.winds is none), station.complete_month)
@@ -490,8 +494,6 @@ pub fn summarize(
   winds = winds_of(in_month, station).map(timed => timed.wind)
   vectors = days.map(day => day.winds.map(shares => vector_mean.of_day(shares)))
   proof headings_are_right(in_month, station.calm_below_kt)
-  prove monthly.missing_days(vectors) == days.map(day => day.winds is none)
-  prove monthly.missing_days(days.map(day => day.winds)) == days.map(day => day.winds is none)
   record_rows = Category.all().filter_map(category => {
     value =
       try contender(category, in_month, whole_month, max_min, slack, days, station.complete_month)

@@ -44,8 +44,7 @@ pub fn Vector.resultant(self, calm_below: CalmLimit) -> Resultant {
 }
 
 pub fn of_month(days: [Vector?], rule: MonthRule, calm_below: CalmLimit) -> Figure<Resultant> {
-  claim (result is :withheld(_))
-    == (monthly.shortfall(monthly.missing_days(days), rule) is not none)
+  claim (result is :withheld(_)) == monthly.falls_short(days.map(day => day is none), rule)
 
   if monthly.shortfall(monthly.missing_days(days), rule) is some(reason) {
     return :withheld(reason)

@@ -158,8 +158,7 @@ pub spec fn all_winds(days: [List<Share>?]) -> [Share] {
 }
 
 fn time_shares(days: [List<Share>?], rule: MonthRule) -> Figure<TimeShares> {
-  claim (result is :withheld(_))
-    == (monthly.shortfall(monthly.missing_days(days), rule) is not none)
+  claim (result is :withheld(_)) == monthly.falls_short(days.map(day => day is none), rule)
   claim if result is :given(found) { is_prevailing(found.prevailing, all_winds(days)) }
 
   if monthly.shortfall(monthly.missing_days(days), rule) is some(reason) {
@@ -180,8 +179,7 @@ pub fn build(winds: [Wind], days: [List<Share>?], rule: MonthRule) -> WindTable 
     result.counts[Int(heading)] == winds.count(wind => heading_of(wind) == heading)
   }
 
-  claim (result.time is :withheld(_))
-    == (monthly.shortfall(monthly.missing_days(days), rule) is not none)
+  claim (result.time is :withheld(_)) == monthly.falls_short(days.map(day => day is none), rule)
 
   claim if result.time is :given(found) { is_prevailing(found.prevailing, all_winds(days)) }
 
