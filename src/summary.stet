@@ -1,5 +1,6 @@
-// Works out all of a month's figures.
-part summary_rules, proofs/summary
+// Works out all of a month's figures. Each subject has a part in summary/.
+part summary/readings, summary/days, summary/winds, summary/means, summary/extremes
+part summary/records, summary/outages, summary_rules, proofs/summary
 
 import time
 import ./blizzard { Evidence, Verdict }
@@ -18,74 +19,6 @@ import ./vector_mean { Resultant }
 import ./wind { CalmLimit, Share, TimedWind, Wind }
 import ./wind_table { Heading, Prevailing, WindTable, belongs_in }
 
-// A day's maximum or minimum. It has a value if that thermometer covers the day, or the ordinary
-// readings are complete.
-pub data DayExtreme { value: Value?, is_covered: Bool }
-
-// Each value is none if the day's readings of that element are incomplete.
-pub data Day {
-  date: time.Date,
-  temperature: Value?,
-  maximum: DayExtreme,
-  minimum: DayExtreme,
-  pressure: Value?,
-  speed: Value?,
-  winds: List<Share>?,
-  resultant: Resultant?,
-  prevailing: Prevailing?,
-  blizzard: Verdict,
-}
-
-pub table Mean  | title: Str {
-  temperature   | "Temperature (C)"
-  daily_maximum | "Daily maximum (C)"
-  daily_minimum | "Daily minimum (C)"
-  pressure      | "Pressure (hPa)"
-  wind_speed    | "Wind speed (kt)"
-}
-
-fn Day.value(self, mean: Mean) -> Value? {
-  match mean {
-    :temperature => @temperature
-    :daily_maximum => @maximum.value
-    :daily_minimum => @minimum.value
-    :pressure => @pressure
-    :wind_speed => @speed
-  }
-}
-
-table normal_of(normals: Normals, mean: Mean) -> Value? {
-  _ | :temperature   => normals.temperature_c
-  _ | :daily_maximum => normals.daily_maximum_c
-  _ | :daily_minimum => normals.daily_minimum_c
-  _ | :pressure      => normals.pressure_hpa
-  _ | :wind_speed    => normals.wind_kt
-}
-
-pub data MeanRow { mean: Mean, figure: Figure<Value>, gaps: Gaps, normal: Value? }
-
-pub fn MeanRow.departure(self) -> Tenths? {
-  claim (result is none) == (@figure is :withheld(_) or @normal is none)
-  claim if result is some(departure) {
-    @figure is :given(value) and @normal is some(normal) and normal + departure == value
-  }
-
-  value = try @figure.value()
-  normal = try @normal
-  value - normal
-}
-
-pub data ExtremeRow {
-  kind: Kind,
-  reading: Reading?,
-  is_wind_as_gust: Bool,           // The highest wind stands as the highest gust.
-  from_period: PeriodReading?,     // The maximum or minimum thermometer gave the reading.
-  uncounted: List<PeriodReading>,  // These go beyond the reading, but may be another month's.
-  missing_days: Size,
-}
-
-pub data RecordRow { category: Category, value: Value, standing: Standing }
-
 pub data Summary {
   month: time.YearMonth,
   observation_count: Size,
@@ -96,252 +29,6 @@ pub data Summary {
   resultant: Figure<Resultant>,
   wind_table: WindTable,
   outages: List<Outage>,
-}
-
-fn observed_in(log: [Observation], interval: Interval) -> List<Observation> {
-  claim result == taken_in(log, interval)
-
-  log.filter(observation => interval.has(observation.time))
-}
-
-fn readings_of(log: [Observation], element: Element) -> List<Reading> {
-  claim result == readings_in(log, element)
-
-  log.filter_map(observation => Reading {
-    time: observation.time,
-    value: try observation.value(element),
-  })
-}
-
-fn winds_of(log: [Observation], station: Station) -> List<TimedWind> {
-  claim result == winds_in(log, station.calm_below_kt)
-
-  log.map(observation => TimedWind {
-    time: observation.time,
-    wind: wind.classify(observation.direction, observation.speed, station.calm_below_kt),
-  })
-}
-
-// A calm needs only one instrument. So if the other fails, calms could fill a windy day.
-fn day_winds(in_day: [Observation], station: Station) -> List<Share>? {
-  claim are_winds_of(result, in_day, station)
-
-  winds = winds_of(in_day, station)
-  from_sector = winds.filter(timed => timed.wind is :from(_, _)).map(timed => timed.time)
-  half_read =
-    in_day.count(seen => wind.is_half_read(seen.direction, seen.speed, station.calm_below_kt))
-  if not daily.makes_up_for(from_sector, half_read, station.complete_day) { return none }
-  wind.share_out_day(winds, station.complete_day)
-}
-
-// The word CALM needs no speed. So if the anemometer gives none, calms could fill a windy day.
-fn day_speed(in_day: [Observation], station: Station) -> Value? {
-  claim is_speed_of(result, in_day, station)
-
-  speeds = readings_of(in_day, :speed)
-  moving = speeds.filter(speed => speed.value >= station.calm_below_kt).map(speed => speed.time)
-  unmeasured = in_day.count(seen => seen.direction is not none and seen.speed is none)
-  if not daily.makes_up_for(moving, unmeasured, station.complete_day) { return none }
-  daily.mean(speeds, station.complete_day)
-}
-
-fn own_period_readings(
-  home: Interval,
-  period_readings: [PeriodReading],
-  slack: Slack,
-) -> List<PeriodReading> {
-  claim result == belonging_to(home, period_readings, slack)
-
-  period_readings.filter(reading => reading.period.belongs_to(home, slack))
-}
-
-fn day_extreme(
-  end: End,
-  readings: [Reading],
-  period_readings: [PeriodReading],
-  day: Interval,
-  station: Station,
-) -> DayExtreme {
-  claim is_day_extreme(result, end, readings, period_readings, day, station)
-
-  own = own_period_readings(day, period_readings, station.max_min_slack_minutes)
-  is_covered = periods.covers(own, day, station.max_min_slack_minutes)
-  is_complete = daily.is_complete(readings.map(reading => reading.time), station.complete_day)
-  ordinary = extremes.find(readings, end)?.value
-  value = extremes.find_in_periods(own, ordinary, end)?.value else ordinary
-  DayExtreme { value: if is_covered or is_complete { value } else { none }, is_covered }
-}
-
-fn summarize_day(
-  date: time.Date,
-  in_month: [Observation],
-  max_min: MaxMin,
-  evidence: Evidence,
-  station: Station,
-) -> Day {
-  proved require evidence.definition == station.blizzard
-  proved require taken_in(in_month, day_interval(date))
-    == taken_in(evidence.log, day_interval(date))
-  claim result.date == date and is_day_of(result, evidence.log, max_min, station)
-
-  rule = station.complete_day
-  whole_day = Interval(date, date)
-  in_day = observed_in(in_month, whole_day)
-  temperatures = readings_of(in_day, :temperature)
-  winds = day_winds(in_day, station)
-  Day {
-    date,
-    temperature: daily.mean(temperatures, rule),
-    maximum: day_extreme(:highest, temperatures, max_min.maxima, whole_day, station),
-    minimum: day_extreme(:lowest, temperatures, max_min.minima, whole_day, station),
-    pressure: daily.mean(readings_of(in_day, :pressure), rule),
-    speed: day_speed(in_day, station),
-    winds,
-    resultant: winds.map(shares => vector_mean.of_day(shares).resultant(station.calm_below_kt)),
-    prevailing: winds.map(shares => wind_table.prevailing(shares)),
-    blizzard: evidence.verdict(whole_day, rule),
-  }
-}
-
-fn mean_row(mean: Mean, days: [Day], rule: MonthRule, normals: Normals) -> MeanRow {
-  claim result.mean == mean and is_mean_row_of(result, days, rule, normals)
-
-  values = days.map(day => day.value(mean))
-  MeanRow {
-    mean,
-    figure: monthly.mean(values, rule),
-    gaps: monthly.gaps(monthly.missing_days(values)),
-    normal: normal_of(normals, mean),
-  }
-}
-
-fn Day.is_missing(self, kind: Kind) -> Bool {
-  match kind {
-    :highest_temperature => @maximum.value is none
-    :lowest_temperature => @minimum.value is none
-    :highest_pressure | :lowest_pressure => @pressure is none
-    // Gusts are only logged when there are some, so they were watched for whenever the wind was.
-    :highest_wind | :highest_gust => @speed is none
-  }
-}
-
-// Returns the highest wind, if there are logged gusts and it's above them all. A gust is usually
-// logged only when it stands well above the wind, so a strong, steady wind often has none.
-fn wind_above_gusts(in_month: [Observation]) -> Reading? {
-  gust = try extremes.find(readings_of(in_month, :gust), :highest)
-  speed = try extremes.find(readings_of(in_month, :speed), :highest)
-  if speed.value > gust.value { speed } else { none }
-}
-
-fn strays_into(month: Interval, period: Period, slack: Slack) -> Bool {
-  require month.start < month.end
-  claim result == is_stray(period, month, slack)
-
-  period.minutes_in(month) > 0 and not period.has_month(slack)
-}
-
-// Returns those that are partly in the month, but belong to no month.
-fn stray_period_readings(
-  month: Interval,
-  period_readings: [PeriodReading],
-  slack: Slack,
-) -> List<PeriodReading> {
-  require month.start < month.end
-  claim result == strays_in(month, period_readings, slack)
-
-  period_readings.filter(reading => strays_into(month, reading.period, slack))
-}
-
-fn period_readings_for(kind: Kind, max_min: MaxMin) -> [PeriodReading] {
-  match kind {
-    :highest_temperature => max_min.maxima
-    :lowest_temperature => max_min.minima
-    :highest_pressure | :lowest_pressure | :highest_wind | :highest_gust => []
-  }
-}
-
-// A reading counts even if its day is incomplete, since it was really taken.
-fn extreme_row(
-  kind: Kind,
-  in_month: [Observation],
-  month: Interval,
-  max_min: MaxMin,
-  slack: Slack,
-  days: [Day],
-) -> ExtremeRow {
-  claim result.kind == kind and is_extreme_row_of(result, in_month, month, max_min, slack, days)
-  claim lists_uncounted(result, month, max_min, slack)
-  claim if kind == :highest_gust and result.reading is some(gust) {
-    tops_all_winds(gust.value, in_month)
-  }
-
-  stand_in = if kind == :highest_gust { wind_above_gusts(in_month) } else { none }
-  ordinary = stand_in else extremes.find(readings_of(in_month, kind.element), kind.end)
-  period_readings = period_readings_for(kind, max_min)
-  own = own_period_readings(month, period_readings, slack)
-  beyond = extremes.find_in_periods(own, ordinary?.value, kind.end)
-  reading = beyond?.when_read() else ordinary
-  ExtremeRow {
-    kind,
-    reading,
-    is_wind_as_gust: stand_in is not none,
-    from_period: beyond,
-    uncounted: stray_period_readings(month, period_readings, slack)
-      .filter(stray => kind.end.passes(stray.value, reading?.value)),
-    missing_days: days.count(day => day.is_missing(kind)),
-  }
-}
-
-// Returns this month's figure for a category, or none if there's none to set a record with.
-fn contender(
-  category: Category,
-  in_month: [Observation],
-  month: Interval,
-  max_min: MaxMin,
-  slack: Slack,
-  days: [Day],
-  rule: MonthRule,
-) -> Value? {
-  claim is_figure_for(category, result, in_month, month, max_min, slack, days, rule)
-
-  match category {
-    :extreme(kind) => extreme_row(kind, in_month, month, max_min, slack, days).reading?.value
-    :warmest_month | :coldest_month =>
-      monthly.mean(days.map(day => day.value(:temperature)), rule).value()
-  }
-}
-
-fn listed_outages(
-  outages: [Outage],
-  month: Interval,
-  periods: [Period],
-  slack: Slack,
-) -> List<Outage> {
-  require month.start < month.end
-  claim result == outages.filter(outage => is_listed(outage, month, periods, slack))
-
-  // Each of the month's own periods overlaps it, so together with it they make one stretch of time.
-  var first = month.start, last = month.end - 1
-  for at, period in periods {
-    invariant first <= month.start and month.end - 1 <= last
-    invariant every done in periods[..at] {
-      if belongs(done, month, slack) { first <= done.from and done.to <= last }
-    }
-
-    invariant first == month.start
-      or any own in periods { belongs(own, month, slack) and own.from == first }
-    invariant last == month.end - 1
-      or any own in periods { belongs(own, month, slack) and own.to == last }
-
-    if not period.belongs_to(month, slack) { continue }
-    first = min(first, period.from)
-    last = max(last, period.to)
-  }
-
-  outages.filter(outage => match outage.instrument {
-    :max_thermometer | :min_thermometer => outage.overlaps(first, last)
-    else => outage.overlaps(month.start, month.end - 1)
-  })
 }
 
 // `log` is in order of time, with one observation for each time, and may cover other months too.

@@ -1,6 +1,9 @@
 // What `summarize` claims of its figures, in terms of the log and the station's rules. These use
-// none of the code's tables, so that a slip in one can't change the claims too.
+// none of the code's tables, so that a slip in one can't change the claims too. They're in the
+// order of its claims.
 part of summary
+
+// ---- Which readings count toward a day or a month
 
 spec fn day_interval(date: time.Date) -> Interval {
   Interval { start: date.day_number() * 1440, end: (date.day_number() + 1) * 1440 }
@@ -8,12 +11,6 @@ spec fn day_interval(date: time.Date) -> Interval {
 
 spec fn month_interval(month: time.YearMonth) -> Interval {
   Interval { start: day_interval(month.first_day()).start, end: day_interval(month.last_day()).end }
-}
-
-spec fn has_each_day(days: [Day], month: time.YearMonth) -> Bool {
-  days.size == month.last_day().day and every at, day in days {
-    day.date.year == month.year and day.date.month == month.month and day.date.day == at + 1
-  }
 }
 
 spec fn taken_in(log: [Observation], interval: Interval) -> [Observation] {
@@ -35,6 +32,109 @@ spec fn readings_in(log: [Observation], element: Element) -> [Reading] {
   log.filter_map(seen => reading_in(seen, element))
 }
 
+spec fn belonging_to(
+  home: Interval,
+  period_readings: [PeriodReading],
+  slack: Slack,
+) -> [PeriodReading] {
+  period_readings.filter(reading => belongs(reading.period, home, slack))
+}
+
+// A period counts toward one day at most, and toward one month at most, which is that day's.
+pub proof fn a_period_counts_once(period: Period, slack: Slack, date: time.Date, other: time.Date) {
+  claim if belongs(period, day_interval(date), slack)
+      and belongs(period, day_interval(other), slack) {
+    date == other
+  }
+
+  claim if belongs(period, month_interval(date.year_month()), slack)
+      and belongs(period, month_interval(other.year_month()), slack) {
+    date.year_month() == other.year_month()
+  }
+
+  claim if belongs(period, day_interval(date), slack) {
+    belongs(period, month_interval(date.year_month()), slack)
+  }
+}
+
+spec fn is_stray(period: Period, month: Interval, slack: Slack) -> Bool {
+  opaque
+  period.from < month.end
+    and month.start < period.to
+    and every other: time.YearMonth { not belongs(period, month_interval(other), slack) }
+}
+
+spec fn strays_in(
+  month: Interval,
+  period_readings: [PeriodReading],
+  slack: Slack,
+) -> [PeriodReading] {
+  period_readings.filter(reading => is_stray(reading.period, month, slack))
+}
+
+// ---- Days
+
+spec fn has_each_day(days: [Day], month: time.YearMonth) -> Bool {
+  days.size == month.last_day().day and every at, day in days {
+    day.date.year == month.year and day.date.month == month.month and day.date.day == at + 1
+  }
+}
+
+spec fn is_day_of(day: Day, log: [Observation], max_min: MaxMin, station: Station) -> Bool {
+  opaque
+  whole_day = day_interval(day.date)
+  taken = taken_in(log, whole_day)
+  temperatures = readings_in(taken, :temperature)
+  rule = station.complete_day
+  daily.is_mean_of(day.temperature, temperatures, rule)
+    and is_day_extreme(day.maximum, :highest, temperatures, max_min.maxima, whole_day, station)
+    and is_day_extreme(day.minimum, :lowest, temperatures, max_min.minima, whole_day, station)
+    and daily.is_mean_of(day.pressure, readings_in(taken, :pressure), rule)
+    and is_speed_of(day.speed, taken, station)
+    and are_winds_of(day.winds, taken, station)
+    and (day.resultant is none) == (day.winds is none)
+    and (day.prevailing is none) == (day.winds is none)
+    and (if day.prevailing is some(found) and day.winds is some(shares) {
+      wind_table.is_prevailing(found, shares)
+    })
+    and day.blizzard == blizzard.verdict_by_rules(whole_day, log, station.blizzard, rule)
+}
+
+spec fn is_day_extreme(
+  found: DayExtreme,
+  end: End,
+  readings: [Reading],
+  period_readings: [PeriodReading],
+  day: Interval,
+  station: Station,
+) -> Bool {
+  own = belonging_to(day, period_readings, station.max_min_slack_minutes)
+  is_complete = daily.meets_rule(readings.map(reading => reading.time), station.complete_day)
+  found.is_covered == periods.is_covered(day, own, station.max_min_slack_minutes)
+    and (found.value is not none) == (found.is_covered or is_complete)
+    and if found.value is not none { is_furthest(found.value, end, readings, own) }
+}
+
+// Whether `found` was really read, and nothing that counts toward it lies beyond it.
+spec fn is_furthest(
+  found: Value?,
+  end: End,
+  readings: [Reading],
+  period_readings: [PeriodReading],
+) -> Bool {
+  extreme = found else return readings.is_empty() and period_readings.is_empty()
+  ((any reading in readings { reading.value == extreme })
+      or (any reading in period_readings { reading.value == extreme }))
+    and (every reading in readings {
+      if end == :highest { reading.value <= extreme } else { reading.value >= extreme }
+    })
+    and (every reading in period_readings {
+      if end == :highest { reading.value <= extreme } else { reading.value >= extreme }
+    })
+}
+
+// ---- Winds
+
 spec fn wind_in(seen: Observation, calm_below: CalmLimit) -> Wind {
   speed = seen.speed else return :missing
   if speed < calm_below { return :calm }
@@ -44,6 +144,13 @@ spec fn wind_in(seen: Observation, calm_below: CalmLimit) -> Wind {
 
 spec fn winds_in(log: [Observation], calm_below: CalmLimit) -> [TimedWind] {
   log.map(seen => TimedWind { time: seen.time, wind: wind_in(seen, calm_below) })
+}
+
+spec fn counts_each_wind(counts: [Int], taken: [Observation], calm_below: CalmLimit) -> Bool {
+  opaque
+  counts.size == 19 and counts.sum() == taken.size and every heading: Heading {
+    counts[Int(heading)] == taken.count(seen => belongs_in(wind_in(seen, calm_below), heading))
+  }
 }
 
 // The air was seen to move, but the wind lacks its direction or its speed.
@@ -96,98 +203,7 @@ spec fn has_only_calms_for_wind(
     })
 }
 
-spec fn belonging_to(
-  home: Interval,
-  period_readings: [PeriodReading],
-  slack: Slack,
-) -> [PeriodReading] {
-  period_readings.filter(reading => belongs(reading.period, home, slack))
-}
-
-// A period counts toward one day at most, and toward one month at most, which is that day's.
-pub proof fn a_period_counts_once(period: Period, slack: Slack, date: time.Date, other: time.Date) {
-  claim if belongs(period, day_interval(date), slack)
-      and belongs(period, day_interval(other), slack) {
-    date == other
-  }
-
-  claim if belongs(period, month_interval(date.year_month()), slack)
-      and belongs(period, month_interval(other.year_month()), slack) {
-    date.year_month() == other.year_month()
-  }
-
-  claim if belongs(period, day_interval(date), slack) {
-    belongs(period, month_interval(date.year_month()), slack)
-  }
-}
-
-spec fn is_stray(period: Period, month: Interval, slack: Slack) -> Bool {
-  opaque
-  period.from < month.end
-    and month.start < period.to
-    and every other: time.YearMonth { not belongs(period, month_interval(other), slack) }
-}
-
-spec fn strays_in(
-  month: Interval,
-  period_readings: [PeriodReading],
-  slack: Slack,
-) -> [PeriodReading] {
-  period_readings.filter(reading => is_stray(reading.period, month, slack))
-}
-
-// Whether `found` was really read, and nothing that counts toward it lies beyond it.
-spec fn is_furthest(
-  found: Value?,
-  end: End,
-  readings: [Reading],
-  period_readings: [PeriodReading],
-) -> Bool {
-  extreme = found else return readings.is_empty() and period_readings.is_empty()
-  ((any reading in readings { reading.value == extreme })
-      or (any reading in period_readings { reading.value == extreme }))
-    and (every reading in readings {
-      if end == :highest { reading.value <= extreme } else { reading.value >= extreme }
-    })
-    and (every reading in period_readings {
-      if end == :highest { reading.value <= extreme } else { reading.value >= extreme }
-    })
-}
-
-spec fn is_day_extreme(
-  found: DayExtreme,
-  end: End,
-  readings: [Reading],
-  period_readings: [PeriodReading],
-  day: Interval,
-  station: Station,
-) -> Bool {
-  own = belonging_to(day, period_readings, station.max_min_slack_minutes)
-  is_complete = daily.meets_rule(readings.map(reading => reading.time), station.complete_day)
-  found.is_covered == periods.is_covered(day, own, station.max_min_slack_minutes)
-    and (found.value is not none) == (found.is_covered or is_complete)
-    and if found.value is not none { is_furthest(found.value, end, readings, own) }
-}
-
-spec fn is_day_of(day: Day, log: [Observation], max_min: MaxMin, station: Station) -> Bool {
-  opaque
-  whole_day = day_interval(day.date)
-  taken = taken_in(log, whole_day)
-  temperatures = readings_in(taken, :temperature)
-  rule = station.complete_day
-  daily.is_mean_of(day.temperature, temperatures, rule)
-    and is_day_extreme(day.maximum, :highest, temperatures, max_min.maxima, whole_day, station)
-    and is_day_extreme(day.minimum, :lowest, temperatures, max_min.minima, whole_day, station)
-    and daily.is_mean_of(day.pressure, readings_in(taken, :pressure), rule)
-    and is_speed_of(day.speed, taken, station)
-    and are_winds_of(day.winds, taken, station)
-    and (day.resultant is none) == (day.winds is none)
-    and (day.prevailing is none) == (day.winds is none)
-    and (if day.prevailing is some(found) and day.winds is some(shares) {
-      wind_table.is_prevailing(found, shares)
-    })
-    and day.blizzard == blizzard.verdict_by_rules(whole_day, log, station.blizzard, rule)
-}
+// ---- Monthly means
 
 spec fn daily_values(days: [Day], mean: Mean) -> [Value?] {
   days.map(day => match mean {
@@ -214,6 +230,8 @@ spec fn is_mean_row_of(row: MeanRow, days: [Day], rule: MonthRule, normals: Norm
     and monthly.are_gaps_of(row.gaps, values.map(value => value is none))
     and row.normal == normal
 }
+
+// ---- Extremes
 
 spec fn has_wind_above_gusts(taken: [Observation]) -> Bool {
   gusts = readings_in(taken, :gust)
@@ -304,6 +322,8 @@ spec fn tops_all_winds(value: Value, taken: [Observation]) -> Bool {
   }
 }
 
+// ---- Records
+
 // `value` is none if the month has no figure to set that record with.
 spec fn is_figure_for(
   category: Category,
@@ -325,12 +345,7 @@ spec fn is_figure_for(
   monthly.is_mean_of(:given(mean), temperatures, rule)
 }
 
-spec fn counts_each_wind(counts: [Int], taken: [Observation], calm_below: CalmLimit) -> Bool {
-  opaque
-  counts.size == 19 and counts.sum() == taken.size and every heading: Heading {
-    counts[Int(heading)] == taken.count(seen => belongs_in(wind_in(seen, calm_below), heading))
-  }
-}
+// ---- Outages
 
 // Whether any minute of the outage lies from `first` to `last`.
 spec fn touches(outage: Outage, first: Int, last: Int) -> Bool {
