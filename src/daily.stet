@@ -42,11 +42,6 @@ pub fn is_complete(times: [Minute], rule: DayRule) -> Bool {
     and every at in 0..times.size { gap_before(times, at) <= rule.max_gap_minutes }
 }
 
-// Whether the readings at `times` are enough to stand in for `lost` others of their kind.
-pub fn makes_up_for(times: [Minute], lost: Int, rule: DayRule) -> Bool {
-  lost <= times.size or is_complete(times, rule)
-}
-
 // The half minutes from midway after the reading before, to midway before the one after.
 pub spec fn stands_for(times: [Minute], at: Int) -> Int {
   if not 0 <= at < times.size { return 0 }

@@ -4,8 +4,8 @@ part summary/records, summary/outages, summary_rules, proofs/summary
 
 import time
 import ./blizzard { Evidence, Verdict }
-import ./clock { Interval }
-import ./daily { Reading }
+import ./clock { Interval, Minute }
+import ./daily { DayRule, Reading }
 import ./extremes { End, Kind }
 import ./periods { Period, PeriodReading, Slack, belongs }
 import ./max_min { MaxMin }

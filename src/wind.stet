@@ -31,12 +31,6 @@ pub fn classify(direction: Direction?, speed: Knots?, calm_below: CalmLimit) -> 
   }
 }
 
-// Such a wind is missing, but unlike one that wasn't read at all, it's a sign that the air moved.
-pub fn is_half_read(direction: Direction?, speed: Knots?, calm_below: CalmLimit) -> Bool {
-  knots = speed else return direction is not none
-  knots >= calm_below and direction is none
-}
-
 pub data TimedWind { time: Minute, wind: Wind }
 
 // A wind, and how much of its day it stands for.

@@ -5,7 +5,8 @@ part of summary
 // readings are complete.
 pub data DayExtreme { value: Value?, is_covered: Bool }
 
-// Each value is none if the day's readings of that element are incomplete.
+// A mean is none unless its readings meet the station's `complete_day`. Half-read winds can leave a
+// day without its `speed` or its `winds` even so, as summary/winds.stet explains.
 pub data Day {
   date: time.Date,
   temperature: Value?,
@@ -14,8 +15,8 @@ pub data Day {
   pressure: Value?,
   speed: Value?,
   winds: List<Share>?,
-  resultant: Resultant?,
-  prevailing: Prevailing?,
+  resultant: Resultant?,    // none exactly when `winds` is
+  prevailing: Prevailing?,  // none exactly when `winds` is
   blizzard: Verdict,
 }
 

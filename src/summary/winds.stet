@@ -10,25 +10,43 @@ fn winds_of(log: [Observation], station: Station) -> List<TimedWind> {
   })
 }
 
-// A calm needs only one instrument. So if the other fails, calms could fill a windy day.
+// Such a wind is missing, but unlike one that wasn't read at all, it's a sign that the air moved.
+fn is_half_read(observation: Observation, calm_below: CalmLimit) -> Bool {
+  speed = observation.speed else return observation.direction is not none
+  speed >= calm_below and observation.direction is none
+}
+
+// A calm needs only one instrument, and any other wind needs both. So when one fails, the calms are
+// kept and the winds are lost, and a windy day could be complete by its calms alone.
+//
+// The log can't say what was lost, so the counts decide. If no more winds were `lost` than `kept`,
+// the kept ones are at least half of the day's moving air, and are trusted to speak for it. If more
+// were lost, the kept ones have to make a complete day with no help from the calms.
+fn makes_up_for(kept: [Minute], lost: Int, rule: DayRule) -> Bool {
+  lost <= kept.size or daily.is_complete(kept, rule)
+}
+
+// Returns none if the day's winds aren't complete.
 fn day_winds(in_day: [Observation], station: Station) -> List<Share>? {
   claim are_winds_of(result, in_day, station)
 
   winds = winds_of(in_day, station)
   from_sector = winds.filter(timed => timed.wind is :from(_, _)).map(timed => timed.time)
-  half_read =
-    in_day.count(seen => wind.is_half_read(seen.direction, seen.speed, station.calm_below_kt))
-  if not daily.makes_up_for(from_sector, half_read, station.complete_day) { return none }
+  half_read = in_day.count(observation => is_half_read(observation, station.calm_below_kt))
+  if not makes_up_for(from_sector, half_read, station.complete_day) { return none }
   wind.share_out_day(winds, station.complete_day)
 }
 
-// The word CALM needs no speed. So if the anemometer gives none, calms could fill a windy day.
+// The mean speed needs no direction, so it loses only the half-read winds that have no speed.
 fn day_speed(in_day: [Observation], station: Station) -> Value? {
   claim is_speed_of(result, in_day, station)
 
   speeds = readings_of(in_day, :speed)
   moving = speeds.filter(speed => speed.value >= station.calm_below_kt).map(speed => speed.time)
-  unmeasured = in_day.count(seen => seen.direction is not none and seen.speed is none)
-  if not daily.makes_up_for(moving, unmeasured, station.complete_day) { return none }
+  unmeasured = in_day.count(observation => {
+    is_half_read(observation, station.calm_below_kt) and observation.speed is none
+  })
+
+  if not makes_up_for(moving, unmeasured, station.complete_day) { return none }
   daily.mean(speeds, station.complete_day)
 }
