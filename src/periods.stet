@@ -1,7 +1,6 @@
 // The periods of the maximum and minimum thermometers, and which day and month each belongs to.
 import time
 import ./clock { Minute, Interval, minutes_per_day }
-import ./daily { Reading }
 import ./measures { Celsius }
 
 // How many minutes of a period may lie outside its day or month.
@@ -12,8 +11,6 @@ pub data Period { from: Minute, to: Minute } where from < to
 
 // What one of the two thermometers showed for a period.
 pub data PeriodReading { period: Period, value: Celsius }
-
-pub fn PeriodReading.when_read(self) -> Reading { Reading { time: @period.to, value: @value } }
 
 // Whether the periods are in order of time, and at most touch.
 pub spec fn are_in_order(period_readings: [PeriodReading]) -> Bool {

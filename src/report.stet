@@ -99,8 +99,8 @@ fn coverage_line(days: [Day]) -> Text {
 }
 
 fn extreme_cells(row: ExtremeRow) -> List<Text> {
-  reading = row.reading else return [row.kind.title, "-", "no readings", "{row.missing_days}"]
-  [row.kind.title, "{reading.value}", clock.format(reading.time), "{row.missing_days}"]
+  extreme = row.extreme else return [row.kind.title, "-", "no readings", "{row.missing_days}"]
+  [row.kind.title, "{extreme.value}", clock.format(extreme.time), "{row.missing_days}"]
 }
 
 table thermometer_for(end: End) -> Str {
@@ -122,9 +122,9 @@ fn thermometer_lines(row: ExtremeRow, month: time.YearMonth) -> Text {
   end = row.kind.end
   name = thermometer_for(end)
   var lines = ""
-  if row.from_period is some(reading) {
-    lines.add("The {name} thermometer gave the {end.name} temperature, {between(reading.period)}.")
-    lines.add("{record_date(reading.period, month)}\n")
+  if row.extreme?.source is some(:period(period)) {
+    lines.add("The {name} thermometer gave the {end.name} temperature, {between(period)}.")
+    lines.add("{record_date(period, month)}\n")
   }
 
   for stray in row.uncounted {
@@ -138,7 +138,7 @@ fn thermometer_lines(row: ExtremeRow, month: time.YearMonth) -> Text {
 
 fn extremes_section(month: time.YearMonth, rows: [ExtremeRow]) -> Text {
   header: List<Text> = ["", "Value", "First read", "Days missing"]
-  stand_in = if rows.any(row => row.is_wind_as_gust) {
+  stand_in = if rows.any(row => row.extreme?.source == :wind_as_gust) {
     "No gust was logged with the highest wind, so that wind stands as the highest gust.\n"
   } else {
     ""

@@ -77,7 +77,7 @@ pub fn summarize(
 
   // Wherever a highest gust is given, nothing that the anemometer read that month is above it.
   claim every row in result.extremes {
-    if row.kind == :highest_gust and row.reading is some(gust) { tops_all_winds(gust.value, taken) }
+    if row.kind == :highest_gust and row.extreme is some(gust) { tops_all_winds(gust.value, taken) }
   }
 
   claim every row in result.records {

@@ -466,11 +466,12 @@ test "the extremes match the model" (seed: u64) {
   ]
   expect trial.summary.extremes.map(row => row.kind.name) == record_names[..6]
   for at, row in trial.summary.extremes {
-    expect row.reading.map(reading => (clock.format(reading.time), reading.value.units))
+    expect row.extreme.map(extreme => (clock.format(extreme.time), extreme.value.units))
       == trial.extreme(record_names[at])
         .map(((minute, value)) => { (written_time(trial.month, minute).replace("T", " "), value) })
 
-    expect row.is_wind_as_gust == (record_names[at] == "highest_gust" and trial.has_wind_as_gust())
+    expect (row.extreme?.source == :wind_as_gust)
+      == (record_names[at] == "highest_gust" and trial.has_wind_as_gust())
     expect row.missing_days == pattern_of(trial.daily_values(means[at])).count("x")
   }
 }
@@ -538,7 +539,7 @@ test "an extreme that's filed by the date that the summary gives is a record of 
   trial = Trial(seed)
   text = report.text(trial.station, trial.summary, trial.max_min is not none)
   for row in trial.summary.extremes {
-    value = row.reading?.value else continue
+    value = row.extreme?.value else continue
     date = date_to_file(text, row.kind)
     expect records.parse("record,value,date\n{row.kind.name},{value},{date}\n")
       == [Record { category: :extreme(row.kind), value, month: trial.month }]
@@ -551,13 +552,15 @@ test "the random periods reach every outcome" {
   with_file = trials.filter(trial => trial.max_min is not none).map(trial => trial.summary)
   for at in 0..2 {
     rows = with_file.map(summary => summary.extremes[at])
-    expect rows.any(row => row.from_period is none) and rows.any(row => row.from_period is not none)
+    expect rows.any(row => row.extreme?.source is not some(:period(_)))
+      and rows.any(row => row.extreme?.source is some(:period(_)))
     expect rows.any(row => not row.uncounted.is_empty())
   }
 
   // An extreme may be read after its month has ended.
   late = with_file.filter(summary => summary.extremes.any(row => {
-    row.from_period is some(given) and clock.date_of(given.period.to).year_month() != summary.month
+    row.extreme?.source is some(:period(period))
+      and clock.date_of(period.to).year_month() != summary.month
   }))
 
   expect late.size > 3
@@ -969,8 +972,9 @@ test "the random months reach every outcome" {
 
   // The highest gust may be a logged one, or a wind, or there may be none.
   gusts = summaries.map(summary => summary.extremes[5])
-  expect gusts.any(row => row.reading is not none and not row.is_wind_as_gust)
-  expect gusts.any(row => row.is_wind_as_gust) and gusts.any(row => row.reading is none)
+  expect gusts.any(row => row.extreme?.source == :ordinary)
+  expect gusts.any(row => row.extreme?.source == :wind_as_gust)
+    and gusts.any(row => row.extreme is none)
   for length in 28..=31 { expect summaries.any(summary => summary.days.size == length) }
 
   // There are readings at 23:58, 23:59, 00:00 and 00:01, even where a month begins.

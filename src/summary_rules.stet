@@ -241,7 +241,7 @@ spec fn has_wind_above_gusts(taken: [Observation]) -> Bool {
 }
 
 // The element whose readings an extreme is taken from.
-spec fn source_of(kind: Kind, taken: [Observation]) -> Element {
+spec fn element_for(kind: Kind, taken: [Observation]) -> Element {
   match kind {
     :highest_temperature | :lowest_temperature => :temperature
     :highest_pressure | :lowest_pressure => :pressure
@@ -261,7 +261,25 @@ spec fn own_for(kind: Kind, month: Interval, max_min: MaxMin, slack: Slack) -> [
 
 spec fn is_extreme(value: Value?, kind: Kind, taken: [Observation], own: [PeriodReading]) -> Bool {
   end: End = if kind is :lowest_temperature | :lowest_pressure { :lowest } else { :highest }
-  is_furthest(value, end, readings_in(taken, source_of(kind, taken)), own)
+  is_furthest(value, end, readings_in(taken, element_for(kind, taken)), own)
+}
+
+// A period is named only if no ordinary reading equals it.
+spec fn is_from_its_source(
+  extreme: Extreme,
+  kind: Kind,
+  taken: [Observation],
+  own: [PeriodReading],
+) -> Bool {
+  readings = readings_in(taken, element_for(kind, taken))
+  (extreme.source == :wind_as_gust) == (kind == :highest_gust and has_wind_above_gusts(taken))
+    and if extreme.source is :period(period) {
+      (any reading in own { reading.period == period and reading.value == extreme.value })
+        and extreme.time == period.to
+        and every reading in readings { reading.value != extreme.value }
+    } else {
+      readings.has(Reading { time: extreme.time, value: extreme.value })
+    }
 }
 
 spec fn is_extreme_row_of(
@@ -274,18 +292,8 @@ spec fn is_extreme_row_of(
 ) -> Bool {
   opaque
   own = own_for(row.kind, month, max_min, slack)
-  readings = readings_in(taken, source_of(row.kind, taken))
-  is_extreme(row.reading?.value, row.kind, taken, own)
-    and (if row.from_period is some(given) {
-      own.has(given)
-        and row.reading == Reading { time: given.period.to, value: given.value }
-        and every reading in readings { reading.value != given.value }
-    } else if row.reading is some(reading) {
-      readings.has(reading)
-    } else {
-      true
-    })
-    and row.is_wind_as_gust == (row.kind == :highest_gust and has_wind_above_gusts(taken))
+  is_extreme(row.extreme?.value, row.kind, taken, own)
+    and (if row.extreme is some(extreme) { is_from_its_source(extreme, row.kind, taken, own) })
     and row.missing_days == days.count(day => match row.kind {
       :highest_temperature => day.maximum.value is none
       :lowest_temperature => day.minimum.value is none
@@ -297,7 +305,7 @@ spec fn is_extreme_row_of(
 spec fn lists_uncounted(row: ExtremeRow, month: Interval, max_min: MaxMin, slack: Slack) -> Bool {
   opaque
   row.uncounted == strays_in(month, period_readings_in(max_min, row.kind), slack).filter(stray => {
-    if row.reading is some(extreme) {
+    if row.extreme is some(extreme) {
       records.is_beyond(:extreme(row.kind), stray.value, extreme.value)
     } else {
       true
@@ -308,10 +316,10 @@ spec fn lists_uncounted(row: ExtremeRow, month: Interval, max_min: MaxMin, slack
 spec fn is_within_extreme(day: Day, row: ExtremeRow) -> Bool {
   opaque
   (if row.kind == :highest_temperature and day.maximum.value is some(value) {
-    row.reading is some(highest) and value <= highest.value
+    row.extreme is some(highest) and value <= highest.value
   })
     and (if row.kind == :lowest_temperature and day.minimum.value is some(value) {
-      row.reading is some(lowest) and value >= lowest.value
+      row.extreme is some(lowest) and value >= lowest.value
     })
 }
 

@@ -32,8 +32,7 @@ fn day_extreme(
   own = own_period_readings(day, period_readings, station.max_min_slack_minutes)
   is_covered = periods.covers(own, day, station.max_min_slack_minutes)
   is_complete = daily.is_complete(readings.map(reading => reading.time), station.complete_day)
-  ordinary = extremes.find(readings, end)?.value
-  value = extremes.find_in_periods(own, ordinary, end)?.value else ordinary
+  value = temperature_extreme(readings, own, end)?.value
   DayExtreme { value: if is_covered or is_complete { value } else { none }, is_covered }
 }
 

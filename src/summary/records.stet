@@ -16,7 +16,7 @@ fn contender(
   claim is_figure_for(category, result, in_month, month, max_min, slack, days, rule)
 
   match category {
-    :extreme(kind) => extreme_row(kind, in_month, month, max_min, slack, days).reading?.value
+    :extreme(kind) => extreme_row(kind, in_month, month, max_min, slack, days).extreme?.value
     :warmest_month | :coldest_month =>
       monthly.mean(days.map(day => day.value(:temperature)), rule).value()
   }
