@@ -47,14 +47,14 @@ pub fn summarize(
   claim result.month == month and has_each_day(result.days, month)
   claim result.observation_count == taken.size
   claim every day in result.days { is_day_of(day, log, max_min, station) }
-  claim result.means.map(row => row.mean) == Mean.all
+  claim has_each_mean(result.means)
   claim any normals: Normals {
     station.has_normals(normals, month.month) and every row in result.means {
       is_mean_row_of(row, result.days, station.complete_month, normals)
     }
   }
 
-  claim result.extremes.map(row => row.kind) == Kind.all
+  claim has_each_kind(result.extremes)
   claim every row in result.extremes {
     is_extreme_row_of(
       row,
@@ -84,33 +84,7 @@ pub fn summarize(
     if row.category == :extreme(:highest_gust) { tops_all_winds(row.value, taken) }
   }
 
-  // Only the month's own figures are compared with the records, and each of them is.
-  claim every row in result.records {
-    is_figure_for(
-      row.category,
-      row.value,
-      taken,
-      month_interval(month),
-      max_min,
-      station.max_min_slack_minutes,
-      result.days,
-      station.complete_month,
-    ) and records.is_standing(row.standing, past_records, row.category, month, row.value)
-  }
-
-  claim every category: Category {
-    (any row in result.records { row.category == category })
-      or is_figure_for(
-        category,
-        none,
-        taken,
-        month_interval(month),
-        max_min,
-        station.max_min_slack_minutes,
-        result.days,
-        station.complete_month,
-      )
-  }
+  claim are_record_rows_of(result.records, month, result.means, result.extremes, past_records)
 
   // A mean that's withheld sets no record.
   claim every row in result.records {
@@ -181,12 +155,6 @@ pub fn summarize(
   winds = winds_of(in_month, station).map(timed => timed.wind)
   vectors = days.map(day => day.winds.map(shares => vector_mean.of_day(shares)))
   proof headings_are_right(in_month, station.calm_below_kt)
-  record_rows = Category.all().filter_map(category => {
-    value =
-      try contender(category, in_month, whole_month, max_min, slack, days, station.complete_month)
-    RecordRow { category, value, standing: records.compare(past_records, category, month, value) }
-  })
-
   extreme_rows =
     Kind.all.map(kind => extreme_row(kind, in_month, whole_month, max_min, slack, days))
   prove every row in extreme_rows {
@@ -214,7 +182,7 @@ pub fn summarize(
     days,
     means,
     extremes: extreme_rows,
-    records: record_rows,
+    records: record_rows(month, means, extreme_rows, past_records),
     resultant: vector_mean.of_month(vectors, station.complete_month, station.calm_below_kt),
     wind_table: wind_table.build(winds, days.map(day => day.winds), station.complete_month),
     outages: listed_outages(outages, whole_month, max_min.periods, slack),

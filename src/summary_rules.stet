@@ -205,6 +205,8 @@ spec fn has_only_calms_for_wind(
 
 // ---- Monthly means
 
+spec fn has_each_mean(rows: [MeanRow]) -> Bool { rows.map(row => row.mean) == Mean.all }
+
 spec fn daily_values(days: [Day], mean: Mean) -> [Value?] {
   days.map(day => match mean {
     :temperature => day.temperature
@@ -232,6 +234,8 @@ spec fn is_mean_row_of(row: MeanRow, days: [Day], rule: MonthRule, normals: Norm
 }
 
 // ---- Extremes
+
+spec fn has_each_kind(rows: [ExtremeRow]) -> Bool { rows.map(row => row.kind) == Kind.all }
 
 spec fn has_wind_above_gusts(taken: [Observation]) -> Bool {
   gusts = readings_in(taken, :gust)
@@ -332,25 +336,40 @@ spec fn tops_all_winds(value: Value, taken: [Observation]) -> Bool {
 
 // ---- Records
 
-// `value` is none if the month has no figure to set that record with.
+// Whether `value` is the figure that the summary itself gives, or none if it gives none.
 spec fn is_figure_for(
   category: Category,
   value: Value?,
-  taken: [Observation],
-  month: Interval,
-  max_min: MaxMin,
-  slack: Slack,
-  days: [Day],
-  rule: MonthRule,
+  means: [MeanRow],
+  extreme_rows: [ExtremeRow],
 ) -> Bool {
-  opaque
   if category is :extreme(kind) {
-    return is_extreme(value, kind, taken, own_for(kind, month, max_min, slack))
+    return any row in extreme_rows { row.kind == kind and row.extreme?.value == value }
   }
 
-  temperatures = daily_values(days, :temperature)
-  mean = value else return monthly.falls_short(temperatures.map(day => day is none), rule)
-  monthly.is_mean_of(:given(mean), temperatures, rule)
+  any row in means {
+    row.mean == :temperature
+      and if row.figure is :given(mean) { value == mean } else { value is none }
+  }
+}
+
+// Only the month's own figures are compared with the records, and each of them is.
+spec fn are_record_rows_of(
+  rows: [RecordRow],
+  month: time.YearMonth,
+  means: [MeanRow],
+  extreme_rows: [ExtremeRow],
+  past_records: [Record],
+) -> Bool {
+  opaque
+  (every row in rows {
+    is_figure_for(row.category, row.value, means, extreme_rows)
+      and records.is_standing(row.standing, past_records, row.category, month, row.value)
+  })
+    and (every category: Category {
+      (any row in rows { row.category == category })
+        or is_figure_for(category, none, means, extreme_rows)
+    })
 }
 
 // ---- Outages

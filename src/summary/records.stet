@@ -4,20 +4,27 @@ part of summary
 pub data RecordRow { category: Category, value: Value, standing: Standing }
 
 // Returns this month's figure for a category, or none if there's none to set a record with.
-fn contender(
-  category: Category,
-  in_month: [Observation],
-  month: Interval,
-  max_min: MaxMin,
-  slack: Slack,
-  days: [Day],
-  rule: MonthRule,
-) -> Value? {
-  claim is_figure_for(category, result, in_month, month, max_min, slack, days, rule)
+fn contender(category: Category, means: [MeanRow], extreme_rows: [ExtremeRow]) -> Value? {
+  proved require has_each_mean(means), has_each_kind(extreme_rows)
+  claim is_figure_for(category, result, means, extreme_rows)
 
   match category {
-    :extreme(kind) => extreme_row(kind, in_month, month, max_min, slack, days).extreme?.value
-    :warmest_month | :coldest_month =>
-      monthly.mean(days.map(day => day.value(:temperature)), rule).value()
+    :extreme(kind) => extreme_rows[Int(kind)].extreme?.value
+    :warmest_month | :coldest_month => means[Int(Mean.temperature)].figure.value()
   }
+}
+
+fn record_rows(
+  month: time.YearMonth,
+  means: [MeanRow],
+  extreme_rows: [ExtremeRow],
+  past_records: [Record],
+) -> List<RecordRow> {
+  proved require has_each_mean(means), has_each_kind(extreme_rows)
+  claim are_record_rows_of(result, month, means, extreme_rows, past_records)
+
+  Category.all().filter_map(category => {
+    value = try contender(category, means, extreme_rows)
+    RecordRow { category, value, standing: records.compare(past_records, category, month, value) }
+  })
 }
