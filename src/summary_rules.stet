@@ -171,11 +171,6 @@ spec fn are_winds_of(found: List<Share>?, taken: [Observation], station: Station
   wind.are_shares_of(found, winds_in(taken, station.calm_below_kt), station.complete_day)
 }
 
-spec fn has_half_read_wind(date: time.Date, log: [Observation], calm_below: CalmLimit) -> Bool {
-  opaque
-  any seen in taken_in(log, day_interval(date)) { was_half_read(seen, calm_below) }
-}
-
 // Whether directions with no speed outnumber the speeds that aren't calm, which don't make a
 // complete day either.
 spec fn lacks_speeds(taken: [Observation], station: Station) -> Bool {
@@ -187,6 +182,40 @@ spec fn lacks_speeds(taken: [Observation], station: Station) -> Bool {
 spec fn is_speed_of(found: Value?, taken: [Observation], station: Station) -> Bool {
   if lacks_speeds(taken, station) { return found is none }
   daily.is_mean_of(found, readings_in(taken, :speed), station.complete_day)
+}
+
+spec fn lacks_winds(days: [Day], rule: MonthRule) -> Bool {
+  monthly.falls_short(days.map(day => day.winds is none), rule)
+}
+
+spec fn are_time_shares_of(figure: Figure<TimeShares>, days: [Day], rule: MonthRule) -> Bool {
+  (figure is :withheld(_)) == lacks_winds(days, rule)
+    and if figure is :given(shares) {
+      wind_table.is_prevailing(shares.prevailing, wind_table.all_winds(days.map(day => day.winds)))
+    }
+}
+
+spec fn has_half_read_wind(date: time.Date, log: [Observation], calm_below: CalmLimit) -> Bool {
+  opaque
+  any seen in taken_in(log, day_interval(date)) { was_half_read(seen, calm_below) }
+}
+
+// Whether no prevailing wind is `none` if a day that it comes from had a half-read wind.
+spec fn is_none_only_without_half_read(
+  days: [Day],
+  winds: WindTable,
+  log: [Observation],
+  calm_below: CalmLimit,
+) -> Bool {
+  opaque
+  (every day in days {
+    if day.prevailing == :no_sector { not has_half_read_wind(day.date, log, calm_below) }
+  })
+    and (if winds.time is :given(shares) and shares.prevailing == :no_sector {
+      every day in days {
+        day.winds is none or not has_half_read_wind(day.date, log, calm_below)
+      }
+    })
 }
 
 // Whether the vane showed a wind whose speed wasn't read, and every speed that was read is calm.
@@ -231,6 +260,19 @@ spec fn is_mean_row_of(row: MeanRow, days: [Day], rule: MonthRule, normals: Norm
   monthly.is_mean_of(row.figure, values, rule)
     and monthly.are_gaps_of(row.gaps, values.map(value => value is none))
     and row.normal == normal
+}
+
+spec fn are_mean_rows_of(
+  rows: [MeanRow],
+  month: time.YearMonth,
+  days: [Day],
+  station: Station,
+) -> Bool {
+  opaque
+  any normals: Normals {
+    station.has_normals(normals, month.month)
+      and every row in rows { is_mean_row_of(row, days, station.complete_month, normals) }
+  }
 }
 
 // ---- Extremes
@@ -317,6 +359,22 @@ spec fn lists_uncounted(row: ExtremeRow, month: Interval, max_min: MaxMin, slack
   })
 }
 
+spec fn are_extreme_rows_of(
+  rows: [ExtremeRow],
+  taken: [Observation],
+  month: Interval,
+  max_min: MaxMin,
+  days: [Day],
+  station: Station,
+) -> Bool {
+  opaque
+  slack = station.max_min_slack_minutes
+  every row in rows {
+    is_extreme_row_of(row, taken, month, max_min, slack, days)
+      and lists_uncounted(row, month, max_min, slack)
+  }
+}
+
 spec fn is_within_extreme(day: Day, row: ExtremeRow) -> Bool {
   opaque
   (if row.kind == :highest_temperature and day.maximum.value is some(value) {
@@ -327,10 +385,10 @@ spec fn is_within_extreme(day: Day, row: ExtremeRow) -> Bool {
     })
 }
 
-spec fn tops_all_winds(value: Value, taken: [Observation]) -> Bool {
-  every seen in taken {
-    (if seen.speed is some(speed) { speed <= value })
-      and (if seen.gust is some(gust) { gust <= value })
+spec fn are_within_extremes(days: [Day], rows: [ExtremeRow]) -> Bool {
+  opaque
+  every row in rows {
+    every day in days { is_within_extreme(day, row) }
   }
 }
 
@@ -341,10 +399,11 @@ spec fn is_figure_for(
   category: Category,
   value: Value?,
   means: [MeanRow],
-  extreme_rows: [ExtremeRow],
+  month_extremes: [ExtremeRow],
 ) -> Bool {
+  opaque
   if category is :extreme(kind) {
-    return any row in extreme_rows { row.kind == kind and row.extreme?.value == value }
+    return any row in month_extremes { row.kind == kind and row.extreme?.value == value }
   }
 
   any row in means {
@@ -358,18 +417,46 @@ spec fn are_record_rows_of(
   rows: [RecordRow],
   month: time.YearMonth,
   means: [MeanRow],
-  extreme_rows: [ExtremeRow],
+  month_extremes: [ExtremeRow],
   past_records: [Record],
 ) -> Bool {
   opaque
   (every row in rows {
-    is_figure_for(row.category, row.value, means, extreme_rows)
+    is_figure_for(row.category, row.value, means, month_extremes)
       and records.is_standing(row.standing, past_records, row.category, month, row.value)
   })
     and (every category: Category {
       (any row in rows { row.category == category })
-        or is_figure_for(category, none, means, extreme_rows)
+        or is_figure_for(category, none, means, month_extremes)
     })
+}
+
+spec fn tops_all_winds(value: Value, taken: [Observation]) -> Bool {
+  every seen in taken {
+    (if seen.speed is some(speed) { speed <= value })
+      and (if seen.gust is some(gust) { gust <= value })
+  }
+}
+
+spec fn gust_tops_all_winds(
+  month_extremes: [ExtremeRow],
+  rows: [RecordRow],
+  taken: [Observation],
+) -> Bool {
+  opaque
+  (every row in month_extremes {
+    if row.kind == :highest_gust and row.extreme is some(gust) { tops_all_winds(gust.value, taken) }
+  })
+    and (every row in rows {
+      if row.category == :extreme(:highest_gust) { tops_all_winds(row.value, taken) }
+    })
+}
+
+spec fn no_withheld_mean_competes(rows: [RecordRow], days: [Day], rule: MonthRule) -> Bool {
+  opaque
+  if monthly.falls_short(days.map(day => day.temperature is none), rule) {
+    every row in rows { row.category is not (:warmest_month | :coldest_month) }
+  }
 }
 
 // ---- Outages
@@ -385,6 +472,16 @@ spec fn is_listed(outage: Outage, month: Interval, periods: [Period], slack: Sla
     or (outage.instrument is :max_thermometer | :min_thermometer and any period in periods {
       belongs(period, month, slack) and touches(outage, period.from, period.to)
     })
+}
+
+spec fn are_listed(
+  listed: [Outage],
+  all: [Outage],
+  month: Interval,
+  periods: [Period],
+  slack: Slack,
+) -> Bool {
+  listed == all.filter(outage => is_listed(outage, month, periods, slack))
 }
 
 // Whether the outage would by itself void the maximum or the minimum of that period.

@@ -66,3 +66,21 @@ fn summarize_day(
     blizzard: evidence.verdict(whole_day, rule),
   }
 }
+
+// Blizzards are looked for in the whole `log`, since one may run on from another month.
+fn summarize_days(
+  month: time.YearMonth,
+  log: [Observation],
+  in_month: [Observation],
+  max_min: MaxMin,
+  station: Station,
+) -> List<Day> {
+  proved require blizzard.is_in_order(log), in_month == taken_in(log, month_interval(month))
+  claim has_each_day(result, month)
+  claim every day in result { is_day_of(day, log, max_min, station) }
+
+  proof dates_fill_the_month(month, log)
+  evidence = Evidence(log, station.blizzard)
+  dates = month.first_day().through(month.last_day())
+  dates.map(date => summarize_day(date, in_month, max_min, evidence, station))
+}

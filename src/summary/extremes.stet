@@ -75,9 +75,6 @@ fn extreme_row(
   require month.start < month.end
   claim result.kind == kind and is_extreme_row_of(result, in_month, month, max_min, slack, days)
   claim lists_uncounted(result, month, max_min, slack)
-  claim if kind == :highest_gust and result.extreme is some(gust) {
-    tops_all_winds(gust.value, in_month)
-  }
 
   period_readings = period_readings_for(kind, max_min)
   extreme = month_extreme(kind, in_month, own_period_readings(month, period_readings, slack))
@@ -88,4 +85,19 @@ fn extreme_row(
     uncounted: strays.filter(stray => kind.end.passes(stray.value, extreme?.value)),
     missing_days: days.count(day => day.is_missing(kind)),
   }
+}
+
+fn extreme_rows(
+  in_month: [Observation],
+  month: Interval,
+  max_min: MaxMin,
+  days: [Day],
+  station: Station,
+) -> List<ExtremeRow> {
+  require month.start < month.end
+  claim has_each_kind(result)
+    and are_extreme_rows_of(result, in_month, month, max_min, days, station)
+
+  slack = station.max_min_slack_minutes
+  Kind.all.map(kind => extreme_row(kind, in_month, month, max_min, slack, days))
 }

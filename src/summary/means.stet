@@ -51,3 +51,10 @@ fn mean_row(mean: Mean, days: [Day], rule: MonthRule, normals: Normals) -> MeanR
     normal: normal_of(normals, mean),
   }
 }
+
+fn mean_rows(month: time.YearMonth, days: [Day], station: Station) -> List<MeanRow> {
+  claim has_each_mean(result) and are_mean_rows_of(result, month, days, station)
+
+  normals = station.normals_for(month.month)
+  Mean.all.map(mean => mean_row(mean, days, station.complete_month, normals))
+}

@@ -8,7 +8,8 @@ fn listed_outages(
   slack: Slack,
 ) -> List<Outage> {
   require month.start < month.end
-  claim result == outages.filter(outage => is_listed(outage, month, periods, slack))
+  claim are_listed(result, outages, month, periods, slack)
+  claim lists_voiding(result, outages, month, periods, slack)
 
   // Each of the month's own periods overlaps it, so together with it they make one stretch of time.
   var first = month.start, last = month.end - 1

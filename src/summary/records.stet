@@ -4,12 +4,12 @@ part of summary
 pub data RecordRow { category: Category, value: Value, standing: Standing }
 
 // Returns this month's figure for a category, or none if there's none to set a record with.
-fn contender(category: Category, means: [MeanRow], extreme_rows: [ExtremeRow]) -> Value? {
-  proved require has_each_mean(means), has_each_kind(extreme_rows)
-  claim is_figure_for(category, result, means, extreme_rows)
+fn contender(category: Category, means: [MeanRow], month_extremes: [ExtremeRow]) -> Value? {
+  proved require has_each_mean(means), has_each_kind(month_extremes)
+  claim is_figure_for(category, result, means, month_extremes)
 
   match category {
-    :extreme(kind) => extreme_rows[Int(kind)].extreme?.value
+    :extreme(kind) => month_extremes[Int(kind)].extreme?.value
     :warmest_month | :coldest_month => means[Int(Mean.temperature)].figure.value()
   }
 }
@@ -17,14 +17,29 @@ fn contender(category: Category, means: [MeanRow], extreme_rows: [ExtremeRow]) -
 fn record_rows(
   month: time.YearMonth,
   means: [MeanRow],
-  extreme_rows: [ExtremeRow],
+  month_extremes: [ExtremeRow],
   past_records: [Record],
 ) -> List<RecordRow> {
-  proved require has_each_mean(means), has_each_kind(extreme_rows)
-  claim are_record_rows_of(result, month, means, extreme_rows, past_records)
+  proved require has_each_mean(means), has_each_kind(month_extremes)
+  claim are_record_rows_of(result, month, means, month_extremes, past_records)
 
-  Category.all().filter_map(category => {
-    value = try contender(category, means, extreme_rows)
+  rows = Category.all().filter_map(category => {
+    value = try contender(category, means, month_extremes)
     RecordRow { category, value, standing: records.compare(past_records, category, month, value) }
   })
+
+  prove every row in rows {
+    is_figure_for(row.category, row.value, means, month_extremes)
+  }
+
+  prove every row in rows {
+    records.is_standing(row.standing, past_records, row.category, month, row.value)
+  }
+
+  prove every category in Category.all() {
+    (any row in rows { row.category == category })
+      or is_figure_for(category, none, means, month_extremes)
+  }
+
+  rows
 }

@@ -1,4 +1,4 @@
-// A day's winds and mean speed, and when half-read winds leave it without them.
+// The winds of each day and of the month, and the rules for half-read winds.
 part of summary
 
 fn winds_of(log: [Observation], station: Station) -> List<TimedWind> {
@@ -49,4 +49,20 @@ fn day_speed(in_day: [Observation], station: Station) -> Value? {
 
   if not makes_up_for(moving, unmeasured, station.complete_day) { return none }
   daily.mean(speeds, station.complete_day)
+}
+
+fn tabulate_winds(in_month: [Observation], days: [Day], station: Station) -> WindTable {
+  claim counts_each_wind(result.counts, in_month, station.calm_below_kt)
+  claim are_time_shares_of(result.time, days, station.complete_month)
+
+  proof headings_are_right(in_month, station.calm_below_kt)
+  winds = winds_of(in_month, station).map(timed => timed.wind)
+  wind_table.build(winds, days.map(day => day.winds), station.complete_month)
+}
+
+fn month_resultant(days: [Day], station: Station) -> Figure<Resultant> {
+  claim (result is :withheld(_)) == lacks_winds(days, station.complete_month)
+
+  vectors = days.map(day => day.winds.map(shares => vector_mean.of_day(shares)))
+  vector_mean.of_month(vectors, station.complete_month, station.calm_below_kt)
 }
