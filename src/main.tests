@@ -1,6 +1,9 @@
-// These tests run the real main on a simulated machine.
+// Runs the real main on a simulated machine. The command line is tested here, and each of the
+// summary's subjects has its own file in tests/.
 import server/scenarios { CommandResult, read_file, run_command, write_file }
 import ./measures { Tenths }
+import ./tests/inputs { StationRules, steady_july, write_log, write_station }
+import ./tests/printed { Printed }
 
 const rules = """
   \{
@@ -32,9 +35,32 @@ fn steady_log(indoors: [Int] = []) -> Text {
   log
 }
 
-fn with_tool(scene: fn()) {
-  log = steady_log()
-  scenarios.run(main, autostart: false, files: [("station.json", rules), ("log.csv", log)], scene)
+// The machine starts with the usual station, and a log of a steady July.
+pub fn with_tool(scene: fn()) {
+  scenarios.run(main, autostart: false, () => {
+    write_station(StationRules {})
+    write_log([steady_july()])
+    scene()
+  })
+}
+
+// Names the station, the log and each of the optional files that the test has written.
+fn arguments_for(month: Str) -> Text {
+  var arguments = "{month} --station station.json --observations log.csv"
+  for option in ["max-min", "outages", "records"] {
+    if read_file("{option}.csv") is not none { arguments.add(" --{option} {option}.csv") }
+  }
+
+  arguments
+}
+
+pub fn run_month(month: Str) -> CommandResult { run_command(arguments_for(month)) }
+
+// Expects the run to succeed.
+pub fn summary_of(month: Str) -> Printed {
+  ran = run_month(month)
+  expect (ran.exit_code, ran.stderr) == (0, "")
+  Printed { text: ran.stdout }
 }
 
 // Returns the rest of the first printed line that begins with `label`, with single spaces.
@@ -46,30 +72,6 @@ fn printed(label: Str, command: Str = july) -> Text {
   }
 
   "no such line"
-}
-
-test "a complete month has daily values, means and departures" with scenarios {
-  with_tool(() => {
-    expect printed("Test Base:") == "climate summary for July 2026"
-    expect printed("Temperature (C)") == "-21.5 -23.0 +1.5 0 0"
-    expect printed("Daily maximum (C)") == "-20.0 -19.9 -0.1 0 0"
-    expect printed("Daily minimum (C)") == "-23.0 -23.0 0.0 0 0"
-    expect printed("Pressure (hPa)") == "990.0 985.0 +5.0 0 0"
-    expect printed("Wind speed (kt)") == "12.0 - - 0 0"
-    expect printed("Vector mean wind:") == "12.0 kt from 090"
-    expect printed("31") == "-21.5 -23.0 -20.0 990.0 12.0 12.0 kt from 090 E no"
-  })
-}
-
-test "a withheld mean says why, and has no departure" with scenarios {
-  with_tool(() => {
-    write_file("log.csv", steady_log(indoors: [10, 11, 12, 13]))
-    expect printed("Temperature (C)") == "withheld -23.0 - 4 4 too many days in a row are missing"
-    expect printed("10") == "- - - - - - - unknown"
-
-    write_file("log.csv", steady_log(indoors: [1, 3, 5, 7, 9, 31]))
-    expect printed("Temperature (C)") == "withheld -23.0 - 6 1 too many days are missing"
-  })
 }
 
 test "an outage is listed, and leaves only its own instrument's days missing" with scenarios {
@@ -1081,15 +1083,6 @@ test "a withheld mean sets no record, though a reading in that month can" with s
     write_file("log.csv", steady_log(indoors: [10, 11, 12, 13]))
     summary = run_command("{july} --records records.csv").stdout
     expect summary.contains("NEW RECORD: beats -20.1") and not summary.contains("Coldest month")
-  })
-}
-
-test "a month with no observations still gets a summary" with scenarios {
-  with_tool(() => {
-    leap_february = july.replace("2026-07", "2028-02")
-    expect printed("Temperature (C)", leap_february) == "withheld - - 29 29 no day is complete"
-    expect printed("Highest gust (kt)", leap_february) == "- no readings 29"
-    expect printed("Prevailing wind:", leap_february) == "withheld, as no day is complete"
   })
 }
 
