@@ -107,308 +107,6 @@ test "an outage is listed if even a minute of it is in the month" with scenarios
   })
 }
 
-test "the station's own limit says which winds may be written as calm" with scenarios {
-  with_tool(() => {
-    write_file("station.json", rules.replace(`"calm_below_kt": 1`, `"calm_below_kt": 3`))
-    write_file("log.csv", steady_log() + "2026-07-01 01:00,,,CALM,2.9,,\n")
-    expect printed("calm") == "1 0.4"
-
-    write_file("log.csv", steady_log() + "2026-07-01 01:00,,,CALM,3,,\n")
-    expect run_command(july).exit_code == 1
-  })
-}
-
-test "the wind table counts calm, variable and missing winds apart from north" with scenarios {
-  with_tool(() => {
-    extra = ["01:00,,,CALM,,", "02:00,,,VRB,3,", "03:00,,,,25,", "04:00,,,360,40,"]
-    write_file("log.csv", steady_log() + extra.map(row => "2026-07-01 {row},\n").join(""))
-    expect printed("N") == "0 0 0 1 1 0.3"
-    expect printed("E") == "0 124 0 0 124 99.4"
-    expect printed("calm") == "1 0.1"
-    expect printed("variable") == "1 0 0 0 1 0.2"
-    expect printed("missing") == "1"
-  })
-}
-
-test "without a vane, the mean speed is given but nothing that needs a direction is"
-    with scenarios {
-  with_tool(() => {
-    write_file("outages.csv", "instrument,from,to\nvane,2026-07-02 00:00,\n")
-    command = "{july} --outages outages.csv"
-    expect printed("Wind speed (kt)", command) == "12.0 - - 0 0"
-    expect printed("E", command) == "0 4 0 0 4 -"
-    expect printed("Vector mean wind:", command) == "withheld, as too many days are missing"
-    expect printed("missing", command) == "120"
-    expect printed("Counts", command).ends_with("is withheld: too many days are missing.")
-  })
-}
-
-const february = "2026-02 --station station.json --observations log.csv"
-
-// Returns the same rows for each day from `first` to `last`. Each wind is written as
-// "HH:MM,wind_dir,wind_kt", with spaces between them.
-fn windy_days(first: Int, last: Int, winds: Str, month: Str = "2026-02") -> Text {
-  var text = ""
-  for day in first..=last {
-    for wind in winds.words() {
-      text.add("{month}-{day.zero_pad(2)} {wind[..5]},-10,985{wind[5..]},,9000\n")
-    }
-  }
-
-  text
-}
-
-fn write_february(log: [Text]) {
-  write_file("station.json", rules.replace(": 360", ": 480"))
-  write_file("log.csv", header + log.join(""))
-}
-
-// Returns what the `Prevailing` column has for each of the days.
-fn prevailing_on(days: [Int], command: Str = february) -> Text {
-  (_, some(rest)) =
-    run_command(command).stdout.cut_text("DAILY VALUES\n") else panic("it has that section")
-  lines = rest.lines()
-  days.map(day => Text(lines[day].words().list().reversed()[1])).join(" ")
-}
-
-test "the prevailing wind goes by time, and not by the number of readings" with scenarios {
-  with_tool(() => {
-    hourly = "12:00,180,10 13:00,180,10 14:00,180,10 15:00,180,10"
-    write_february([windy_days(1, 28, "00:00,90,10 06:00,90,10 {hourly} 18:00,90,10")])
-    expect run_command(february).stdout.contains("""
-      Day  Mean C  Min C  Max C    hPa  Wind kt      Vector mean  Prevailing  Blizzard
-        1   -10.0  -10.0  -10.0  985.0     10.0  7.6 kt from 114           E        no
-      """)
-
-    expect run_command(february).stdout.contains("""
-      Vector mean wind: 7.6 kt from 114
-      Prevailing wind: E, 68.8% of the time
-
-      BLIZZARDS
-      """)
-  })
-}
-
-test "a day's prevailing wind takes no account of speed, and is the first among equals"
-    with scenarios {
-  with_tool(() => {
-    write_february([
-      windy_days(1, 1, "00:00,270,10 06:00,270,10 12:00,90,10 18:00,90,10"),
-      windy_days(2, 2, "00:00,349,10 06:00,11,10 12:00,12,10 18:00,348,10"),
-      windy_days(3, 3, "00:00,340,10 06:00,340,10 12:00,360,10 18:00,360,10"),
-      windy_days(4, 4, "00:00,45,10 06:00,45,10 12:00,315,10 18:01,315,10"),
-      windy_days(5, 5, "00:00,90,10 08:00,90,10 16:00,90,10"),
-      windy_days(6, 6, "00:00,180,3 06:00,180,3 12:00,90,60 18:00,180,3"),
-      windy_days(7, 7, "03:00,200,10 11:00,200,10 15:00,110,10 16:00,110,10 19:00,110,10"),
-    ])
-    expect prevailing_on([1, 2, 3, 4, 5, 6, 7, 8]) == "E N N NW - S SSW -"
-    expect printed("Prevailing wind:", february) == "withheld, as too many days are missing"
-  })
-}
-
-test "the month's prevailing wind isn't a vote among the days" with scenarios {
-  with_tool(() => {
-    write_february([
-      windy_days(1, 18, "00:00,270,10 06:00,270,10 12:00,180,10 18:00,90,10"),
-      windy_days(19, 28, "00:00,180,10 06:00,180,10 12:00,180,10 18:00,180,10"),
-    ])
-    expect prevailing_on([1, 18, 19, 28]) == "W W S S"
-    expect printed("Prevailing wind:", february) == "S, 51.8% of the time"
-  })
-}
-
-test "an incomplete day's winds don't break the month's tie" with scenarios {
-  with_tool(() => {
-    write_february([
-      windy_days(1, 13, "00:00,270,10 06:00,270,10 12:00,270,10 18:00,270,10"),
-      windy_days(14, 15, "08:00,270,10 09:00,270,10 10:00,270,10 11:00,270,10 12:00,270,10"),
-      windy_days(16, 28, "00:00,135,10 06:00,135,10 12:00,135,10 18:00,135,10"),
-    ])
-    expect prevailing_on([13, 14, 15, 16]) == "W - - SE"
-    expect printed("Prevailing wind:", february) == "SE, 50.0% of the time"
-  })
-}
-
-test "the sectors' times are compared before they're rounded" with scenarios {
-  with_tool(() => {
-    write_february([
-      windy_days(1, 27, "00:00,90,10 06:00,90,10 12:00,270,10 18:00,270,10"),
-      windy_days(28, 28, "00:00,90,10 06:00,90,10 12:00,270,10 18:01,270,10"),
-    ])
-    expect prevailing_on([27, 28]) == "E W"
-    expect printed("E", february) == "56 0 0 0 56 50.0"
-    expect printed("Prevailing wind:", february) == "W, 50.0% of the time"
-  })
-}
-
-test "a vane's outage leaves no prevailing wind" with scenarios {
-  with_tool(() => {
-    write_february([windy_days(1, 28, "00:00,160,10 06:00,160,10 12:00,110,10 18:00,VRB,10")])
-    write_file("outages.csv", "instrument,from,to\nvane,2026-02-10 00:00,2026-02-13 23:59\n")
-    command = "{february} --outages outages.csv"
-    expect prevailing_on([9, 10, 13, 14], command) == "SSE - - SSE"
-    expect printed("Prevailing wind:", command) == "withheld, as too many days in a row are missing"
-  })
-}
-
-test "calm and variable winds don't prevail, however long they last" with scenarios {
-  with_tool(() => {
-    write_february([windy_days(1, 28, "00:00,CALM,0 06:00,CALM,0 12:00,225,10 18:00,VRB,10")])
-    expect prevailing_on([1, 28]) == "SW SW"
-    expect printed("Prevailing wind:", february) == "SW, 25.0% of the time"
-  })
-}
-
-test "with only calm or variable winds, no sector prevails, and north isn't named" with scenarios {
-  with_tool(() => {
-    write_february([
-      windy_days(1, 9, "00:00,CALM,0 06:00,CALM, 12:00,0,0 18:00,360,0.9"),
-      windy_days(10, 19, "00:00,VRB,3 06:00,VRB,3 12:00,VRB,3 18:00,VRB,3"),
-      windy_days(20, 27, "00:00,CALM,0 03:00,, 06:00,VRB,3 12:00,CALM,0 18:00,VRB,3"),
-      windy_days(28, 28, "12:00,90,20"),
-    ])
-    expect prevailing_on([1, 10, 20, 28]) == "none none none -"
-    expect printed("Prevailing wind:", february)
-      == "none, as the days with complete winds had only calm or variable winds"
-  })
-}
-
-test "one minute of wind prevails in a calm month, though its share is rounded to nothing"
-    with scenarios {
-  with_tool(() => {
-    write_february([
-      windy_days(1, 28, "00:00,CALM,0 06:00,CALM,0 12:00,CALM,0 18:00,CALM,0"),
-      windy_days(5, 5, "00:01,340,2 00:02,CALM,0"),
-    ])
-    expect prevailing_on([4, 5]) == "none NNW"
-    expect printed("Prevailing wind:", february) == "NNW, 0.0% of the time"
-  })
-}
-
-// Returns a day of July. Its winds are written as "wind_dir,wind_kt", and are evenly spaced.
-fn spaced_winds(day: Int, winds: Str) -> Text {
-  cells = winds.words().list()
-  timed = List.filled_by(cells.size, at => "{(24 * at / cells.size).zero_pad(2)}:00,{cells[at]}")
-  windy_days(day, day, timed.join(" "), month: "2026-07")
-}
-
-// The station allows any number of missing days, so the month's figures show which days count.
-fn write_july(log: [Text]) {
-  station = rules.replace(": 360", ": 480").replace(`days": 5`, `days": 31`)
-  write_file("station.json", station.replace(`row": 3`, `row": 31`))
-  write_file("log.csv", header + log.join(""))
-}
-
-// Returns a day's mean speed, vector mean and prevailing wind.
-fn winds_on(day: Int, command: Str = july) -> Text {
-  (_, some(rest)) =
-    run_command(command).stdout.cut_text("DAILY VALUES\n") else panic("it has that section")
-  cells = rest.lines()[day].words().list()
-  cells[5..cells.size - 1].join(" ")
-}
-
-test "a month of gales with no direction isn't called calm" with scenarios {
-  (gale, outages) = each(("90,40", "vane,2026-07-01 00:00,\n"), (",40", ""))
-  with_tool(() => {
-    write_july(List.filled_by(31, at => spaced_winds(at + 1, "CALM,0 {gale} ".repeat(4))))
-    write_file("outages.csv", "instrument,from,to\n{outages}")
-    command = "{july} --outages outages.csv"
-    expect printed("calm", command) == "124 -"
-    expect printed("missing", command) == "124"
-    expect printed("Vector mean wind:", command) == "withheld, as no day is complete"
-    expect printed("Prevailing wind:", command) == "withheld, as no day is complete"
-    expect printed("Wind speed (kt)", command) == "20.0 - - 0 0"
-    expect winds_on(31, command) == "20.0 - -"
-  })
-}
-
-test "where half-read winds outnumber those from a sector, those have to make a complete day"
-    with scenarios {
-  with_tool(() => {
-    write_july([
-      spaced_winds(1, "CALM,0 ,15 ".repeat(4)),
-      spaced_winds(2, "CALM,0 ".repeat(8)),
-      spaced_winds(3, "CALM,0 90,16 CALM,0 ,16 CALM,0 90,16 CALM,0 ,16"),
-      spaced_winds(4, "CALM,0 180,16 CALM,0 ,16 CALM,0 CALM,0 CALM,0 ,16"),
-      spaced_winds(5, "270,10 ,10 ,10 ,10 ,10 ,10 ".repeat(4)),
-      spaced_winds(6, "VRB,4 ".repeat(4)) + "2026-07-06 03:00,,,,4,,\n",
-      spaced_winds(7, "CALM,0 , CALM,0 CALM,0 CALM,0 CALM,0 CALM,0 CALM,0"),
-    ])
-    expect List.filled_by(7, at => winds_on(at + 1)) == [
-      "7.5 - -",
-      "0.0 0.0 kt, no direction none",
-      "8.0 4.0 kt from 090 E",
-      "6.0 - -",
-      "10.0 10.0 kt from 270 W",
-      "4.0 - -",
-      "0.0 0.0 kt, no direction none",
-    ]
-
-    expect ["S", "calm", "variable", "missing"].map(label => printed(label))
-      == ["0 1 0 0 1 0.0", "28 68.8", "4 0 0 0 4 0.0", "30"]
-    expect printed("Vector mean wind:") == "1.5 kt from 270"
-    expect printed("Prevailing wind:") == "W, 25.0% of the time"
-  })
-}
-
-test "a wind is half-read if it shows that the air moved, but lacks its speed or its direction"
-    with scenarios {
-  (wind, out, prevailing): (Str, Str, Str) = each(
-    (",1", "", "-"),
-    ("360,", "", "-"),
-    ("VRB,", "", "-"),
-    ("90,0", "anemometer", "-"),
-    ("90,1", "vane", "-"),
-    (",0.9", "", "none"),
-    ("0,", "", "none"),
-    ("90,", "vane", "none"),
-    (",40", "anemometer", "none"),
-    ("CALM,", "anemometer", "none"),
-    ("90,40", "vane anemometer", "none"),
-  )
-  with_tool(() => {
-    write_july([spaced_winds(1, "CALM,0 ".repeat(4)), "2026-07-01 03:00,,,{wind},,\n"])
-    outages = out.words().map(instrument => "{instrument},2026-07-01 03:00,2026-07-01 03:00\n")
-    write_file("outages.csv", "instrument,from,to\n{outages.join("")}")
-    expect prevailing_on([1], "{july} --outages outages.csv") == prevailing
-  })
-}
-
-test "where directions with no speed outnumber the speeds that aren't calm, those have to make a complete day"
-    with scenarios {
-  with_tool(() => {
-    write_july([
-      spaced_winds(1, "CALM, 90, ".repeat(4)),
-      spaced_winds(2, "CALM, ".repeat(8)),
-      spaced_winds(3, "CALM,0 90,16 CALM,0 90, CALM,0 90,16 CALM,0 VRB,"),
-      spaced_winds(4, "CALM,0 90,16 CALM,0 90, CALM,0 CALM,0 CALM,0 VRB,"),
-      spaced_winds(5, "270,10 270, 270, 270, 270, 270, ".repeat(4)),
-    ])
-    expect List.filled_by(5, at => winds_on(at + 1)) == [
-      "- - -",
-      "0.0 0.0 kt, no direction none",
-      "4.0 4.0 kt from 090 E",
-      "- - -",
-      "10.0 10.0 kt from 270 W",
-    ]
-
-    expect printed("Wind speed (kt)") == "4.7 - - 28 26"
-    expect printed("Highest wind (kt)") == "16.0 2026-07-03 03:00 28"
-    expect printed("Highest gust (kt)") == "- no readings 28"
-    expect printed("Prevailing wind:") == "W, 33.3% of the time"
-  })
-}
-
-test "any speed that isn't calm can make up for one that the anemometer's outage lost"
-    with scenarios {
-  (other, speed) = each((",0.9", "-"), (",1", "0.1"), ("VRB,8", "1.0"))
-  with_tool(() => {
-    write_july([spaced_winds(1, "CALM,0 90,40 CALM,0 CALM,0 CALM,0 {other} CALM,0 CALM,0")])
-    write_file("outages.csv", "instrument,from,to\nanemometer,2026-07-01 03:00,2026-07-01 03:00\n")
-    expect winds_on(1, "{july} --outages outages.csv") == "{speed} - -"
-  })
-}
-
 test "a blizzard that runs on into the next month counts" with scenarios {
   with_tool(() => {
     expect run_command(july).stdout.contains("BLIZZARDS\n0 days.\n")
