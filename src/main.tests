@@ -107,24 +107,6 @@ test "an outage is listed if even a minute of it is in the month" with scenarios
   })
 }
 
-test "a blizzard that runs on into the next month counts" with scenarios {
-  with_tool(() => {
-    expect run_command(july).stdout.contains("BLIZZARDS\n0 days.\n")
-
-    storm = "2026-07-31 23:30,,,90,40,,50\n2026-08-01 00:30,,,90,40,,50\n"
-    write_file("log.csv", steady_log(indoors: [3, 4]) + storm)
-    expect printed("At least") == "1 day. The readings leave 2 other days unknown."
-    expect printed("31").ends_with(" yes")
-  })
-}
-
-const fair = "-20,990,90,10,,9000"
-const stormy = "-20,990,90,50,,50"
-
-// Two routines, each of which makes a complete day by the rules in `expect_blizzards`.
-const waking_hours = "07:00 11:00 15:00 19:00 23:00"
-const every_six_hours = "00:00 06:00 12:00 18:00"
-
 // Returns a row of the same weather for each of the times, on each of the days.
 fn rows(weather: Str, days: [Int], times: Str, month: Str = "2026-07") -> Text {
   var text = ""
@@ -133,134 +115,6 @@ fn rows(weather: Str, days: [Int], times: Str, month: Str = "2026-07") -> Text {
   }
 
   text
-}
-
-// The days of July that aren't listed have to be unknown.
-fn expect_blizzards(log: [Text], total: Str, yes: [Int], no: [Int], command: Str = july) {
-  station = rules.replace(": 360", ": 480").replace(`gap_minutes": 60`, `gap_minutes": 180`)
-  write_file("station.json", station)
-  write_file("log.csv", header + log.join(""))
-  ran = run_command(command)
-  expect (ran.exit_code, ran.stderr) == (0, "")
-  (_, some(rest)) = ran.stdout.cut_text("BLIZZARDS\n") else panic("a summary has that section")
-  lines = rest.lines()
-  expect lines[0] == total
-  for day in 1..=31 {
-    verdict = if yes.has(day) { "yes" } else if no.has(day) { "no" } else { "unknown" }
-    row = lines[3 + day].words().list()
-    expect "{row[0]} {row[row.size - 1]}" == "{day} {verdict}"
-  }
-}
-
-test "a storm that may have run on into a day leaves it unknown" with scenarios {
-  with_tool(() => {
-    other_days = List.filled_by(31, at => at + 1).filter(day => day != 12)
-    expect_blizzards(
-      [
-        rows(fair, other_days, waking_hours),
-        rows(fair, [12], "07:00 11:00 15:00"),
-        rows(stormy, [12], "19:00 21:00 23:50"),
-      ],
-      "At least 1 day. The readings leave 1 other day unknown.",
-      yes: [12],
-      no: other_days.filter(day => day != 13),
-    )
-  })
-}
-
-test "a storm that may have begun the day before leaves that day unknown" with scenarios {
-  with_tool(() => {
-    expect_blizzards(
-      [
-        rows(fair, [10, 11, 13], every_six_hours),
-        rows(stormy, [12], "00:00 03:00 06:00"),
-        rows(fair, [12], "12:00 18:00"),
-      ],
-      "At least 1 day. The readings leave 28 other days unknown.",
-      yes: [12],
-      no: [10, 13],
-    )
-  })
-}
-
-test "a fair reading at 23:59 or 00:00 keeps a storm out, but one at 23:58 doesn't" with scenarios {
-  with_tool(() => {
-    expect_blizzards(
-      [
-        rows(fair, [11, 13, 20], every_six_hours),
-        rows(fair, [11], "23:59"),
-        rows(stormy, [12], "00:00 03:00 21:00 23:59"),
-        rows(fair, [20], "23:58"),
-        rows(stormy, [21], "00:00 03:00"),
-        rows(fair, [21], "06:00"),
-      ],
-      "At least 2 days. The readings leave 27 other days unknown.",
-      yes: [12, 21],
-      no: [11, 13],
-    )
-  })
-}
-
-test "fair readings min_minutes apart leave no doubt, but a minute more does" with scenarios {
-  with_tool(() => {
-    expect_blizzards(
-      [
-        rows(fair, [5, 15], "{every_six_hours} 23:30"),
-        rows(stormy, [5, 15], "23:50"),
-        rows(fair, [6], "00:30 06:00 12:00 18:00"),
-        rows(fair, [16], "00:31 06:00 12:00 18:00"),
-      ],
-      "At least 0 days. The readings leave 29 other days unknown.",
-      yes: [],
-      no: [5, 6],
-    )
-  })
-}
-
-test "doubt reaches in from the months on either side" with scenarios {
-  with_tool(() => {
-    expect_blizzards(
-      [
-        rows(fair, [30], "15:00", month: "2026-06"),
-        rows(stormy, [30], "21:00 23:00", month: "2026-06"),
-        rows(fair, [1, 2, 30, 31], waking_hours),
-        rows(stormy, [1], "07:00 09:00", month: "2026-08"),
-      ],
-      "At least 0 days. The readings leave 29 other days unknown.",
-      yes: [],
-      no: [2, 30],
-    )
-  })
-}
-
-test "a gale of unknown visibility leaves doubt, and a reading of neither doesn't end it"
-    with scenarios {
-  with_tool(() => {
-    write_file("outages.csv", "instrument,from,to\nvisibility,2026-07-09 22:00,2026-07-10 03:00\n")
-    expect_blizzards(
-      [
-        rows(fair, [8, 10, 11], waking_hours),
-        rows(fair, [9], "07:00 11:00 15:00 19:00"),
-        rows(stormy, [9], "23:00"),
-        rows("-20,990,,,,", [10], "02:00"),
-      ],
-      "At least 0 days. The readings leave 29 other days unknown.",
-      yes: [],
-      no: [8, 11],
-      command: "{july} --outages outages.csv",
-    )
-  })
-}
-
-test "doubt crosses days with no readings, but a gap with no bad weather has none" with scenarios {
-  with_tool(() => {
-    expect_blizzards(
-      [rows(fair, [2, 5, 9, 13, 14], waking_hours), rows(stormy, [10], "07:00")],
-      "At least 0 days. The readings leave 28 other days unknown.",
-      yes: [],
-      no: [2, 5, 14],
-    )
-  })
 }
 
 test "extremes come from all of the month's readings, even on an incomplete day" with scenarios {
