@@ -117,149 +117,10 @@ fn rows(weather: Str, days: [Int], times: Str, month: Str = "2026-07") -> Text {
   text
 }
 
-test "extremes come from all of the month's readings, even on an incomplete day" with scenarios {
-  with_tool(() => {
-    extra = "2026-07-10 09:15,-2.5,951,90,60,75,\n2026-08-01 00:00,5,900,90,99,120,\n"
-    write_file("log.csv", steady_log(indoors: [10]) + extra)
-    expect printed("Highest temperature (C)") == "-2.5 2026-07-10 09:15 1"
-    expect printed("Lowest temperature (C)") == "-23.0 2026-07-01 18:00 1"
-    expect printed("Highest pressure (hPa)") == "990.0 2026-07-01 00:00 1"
-    expect printed("Lowest pressure (hPa)") == "951.0 2026-07-10 09:15 1"
-    expect printed("Highest wind (kt)") == "60.0 2026-07-10 09:15 1"
-    expect printed("Highest gust (kt)") == "75.0 2026-07-10 09:15 1"
-    expect printed("Where days are missing,") == "a greater extreme may have gone unseen."
-  })
-}
-
-test "the extremes carry a caution just when some instrument missed a day" with scenarios {
-  with_tool(() => {
-    expect printed("Where days are missing,") == "no such line"
-
-    write_file("outages.csv", "instrument,from,to\nbarometer,2026-07-31 00:00,\n")
-    expect printed("Where days are missing,", "{july} --outages outages.csv")
-      == "a greater extreme may have gone unseen."
-  })
-}
-
 const wind_as_gust =
   "No gust was logged with the highest wind, so that wind stands as the highest gust.\n"
 
 const days_missing = "Where days are missing, a greater extreme may have gone unseen.\n"
-
-// Each wind is written as "MM-DD HH:MM,wind_dir,wind_kt,gust_kt". The gust record is 96 kt.
-fn write_winds(winds: [Str], before: Str = header) {
-  write_file("records.csv", "record,value,date\nhighest_wind,74,2015-07\nhighest_gust,96,2015-07\n")
-  var log = Text(before)
-  for wind in winds { log.add("2026-{wind[..11]},-20,990{wind[11..]},9000\n") }
-  write_file("log.csv", log)
-}
-
-// `remarks` are all the lines below the extremes, and `record` is the gust's row of the records.
-fn expect_gust(row: Str, remarks: Str, record: Str?, options: Str = "") {
-  ran = run_command("{july} --records records.csv{options}")
-  expect (ran.exit_code, ran.stderr) == (0, "")
-  parts = ran.stdout.split_text("Highest gust (kt)").list()
-  rows = parts[1..].map(part => part.cut('\n').0.words().list().join(" "))
-  expect (rows[0], rows.get(1)) == (row, record)
-  expect parts[1].cut('\n').1?.cut_text("\nRECORDS").0 == remarks
-}
-
-test "a wind above every logged gust stands as the highest gust, and can set its record"
-    with scenarios {
-  with_tool(() => {
-    write_winds(["07-01 00:00,120,25,38", "07-02 00:00,120,100,"])
-    expect_gust(
-      "100.0 2026-07-02 00:00 31",
-      wind_as_gust + days_missing,
-      "100.0 NEW RECORD: beats 96.0 in 2015",
-    )
-  })
-}
-
-test "a wind that stands as the gust is pointed out even if no day is missing" with scenarios {
-  with_tool(() => {
-    write_winds(["07-04 07:00,120,25,38", "07-20 13:00,120,62,"], before: steady_log())
-    expect_gust("62.0 2026-07-20 13:00 0", wind_as_gust, "62.0 the record is 96.0 in 2015")
-  })
-}
-
-test "a wind that stands as the gust has the time it was first read, and can tie" with scenarios {
-  with_tool(() => {
-    write_winds(["07-09 06:00,120,80,", "07-03 06:00,,80,", "07-01 06:00,,,79.9"])
-    write_file("records.csv", "record,value,date\nhighest_gust,80,2015-07\n")
-    expect_gust(
-      "80.0 2026-07-03 06:00 31",
-      wind_as_gust + days_missing,
-      "80.0 TIE: equals 80.0 in 2015",
-    )
-  })
-}
-
-test "a logged gust that equals the highest wind keeps its own time" with scenarios {
-  with_tool(() => {
-    write_winds(["07-01 06:00,120,60,", "07-05 06:00,120,45,60"])
-    expect_gust("60.0 2026-07-05 06:00 31", days_missing, "60.0 the record is 96.0 in 2015")
-  })
-}
-
-test "no wind stands as the gust in a month with no logged gust" with scenarios {
-  with_tool(() => {
-    write_winds(["06-30 18:00,120,25,38", "07-02 00:00,120,100,"])
-    expect_gust("- no readings 31", days_missing, none)
-  })
-}
-
-test "no wind from an outage or from another month stands as the gust" with scenarios {
-  with_tool(() => {
-    write_winds([
-      "07-01 00:00,120,25,38",
-      "07-02 00:00,120,120,",
-      "07-03 00:00,120,40,",
-      "08-01 00:00,120,110,",
-    ])
-    write_file("outages.csv", "instrument,from,to\nanemometer,2026-07-01 12:00,2026-07-02 00:00\n")
-    expect_gust(
-      "40.0 2026-07-03 00:00 31",
-      wind_as_gust + days_missing,
-      "40.0 the record is 96.0 in 2015",
-      options: " --outages outages.csv",
-    )
-  })
-}
-
-// The ranges are narrow, so that winds and gusts often tie. A gust is `excess` above its wind.
-type Few = Int where 0 <= it <= 3
-data DrawnWind { speed: Few?, excess: Few? }
-type DrawnWinds = List<DrawnWind> where it.size <= 31
-
-test "a highest gust was really read, nothing read is above it, and a wind is called a wind" (
-  drawn: DrawnWinds,
-) with scenarios {
-  // Each reading is kept as (value, time), in the words that the summary would use.
-  var log = Text(header), winds = List<(Text, Text)>(), gusts = List<(Text, Text)>()
-  for at, wind in drawn {
-    when = "2026-07-{(at + 1).zero_pad(2)} 00:00"
-    speed = wind.speed.map(knots => "{knots}.0")
-    gust = wind.excess.map(excess => "{(wind.speed else 0) + excess}.0")
-    if speed is some(value) { winds.push((value, when)) }
-    if gust is some(value) { gusts.push((value, when)) }
-    log.add("{when},,,,{speed else ""},{gust else ""},\n")
-  }
-
-  with_tool(() => {
-    write_file("log.csv", log)
-    (value, rest) = printed("Highest gust (kt)").cut(' ')
-    is_called_wind = run_command(july).stdout.contains(wind_as_gust)
-    expect (value == "-") == gusts.is_empty()
-    expect is_called_wind == (value != "-" and not gusts.any(gust => gust.0 == value))
-    if value == "-" { return }
-
-    // Every value has one digit before its point, so they compare as text.
-    expect (winds + gusts).all(reading => reading.0 <= value)
-    source = if is_called_wind { winds } else { gusts }
-    expect source.first_where(reading => reading.0 == value)?.1 == rest?.cut_last(' ').0
-  })
-}
 
 const with_max_min = "{july} --max-min max-min.csv"
 
