@@ -1,7 +1,6 @@
 // Runs the real main on a simulated machine. The command line is tested here, and each of the
 // summary's subjects has its own file in tests/.
 import server/scenarios { CommandResult, read_file, run_command, write_file }
-import ./measures { Tenths }
 import ./tests/inputs { StationRules, steady_july, write_log, write_station }
 import ./tests/printed { Printed }
 
@@ -107,21 +106,6 @@ test "an outage is listed if even a minute of it is in the month" with scenarios
   })
 }
 
-// Returns a row of the same weather for each of the times, on each of the days.
-fn rows(weather: Str, days: [Int], times: Str, month: Str = "2026-07") -> Text {
-  var text = ""
-  for day in days {
-    for at in times.words() { text.add("{month}-{day.zero_pad(2)} {at},{weather}\n") }
-  }
-
-  text
-}
-
-const wind_as_gust =
-  "No gust was logged with the highest wind, so that wind stands as the highest gust.\n"
-
-const days_missing = "Where days are missing, a greater extreme may have gone unseen.\n"
-
 const with_max_min = "{july} --max-min max-min.csv"
 
 // Each period is written as "MM-DD HH:MM,MM-DD HH:MM,max_c,min_c".
@@ -134,254 +118,6 @@ fn write_max_min(periods: [Text], slack: Int? = none) {
       rules.replace(`"name"`, "\"max_min_slack_minutes\": {minutes}, \"name\""),
     )
   }
-}
-
-// Returns all the lines below the table of extremes.
-fn extremes_remarks(command: Str = with_max_min) -> List<Text> {
-  (_, some(rest)) =
-    run_command(command).stdout.cut_text("EXTREMES\n") else panic("it has that section")
-  rest.cut_text("\n\n").0.lines()[7..].map(line => Text(line))
-}
-
-test "a period that belongs to the month can give its extreme, and set a record" with scenarios {
-  with_tool(() => {
-    write_file("records.csv", past_records)
-    write_max_min(
-      [
-        "06-30 09:00,07-01 09:00,-1,-40",
-        "07-12 09:00,07-15 09:00,-6.8,-22",
-        "07-31 09:00,08-01 09:00,-17,-30",
-      ],
-      slack: 540,
-    )
-    expect printed("Highest temperature (C)", with_max_min) == "-6.8 2026-07-15 09:00 0"
-    expect printed("Lowest temperature (C)", with_max_min) == "-30.0 2026-08-01 09:00 0"
-    expect printed("Temperature (C)", with_max_min) == printed("Temperature (C)")
-    expect extremes_remarks() == [
-      "The maximum thermometer gave the highest temperature, between 2026-07-12 09:00 and 2026-07-15 09:00.",
-      "The minimum thermometer gave the lowest temperature, between 2026-07-31 09:00 and 2026-08-01 09:00. As a record, its date is 2026-07.",
-    ]
-
-    expect run_command("{with_max_min} --records records.csv").stdout.contains("""
-      Highest temperature (C)   -6.8  NEW RECORD: beats -20.1 in 1990
-      Lowest temperature (C)   -30.0  NEW RECORD: beats -23.0 in 1991
-      """)
-  })
-}
-
-test "an extreme that was read after the month ended says which date its record takes"
-    with scenarios {
-  (month, from, to, sentence) = each(
-    ("2026-07", "2026-07-31 09:00", "2026-08-01 09:00", " As a record, its date is 2026-07."),
-    ("2026-12", "2026-12-31 00:00", "2027-01-01 00:00", " As a record, its date is 2026-12."),
-    ("2026-07", "2026-07-31 00:00", "2026-07-31 23:59", ""),
-    ("2026-07", "2026-06-30 21:00", "2026-07-01 21:00", ""),
-  )
-  with_tool(() => {
-    write_max_min([], slack: 540)
-    write_file("max-min.csv", "from,to,max_c,min_c\n{from},{to},-2.5,-40\n")
-    command = with_max_min.replace("2026-07", month)
-    expect printed("The maximum thermometer", command)
-      == "gave the highest temperature, between {from} and {to}.{sentence}"
-    expect printed("The minimum thermometer", command)
-      == "gave the lowest temperature, between {from} and {to}.{sentence}"
-  })
-}
-
-test "among equal extremes, an ordinary reading is shown first, then the earliest period"
-    with scenarios {
-  with_tool(() => {
-    write_max_min(["07-20 00:00,07-21 00:00,-9,-23", "07-01 00:00,07-01 06:00,-9,-23"])
-    expect printed("Highest temperature (C)", with_max_min) == "-9.0 2026-07-01 06:00 0"
-    expect printed("Lowest temperature (C)", with_max_min) == "-23.0 2026-07-01 18:00 0"
-    expect extremes_remarks() == [
-      "The maximum thermometer gave the highest temperature, between 2026-07-01 00:00 and 2026-07-01 06:00.",
-    ]
-  })
-}
-
-test "a period of no month isn't counted, and is pointed out if it goes beyond the extreme"
-    with scenarios {
-  with_tool(() => {
-    write_max_min(
-      [
-        "07-30 00:00,08-02 00:00,-4.5,-35.0",
-        "07-04 01:00,07-05 01:01,-11.0,-21.5",
-        "07-03 01:00,07-04 01:00,-12.0,-21.0",
-        "07-02 00:00,07-03 01:00,-10.0,-22.5",
-        "06-30 22:59,07-02 00:00,-3.0,-22.5",
-      ],
-      slack: 60,
-    )
-    write_file("log.csv", mild_days([15]))
-    expect printed("Highest temperature (C)", with_max_min) == "-10.0 2026-07-03 01:00 28"
-    expect printed("Lowest temperature (C)", with_max_min) == "-22.5 2026-07-03 01:00 28"
-    expect [1, 2, 3, 4, 31].map(day => temperatures_on(day))
-      == ["- - -", "- -22.5 -10.0", "- -21.0 -12.0", "- - -", "- - -"]
-    expect extremes_remarks() == [
-      "The maximum thermometer gave the highest temperature, between 2026-07-02 00:00 and 2026-07-03 01:00.",
-      "A maximum of -3.0, between 2026-06-30 22:59 and 2026-07-02 00:00, may be another month's and isn't counted.",
-      "A maximum of -4.5, between 2026-07-30 00:00 and 2026-08-02 00:00, may be another month's and isn't counted.",
-      "The minimum thermometer gave the lowest temperature, between 2026-07-02 00:00 and 2026-07-03 01:00.",
-      "A minimum of -35.0, between 2026-07-30 00:00 and 2026-08-02 00:00, may be another month's and isn't counted.",
-      days_missing.trim(),
-    ]
-  })
-}
-
-test "a period of no month is pointed out where there's no extreme, but not if it only touches the month"
-    with scenarios {
-  with_tool(() => {
-    write_file("log.csv", header)
-    write_max_min([
-      "05-30 00:00,07-01 00:00,-1,-2",
-      "07-31 23:59,08-02 00:00,-3,",
-      "08-01 00:00,09-02 00:00,,-4",
-    ])
-    expect printed("Highest temperature (C)", with_max_min) == "- no readings 31"
-    expect extremes_remarks() == [
-      "A maximum of -3.0, between 2026-07-31 23:59 and 2026-08-02 00:00, may be another month's and isn't counted.",
-      days_missing.trim(),
-    ]
-  })
-}
-
-// Returns a day's mean, minimum and maximum.
-fn temperatures_on(day: Int, command: Str = with_max_min) -> Text {
-  (_, some(rest)) =
-    run_command(command).stdout.cut_text("DAILY VALUES\n") else panic("it has that section")
-  rest.lines()[day].words().list()[1..4].join(" ")
-}
-
-// Returns the period of 24 hours that begins `at` that time on a day of February.
-fn from_february(day: Int, at: Str) -> Text {
-  next = if day == 28 { "03-01" } else { "02-{(day + 1).zero_pad(2)}" }
-  "02-{day.zero_pad(2)} {at},{next} {at}"
-}
-
-// A log of -22, -20, -18 and -20 C on each of the days.
-fn mild_days(days: [Int], month: Str = "2026-07") -> Text {
-  header
-    + rows("-22,990,120,10,,9000", days, "00:00", month)
-    + rows("-20,990,120,10,,9000", days, "06:00 18:00", month)
-    + rows("-18,990,120,10,,9000", days, "12:00", month)
-}
-
-test "with enough slack, a period from 09:00 to 09:00 gives its first day's extremes"
-    with scenarios {
-  with_tool(() => {
-    days = List.filled_by(28, at => at + 1)
-    periods = days.map(
-      day => "{from_february(day, "09:00")}," + match day {
-        10 => "-4.2,-23"
-        20 => "-18.5,-23"
-        28 => "-17,-30"
-        else => "-17,-23"
-      }
-    )
-    write_max_min(periods + ["01-31 09:00,02-01 09:00,-1,-40"], slack: 540)
-    write_file("log.csv", mild_days(days, "2026-02"))
-    command = with_max_min.replace("2026-07", "2026-02")
-    expect [1, 10, 11, 20, 28].map(day => temperatures_on(day, command)) == [
-      "-20.0 -23.0 -17.0", "-20.0 -23.0 -4.2", "-20.0 -23.0 -17.0", "-20.0 -23.0 -18.0",
-      "-20.0 -30.0 -17.0",
-    ]
-
-    expect printed("Daily maximum (C)", command) == "-16.6 - - 0 0"
-    expect printed("Daily minimum (C)", command) == "-23.3 - - 0 0"
-    expect printed("Highest temperature (C)", command) == "-4.2 2026-02-11 09:00 0"
-    expect printed("Lowest temperature (C)", command) == "-30.0 2026-03-01 09:00 0"
-    expect run_command(command).stdout.contains("""
-      and 3 in a row.
-      Days covered by the maximum thermometer: 28, and by the minimum: 28.
-
-      EXTREMES
-      """)
-  })
-}
-
-test "a day has extremes if it's covered or complete, and so may have them without a mean"
-    with scenarios {
-  with_tool(() => {
-    storm =
-      "2026-07-12 03:00,-15,,,60,,\n2026-07-15 06:00,-26,,,20,35,\n2026-07-16 06:00,-19,,,,,\n"
-    write_file("log.csv", mild_days([10, 11, 18]) + storm)
-    write_max_min([
-      "07-10 00:00,07-11 00:00,-17.5,-22.4",
-      "07-11 00:00,07-11 12:00,-16.0,-23.0",
-      "07-12 00:00,07-15 00:00,-6.8,-25.0",
-      "07-15 00:00,07-15 12:00,-20.0,-26.0",
-      "07-15 12:00,07-16 00:00,-19.0,-25.5",
-      "07-16 00:00,07-16 23:59,-6.8,-24.0",
-      "07-18 00:00,07-19 00:01,-10.0,-25.0",
-      "07-10 00:00,07-11 00:00,-17.5,-22.4",
-    ])
-    expect [10, 11, 12, 15, 16, 18].map(day => temperatures_on(day)) == [
-      "-20.0 -22.4 -17.5", "-20.0 -23.0 -16.0", "- - -", "- -26.0 -19.0", "- - -",
-      "-20.0 -22.0 -18.0",
-    ]
-
-    expect printed("Temperature (C)", with_max_min).starts_with("withheld -23.0 - 28 13")
-    expect printed("Daily maximum (C)", with_max_min).starts_with("withheld -19.9 - 27 13")
-    expect printed("Days covered", with_max_min)
-      == "by the maximum thermometer: 2, and by the minimum: 2."
-    expect printed("Highest temperature (C)", with_max_min) == "-6.8 2026-07-15 00:00 27"
-    expect printed("Lowest temperature (C)", with_max_min) == "-26.0 2026-07-15 06:00 27"
-    expect extremes_remarks() == [
-      wind_as_gust.trim(),
-      "The maximum thermometer gave the highest temperature, between 2026-07-12 00:00 and 2026-07-15 00:00.",
-      days_missing.trim(),
-    ]
-  })
-}
-
-test "a covered day takes in its ordinary readings, however few" with scenarios {
-  with_tool(() => {
-    write_file("log.csv", header + "2026-07-10 03:00,-5,,,,,\n")
-    write_max_min(["07-10 09:00,07-11 09:00,-17,-23"], slack: 540)
-    expect temperatures_on(10) == "- -23.0 -5.0"
-  })
-}
-
-test "thermometers that disagree can put a minimum above a maximum" with scenarios {
-  with_tool(() => {
-    write_file("log.csv", header)
-    write_max_min(["07-10 00:00,07-11 00:00,-20,", "07-10 00:00,07-11 00:00,,-18"])
-    expect temperatures_on(10) == "- -18.0 -20.0"
-    expect printed("Highest temperature (C)", with_max_min) == "-20.0 2026-07-11 00:00 30"
-    expect printed("Lowest temperature (C)", with_max_min) == "-18.0 2026-07-11 00:00 30"
-  })
-}
-
-test "each thermometer has its own periods, outages and missing days" with scenarios {
-  with_tool(() => {
-    maxima = List.filled_by(28, at => "{from_february(at + 1, "00:00")},{Tenths.units(-101 - at)},")
-    minima = List.filled_by(28, at => "{from_february(at + 1, "12:00")},,{Tenths.units(-201 - at)}")
-    periods = maxima.map(period => period.replace("-10.1", "broken")) + minima
-    write_max_min(periods, slack: 720)
-    write_file("log.csv", header)
-    write_file(
-      "outages.csv",
-      """
-        instrument,from,to
-        thermometer,2026-02-01 00:00,
-        max_thermometer,2026-02-02 00:00,2026-02-02 00:00
-        min_thermometer,2026-02-25 13:00,
-        """,
-    )
-    command = "{with_max_min.replace("2026-07", "2026-02")} --outages outages.csv"
-    expect [2, 3, 24, 25].map(day => temperatures_on(day, command))
-      == ["- -20.2 -", "- -20.3 -10.3", "- -22.4 -12.4", "- - -12.5"]
-
-    expect printed("Daily maximum (C)", command) == "-11.6 - - 2 2"
-    expect printed("Daily minimum (C)", command)
-      == "withheld - - 4 4 too many days in a row are missing"
-    expect printed("Days covered", command)
-      == "by the maximum thermometer: 26, and by the minimum: 24."
-    expect printed("Highest temperature (C)", command) == "-10.3 2026-02-04 00:00 2"
-    expect printed("Lowest temperature (C)", command) == "-22.4 2026-02-25 12:00 4"
-    expect printed("min_thermometer", command) == "from 2026-02-25 13:00 and still out"
-  })
 }
 
 test "a thermometer's outage is listed if it touches one of the month's own periods"
@@ -425,15 +161,6 @@ test "an outage that ends before the month is listed if it touches the month's f
     write_file("outages.csv", "instrument,from,to\nmin_thermometer,2026-06-01 00:00,2026-{to}\n")
     expect printed("min_thermometer", "{with_max_min} --outages outages.csv")
       == if is_listed { "from 2026-06-01 00:00 to 2026-{to}" } else { "no such line" }
-  })
-}
-
-test "a file with no periods adds only the count of days covered" with scenarios {
-  with_tool(() => {
-    write_max_min([])
-    line = "Days covered by the maximum thermometer: 0, and by the minimum: 0.\n"
-    expect run_command(with_max_min).stdout
-      == run_command(july).stdout.replace("\nEXTREMES", "{line}\nEXTREMES")
   })
 }
 

@@ -9,6 +9,7 @@ import ./inputs {
 // Like `six_hourly`, this routine makes a complete day by the rules in `expect_blizzards`.
 const waking_hours = "07:00 11:00 15:00 19:00 23:00"
 
+// Unlike these, the usual `rows` are fair readings.
 fn storm(month: Str, days: [Int], times: Str) -> Text {
   rows(month, days, times, wind: "90,50", visibility: "50")
 }

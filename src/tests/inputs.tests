@@ -90,6 +90,14 @@ pub fn steady_july(indoors: [Int] = []) -> Text {
   rows(july, days, six_hourly, temperature: "-20 -21 -22 -23", wind: "90,12")
 }
 
+// The steady July beats the first and the last of these, ties the second, and misses the third.
+pub const july_records: List<Text> = [
+  "highest_temperature,-20.1,1990-07-02",
+  "lowest_temperature,-23.0,1991-07-30",
+  "highest_wind,80,1992-07-11",
+  "coldest_month,-21.4,1993-07",
+]
+
 // Each of `lines` is a row as the observer would write it, or several.
 fn write_csv(name: Str, header: Str, lines: [Text]) {
   write_file(name, "{header}\n" + lines.map(line => "{line}\n").join(""))
