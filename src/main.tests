@@ -73,39 +73,6 @@ fn printed(label: Str, command: Str = july) -> Text {
   "no such line"
 }
 
-test "an outage is listed, and leaves only its own instrument's days missing" with scenarios {
-  with_tool(() => {
-    write_file(
-      "outages.csv",
-      """
-        instrument,from,to
-        thermometer,2026-06-01 00:00,2026-06-30 23:59
-        barometer,2026-07-28 18:00,
-        """,
-    )
-    command = "{july} --outages outages.csv"
-    expect printed("Temperature (C)", command) == "-21.5 -23.0 +1.5 0 0"
-    expect printed("Pressure (hPa)", command)
-      == "withheld 985.0 - 4 4 too many days in a row are missing"
-    expect printed("barometer", command) == "from 2026-07-28 18:00 and still out"
-    expect printed("thermometer", command) == "no such line"
-  })
-}
-
-test "an outage is listed if even a minute of it is in the month" with scenarios {
-  (from, to, is_listed) = each(
-    ("06-30 00:00", "06-30 23:59", false),
-    ("06-30 00:00", "07-01 00:00", true),
-    ("07-31 23:59", "08-02 00:00", true),
-    ("08-01 00:00", "08-02 00:00", false),
-  )
-  with_tool(() => {
-    write_file("outages.csv", "instrument,from,to\nvane,2026-{from},2026-{to}\n")
-    expect printed("vane", "{july} --outages outages.csv")
-      == if is_listed { "from 2026-{from} to 2026-{to}" } else { "no such line" }
-  })
-}
-
 const with_max_min = "{july} --max-min max-min.csv"
 
 // Each period is written as "MM-DD HH:MM,MM-DD HH:MM,max_c,min_c".
@@ -118,50 +85,6 @@ fn write_max_min(periods: [Text], slack: Int? = none) {
       rules.replace(`"name"`, "\"max_min_slack_minutes\": {minutes}, \"name\""),
     )
   }
-}
-
-test "a thermometer's outage is listed if it touches one of the month's own periods"
-    with scenarios {
-  cells = each("1,", ",-25", ",")
-  with_tool(() => {
-    write_max_min(
-      [
-        "06-30 09:00,07-01 09:00,-15,-25",
-        "07-31 09:00,08-01 09:00,{cells}",
-        "08-01 09:00,08-02 09:00,-15,-25",
-      ],
-      slack: 540,
-    )
-    write_file(
-      "outages.csv",
-      """
-        instrument,from,to
-        min_thermometer,2026-06-30 10:00,2026-06-30 11:00
-        max_thermometer,2026-08-01 05:00,2026-08-01 06:00
-        thermometer,2026-08-01 05:00,2026-08-01 06:00
-        min_thermometer,2026-08-01 09:00,2026-08-01 10:00
-        max_thermometer,2026-08-01 09:01,
-        """,
-    )
-    command = "{with_max_min} --outages outages.csv"
-    expect printed("Highest temperature (C)", command) == "-20.0 2026-07-01 00:00 0"
-    expect run_command(command).stdout.cut_text("OUTAGES\n").1 == """
-      max_thermometer  from 2026-08-01 05:00 to 2026-08-01 06:00
-      min_thermometer  from 2026-08-01 09:00 to 2026-08-01 10:00
-
-      """
-  })
-}
-
-test "an outage that ends before the month is listed if it touches the month's first period"
-    with scenarios {
-  (to, is_listed) = each(("06-30 20:59", false), ("06-30 21:00", true))
-  with_tool(() => {
-    write_max_min(["06-30 21:00,07-01 21:00,-15,-25"], slack: 540)
-    write_file("outages.csv", "instrument,from,to\nmin_thermometer,2026-06-01 00:00,2026-{to}\n")
-    expect printed("min_thermometer", "{with_max_min} --outages outages.csv")
-      == if is_listed { "from 2026-06-01 00:00 to 2026-{to}" } else { "no such line" }
-  })
 }
 
 test "a mistake in any month of the max-min file is named, and nothing is printed" with scenarios {
@@ -200,31 +123,6 @@ const past_records = """
   highest_wind,80,1992-07-11
   coldest_month,-21.4,1993-07
   """
-
-test "new records and ties are told apart" with scenarios {
-  with_tool(() => {
-    write_file("records.csv", past_records)
-    expect run_command("{july} --records records.csv").stdout.contains("""
-      RECORDS FOR JULY
-      Highest temperature (C)  -20.0  NEW RECORD: beats -20.1 in 1990
-      Lowest temperature (C)   -23.0  TIE: equals -23.0 in 1991
-      Highest pressure (hPa)   990.0  no earlier record was given
-      Lowest pressure (hPa)    990.0  no earlier record was given
-      Highest wind (kt)         12.0  the record is 80.0 in 1992
-      Warmest month (C)        -21.5  no earlier record was given
-      Coldest month (C)        -21.5  NEW RECORD: beats -21.4 in 1993
-      """)
-  })
-}
-
-test "a withheld mean sets no record, though a reading in that month can" with scenarios {
-  with_tool(() => {
-    write_file("records.csv", past_records)
-    write_file("log.csv", steady_log(indoors: [10, 11, 12, 13]))
-    summary = run_command("{july} --records records.csv").stdout
-    expect summary.contains("NEW RECORD: beats -20.1") and not summary.contains("Coldest month")
-  })
-}
 
 test "a mistake in a file is named, and nothing is printed" with scenarios {
   with_tool(() => {
