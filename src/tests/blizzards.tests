@@ -2,11 +2,11 @@
 import server/scenarios
 import ../main { summary_of, with_tool }
 import ./inputs {
-  StationRules, days_from, eight_hour_gaps, july, rows, six_hourly, steady_july, write_log,
-  write_outages, write_station,
+  days_from, july, petrel_point, rows, six_hourly, steady_july, write_log, write_outages,
+  write_station,
 }
 
-// Like `six_hourly`, this routine makes a complete day by the rules in `expect_blizzards`.
+// Like `six_hourly`, this routine makes a complete day at `petrel_point`.
 const waking_hours = "07:00 11:00 15:00 19:00 23:00"
 
 // Unlike these, the usual `rows` are fair readings.
@@ -16,11 +16,7 @@ fn storm(month: Str, days: [Int], times: Str) -> Text {
 
 // The days of July that aren't listed have to be unknown.
 fn expect_blizzards(log: [Text], total: Str, yes: [Int], no: [Int]) {
-  write_station(StationRules {
-    complete_day: eight_hour_gaps,
-    blizzard: `{ "min_wind_kt": 34, "max_visibility_m": 100, "min_minutes": 60, "max_gap_minutes": 180 }`,
-  })
-
+  write_station(petrel_point)
   write_log(log)
   summary = summary_of(july)
   expect summary.section("BLIZZARDS") == [total]

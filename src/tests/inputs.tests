@@ -25,6 +25,12 @@ const usual_normals = """
 // A `complete_day` that lets the observer sleep.
 pub const eight_hour_gaps = `{ "min_readings": 4, "max_gap_minutes": 480 }`
 
+// This station also follows a blizzard across three hours, as the one in example/ does.
+pub const petrel_point = StationRules {
+  complete_day: eight_hour_gaps,
+  blizzard: `{ "min_wind_kt": 34, "max_visibility_m": 100, "min_minutes": 60, "max_gap_minutes": 180 }`,
+}
+
 pub fn write_station(rules: StationRules) {
   slack = rules.max_min_slack_minutes.map(minutes => "\"max_min_slack_minutes\": {minutes},")
   write_file(

@@ -3,8 +3,8 @@ import server/scenarios
 import ../main { summary_of, with_tool }
 import ../measures { Tenths }
 import ./inputs {
-  StationRules, days_from, february, july, july_records, rows, six_hourly, write_log, write_max_min,
-  write_outages, write_records, write_station,
+  StationRules, days_from, february, july, july_records, petrel_point, rows, six_hourly, write_log,
+  write_max_min, write_outages, write_records, write_station,
 }
 import ./printed { days_missing_line, wind_as_gust_line }
 
@@ -111,6 +111,35 @@ test "thermometers that disagree can put a minimum above a maximum" with scenari
     expect summary.daily([10], temperature_columns) == ["- -18.0 -20.0"]
     expect summary.line("Highest temperature (C)") == "-20.0 2026-07-11 00:00 30"
     expect summary.line("Lowest temperature (C)") == "-18.0 2026-07-11 00:00 30"
+  })
+}
+
+test "covered days give the month's extremes, even where their thermometers disagree"
+    with scenarios {
+  with_tool(() => {
+    write_station(StationRules { ..petrel_point, max_min_slack_minutes: 540 })
+    write_log(["2026-07-10 03:00,-5,,,,,"])
+    write_max_min([
+      "2026-07-10 09:00,2026-07-11 09:00,-17,-23",
+      "2026-07-20 09:00,2026-07-21 09:00,-20,",
+      "2026-07-20 09:00,2026-07-21 09:00,,-18",
+    ])
+    summary = summary_of(july)
+    expect summary.daily([10, 20], temperature_columns) == ["- -23.0 -5.0", "- -18.0 -20.0"]
+    expect summary.line("Daily maximum (C)") == "withheld -19.9 - 29 11 too many days are missing"
+    expect summary.line("Days covered") == "by the maximum thermometer: 2, and by the minimum: 2."
+    expect summary.text.contains("""
+      EXTREMES
+                               Value  First read        Days missing
+      Highest temperature (C)   -5.0  2026-07-10 03:00            29
+      Lowest temperature (C)   -23.0  2026-07-11 09:00            29
+      Highest pressure (hPa)       -  no readings                 31
+      Lowest pressure (hPa)        -  no readings                 31
+      Highest wind (kt)            -  no readings                 31
+      Highest gust (kt)            -  no readings                 31
+      The minimum thermometer gave the lowest temperature, between 2026-07-10 09:00 and 2026-07-11 09:00.
+      Where days are missing, a greater extreme may have gone unseen.
+      """)
   })
 }
 

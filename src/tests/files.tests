@@ -1,7 +1,9 @@
-// Which files are refused, and what the command then says.
+// Which files are accepted or refused, and what the command then says.
 import server/scenarios { CommandResult, write_file }
 import ../main { run_month, summary_of, with_tool }
-import ./inputs { StationRules, july, write_max_min, write_station }
+import ./inputs {
+  StationRules, july, petrel_point, write_log, write_max_min, write_outages, write_station,
+}
 
 test "a mistake in a file is named, and nothing is printed" with scenarios {
   with_tool(() => {
@@ -10,6 +12,57 @@ test "a mistake in a file is named, and nothing is printed" with scenarios {
       exit_code: 1,
       stderr: "weather-summary: log.csv: the first line has no column called temperature_c\n",
     }
+  })
+}
+
+test "a spreadsheet's log is read in any order, with its remarks, empty rows and repeats"
+    with scenarios {
+  lines = [
+    `Remarks,Wind_kt,Wind_dir,Time,Temperature_C,Pressure_hPa,Visibility_m,Gust_kt`,
+    `"cold, clear",1,180,2026-07-05T21:00,-24,ERR,9000,`,
+    `"cold, clear",0.9,180,2026-07-05T18:00,-24,990,9000,`,
+    `"cold, clear",34,180,2026-07-05T15:00,-24,990,9000,`,
+    `"cold, clear",33.9,180,2026-07-05T12:00,-24,990,9000,`,
+    `"cold, clear",22,180,2026-07-05T09:00,-20,990,9000,`,
+    `"cold, clear",21.9,180,2026-07-05T06:00,-20,990,9000,`,
+    `"cold, clear",11,180,2026-07-05T03:00,-20,990,9000,`,
+    `"cold, clear",10.9,180,2026-07-05T00:00,-20,990,9000,`,
+    `,,,,,,,`,
+    `again,11.0,180,2026-07-05 03:00,-20.0,990.0,9000,`,
+  ]
+  with_tool(() => {
+    write_station(petrel_point)
+    write_file("log.csv", lines.map(line => "{line}\r\n").join(""))
+    write_outages(["barometer,2026-07-05 21:00,2026-07-05 21:00"])
+    summary = summary_of(july)
+    expect summary.line("8") == "observations"
+    expect summary.line("5") == "-22.0 -24.0 -20.0 990.0 17.0 16.8 kt from 180 S no"
+    expect ["S", "calm", "missing"].map(label => summary.line(label)) == ["2 2 2 1 7 -", "1 -", "0"]
+    expect summary.line("Highest wind (kt)") == "34.0 2026-07-05 15:00 30"
+    expect summary.line("barometer") == "from 2026-07-05 21:00 to 2026-07-05 21:00"
+  })
+}
+
+test "rows that disagree about one time are refused" with scenarios {
+  with_tool(() => {
+    write_log([
+      "2026-07-01 00:00,-20,990,90,10,,9000",
+      "2026-07-01 06:00,-20,990,90,10,,9000",
+      "2026-07-01 00:00,-20.1,990,90,10,,9000",
+    ])
+    expect run_month(july) == CommandResult {
+      exit_code: 1,
+      stderr: "weather-summary: log.csv: lines 2 and 4 give different readings for the same time\n",
+    }
+  })
+}
+
+test "a mistake in another month's observations stops the run" with scenarios {
+  with_tool(() => {
+    write_log(["2026-07-01 00:00,-20,990,90,10,,9000", "2026-03-01 00:00,-20,990,0,1,,9000"])
+    ran = run_month(july)
+    expect (ran.exit_code, ran.stdout) == (1, "")
+    expect ran.stderr.starts_with(`weather-summary: log.csv: line 3: wind_dir is "0"`)
   })
 }
 
