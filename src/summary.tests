@@ -2,237 +2,50 @@
 // the program. Its times are minutes from the start of the month, and its numbers are tenths.
 import random
 import ./blizzard { Definition }
-import ./daily { DayRule }
-import ./outages { Instrument }
+import ./model/drawing { random_inputs, random_outages_at_edges }
+import ./model/files { log_file, max_min_file, outages_file, records_file }
+import ./model/inputs {
+  Inputs, Logged, LoggedOutage, LoggedPeriod, PastRecord, days_in, record_names, time_text,
+}
 import ./report
 
-const variable_wind = -1
-
-type Logged {
-  minute: Int,
-  temperature: Int?,
-  pressure: Int?,
-  direction: Int?,
-  speed: Int?,
-  gust: Int?,
-  visibility: Int?,
+// Reads the files as main does.
+fn run_program(inputs: Inputs) -> Summary {
+  station = inputs.station
+  outages = outages.parse(outages_file(inputs))
+  log = observations.parse(log_file(inputs), outages, station.calm_below_kt)
+  max_min = max_min_file(inputs).map(file => max_min.parse(file, outages)) else MaxMin {}
+  summarize(inputs.month, station, log, max_min, outages, records.parse(records_file(inputs)))
 }
 
-fn one_of(edit rng: random.Rng, choices: [Int]) -> Int { choices[rng.below(choices.size)] }
-
-fn usually(edit rng: random.Rng, value: Int) -> Int? {
-  if rng.below(15) == 0 { none } else { value }
+fn printed_for(inputs: Inputs) -> Text {
+  report.text(inputs.station, run_program(inputs), has_max_min: inputs.max_min is not none)
 }
 
-// February is the likeliest, as its length varies. Times before 1970 are negative in the program.
-fn random_month(edit rng: random.Rng) -> time.YearMonth {
-  year = one_of(edit rng, [1900, 1956, 1969, 1970, 2000, 2026, 2028, 9998])
-  time.YearMonth { year, month: if rng.below(5) == 0 { 2 } else { 1 + rng.below(12) } }
-}
-
-fn days_in(month: time.YearMonth) -> Int {
-  is_leap = month.year % 4 == 0 and (month.year % 100 != 0 or month.year % 400 == 0)
-  [31, if is_leap { 29 } else { 28 }, 31, 30, 31, 30, 31, 31, 30, 31, 30, 31][month.month - 1]
-}
-
-fn random_station(edit rng: random.Rng) -> Station {
-  Station {
-    name: "Model",
-    complete_day: DayRule {
-      min_readings: 1 + rng.below(8),
-      max_gap_minutes: 240 + 30 * rng.below(20),
-    },
-    complete_month: MonthRule {
-      max_missing_days: rng.below(20),
-      max_missing_in_a_row: rng.below(6),
-    },
-    calm_below_kt: Tenths.units(one_of(edit rng, [1, 10, 30])),
-    blizzard: Definition {
-      min_wind_kt: Tenths.units(one_of(edit rng, [340, 341])),
-      max_visibility_m: one_of(edit rng, [99, 100]),
-      max_temperature_c: if rng.below(4) == 0 { none } else { Tenths.units(-rng.below(30)) },
-      min_minutes: 30 * rng.below(10),
-      max_gap_minutes: 30 + 30 * rng.below(6),
-    },
-  }
-}
-
-// The station's limits are whole half hours. So most readings are on a half hour or a minute off
-// it, where a gap just meets a limit or just misses it, and many are around midnight.
-fn next_minute(edit rng: random.Rng, minute: Int) -> Int {
-  steps = 1 + rng.below(if rng.below(80) == 0 { 120 } else { 6 })
-  on_half_hour = ((minute + 2).floor_div(30) + steps) * 30
-  next = match rng.below(8) {
-    0 => on_half_hour - rng.below(30)
-    1 | 2 => on_half_hour + one_of(edit rng, [-1, 1])
-    else => on_half_hour
-  }
-
-  near_midnight = ((minute + 2).floor_div(1440) + 1) * 1440 + rng.below(4) - 2
-  if rng.below(2) == 0 and near_midnight < next { return near_midnight }
-  if rng.below(30) == 0 { minute + 1 } else { max(next, minute + 1) }
-}
-
-// Storms come in runs, and the log reaches a day beyond each end of the month. Some observers log
-// so few gusts that the highest wind is above them all, or the month has none.
-fn random_log(edit rng: random.Rng, day_count: Int) -> List<Logged> {
-  var log = List<Logged>(), minute = -1440, is_stormy = false
-  gust_rarity = one_of(edit rng, [4, 4, 40, 400])
-  while minute < (day_count + 1) * 1440 {
-    if rng.below(if is_stormy { 4 } else { 12 }) == 0 { is_stormy = not is_stormy }
-    temperature = 5 - rng.below(300)
-    pressure = 9700 + rng.below(300)
-    direction = if rng.below(8) == 0 { variable_wind } else { 1 + rng.below(360) }
-    speed = if is_stormy { 339 + rng.below(12) } else { rng.below(20) * rng.below(20) }
-    visibility = if is_stormy { 90 + rng.below(12) } else { rng.below(2000) }
-    log.push(Logged {
-      minute,
-      temperature: usually(edit rng, temperature),
-      pressure: usually(edit rng, pressure),
-      direction: usually(edit rng, direction),
-      speed: usually(edit rng, speed),
-      gust: if rng.below(gust_rarity) == 0 { speed + rng.below(100) } else { none },
-      visibility: usually(edit rng, visibility),
-    })
-
-    minute = next_minute(edit rng, minute)
-  }
-
-  log
-}
-
-// At some stations the air is often still, and the vane or the anemometer often gives nothing.
-fn make_winds_patchy(edit rng: random.Rng, edit log: List<Logged>, calm_below: Int) {
-  (lost_directions, lost_speeds) = (rng.below(5), rng.below(5))
-  for edit row in log {
-    if rng.below(2) == 0 { (row.speed, row.gust) = (calm_below - rng.below(2), none) }
-    if rng.below(2) == 0 and row.gust is none { row.speed = 0 }
-    if rng.below(10) < lost_directions { row.direction = none }
-    if rng.below(10) < lost_speeds { row.speed = none }
-  }
-}
-
-// A row of the max-min file.
-data LoggedPeriod { from: Int, to: Int, maximum: Int?, minimum: Int? }
-
-// The thermometers are read at about the same time each day, but may be left for days or read
-// twice. Their values are often within a tenth or two of the ordinary extremes, and those that are
-// read around the month's end often go beyond all the others.
-fn random_periods(edit rng: random.Rng, day_count: Int, slack: Int) -> List<LoggedPeriod> {
-  usual = one_of(edit rng, [0, slack, -slack, slack / 2])
-  var periods = List<LoggedPeriod>(), from = -3 * 1440
-  for day in -2..day_count + 3 {
-    if rng.below(if day == 0 or day == day_count { 3 } else { 15 }) == 0 { continue }
-    last = day * 1440 + usual + one_of(edit rng, [0, 0, 0, 0, 0, 0, -1, 1])
-    for to in [if rng.below(6) == 0 { last - 1 - rng.below(1440) } else { from }, last] {
-      if to <= from { continue }
-      spread = if to - from > 2000 or rng.below(20) == 0 { 6 } else { 140 }
-      stands_out = day == day_count and rng.below(2) == 0
-      maximum = if stands_out { 8 } else { 7 - rng.below(spread) }
-      minimum = if stands_out { -297 } else { -296 + rng.below(spread) }
-      periods.push(LoggedPeriod {
-        from,
-        to,
-        maximum: usually(edit rng, maximum),
-        minimum: usually(edit rng, minimum),
-      })
-
-      from = to
-    }
-  }
-
-  periods
-}
-
-// Some observers read the two thermometers at different times, and some have none.
-fn random_max_min(edit rng: random.Rng, day_count: Int, slack: Int) -> List<LoggedPeriod>? {
-  periods = random_periods(edit rng, day_count, slack)
-  match rng.below(4) {
-    0 => none
-    1 => periods.map(row => LoggedPeriod { ..row, minimum: none })
-      + random_periods(edit rng, day_count, slack).map(row => LoggedPeriod { ..row, maximum: none })
-    else => periods
-  }
-}
-
-fn written_time(month: time.YearMonth, minute: Int) -> Text {
-  time.format(month.first_day().start_of_day() + 1m * minute)[..16]
-}
-
-fn written_tenths(number: Int?) -> Text { number.map(n => "{Tenths.units(n)}") else "" }
-
-fn written_log(month: time.YearMonth, log: [Logged]) -> Text {
-  var text = "time,temperature_c,pressure_hpa,wind_dir,wind_kt,gust_kt,visibility_m\n"
-  for row in reverse log {
-    cells: List<Text> = [
-      written_time(month, row.minute),
-      written_tenths(row.temperature),
-      written_tenths(row.pressure),
-      row.direction.map(n => if n == variable_wind { "VRB" } else { "{n}" }) else "",
-      written_tenths(row.speed),
-      written_tenths(row.gust),
-      row.visibility.map(n => "{n}") else "",
-    ]
-    text.add("{cells.join(",")}\n")
-  }
-
-  text
-}
-
-// The rows are shuffled, and some are repeated.
-fn written_max_min(edit rng: random.Rng, month: time.YearMonth, periods: [LoggedPeriod]) -> Text {
-  var rows = periods + periods[..3]
-  rng.shuffle(edit rows)
-  var text = "from,to,max_c,min_c\n"
-  for row in rows {
-    times = "{written_time(month, row.from)},{written_time(month, row.to)}"
-    text.add("{times},{written_tenths(row.maximum)},{written_tenths(row.minimum)}\n")
-  }
-
-  text
-}
-
-// `log` and `periods` are what's left once the outages are taken out. `observed` and `max_min`
-// are what the program read.
+// `log` and `periods` are what's left once the outages are taken out.
 type Trial {
+  inputs: Inputs,
   month: time.YearMonth,
   station: Station,
   log: List<Logged>,
   periods: List<LoggedPeriod>,
-  observed: List<Observation>,
-  max_min: MaxMin?,
   summary: Summary,
 }
 
 fn Trial.new(seed: u64) -> Trial {
-  var rng = random.new(seed), outage_file = "instrument,from,to\n"
-  month = random_month(edit rng)
-  var station = random_station(edit rng)
-  var log = random_log(edit rng, days_in(month))
-  if rng.below(3) == 0 {
-    make_winds_patchy(edit rng, edit log, station.calm_below_kt.units)
-  }
-
-  log_file = written_log(month, log)
-  slack = one_of(edit rng, [0, 1, 60, 540, 719, 720])
-  station.max_min_slack_minutes = slack
-  drawn = random_max_min(edit rng, days_in(month), slack)
-  max_min_file = drawn.map(rows => written_max_min(edit rng, month, rows))
-  var periods: List<LoggedPeriod> = drawn else []
-  for instrument in Instrument.all {
-    // An outage begins at a reading or a minute off it.
-    from = log[rng.below(log.size)].minute + rng.below(3) - 1
-    to = from + 30 * rng.below(96)
-    outage_file.add("{instrument.name},{written_time(month, from)},{written_time(month, to)}\n")
+  inputs = random_inputs(seed)
+  var log = copy inputs.log, periods = List<LoggedPeriod>()
+  for row in (inputs.max_min else []).sorted_by(row => row.from) { periods.push_unique(row) }
+  for outage in inputs.outages {
     for edit row in periods {
-      if row.to < from or row.from > to { continue }
-      if instrument == :max_thermometer { row.maximum = none }
-      if instrument == :min_thermometer { row.minimum = none }
+      if not outage.shares_a_minute(row.from, row.to) { continue }
+      if outage.instrument == :max_thermometer { row.maximum = none }
+      if outage.instrument == :min_thermometer { row.minimum = none }
     }
 
     for edit row in log {
-      if row.minute < from or row.minute > to { continue }
-      match instrument {
+      if not outage.shares_a_minute(row.minute, row.minute) { continue }
+      match outage.instrument {
         :thermometer => row.temperature = none
         :barometer => row.pressure = none
         :anemometer => (row.speed, row.gust) = (none, none)
@@ -243,18 +56,8 @@ fn Trial.new(seed: u64) -> Trial {
     }
   }
 
-  out = outages.parse(outage_file)
-  observed = observations.parse(log_file, out, station.calm_below_kt)
-  max_min = max_min_file.map(file => max_min.parse(file, out))
-  Trial {
-    month,
-    station,
-    log,
-    periods,
-    observed,
-    max_min,
-    summary: summarize(month, station, observed, max_min else MaxMin {}, out, []),
-  }
+  summary = run_program(inputs)
+  Trial { month: inputs.month, station: inputs.station, inputs, log, periods, summary }
 }
 
 fn Trial.in_month(self) -> List<Logged> {
@@ -449,11 +252,6 @@ fn Trial.extreme(self, kind: Str) -> (Int, Int)? {
   @readings_for(kind).sorted_by(((minute, value)) => (-sign_for(kind) * value, minute)).first()
 }
 
-const record_names: [Str] = [
-  "highest_temperature", "lowest_temperature", "highest_pressure", "lowest_pressure",
-  "highest_wind", "highest_gust", "warmest_month", "coldest_month",
-]
-
 test "the extremes match the model" (seed: u64) {
   trial = Trial(seed)
   means: List<Mean> = [
@@ -468,7 +266,7 @@ test "the extremes match the model" (seed: u64) {
   for at, row in trial.summary.extremes {
     expect row.extreme.map(extreme => (clock.format(extreme.time), extreme.value.units))
       == trial.extreme(record_names[at])
-        .map(((minute, value)) => { (written_time(trial.month, minute).replace("T", " "), value) })
+        .map(((minute, value)) => { (time_text(trial.month, minute), value) })
 
     expect (row.extreme?.source == :wind_as_gust)
       == (record_names[at] == "highest_gust" and trial.has_wind_as_gust())
@@ -477,15 +275,12 @@ test "the extremes match the model" (seed: u64) {
 }
 
 fn Trial.between(self, period: Placed) -> Text {
-  "between {written_time(@month, period.from)} and {written_time(@month, period.to)}".replace(
-    "T",
-    " ",
-  )
+  "between {time_text(@month, period.from)} and {time_text(@month, period.to)}"
 }
 
 // Returns the lines that the summary should have about the maximum and minimum thermometers.
 fn Trial.thermometer_lines(self) -> List<Text> {
-  if @max_min is none { return [] }
+  if @inputs.max_min is none { return [] }
   var covered = List<Int>(), lines = List<Text>()
   for (name, end) in [("maximum", "highest"), ("minimum", "lowest")] {
     kind = "{end}_temperature"
@@ -520,7 +315,7 @@ fn Trial.thermometer_lines(self) -> List<Text> {
 
 test "the printed lines about the maximum and minimum thermometers match the model" (seed: u64) {
   trial = Trial(seed)
-  text = report.text(trial.station, trial.summary, trial.max_min is not none)
+  text = report.text(trial.station, trial.summary, trial.inputs.max_min is not none)
   lines = text.lines().filter(line => line.contains("Days covered") or line.contains("between"))
   expect lines.join("\n") == trial.thermometer_lines().join("\n")
 }
@@ -537,7 +332,7 @@ test "an extreme that's filed by the date that the summary gives is a record of 
   seed: u64,
 ) {
   trial = Trial(seed)
-  text = report.text(trial.station, trial.summary, trial.max_min is not none)
+  text = report.text(trial.station, trial.summary, trial.inputs.max_min is not none)
   for row in trial.summary.extremes {
     value = row.extreme?.value else continue
     date = date_to_file(text, row.kind)
@@ -548,8 +343,8 @@ test "an extreme that's filed by the date that the summary gives is a record of 
 
 test "the random periods reach every outcome" {
   trials = List.filled_by(60, seed => Trial(u64(seed)))
-  expect trials.any(trial => trial.max_min is none)
-  with_file = trials.filter(trial => trial.max_min is not none).map(trial => trial.summary)
+  expect trials.any(trial => trial.inputs.max_min is none)
+  with_file = trials.filter(trial => trial.inputs.max_min is not none).map(trial => trial.summary)
   for at in 0..2 {
     rows = with_file.map(summary => summary.extremes[at])
     expect rows.any(row => row.extreme?.source is not some(:period(_)))
@@ -574,61 +369,30 @@ test "the random periods reach every outcome" {
   }
 }
 
-data LoggedOutage { instrument: Text, from: Int, to: Int? }
-
-// Each begins or ends within a minute of one of the month's ends, or of a period's end near those.
-fn Trial.random_outages(self, edit rng: random.Rng) -> List<LoggedOutage> {
-  end = days_in(@month) * 1440
-  edges =
-    @periods.map(row => row.to).filter(to => min(to.abs(), (to - end).abs()) <= 1440) + [0, end]
-  List.filled_by(40, _ => {
-    instrument = Instrument.all[one_of(edit rng, [rng.below(5), 5, 6])].name
-    edge = one_of(edit rng, edges) + rng.below(3) - 1
-    length = one_of(edit rng, [0, 60, 3000])
-    match rng.below(5) {
-      0 => LoggedOutage { instrument, from: edge, to: none }
-      1 | 2 => LoggedOutage { instrument, from: edge, to: edge + length }
-      else => LoggedOutage { instrument, from: edge - length, to: edge }
-    }
-  })
-}
-
 fn LoggedOutage.shares_a_minute(self, first: Int, last: Int) -> Bool {
   max(@from, first) <= min(@to else last, last)
 }
 
 // Returns the lines of the printed list of outages, with single spaces.
-fn Trial.printed_outages(self, edit rng: random.Rng, drawn: [LoggedOutage]) -> List<Text> {
-  var file = "instrument,from,to\n"
-  for outage in drawn {
-    to = outage.to.map(minute => written_time(@month, minute)) else ""
-    file.add("{outage.instrument},{written_time(@month, outage.from)},{to}\n")
-  }
-
-  out = outages.parse(file)
-  max_min = @max_min.map(_ => max_min.parse(written_max_min(edit rng, @month, @periods), out))
-  text = report.text(
-    @station,
-    summarize(@month, @station, [], max_min else MaxMin {}, out, []),
-    max_min is not none,
-  )
+fn Trial.printed_outages(self, drawn: List<LoggedOutage>) -> List<Text> {
+  text = printed_for(Inputs { ..@inputs, log: [], outages: drawn })
   text_after(text, "OUTAGES\n").lines().map(line => line.words().list().join(" "))
 }
 
 test "the printed outages match the model" (seed: u64) {
   trial = Trial(seed)
   var rng = random.new(seed +% 1)
-  drawn = trial.random_outages(edit rng)
+  drawn = random_outages_at_edges(edit rng, trial.inputs)
   own = trial.periods.filter(row => trial.month_of(row) == 0)
   listed = drawn.filter(outage => {
     outage.shares_a_minute(0, days_in(trial.month) * 1440 - 1)
-      or (outage.instrument.ends_with("_thermometer")
+      or (outage.instrument.name.ends_with("_thermometer")
         and own.any(row => outage.shares_a_minute(row.from, row.to)))
   })
 
-  expect trial.printed_outages(edit rng, drawn) == listed.map(outage => {
-    end = outage.to.map(to => "to {written_time(trial.month, to)}") else "and still out"
-    "{outage.instrument} from {written_time(trial.month, outage.from)} {end}".replace("T", " ")
+  expect trial.printed_outages(drawn) == listed.map(outage => {
+    end = outage.to.map(to => "to {time_text(trial.month, to)}") else "and still out"
+    "{outage.instrument.name} from {time_text(trial.month, outage.from)} {end}"
   })
 }
 
@@ -640,8 +404,6 @@ fn Trial.figure(self, name: Str) -> Int? {
     @extreme(name)?.1
   }
 }
-
-data PastRecord { name: Text, value: Int, year: Int, month: Int }
 
 // They're within a tenth or two of the figures, and some are of other months or are too late.
 fn Trial.random_records(self, edit rng: random.Rng) -> List<PastRecord> {
@@ -676,18 +438,8 @@ fn Trial.standing(self, name: Str, figure: Int, past: [PastRecord]) -> Text {
 }
 
 // Returns the lines of the printed table of records, without their titles.
-fn Trial.printed_records(self, past: [PastRecord]) -> List<Text> {
-  var file = "record,value,date\n"
-  for record in past {
-    date = "{record.year}-{record.month.zero_pad(2)}"
-    file.add("{record.name},{Tenths.units(record.value)},{date}\n")
-  }
-
-  text = report.text(
-    @station,
-    summarize(@month, @station, @observed, @max_min else MaxMin {}, [], records.parse(file)),
-    @max_min is not none,
-  )
+fn Trial.printed_records(self, past: List<PastRecord>) -> List<Text> {
+  text = printed_for(Inputs { ..@inputs, records: past })
   (_, some(rest)) = text.cut_text("RECORDS FOR") else panic("a summary has that section")
   rest.cut_text("\n\n").0
     .lines()[1..]
@@ -726,8 +478,8 @@ fn Trial.heading(self, row: Logged) -> Int {
   speed = row.speed else return 18
   if speed < @station.calm_below_kt.units { return 16 }
   direction = row.direction else return 18
-  if direction == variable_wind { return 17 }
-  ((F64(direction) / 22.5).round().to_int() else panic("it's small")) % 16
+  :degrees(degrees) = direction else return 17
+  ((F64(degrees) / 22.5).round().to_int() else panic("it's small")) % 16
 }
 
 fn Trial.half_read_on(self, day: Int) -> List<Logged> {
@@ -823,7 +575,7 @@ fn text_after(text: Str, label: Str) -> Text {
 
 test "the printed prevailing winds match the model" (seed: u64) {
   trial = Trial(seed)
-  text = report.text(trial.station, trial.summary, trial.max_min is not none)
+  text = report.text(trial.station, trial.summary, trial.inputs.max_min is not none)
   daily_values = text_after(text, "DAILY VALUES\n")
   for day, row in daily_values.lines()[1..=days_in(trial.month)] {
     expect row.words().list().reversed()[1] == trial.prevailing_cell(day)
@@ -878,7 +630,9 @@ fn Trial.expect_vector_mean(self, actual: Resultant?, expected: List<(Logged, In
   whole = F64(10 * winds.sum(wind => wind.1))
   var east = 0.0, north = 0.0
   for (row, count) in winds {
-    if @heading(row) < 16 and row.speed is some(speed) and row.direction is some(direction) {
+    if @heading(row) < 16
+        and row.speed is some(speed)
+        and row.direction is some(:degrees(direction)) {
       east += F64(count * speed) / whole * F64(direction).to_radians().sin()
       north += F64(count * speed) / whole * F64(direction).to_radians().cos()
     }
