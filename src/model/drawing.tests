@@ -7,7 +7,10 @@ import ../measures { Tenths }
 import ../monthly { MonthRule }
 import ../outages { Instrument }
 import ../station { Station }
-import ./inputs { Direction, Inputs, Logged, LoggedOutage, LoggedPeriod, days_in }
+import ./inputs {
+  Direction, Inputs, Logged, LoggedOutage, LoggedPeriod, PastRecord, days_in, record_names,
+}
+import ./model { Model }
 
 fn one_of<T: Copy>(edit rng: random.Rng, choices: [T]) -> T { choices[rng.below(choices.size)] }
 
@@ -184,4 +187,24 @@ pub fn random_outages_at_edges(edit rng: random.Rng, inputs: Inputs) -> List<Log
       else => LoggedOutage { instrument, from: edge - length, to: edge }
     }
   })
+}
+
+// They're within a tenth or two of the figures, and some are of other months or are too late.
+pub fn random_records(edit rng: random.Rng, model: Model) -> List<PastRecord> {
+  var past_records = List<PastRecord>()
+  for name in record_names {
+    // A month may have no gust, and a record gust is never negative.
+    figure = model.figure(name) else 10
+    for _ in 0..rng.below(5) {
+      past_records.push(PastRecord {
+        name,
+        value: figure + rng.below(5) - 2,
+        year: model.month.year + 1 - rng.below(8),
+        month: if rng.below(4) == 0 { 1 + rng.below(12) } else { model.month.month },
+      })
+    }
+  }
+
+  rng.shuffle(edit past_records)
+  past_records
 }

@@ -23,10 +23,12 @@ pub data LoggedPeriod { from: Int, to: Int, maximum: Int?, minimum: Int? }
 pub data LoggedOutage { instrument: Instrument, from: Int, to: Int? }
 pub data PastRecord { name: Text, value: Int, year: Int, month: Int }
 
-pub const record_names: [Str] = [
+pub const extreme_names: [Str] = [
   "highest_temperature", "lowest_temperature", "highest_pressure", "lowest_pressure",
-  "highest_wind", "highest_gust", "warmest_month", "coldest_month",
+  "highest_wind", "highest_gust",
 ]
+
+pub const record_names: List<Str> = extreme_names + ["warmest_month", "coldest_month"]
 
 // `log` is in order of time. `max_min` is in the file's order, or is none if there's no such file.
 pub data Inputs {
