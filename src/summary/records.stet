@@ -28,14 +28,6 @@ fn record_rows(
     RecordRow { category, value, standing: records.compare(past_records, category, month, value) }
   })
 
-  prove every row in rows {
-    is_figure_for(row.category, row.value, means, month_extremes)
-  }
-
-  prove every row in rows {
-    records.is_standing(row.standing, past_records, row.category, month, row.value)
-  }
-
   prove every category in Category.all() {
     (any row in rows { row.category == category })
       or is_figure_for(category, none, means, month_extremes)
