@@ -27,7 +27,7 @@
 - The wind table's counts are given however many days are missing.
 
 ### Extremes, records and blizzards
-- An extreme counts even in a month with gaps, and one reading can set a record. The summary says how many days are missing, as a greater extreme may have gone unseen. For the highest gust, those are the wind speed's.
+- One reading can set a record, even in a month with gaps. The summary says how many days are missing, as a greater extreme may have gone unseen. For the highest gust, those are the wind speed's.
 - A period that only touches a month, at its first or last midnight, isn't partly in it.
 - With no earlier record in the file, a figure isn't called a new record. A tie names the earliest year of the record.
 - A run of missing days is counted within the month, but a blizzard is followed into the months on either side.
