@@ -1,7 +1,7 @@
 // Classifies days by the station's definition of a blizzard.
 part proofs/blizzard
 
-import ./clock { Minute, Interval }
+import ./clock { Interval, Minute }
 import ./daily { AtLeastOne, DayRule }
 import ./measures { Celsius, Knots }
 import ./observations { Observation }

@@ -1,7 +1,7 @@
 // The month's highest and lowest readings.
 import ./daily { Reading }
-import ./periods { PeriodReading }
 import ./measures { Element, Value }
+import ./periods { PeriodReading }
 
 pub type End = highest | lowest
 

@@ -1,8 +1,8 @@
 // Reads the file of the maximum and minimum thermometers.
 import ./clock
-import ./periods { Period, PeriodReading, are_in_order }
 import ./measures { Tenths }
 import ./outages { Downtime, Instrument, Outage, is_out_during }
+import ./periods { Period, PeriodReading, are_in_order }
 import ./sheet { Mistake, Row }
 
 // What the file holds. The two thermometers are kept apart, since they needn't be reset at the same

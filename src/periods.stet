@@ -1,6 +1,6 @@
 // The periods of the maximum and minimum thermometers, and which day and month each belongs to.
 import time
-import ./clock { Minute, Interval, minutes_per_day }
+import ./clock { Interval, Minute, minutes_per_day }
 import ./measures { Celsius }
 
 // How many minutes of a period may lie outside its day or month.

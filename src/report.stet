@@ -4,10 +4,10 @@ import time
 import unicode { Align }
 import ./clock
 import ./extremes { End }
-import ./periods { Period }
 import ./measures { Value }
 import ./monthly { Figure, Shortfall }
 import ./outages { Outage }
+import ./periods { Period }
 import ./records { Category, Standing }
 import ./station { Station }
 import ./summary { Day, ExtremeRow, MeanRow, RecordRow, Summary }

@@ -3,9 +3,9 @@ import json { Json }
 import time
 import ./blizzard
 import ./daily { DayRule }
-import ./periods { Slack }
 import ./measures { Celsius, Hectopascals, Knots }
 import ./monthly { MonthRule }
+import ./periods { Slack }
 import ./sheet { Mistake }
 import ./wind { CalmLimit }
 

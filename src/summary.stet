@@ -34,8 +34,7 @@ pub data Summary {
 // `log` is in order of time, with one observation for each time, and may cover other months too.
 //
 // Each subject's first claims give its rules, which summary_rules.stet spells out. Those marked
-// "Must hold" follow from the rules, and are NOTES.md's in its own words. They stay if a rule
-// changes.
+// "Must hold" follow from them. They state a rule of NOTES.md in its own words, so keep them.
 pub fn summarize(
   month: time.YearMonth,
   station: Station,

@@ -28,6 +28,7 @@ fn record_rows(
     RecordRow { category, value, standing: records.compare(past_records, category, month, value) }
   })
 
+  // A category is left out only if it has no figure.
   prove every category in Category.all() {
     (any row in rows { row.category == category })
       or is_figure_for(category, none, means, month_extremes)
